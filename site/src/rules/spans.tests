@@ -1,0 +1,58 @@
+import ./inches { figure, inch }
+import ./room { Room, Wall }
+import ./samples { doorway, furnished, unit, window }
+import ./row
+
+fn described(kitchen: Kitchen, side: Side, tier: Tier) -> Text {
+  along(kitchen, side, tier)
+    .map(span => match span.content {
+      :unit(_, product) => product.code()
+      :corner(_) => "corner {figure(span.width())}"
+      :filler => "filler {figure(span.width())}"
+      :open => "open {figure(span.width())}"
+      :blocked(cause) => "{cause.label()} {figure(span.width())}"
+    })
+    .join(", ")
+}
+
+fn one_wall(wall: Wall, units: [row.Unit]) -> Kitchen {
+  furnished(Room { shape: :one_wall, back: wall }, back: units)
+}
+
+test "an empty wall is one open gap" {
+  expect described(one_wall(Wall { length: 803 }, []), :back, :base) == "open 100⅜"
+}
+
+test "a gap is a filler until a cabinet would fit it" {
+  kitchen =
+    one_wall(Wall { length: 65 * inch - 1 }, [unit(:door_base, 18, 2), unit(:door_base, 27, 29)])
+  expect described(kitchen, :back, :base) == "filler 2, B18L, open 9, B27, filler 8⅞"
+}
+
+test "there's no filler at an open end, or beside a doorway" {
+  wall = Wall { length: 60 * inch, open_ends: [:left], openings: [doorway(23, 36)] }
+  expect described(one_wall(wall, [unit(:door_base, 18, 2)]), :back, :base)
+    == "open 2, B18L, open 3, Doorway 36, open 1"
+}
+
+test "the upper row makes way for windows and tall units, and the base row doesn't" {
+  kitchen = samples.family_u()
+  expect described(kitchen, :back, :base)
+    == "corner 36, BWB15, SB33, DW24, DB18, filler 2, corner 24"
+  expect described(kitchen, :back, :upper)
+    == "corner 24, W2130L, open 3, Window 40, open 4, WG3630, corner 24"
+  expect described(kitchen, :left, :upper)
+    == "open 2, Pantry 18, WR3612, filler 3, W3030, corner 24"
+  expect described(kitchen, :right, :upper) == "corner 24, W2130L, open 2, HD30, W2430, filler 3"
+}
+
+test "the strip between a pantry and a wall is only counted in the base row" {
+  kitchen = one_wall(Wall { length: 60 * inch }, [unit(:pantry, 18, 3)])
+  expect described(kitchen, :back, :base) == "filler 3, U1884L, open 39"
+  expect described(kitchen, :back, :upper) == "open 3, Pantry 18, open 39"
+}
+
+test "windows that overlap, or run off the wall, aren't counted twice" {
+  wall = Wall { length: 60 * inch, openings: [window(30, 50), window(10, 30)] }
+  expect described(one_wall(wall, []), :back, :upper) == "open 10, Window 20, Window 10, Window 20"
+}

@@ -1,0 +1,145 @@
+// The doors, drawers and handles of each product, in its wall's frame.
+import ./catalog { Hand, Product }
+import ./inches { inch }
+import ./kitchen { Handle }
+import ./space { Block, Extent }
+
+pub const toe_kick = 4 * inch + 4
+pub const door_thickness = 6
+
+// This is the clearance round each edge of a front.
+const clearance = 1
+const handle_thickness = 4
+const handle_inset = 10
+const top_drawer = 6 * inch
+const drawer_travel = 21 * inch
+
+// A door that `drops` is hinged along its bottom edge, as an oven's is.
+pub type Motion = swings(hinge: Hand) | slides(travel: Int) | drops | fixed
+
+pub type Material = painted | glass | steel | oven_glass
+
+pub data Front { motion: Motion, material: Material, panel: Block, handle: Block? }
+
+// The plane that a product's fronts hang on, and what they're made of.
+type Face { depth: Int, thickness: Int, material: Material, handle_reach: Int, handle_length: Int }
+
+pub fn of(product: Product, body: Block, handle: Handle) -> List<Front> {
+  face = face_of(product, body, handle)
+  (x, top) = (body.x, body.z.to)
+  under_counter = Extent(top - top_drawer, top)
+  below = Extent(toe_kick, under_counter.from)
+  match product.kind {
+    :door_base => [face.drawer(x, under_counter)] + face.doors(product, x, below)
+    :sink_base => [face.plain(x, under_counter)] + face.doors(product, x, below)
+    :drawer_base => [
+      face.drawer(x, under_counter),
+      face.drawer(x, Extent(below.middle(), below.to)),
+      face.drawer(x, Extent(below.from, below.middle())),
+    ]
+    :trash_base => [face.drawer(x, Extent(toe_kick, top))]
+    :dishwasher => [face.flap(x, Extent(toe_kick, top))]
+    :range => [
+      face.plain(x, Extent(30 * inch, top)),
+      Front { ..face.flap(x, Extent(7 * inch, 30 * inch)), material: :oven_glass },
+      Front { ..face.plain(x, Extent(inch, 7 * inch)), motion: :slides(18 * inch) },
+    ]
+    :fridge =>
+      face.doors(product, x, Extent(26 * inch, top)) + [face.drawer(x, Extent(2 * inch, 26 * inch))]
+    :pantry => face.doors(product, x, Extent(54 * inch, top))
+      + face.doors(product, x, Extent(toe_kick, 54 * inch))
+    :wall | :glass_wall | :over_fridge => face.doors(product, x, body.z)
+    :hood => []
+    :base_blind | :wall_blind | :base_susan | :wall_susan => [face.corner_door(product, body)]
+  }
+}
+
+fn face_of(product: Product, body: Block, handle: Handle) -> Face {
+  if product.kind.group == :appliance {
+    (thickness, handle_reach) = appliance_door(product.kind)
+    return Face {
+      depth: body.y.to,
+      thickness,
+      material: :steel,
+      handle_reach,
+      handle_length: 26 * inch,
+    }
+  }
+
+  Face {
+    depth: body.y.to,
+    thickness: door_thickness,
+    material: if product.kind == :glass_wall { :glass } else { :painted },
+    handle_reach: handle.reach,
+    handle_length: handle.length,
+  }
+}
+
+// Returns the thickness of a typical appliance's door, and how far its handle stands out.
+table appliance_door(kind: catalog.Kind) -> (Int, Int) {
+  :fridge => (16, 20)
+  :range  => (12, 18)
+  else    => (door_thickness, 16)
+}
+
+fn Face.plain(self, x: Extent, z: Extent) -> Front {
+  panel = Block {
+    x: x.inset(clearance),
+    y: Extent(@depth, @depth + @thickness),
+    z: z.inset(clearance),
+  }
+
+  Front { motion: :fixed, material: @material, panel, handle: none }
+}
+
+fn Face.handle(self, x: Extent, z: Extent) -> Block {
+  surface = @depth + @thickness
+  Block { x, y: Extent(surface, surface + @handle_reach), z }
+}
+
+// A narrow front takes a shorter handle.
+fn Face.handle_length_within(self, room: Extent) -> Int {
+  min(@handle_length, room.size() - 2 * handle_inset)
+}
+
+fn Face.drawer(self, x: Extent, z: Extent) -> Front {
+  across = Extent.around(x.middle(), @handle_length_within(x))
+  handle = @handle(across, Extent.around(z.to - top_drawer / 2, handle_thickness))
+  Front { ..@plain(x, z), motion: :slides(drawer_travel), handle }
+}
+
+fn Face.flap(self, x: Extent, z: Extent) -> Front { Front { ..@drawer(x, z), motion: :drops } }
+
+// A door's handle is at its top or its bottom, whichever is nearer to hand height.
+fn Face.door(self, hinge: Hand, x: Extent, z: Extent) -> Front {
+  grip = Extent(handle_inset, handle_inset + handle_thickness)
+  across = if hinge == :left { grip.short_of(x.to) } else { grip.past(-x.from) }
+  length = Extent(handle_inset, handle_inset + @handle_length_within(z))
+  upright = if z.middle() < 40 * inch { length.short_of(z.to) } else { length.past(-z.from) }
+  Front { ..@plain(x, z), motion: :swings(hinge), handle: @handle(across, upright) }
+}
+
+fn Face.doors(self, product: Product, x: Extent, z: Extent) -> List<Front> {
+  if product.has_one_door() { return [@door(product.hinge, x, z)] }
+  [@door(:left, Extent(x.from, x.middle()), z), @door(:right, Extent(x.middle(), x.to), z)]
+}
+
+// A corner product's `hinge` says which end of the body is toward the corner. A blind cabinet's
+// door stops 3 inches short of the other wall's cabinets. A lazy Susan's doors turn inward with its
+// shelves, so they never come out into the room.
+fn Face.corner_door(self, product: Product, body: Block) -> Front {
+  is_blind = product.kind is :base_blind | :wall_blind
+  hidden = if is_blind { @depth + 3 * inch } else { @thickness }
+  x = if product.hinge == :left {
+    Extent(body.x.from + hidden, body.x.to)
+  } else {
+    Extent(body.x.from, body.x.to - hidden)
+  }
+
+  z = Extent(max(body.z.from, toe_kick), body.z.to)
+  if is_blind {
+    @door(product.hinge.opposite(), x, z)
+  } else {
+    Front { ..@door(product.hinge, x, z), motion: :fixed }
+  }
+}

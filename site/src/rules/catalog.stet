@@ -24,6 +24,8 @@ pub table Group | label: Str {
 }
 
 pub const base_height = 34 * inch + 4
+pub const counter_height = 36 * inch
+pub const counter_depth = 25 * inch + 4
 
 // The sizes here are in whole inches.
 pub table Kind | label: Str                  | prefix: Str | group: Group | tier: Tier | usual: Int | sizes: [Int] {
@@ -61,6 +63,10 @@ pub table heights_of(kind: Kind) -> (Int, Int) {
   :hood        => (66 * inch, 84 * inch)
   :over_fridge => (72 * inch, 84 * inch)
   else         => (kind.tier.bottom, kind.tier.top)
+}
+
+pub fn Kind.has_countertop(self) -> Bool {
+  @tier == :base and self is not :range | :fridge | :pantry
 }
 
 // These are the narrowest and the widest things in the catalog.

@@ -1,0 +1,65 @@
+import ./kitchen { Handle }
+import ./room { Corners, Wall }
+import ./samples { furnished, unit }
+
+fn described(kitchen: Kitchen) -> List<Text> {
+  find(kitchen).map(collision => {
+    target = if collision.target is :cabinet(spot) { code_at(kitchen, spot) } else { "wall" }
+    "{code_at(kitchen, collision.mover)} hits {target}"
+  })
+}
+
+fn code_at(kitchen: Kitchen, spot: Spot) -> Text { kitchen.product(spot)?.code() else "nothing" }
+
+// Two drawer bases meet at a closed corner, each with a filler of so many inches.
+fn drawers_at_corner(left_filler: Int, back_filler: Int, handle: Handle = :bar) -> Kitchen {
+  var kitchen = furnished(
+    Room { shape: :left_l },
+    left: [unit(:drawer_base, 18, 66 - left_filler)],
+    back: [unit(:drawer_base, 24, 24 + back_filler)],
+  )
+  kitchen.style.handle = handle
+  kitchen
+}
+
+test "a drawer has to clear the other wall's fronts and handles" {
+  // A front is ¾ inch thick, and a bar pull stands 1½ beyond it.
+  expect described(drawers_at_corner(2, 2)) == ["DB18 hits DB24", "DB24 hits DB18"]
+  expect described(drawers_at_corner(3, 2)) == ["DB24 hits DB18"]
+  expect described(drawers_at_corner(2, 3)) == ["DB18 hits DB24"]
+  expect described(drawers_at_corner(3, 3)) == []
+  expect described(drawers_at_corner(2, 2, handle: :knob)) == []
+}
+
+test "a 3 inch filler isn't enough to get a dishwasher past an oven's handle" {
+  kitchen = furnished(Room { shape: :right_l }, back: [unit(:dishwasher, 24, 93)], right: [
+    unit(:range, 30, 27),
+  ])
+  expect described(kitchen) == ["DW24 hits RG30"]
+}
+
+test "a door hits the wall that it's hinged against, unless the run's end is open" {
+  hinged_left = [unit(:wall, 18, 0)]
+  expect described(furnished(Room { shape: :one_wall }, back: hinged_left)) == ["W1830L hits wall"]
+  open_ended = Room { shape: :one_wall, back: Wall { length: 800, open_ends: [:left] } }
+  expect described(furnished(open_ended, back: hinged_left)) == []
+  expect described(furnished(open_ended, back: [unit(:wall, 18, 82, hinge: :right)]))
+    == ["W1830R hits wall"]
+}
+
+test "a wall cabinet's door hits the side of a pantry" {
+  kitchen = furnished(Room { shape: :one_wall }, back: [unit(:pantry, 18, 20), unit(:wall, 12, 38)])
+  expect described(kitchen) == ["W1230L hits U1884L"]
+}
+
+test "a dishwasher's door reaches across a narrow aisle" {
+  (width, expected) = each((78, "DW24 hits B24"), (82, ""))
+  room = Room { shape: :galley, back: Wall { length: width * inch } }
+  kitchen = furnished(room, left: [unit(:dishwasher, 24, 20)], right: [unit(:door_base, 24, 64)])
+  expect described(kitchen).join(", ") == expected
+}
+
+test "a corner cabinet's handle is in the way too" {
+  room = Room { shape: :left_l, left_corner: Corners { base: :blind } }
+  expect described(furnished(room, left: [unit(:drawer_base, 18, 65)])) == ["DB18 hits BBC45L"]
+}

@@ -1,0 +1,38 @@
+import ./catalog { Tier }
+import ./kitchen { Slot }
+import ./room { Corners, Wall }
+import ./samples { doorway, furnished, unit, window }
+
+fn first_on_back(tier: Tier) -> Spot { :in_row(Slot { side: :back, tier, index: 0 }) }
+
+test "the samples have nothing to warn of" {
+  expect find(each(samples.family_u(), samples.apartment_l(), samples.narrow_galley())) == []
+}
+
+test "a base cabinet fits under a window, but a pantry doesn't" {
+  room = Room { shape: :one_wall, back: Wall { length: 800, openings: [window(30, 30)] } }
+  expect find(furnished(room, back: [unit(:door_base, 18, 30), unit(:wall, 18, 12)])) == []
+  expect find(furnished(room, back: [unit(:pantry, 18, 13)]))
+    == [:covers(first_on_back(:base), :window)]
+}
+
+test "a blind corner cabinet can cover a doorway in the other wall" {
+  left = Wall { length: 100 * inch, openings: [doorway(50, 36)] }
+  room = Room { shape: :left_l, left, left_corner: Corners { base: :blind } }
+  expect find(furnished(room)) == [:covers(:in_corner(:left, :base), :doorway)]
+}
+
+test "only a short cabinet fits over a refrigerator" {
+  room = Room { shape: :one_wall }
+  expect find(furnished(room, back: [unit(:fridge, 36, 10), unit(:over_fridge, 36, 10)])) == []
+  expect find(furnished(room, back: [unit(:fridge, 36, 10), unit(:wall, 36, 45)]))
+    == [:overlaps(first_on_back(:base), first_on_back(:upper))]
+}
+
+test "the drain has to be well inside the sink base" {
+  (at, count) = each((22, 1), (23, 0), (47, 0), (48, 1))
+  room = Room { shape: :left_l, left: Wall { length: 120 * inch, plumbing: 50 * inch } }
+  expect find(furnished(room, left: [unit(:sink_base, 30, at)])).size == count
+  expect find(furnished(room, back: [unit(:sink_base, 30, 35)]))
+    == [:off_plumbing(first_on_back(:base))]
+}

@@ -15,6 +15,10 @@ pub fn Hand.opposite(self) -> Hand {
   if self == :left { :right } else { :left }
 }
 
+pub fn Hand.sign(self) -> Int {
+  if self == :left { -1 } else { 1 }
+}
+
 pub table Group | label: Str {
   base          | "Base cabinets"
   appliance     | "Appliances"
@@ -65,6 +69,13 @@ pub table heights_of(kind: Kind) -> (Int, Int) {
   else         => (kind.tier.bottom, kind.tier.top)
 }
 
+// Returns the appliance that this is made to hang over.
+pub table kind_below(kind: Kind) -> Kind? {
+  :hood        => :range
+  :over_fridge => :fridge
+  else         => none
+}
+
 pub fn Kind.has_countertop(self) -> Bool {
   @tier == :base and self is not :range | :fridge | :pantry
 }
@@ -84,6 +95,11 @@ pub Product is Json
 
 pub fn Kind.product(self, size: Int, hinge: Hand = :left) -> Product {
   Product { kind: self, width: size * inch, hinge }
+}
+
+pub fn Product.narrower(self, sizes_down: Int) -> Product? {
+  widths = @kind.widths().filter(width => width < @width)
+  Product { ..self, width: try widths.get(widths.size - sizes_down) }
 }
 
 // Wider cabinets have a pair of doors, and so no hinge to choose.

@@ -63,6 +63,13 @@ pub fn Kitchen.with_row(take self, side: Side, tier: Tier, row: Row) -> Kitchen 
   Kitchen { room: @room, rows, style: @style }
 }
 
+// Returns none if the slot is empty, or if its row hasn't room for the new unit.
+pub fn Kitchen.replacing(take self, slot: Slot, unit: Unit) -> Kitchen? {
+  if @unit(slot) is none { return none }
+  changed = try @row(slot.side, slot.tier).replacing(slot.index, unit)
+  @with_row(slot.side, slot.tier, changed)
+}
+
 // Cabinets slide to suit the new measurements, and those that no longer fit are left out.
 pub fn Kitchen.with_room(self, room: Room) -> Kitchen {
   rows = List.filled_by(row_count, i => @rows[i].refitted(bounds_of_row(room, i)))

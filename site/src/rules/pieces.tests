@@ -17,7 +17,7 @@ fn footprints_of(code: Str) -> List<Text> {
 test "each wall's units stand against it" {
   expect footprints_of("REF36") == ["x 0-29, y 57-93"]
   expect footprints_of("SB33") == ["x 51-84, y 0-24"]
-  expect footprints_of("RG30") == ["x 127-152, y 45-75"]
+  expect footprints_of("RG30") == ["x 127-152, y 47-77"]
 }
 
 test "a lazy Susan turns the corner, under one number" {

@@ -57,8 +57,8 @@ pub fn family_u() -> Kitchen {
       unit(:wall, 21, 24), unit(:glass_wall, 36, 92),
     ],
     right: [
-      unit(:drawer_base, 21, 24), unit(:range, 30, 45), unit(:door_base, 24, 75),
-      unit(:wall, 21, 24), unit(:hood, 30, 47), unit(:wall, 24, 77),
+      unit(:drawer_base, 21, 26), unit(:range, 30, 47), unit(:door_base, 24, 77),
+      unit(:wall, 21, 26), unit(:hood, 30, 47), unit(:wall, 27, 77),
     ],
   )
 }

@@ -43,7 +43,12 @@ test "the upper row makes way for windows and tall units, and the base row doesn
     == "corner 24, W2130L, open 3, Window 40, open 4, WG3630, corner 24"
   expect described(kitchen, :left, :upper)
     == "open 2, Pantry 18, WR3612, filler 3, W3030, corner 24"
-  expect described(kitchen, :right, :upper) == "corner 24, W2130L, open 2, HD30, W2430, filler 3"
+  expect described(kitchen, :right, :upper) == "corner 24, filler 2, W2130L, HD30, W2730"
+}
+
+test "a filler can't be fixed to a hood" {
+  kitchen = one_wall(Wall { length: 60 * inch }, [unit(:wall, 21, 0), unit(:hood, 30, 23)])
+  expect described(kitchen, :back, :upper) == "W2130L, open 2, HD30, open 7"
 }
 
 test "the strip between a pantry and a wall is only counted in the base row" {

@@ -1,0 +1,202 @@
+// Searches for the smallest changes that clear a collision.
+import ./catalog { Hand, Product, narrowest }
+import ./collisions { Collision, Target }
+import ./fix { Fix }
+import ./kitchen { Kitchen, Slot, Spot }
+import ./pieces
+import ./room { Side }
+import ./row { Position, Row, Unit }
+import ./spans { Span }
+
+// Fillers are proposed in quarters of an inch.
+const step = 2
+
+// A wider filler or a narrower cabinet opens up a `gap`, which is on the wall of `slot`.
+pub type Remedy =
+  | wider_filler(slot: Slot, gap: Span)
+  | narrower_cabinet(slot: Slot, gap: Span)
+  | other_hinge(slot: Slot)
+
+pub data Proposal { remedy: Remedy, fix: Fix }
+
+// Returns the best remedy of each kind that works.
+pub fn find(kitchen: Kitchen, collision: Collision) -> List<Proposal> {
+  claim every proposal in result {
+    proposal.fix.collision == collision and proposal.fix.before == kitchen
+  }
+
+  ways = retreats(kitchen, collision)
+  best = [
+    ways.filter_map(way => widen_filler(kitchen, collision, way)).min_by(it => it.cost),
+    ways.filter_map(way => narrow_cabinet(kitchen, collision, way)).min_by(it => it.cost),
+    swap_hinge(kitchen, collision),
+  ]
+  var found = List<Proposal>()
+  for candidate in best {
+    idea = candidate else continue
+    found.push(Proposal {
+      remedy: idea.remedy,
+      fix: Fix.checked(collision, kitchen, idea.after) else continue,
+    })
+  }
+
+  found
+}
+
+// `cost` is how much wall the change gives up.
+type Idea { remedy: Remedy, after: Kitchen, cost: Int = 0 }
+
+// A way for one party to get clear of the other. The unit at `slot` backs `away`, and pushes
+// whatever is behind it.
+type Retreat { slot: Slot, away: Hand }
+
+fn retreats(kitchen: Kitchen, collision: Collision) -> List<Retreat> {
+  var found = [retreat(kitchen, collision.mover, collision.target)].filter_map(it => it)
+  if collision.target is :cabinet(spot)
+      and retreat(kitchen, spot, :cabinet(collision.mover)) is some(way) {
+    found.push(way)
+  }
+
+  found
+}
+
+fn retreat(kitchen: Kitchen, party: Spot, other: Target) -> Retreat? {
+  :in_row(slot) = party else return none
+  unit = try kitchen.unit(slot)
+  away: Hand = if is_to_the_left(kitchen, other, slot.side, unit) { :right } else { :left }
+  if other is :cabinet(:in_row(neighbor)) and neighbor.side == slot.side {
+    return Retreat { slot, away }
+  }
+
+  // A filler belongs in the corner, and not in the middle of a run.
+  index = end_of_run(kitchen.row(slot.side, slot.tier), slot.index, away.opposite())
+  Retreat { slot: Slot { ..slot, index }, away }
+}
+
+fn is_to_the_left(kitchen: Kitchen, other: Target, side: Side, unit: Unit) -> Bool {
+  :cabinet(spot) = other else return unit.middle() < kitchen.room.wall(side).length / 2
+  pieces.of(kitchen).any(
+    piece => piece.spot == spot
+      and piece.body.in_room(kitchen.room, piece.side).on_wall(kitchen.room, side).x.middle()
+        < unit.middle()
+  )
+}
+
+// Follows units that touch, and stops short of a sink.
+fn end_of_run(row: Row, start: Size, toward: Hand) -> Size {
+  var index = start
+  while row.units.get(index + toward.sign()) is some(next) {
+    is_touching = next.end() == row.units[index].at or next.at == row.units[index].end()
+    if not is_touching or next.product.kind == :sink_base { break }
+    index += toward.sign()
+  }
+
+  index
+}
+
+fn widen_filler(kitchen: Kitchen, collision: Collision, way: Retreat) -> Idea? {
+  (after, cost) = try back_off(kitchen, kitchen, collision, way, step)
+  Idea { remedy: :wider_filler(way.slot, try gap_left_by(after, way)), after, cost }
+}
+
+// Tries one size down before two, and the nearest cabinet before those behind it.
+fn narrow_cabinet(kitchen: Kitchen, collision: Collision, way: Retreat) -> Idea? {
+  for sizes_down in 1..=2 {
+    for slot in cabinets_behind(kitchen, way) {
+      unit = try kitchen.unit(slot)
+      product = unit.product.narrower(sizes_down) else continue
+      saved = unit.product.width - product.width
+      at = if way.away == :right { unit.at + saved } else { unit.at }
+      narrowed = try kitchen.replacing(slot, Unit { product, at })
+
+      // Those in front close up behind it, so that all the width that's saved goes to the filler.
+      closing_up = if slot == way.slot { 0 } else { saved }
+      (after, _) = back_off(kitchen, narrowed, collision, way, closing_up) else continue
+      return Idea {
+        remedy: :narrower_cabinet(slot, try gap_left_by(after, way)),
+        after,
+        cost: saved,
+      }
+    }
+  }
+
+  none
+}
+
+// Width that's saved beyond the sink is no use, since the sink can't move to pass it on.
+fn cabinets_behind(kitchen: Kitchen, way: Retreat) -> List<Slot> {
+  row = kitchen.row(way.slot.side, way.slot.tier)
+  var found = List<Slot>(), index: Int = way.slot.index
+  while row.units.get(index) is some(unit) and unit.product.kind != :sink_base {
+    if unit.product.kind.group != :appliance { found.push(Slot { ..way.slot, index }) }
+    index += way.away.sign()
+  }
+
+  found
+}
+
+fn swap_hinge(kitchen: Kitchen, collision: Collision) -> Idea? {
+  :in_row(slot) = collision.mover else return none
+  unit = try kitchen.unit(slot)
+  if not unit.product.has_one_door() { return none }
+  product = Product { ..unit.product, hinge: unit.product.hinge.opposite() }
+  Idea {
+    remedy: :other_hinge(slot),
+    after: try kitchen.replacing(slot, Unit { product, at: unit.at }),
+  }
+}
+
+// Slides a unit of `start` by the least distance that clears the collision, and returns that too.
+// If that's a near miss, it goes a step further where it can, since no wall is quite square.
+fn back_off(
+  before: Kitchen,
+  start: Kitchen,
+  collision: Collision,
+  way: Retreat,
+  least: Int,
+) -> (Kitchen, Int)? {
+  var enough = least
+  while collision.happens_in(try slid(start, way, enough)) {
+    enough += step
+    if enough >= narrowest { return none }
+  }
+
+  for distance in [if enough > least { enough + step } else { enough }, enough] {
+    moved = slid(start, way, distance) else continue
+    for after in [with_uppers_following(before, moved, way.slot.side), moved] {
+      if Fix.checked(collision, before, after) is not none { return (after, distance) }
+    }
+  }
+
+  none
+}
+
+// Returns none if the row is too full for the unit to go that far.
+fn slid(kitchen: Kitchen, way: Retreat, distance: Int) -> Kitchen? {
+  unit = try kitchen.unit(way.slot)
+  moved = Unit { ..unit, at: try Position.of(unit.at + distance * way.away.sign()) }
+  after = try kitchen.replacing(way.slot, moved)
+  if after.unit(way.slot) == moved { after } else { none }
+}
+
+// A hood stays over its range, and a short cabinet over its refrigerator.
+fn with_uppers_following(before: Kitchen, take after: Kitchen, side: Side) -> Kitchen {
+  for index, upper in before.row(side, :upper).units {
+    below = before.row(side, :base).units.find_where(
+      unit => unit.product.kind == catalog.kind_below(upper.product.kind)
+        and unit.middle() == upper.middle()
+    ) else continue
+    at = Position.of(after.row(side, :base).units[below].middle() - upper.product.width / 2)
+      else continue
+    after = after.replacing(Slot { side, tier: :upper, index }, Unit { ..upper, at }) else continue
+  }
+
+  after
+}
+
+fn gap_left_by(after: Kitchen, way: Retreat) -> Span? {
+  all = spans.along(after, way.slot.side, way.slot.tier)
+  position = try all.find_where(span => span.content is :unit(index, _) and index == way.slot.index)
+  gap = try all.get(position - way.away.sign())
+  if gap.content is :filler | :open { gap } else { none }
+}

@@ -1,0 +1,88 @@
+import ./inches { figure, inch }
+import ./room { Room, Wall }
+import ./samples { furnished, unit }
+
+fn described(proposal: Proposal) -> Text {
+  after = proposal.fix.after
+  match proposal.remedy {
+    :wider_filler(slot, gap) => "{figure(gap.width())} beside {code_at(after, slot)}"
+    :narrower_cabinet(slot, gap) => "{code_at(after, slot)} and {figure(gap.width())}"
+    :other_hinge(slot) => code_at(after, slot)
+  }
+}
+
+fn code_at(kitchen: Kitchen, slot: Slot) -> Text {
+  kitchen.unit(slot)?.product.code() else "nothing"
+}
+
+fn remedies(kitchen: Kitchen) -> List<Text> {
+  collisions.find(kitchen).map(collision => find(kitchen, collision).map(described).join(", or "))
+}
+
+fn one_wall(length: Int, units: [Unit]) -> Kitchen {
+  furnished(Room { shape: :one_wall, back: Wall { length: length * inch } }, back: units)
+}
+
+test "a door that hits a wall has all three remedies" {
+  // The handle needs 1⅜ inches, which rounds up to 1½, and then there's ¼ to spare.
+  expect remedies(one_wall(60, [unit(:door_base, 18, 0)]))
+    == ["1¾ beside B18L, or B15L and 3, or B18R"]
+}
+
+test "a cabinet that's against the sink has to get narrower" {
+  kitchen = one_wall(90, [unit(:door_base, 18, 0), unit(:sink_base, 30, 18)])
+  expect remedies(kitchen) == ["B15L and 3, or B18R"]
+}
+
+test "an appliance borrows its filler from the cabinet behind it" {
+  kitchen =
+    one_wall(90, [unit(:sink_base, 30, 3), unit(:drawer_base, 21, 33), unit(:fridge, 36, 54)])
+  expect remedies(kitchen) == ["DB18 and 3"]
+  after = find(kitchen, collisions.find(kitchen)[0])[0].fix.after
+  expect after.row(:back, :base).units
+    == [unit(:sink_base, 30, 3), unit(:drawer_base, 18, 33), unit(:fridge, 36, 51)]
+}
+
+test "the cabinet over a refrigerator moves with it" {
+  kitchen = one_wall(90, [unit(:fridge, 36, 0), unit(:over_fridge, 36, 0)])
+  fix = find(kitchen, collisions.find(kitchen)[0])[0].fix
+  expect fix.after.row(:back, :upper).units[0].at == 22
+  expect fix.others_cleared() == 1
+}
+
+test "there's no remedy if only moving the sink would do" {
+  expect remedies(one_wall(60, [unit(:sink_base, 30, 0)])) == [""]
+}
+
+test "each sample can be cleared by taking the first proposal again and again" {
+  var kitchen = each(samples.family_u(), samples.apartment_l())
+  expect not collisions.find(kitchen).is_empty()
+  while collisions.find(kitchen).first() is some(collision) {
+    expect remedies(kitchen).all(text => not text.is_empty())
+    kitchen = find(kitchen, collision)[0].fix.after
+  }
+}
+
+type Inches = Int where 0 <= it <= 120
+
+test "no proposal moves a sink or leaves its collision" (
+  drops: List<(Side, catalog.Kind, Inches)>,
+) {
+  room = Room { shape: :u, back: Wall { length: 120 * inch } }
+  var kitchen = furnished(room, back: [unit(:drawer_base, 21, 24), unit(:sink_base, 30, 45)])
+  for (side, kind, at) in drops[..min(drops.size, 5)] {
+    row = kitchen.row(side, kind.tier)
+    (next, _) = row.adding(unit(kind, kind.usual, at), row.bounds) else continue
+    kitchen = kitchen.with_row(side, kind.tier, next)
+  }
+
+  collision = collisions.find(kitchen).last() else return
+  for proposal in find(kitchen, collision) {
+    expect not collision.happens_in(proposal.fix.after)
+    expect sinks(proposal.fix.after) == sinks(kitchen)
+  }
+}
+
+fn sinks(kitchen: Kitchen) -> List<pieces.Piece> {
+  pieces.of(kitchen).filter(it => it.product.kind == :sink_base)
+}

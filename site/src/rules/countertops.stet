@@ -1,0 +1,66 @@
+// The straight lengths of countertop. At a corner, the back wall's length runs through to the side
+// wall, and the side wall's stops at its front edge, so that the corner is only bought once.
+import ./catalog { Hand, counter_depth }
+import ./kitchen { Kitchen }
+import ./room { Side }
+import ./space { Extent }
+import ./spans { Span }
+
+pub data Countertop { side: Side, x: Extent, sinks: Size }
+
+pub fn of(kitchen: Kitchen) -> List<Countertop> {
+  var found = kitchen.room.shape.sides.flat_map(side => along(kitchen, side))
+  for edit top in found {
+    if top.side == :left and is_covered_from_back(kitchen, :left) {
+      top.x.to = min(top.x.to, kitchen.room.left.length - counter_depth)
+    } else if top.side == :right and is_covered_from_back(kitchen, :right) {
+      top.x.from = max(top.x.from, counter_depth)
+    }
+  }
+
+  found.filter(top => top.x.size() > 0)
+}
+
+fn is_covered_from_back(kitchen: Kitchen, corner: Hand) -> Bool {
+  room.has_corner(kitchen.room.shape, corner)
+    and along(kitchen, :back).any(top => if corner == :left {
+      top.x.from == 0
+    } else {
+      top.x.to == kitchen.room.back.length
+    })
+}
+
+fn along(kitchen: Kitchen, side: Side) -> List<Countertop> {
+  covered_runs(spans.along(kitchen, side, :base))
+    .filter(run => needs_top(kitchen, run))
+    .map(run => Countertop {
+      side,
+      x: Extent(run[0].from, run[run.size - 1].to),
+      sinks: run.count(span => span.content is :unit(_, product) and product.kind == :sink_base),
+    })
+}
+
+// Splits a row at each range, tall unit and open gap.
+fn covered_runs(row: [Span]) -> List<List<Span>> {
+  var runs: List<List<Span>> = [[]]
+  for span in row {
+    is_covered = match span.content {
+      :unit(_, product) => product.kind.has_countertop()
+      :corner(_) | :filler => true
+      :open | :blocked(_) => false
+    }
+
+    if is_covered { runs[runs.size - 1].push(span) } else { runs.push([]) }
+  }
+
+  runs
+}
+
+// A filler by itself gets no top, and nor does a closed corner that nothing has been joined to.
+fn needs_top(kitchen: Kitchen, run: [Span]) -> Bool {
+  run.any(span => match span.content {
+    :unit(_, _) => true
+    :corner(hand) => run.size > 1 or kitchen.room.corner_product(hand, :base) is not none
+    else => false
+  })
+}

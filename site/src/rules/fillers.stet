@@ -1,0 +1,52 @@
+// The strips to cut, and the stock that each is cut from.
+import ./catalog { Tier, heights_of }
+import ./fronts { toe_kick }
+import ./inches { inch }
+import ./kitchen { Kitchen }
+import ./room { Side }
+import ./space { Extent }
+import ./spans { Span }
+
+// `x` is along the wall, and `z` is up it.
+pub data Filler { side: Side, tier: Tier, x: Extent, z: Extent }
+
+pub fn Filler.stock_width(self) -> Int {
+  claim if @x.size() < catalog.narrowest { result >= @x.size() }
+
+  if @x.size() <= 3 * inch {
+    3 * inch
+  } else if @x.size() <= 6 * inch {
+    6 * inch
+  } else {
+    12 * inch
+  }
+}
+
+pub fn of(kitchen: Kitchen) -> List<Filler> {
+  Tier.all.flat_map(tier => kitchen.room.shape.sides.flat_map(side => in_row(kitchen, side, tier)))
+}
+
+fn in_row(kitchen: Kitchen, side: Side, tier: Tier) -> List<Filler> {
+  all = spans.along(kitchen, side, tier)
+  var found = List<Filler>()
+  for index, span in all {
+    if span.content != :filler { continue }
+    z = height_between([all.get(index - 1), all.get(index + 1)].filter_map(it => it), tier)
+    found.push(Filler { side, tier, x: Extent(span.from, span.to), z })
+  }
+
+  found
+}
+
+// A filler is as tall as the shorter of its neighbors, and stops above the toe kick.
+fn height_between(neighbors: [Span], tier: Tier) -> Extent {
+  heights = neighbors.map(span => if span.content is :unit(_, product) {
+    heights_of(product.kind)
+  } else {
+    (tier.bottom, tier.top)
+  })
+
+  bottom = heights.map(it => it.0).max() else panic("a filler is fixed to something")
+  top = heights.map(it => it.1).min() else panic("a filler is fixed to something")
+  Extent(max(bottom, toe_kick), top)
+}

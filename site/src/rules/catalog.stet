@@ -111,12 +111,14 @@ pub fn Product.has_one_door(self) -> Bool {
   }
 }
 
+// Whether it comes in a left and a right version.
+pub fn Product.is_handed(self) -> Bool { @has_one_door() or @kind is :base_blind | :wall_blind }
+
 // Returns the name that a dealer knows it by, such as B18L or W3030. It tells apart any two
 // products that differ. A blind corner's letter is the side that's hidden in the corner.
 pub fn Product.code(self) -> Text {
   (bottom, top) = heights_of(@kind)
   height = if @kind.group is :wall | :tall { inches.figure(top - bottom) } else { "" }
-  is_handed = @has_one_door() or @kind is :base_blind | :wall_blind
-  hand = if not is_handed { "" } else if @hinge == :left { "L" } else { "R" }
+  hand = if not @is_handed() { "" } else if @hinge == :left { "L" } else { "R" }
   "{@kind.prefix}{inches.figure(@width)}{height}{hand}"
 }

@@ -64,7 +64,7 @@ pub fn Kitchen.with_row(take self, side: Side, tier: Tier, row: Row) -> Kitchen 
 }
 
 // Returns none if the slot is empty, or if its row hasn't room for the new unit.
-pub fn Kitchen.replacing(take self, slot: Slot, unit: Unit) -> Kitchen? {
+pub fn Kitchen.replacing(self, slot: Slot, unit: Unit) -> Kitchen? {
   if @unit(slot) is none { return none }
   changed = try @row(slot.side, slot.tier).replacing(slot.index, unit)
   @with_row(slot.side, slot.tier, changed)

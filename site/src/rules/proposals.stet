@@ -188,7 +188,9 @@ fn with_uppers_following(before: Kitchen, take after: Kitchen, side: Side) -> Ki
     ) else continue
     at = Position.of(after.row(side, :base).units[below].middle() - upper.product.width / 2)
       else continue
-    after = after.replacing(Slot { side, tier: :upper, index }, Unit { ..upper, at }) else continue
+    if after.replacing(Slot { side, tier: :upper, index }, Unit { ..upper, at }) is some(moved) {
+      after = moved
+    }
   }
 
   after

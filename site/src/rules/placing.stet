@@ -1,0 +1,116 @@
+// Decides where a cabinet lands when it's dropped, or added without saying where.
+import ./catalog { Kind, Product, Tier }
+import ./inches { inch }
+import ./kitchen { Kitchen, Slot }
+import ./obstacles
+import ./room { Side }
+import ./row { Position, Stretch, Unit }
+import ./spans
+
+const snap_distance = inch + 4
+const grid = 4
+
+// The kitchen with a unit added or moved, and where that unit now is.
+pub data Landing { kitchen: Kitchen, slot: Slot }
+
+// Drops a product with its middle near a point on a wall. It pushes its neighbors along, but not
+// past a window or a doorway that it couldn't pass itself. Returns none if there's no room.
+pub fn drop(kitchen: Kitchen, product: Product, side: Side, middle: Int) -> Landing? {
+  tier = product.kind.tier
+  unit = Unit { product, at: snapped(kitchen, product, side, middle - product.width / 2) }
+  (changed, index) =
+    try kitchen.row(side, tier).adding(unit, stretch_at(kitchen, product.kind, side, middle))
+  Landing { kitchen: kitchen.with_row(side, tier, changed), slot: Slot { side, tier, index } }
+}
+
+pub fn move(kitchen: Kitchen, slot: Slot, side: Side, middle: Int) -> Landing? {
+  drop(try remove(kitchen, slot), (try kitchen.unit(slot)).product, side, middle)
+}
+
+pub fn remove(kitchen: Kitchen, slot: Slot) -> Kitchen? {
+  if kitchen.unit(slot) is none { return none }
+  kitchen.with_row(slot.side, slot.tier, kitchen.row(slot.side, slot.tier).without(slot.index))
+}
+
+// Returns none if there's no neighbor on that side.
+pub fn swap(kitchen: Kitchen, slot: Slot, toward: catalog.Hand) -> Landing? {
+  index = try Size.of(slot.index + toward.sign())
+  changed = try kitchen.row(slot.side, slot.tier).swapping(min(index, slot.index))
+  Landing { kitchen: kitchen.with_row(slot.side, slot.tier, changed), slot: Slot { ..slot, index } }
+}
+
+// Finds a place on one of these walls: where the product belongs if it has such a place, or else
+// the first gap that it fits, or else anywhere that it can push its way into.
+pub fn add(kitchen: Kitchen, product: Product, sides: [Side]) -> Landing? {
+  var wishes = List<(Int, Side, Int)>()
+  for side in sides {
+    for middle in homes(kitchen, product.kind, side) { wishes.push((0, side, middle)) }
+    for (middle, fits) in gaps(kitchen, product, side) {
+      wishes.push((if fits { 1 } else { 2 }, side, middle))
+    }
+  }
+
+  for (_, side, middle) in wishes.sorted_by(((rank, _, _)) => rank) {
+    if drop(kitchen, product, side, middle) is some(landing) { return landing }
+  }
+
+  none
+}
+
+// A sink belongs over the plumbing, and a hood over a range, unless one is there already.
+fn homes(kitchen: Kitchen, kind: Kind, side: Side) -> List<Int> {
+  var middles = kitchen.row(side, :base).units
+    .filter(unit => unit.product.kind == catalog.kind_below(kind))
+    .map(unit => unit.middle())
+  if kind == :sink_base and kitchen.room.wall(side).plumbing is some(drain) { middles.push(drain) }
+  units = kitchen.row(side, kind.tier).units
+  middles.filter(
+    middle => not units.any(unit => unit.product.kind == kind and unit.at <= middle <= unit.end())
+  )
+}
+
+// Returns where the product's middle would go in each gap, and whether it fits there. A run grows
+// out from its corner, which on the left wall is at the right end.
+fn gaps(kitchen: Kitchen, product: Product, side: Side) -> List<(Int, Bool)> {
+  found = spans.along(kitchen, side, product.kind.tier)
+    .filter(span => span.content is :open | :filler)
+    .map(span => {
+      half = min(product.width, span.width()) / 2
+      (if side == :left { span.to - half } else { span.from + half }, span.width() >= product.width)
+    })
+
+  if side == :left { found.reversed() } else { found }
+}
+
+// Returns the part of the wall round a point that's clear of anything that this kind can't cover.
+fn stretch_at(kitchen: Kitchen, kind: Kind, side: Side, point: Int) -> Stretch {
+  var from = 0, to: Int = kitchen.room.wall(side).length
+  for obstacle in obstacles.in_row(kitchen, side, kind.tier) {
+    if not obstacle.blocks(kind) { continue }
+    if (obstacle.from + obstacle.to) / 2 <= point {
+      from = max(from, obstacle.to)
+    } else {
+      to = min(to, obstacle.from)
+    }
+  }
+
+  Stretch { from: min(from, to), to }
+}
+
+// A unit is drawn to its home first, then to any edge in either row, and otherwise to a half inch.
+fn snapped(kitchen: Kitchen, product: Product, side: Side, at: Int) -> Position {
+  bounds = kitchen.row(side, product.kind.tier).bounds
+  edges = Tier.all.flat_map(tier => kitchen.row(side, tier).units
+    .flat_map(unit => [Int(unit.at), unit.end()]))
+  aligned = (edges + [bounds.from, bounds.to]).flat_map(edge => [edge, edge - product.width])
+  at_home = homes(kitchen, product.kind, side).map(middle => middle - product.width / 2)
+  best =
+    nearest(at_home, at) else nearest(aligned, at) else ((at + grid / 2).floor_div(grid) * grid)
+  best.clamp(bounds.from, bounds.to)
+}
+
+fn nearest(choices: [Int], at: Int) -> Int? {
+  choices
+    .filter(choice => (choice - at).abs() <= snap_distance)
+    .min_by(choice => (choice - at).abs())
+}

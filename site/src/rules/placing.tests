@@ -1,0 +1,74 @@
+import ./inches { figure }
+import ./room { Room, Wall }
+import ./samples { doorway, furnished, unit, window }
+
+fn described(landing: Landing?) -> Text {
+  Landing { kitchen, slot } = landing else return "no room"
+  units =
+    kitchen.row(slot.side, slot.tier).units.map(it => "{it.product.code()} at {figure(it.at)}")
+  "{slot.side.name}: {units.join(", ")}"
+}
+
+fn with_window(units: [Unit]) -> Kitchen {
+  back = Wall {
+    length: 150 * inch,
+    openings: [window(40, 30), doorway(120, 30)],
+    plumbing: 55 * inch,
+  }
+
+  furnished(Room { shape: :one_wall, back }, back: units)
+}
+
+fn dropped(units: [Unit], kind: Kind, size: Int, middle: Int) -> Text {
+  described(drop(with_window(units), kind.product(size), :back, middle * inch))
+}
+
+test "a cabinet snaps to its neighbor, and a sink to the plumbing" {
+  expect dropped([unit(:range, 30, 0)], :door_base, 24, 43) == "back: RG30 at 0, B24 at 30"
+  expect dropped([unit(:range, 30, 0)], :door_base, 24, 44) == "back: RG30 at 0, B24 at 32"
+  expect dropped([], :sink_base, 36, 56) == "back: SB36 at 37"
+}
+
+test "a wall cabinet stops at the window, and a base cabinet at the doorway" {
+  expect dropped([unit(:wall, 18, 10)], :wall, 18, 50) == "back: W1830L at 4, W1830L at 22"
+  expect dropped([unit(:wall, 18, 10)], :wall, 24, 50) == "no room"
+  expect dropped([], :door_base, 24, 130) == "back: B24 at 96"
+}
+
+test "a moved cabinet pushes its neighbor until it passes that one's middle" {
+  kitchen = with_window([unit(:door_base, 24, 0), unit(:range, 30, 30)])
+  slot = Slot { side: :back, tier: :base, index: 0 }
+  expect described(move(kitchen, slot, :back, 32 * inch)) == "back: B24 at 20, RG30 at 44"
+  expect described(move(kitchen, slot, :back, 52 * inch)) == "back: RG30 at 10, B24 at 40"
+}
+
+test "a sink, a hood and a short cabinet go where they belong" {
+  kitchen = with_window([unit(:fridge, 36, 2), unit(:range, 30, 80)])
+  expect described(add(kitchen, Kind.sink_base.product(30), [:back]))
+    == "back: REF36 at 2, SB30 at 40, RG30 at 80"
+  expect described(add(kitchen, Kind.hood.product(36), [:back])) == "back: HD36 at 77"
+  expect described(add(kitchen, Kind.over_fridge.product(36), [:back])) == "back: WR3612 at 2"
+}
+
+test "an added cabinet takes a gap on another wall before it pushes" {
+  kitchen = furnished(Room { shape: :left_l, back: Wall { length: 80 * inch } }, back: [
+    unit(:range, 30, 37),
+  ])
+  product = Kind.door_base.product(24)
+  expect described(add(kitchen, product, [:back, :left])) == "left: B24 at 60"
+  expect described(add(kitchen, product, [:back])) == "back: B24 at 24, RG30 at 48"
+}
+
+test "a move never loses or repeats a cabinet" (moves: List<(u8, Side, Position)>) {
+  var kitchen = furnished(
+    Room { shape: :u },
+    back: samples.family_u().row(:back, :upper).units
+      + [unit(:range, 30, 30), unit(:pantry, 18, 70)],
+  )
+  codes = kitchen.placed().map(it => it.product.code()).sorted()
+  for (pick, side, middle) in moves {
+    :in_row(slot) = kitchen.placed()[Int(pick) % codes.size].spot else continue
+    kitchen = (move(kitchen, slot, side, middle) else continue).kitchen
+    expect kitchen.placed().map(it => it.product.code()).sorted() == codes
+  }
+}

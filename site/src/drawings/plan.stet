@@ -1,0 +1,99 @@
+// The floor plan. It shows one tier in full, and the other faintly.
+import ../rules/catalog { Hand, Tier, counter_depth }
+import ../rules/collisions { wall_thickness }
+import ../rules/pieces { Piece }
+import ../rules/room { Room, has_corner }
+import ../rules/space { Extent }
+import ../rules/spans
+import ../rules/survey { Survey }
+import ./frame
+import ./plan_piece { FrontFromAbove, Top }
+import ./plan_room { EmptyRoom }
+import ./shapes { Area, Chain, OnWall, Overall }
+
+pub view Plan(survey: Survey, tier: Tier) {
+  room = survey.kitchen.room
+  box = frame.of_plan(room)
+
+  <svg
+    class="drawing plan"
+    role="group"
+    aria-label="Floor plan"
+    viewBox="{box.x} {box.y} {box.width} {box.height}"
+    font-size={box.text_size}
+  >
+    <EmptyRoom room={room}/>
+    for i, top in survey.countertops key i {
+      <OnWall room={room} side={top.side}>
+        <Area class="counter" across={top.x} down={Extent(0, counter_depth)}/>
+      </OnWall>
+    }
+    for layer in Tier.all {
+      <g class="layer-{layer.name}" class.faint={layer != tier}>
+        <Layer survey={survey} tier={layer}/>
+      </g>
+    }
+    for side in room.shape.sides {
+      <OnWall room={room} side={side}>
+        <Chain
+          spans={spans.along(survey.kitchen, side, tier)}
+          y={-wall_thickness - box.text_size * 3 / 2}
+          text_size={box.text_size}
+        />
+        <Overall
+          room={room}
+          side={side}
+          y={-wall_thickness - box.text_size * 13 / 4}
+          text_size={box.text_size}
+        />
+      </OnWall>
+    }
+  </svg>
+}
+
+view Layer(survey: Survey, tier: Tier) {
+  room = survey.kitchen.room
+
+  for hand in Hand.all if has_corner(room.shape, hand) and room.corner(hand, tier) == :closed {
+    (left, depth) = (if hand == :left { 0 } else { room.back.length - tier.depth }, tier.depth)
+    <path
+      class="hidden-line"
+      d="M {left} 0 l {depth} {depth} h {-depth} l {depth} {-depth} v {depth} M {left} 0 v {depth}"
+    />
+  }
+  for i, piece in survey.pieces if piece.tier() == tier key i {
+    <OnWall room={room} side={piece.side}><Top piece={piece}/></OnWall>
+    if piece.is_main() { <Tag room={room} piece={piece}/> }
+  }
+  for i, filler in survey.fillers if filler.tier == tier key i {
+    <OnWall room={room} side={filler.side}>
+      <Area class="filler" across={filler.x} down={Extent(0, tier.depth)}/>
+    </OnWall>
+  }
+  for i, piece in survey.pieces if piece.tier() == tier key i {
+    <OnWall room={room} side={piece.side}>
+      for index, front in piece.fronts key index {
+        <FrontFromAbove
+          front={front}
+          opening={0.0}
+          is_jammed={survey.limit(piece.spot, index) is not none}
+        />
+      }
+    </OnWall>
+  }
+}
+
+// A label stays upright, and shrinks to fit a narrow cabinet.
+view Tag(room: Room, piece: Piece) {
+  body = piece.body.in_room(room, piece.side)
+  code = piece.product.code()
+  size = min(
+    frame.of_plan(room).text_size,
+    min(body.x.size() * 4 / (3 * code.size), body.y.size() * 2 / 5),
+  )
+
+  <g class="tag" transform="translate({body.x.middle()} {body.y.middle()})" font-size={size}>
+    <text class="tag-number" y={-size * 11 / 20}>"{piece.number}"</text>
+    <text class="tag-code" y={size * 11 / 20}>{code}</text>
+  </g>
+}

@@ -1,0 +1,59 @@
+// The marks that the drawings share.
+import ../rules/inches
+import ../rules/room { Room, Side }
+import ../rules/space { Extent }
+import ../rules/spans { Span }
+import ./frame
+
+pub view Area(across: Extent, down: Extent, ...rect) {
+  <rect
+    x={across.from}
+    y={down.from}
+    width={max(0, across.size())}
+    height={max(0, down.size())}
+    ...
+  />
+}
+
+// Draws its children on the plan, in one wall's frame.
+pub view OnWall(room: Room, side: Side, children: view()) {
+  (x, y, degrees) = frame.placement(room, side)
+
+  <g transform="translate({x} {y}) rotate({degrees})">children()</g>
+}
+
+// A chain of dimensions, with one for each span of a row. A figure that's too wide for its span
+// goes on the other side of the line.
+pub view Chain(spans: [Span], y: Int, text_size: Int) {
+  <g class="chain">
+    for i, span in spans key i {
+      figure = inches.figure(span.width())
+      is_tight = span.width() < figure.char_count() * text_size * 3 / 4
+      <g class.of-filler={span.content == :filler}>
+        <Ticks across={Extent(span.from, span.to)} y={y} size={text_size / 4}/>
+        <text
+          x={(span.from + span.to) / 2}
+          y={y + (if is_tight { 1 } else { -1 }) * text_size * 4 / 5}
+        >
+          {figure}
+        </text>
+      </g>
+    }
+  </g>
+}
+
+pub view Overall(room: Room, side: Side, y: Int, text_size: Int) {
+  length = room.wall(side).length
+
+  <g class="overall">
+    <Ticks across={Extent(0, length)} y={y} size={text_size / 4}/>
+    <text x={length / 2} y={y - text_size * 4 / 5}>"{side.label} {inches.show(length)}"</text>
+  </g>
+}
+
+view Ticks(across: Extent, y: Int, size: Int) {
+  <path
+    class="ticks"
+    d="M {across.from} {y - size} v {2 * size} m 0 {-size} H {across.to} m 0 {-size} v {2 * size}"
+  />
+}

@@ -1,0 +1,40 @@
+/* Lines keep their width on the screen, however large the room is. */
+.drawing { display: block; user-select: none; print-color-adjust: exact }
+.drawing * { vector-effect: non-scaling-stroke }
+
+.drawing {
+  text { fill: var(--ink); text-anchor: middle; dominant-baseline: central; pointer-events: none }
+  .line, .ticks { fill: none; stroke: var(--pencil) }
+  .hidden-line { fill: none; stroke: var(--pencil); stroke-dasharray: 4 3; stroke-width: 0.75 }
+  .overall text, .tag-number { font-weight: 700 }
+  .of-filler text { fill: var(--filler-ink); font-weight: 700 }
+  .of-filler .ticks { stroke: var(--filler-ink); stroke-width: 1.5 }
+  .masonry { fill: #45413a; stroke: #45413a }
+  .opening-window { fill: #d9ecf5; stroke: var(--ink) }
+  .opening-doorway { fill: var(--paper); stroke: var(--pencil) }
+  .drain { fill: var(--water); stroke: white; stroke-width: 1.5 }
+  .counter { fill: var(--stone); stroke: var(--pencil) }
+  .filler { fill: var(--filler); stroke: var(--filler-ink); stroke-width: 0.75 }
+  .panel { fill: var(--paint); stroke: var(--ink); stroke-width: 0.75 }
+  .steel .panel { fill: var(--steel) }
+  .tap { fill: none; stroke: #6f777c; stroke-width: 8; stroke-linecap: round; vector-effect: none }
+}
+
+.plan {
+  .floor { fill: #f3ead9 }
+  .grid { stroke: #e6dac3 }
+  .top { fill: color-mix(in srgb, var(--paint) 42%, white); stroke: var(--ink) }
+  .top.tall { fill: color-mix(in srgb, var(--paint) 72%, white) }
+  .top.steel { fill: #e2e5e7 }
+  .basin { fill: #f4f8fa; stroke: #6f777c }
+  .burner { fill: #c3c8cb; stroke: #6f777c }
+  .pull { fill: none; stroke: var(--ink); stroke-width: 4; stroke-linejoin: round; vector-effect: none }
+  .drawer-box { fill: var(--maple); stroke: #a5854c }
+  .sweep { fill: none; stroke: var(--pencil); stroke-width: 0.5; stroke-dasharray: 3 4 }
+  .jammed .sweep { fill: var(--jam); fill-opacity: 0.08; stroke: var(--jam); stroke-width: 1 }
+  .jammed .panel { fill: var(--jam); stroke: var(--jam) }
+
+  .faint :is(.tag, .front, .filler, .hidden-line) { display: none }
+  .layer-base.faint { opacity: 0.25 }
+  .layer-upper.faint .top { fill: none; stroke-opacity: 0.18; stroke-dasharray: 5 4 }
+}

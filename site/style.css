@@ -1,4 +1,5 @@
 @import "stet/look";
+@import "./styles/layout.css";
 @import "./styles/drawings.css";
 
 @palette { color: #2f5d50; gray: warm }

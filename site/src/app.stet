@@ -1,7 +1,8 @@
-import ./drawings/plan { Plan }
-import ./rules/samples
-import ./rules/survey { Survey }
+import ./panels/stage { Stage }
+import ./state/design
 
 view Page() {
-  <main class="light finish-sage"><Plan survey={Survey(samples.family_u())} tier={:base}/></main>
+  <div class="app light finish-{design.kitchen.style.finish.name}">
+    <main class="workspace"><Stage/></main>
+  </div>
 }

@@ -38,3 +38,22 @@
   .layer-base.faint { opacity: 0.25 }
   .layer-upper.faint .top { fill: none; stroke-opacity: 0.18; stroke-dasharray: 5 4 }
 }
+
+.wall-view {
+  .plaster { fill: #f3ede1; stroke: #ddd3c0 }
+  .casing { fill: white; stroke: var(--pencil) }
+  .carcass { fill: color-mix(in srgb, var(--paint) 85%, black); stroke: var(--ink); stroke-width: 0.75 }
+  .appliance { fill: var(--steel); stroke: var(--ink); stroke-width: 0.75 }
+  .toe-kick { fill: color-mix(in srgb, var(--paint) 40%, black) }
+  .cooktop, .inset-oven_glass { fill: #33373b }
+  .inside { fill: var(--maple) }
+  .liner { fill: #eef2f4 }
+  .shelf { fill: #0003 }
+  .inset-painted { fill: #0000000f; stroke: #0004; stroke-width: 0.75 }
+  .inset-glass { fill: #e3f0f2d9; stroke: #0005; stroke-width: 0.75 }
+  .handle { fill: var(--metal); stroke: var(--metal) }
+  .steel .handle { fill: #6f777c; stroke: #6f777c; stroke-width: 2 }
+  .section { fill: #e7e1d4; stroke: var(--pencil) }
+  .jammed .panel { fill: color-mix(in srgb, var(--jam) 45%, white); stroke: var(--jam); stroke-width: 1.5 }
+  text.on-dark { fill: white }
+}

@@ -1,6 +1,6 @@
 // The part of the world that a drawing shows. Drawings are made in eighths of an inch.
 import ../rules/inches { foot, inch }
-import ../rules/room { Room, Side }
+import ../rules/room { Room, Side, ceiling }
 
 // `text_size` grows with the room, so that labels are about the same size on the screen.
 pub data Frame { x: Int, y: Int, width: Int, height: Int, text_size: Int }
@@ -31,5 +31,19 @@ pub fn placement(room: Room, side: Side) -> (Int, Int, Int) {
     :left => (0, room.left.length, -90)
     :back => (0, 0, 0)
     :right => (room.back.length, 0, 90)
+  }
+}
+
+// In a wall's view the floor is at zero, and heights are negative.
+pub fn of_wall(room: Room, side: Side) -> Frame {
+  length = room.wall(side).length
+  text_size = max(11 * foot, length) / 56
+  margin = 5 * inch + text_size
+  Frame {
+    x: -margin,
+    y: -ceiling - 5 * text_size,
+    width: length + 2 * margin,
+    height: ceiling + 9 * text_size,
+    text_size,
   }
 }

@@ -57,3 +57,8 @@ view Ticks(across: Extent, y: Int, size: Int) {
     d="M {across.from} {y - size} v {2 * size} m 0 {-size} H {across.to} m 0 {-size} v {2 * size}"
   />
 }
+
+// Draws a part of a wall from the front. `up` is measured from the floor.
+pub view Upright(across: Extent, up: Extent, ...rect) {
+  <rect x={across.from} y={-up.to} width={max(0, across.size())} height={max(0, up.size())} .../>
+}

@@ -21,6 +21,13 @@ pub type Material = painted | glass | steel | oven_glass
 
 pub data Front { motion: Motion, material: Material, panel: Block, handle: Block? }
 
+// Returns the recessed middle of a panel, or its pane of glass. A shallow drawer has a flat front.
+pub fn Front.inset(self) -> Block? {
+  if @material == :steel or @panel.z.size() <= top_drawer { return none }
+  border = if @material == :oven_glass { 5 * inch } else { 2 * inch + 2 }
+  Block { x: @panel.x.inset(border), y: @panel.y, z: @panel.z.inset(border) }
+}
+
 // The plane that a product's fronts hang on, and what they're made of.
 type Face { depth: Int, thickness: Int, material: Material, handle_reach: Int, handle_length: Int }
 
@@ -129,7 +136,8 @@ fn Face.doors(self, product: Product, x: Extent, z: Extent) -> List<Front> {
 // shelves, so they never come out into the room.
 fn Face.corner_door(self, product: Product, body: Block) -> Front {
   is_blind = product.kind is :base_blind | :wall_blind
-  hidden = if is_blind { @depth + 3 * inch } else { @thickness }
+  width = product.width - @depth - (if is_blind { 3 * inch } else { @thickness })
+  hidden = body.x.size() - width
   x = if product.hinge == :left {
     Extent(body.x.from + hidden, body.x.to)
   } else {

@@ -1,0 +1,138 @@
+// One wall, as you see it from the middle of the room.
+import ../rules/catalog { Hand, Tier, base_height, counter_height }
+import ../rules/collisions { wall_thickness }
+import ../rules/fronts { toe_kick }
+import ../rules/inches { inch }
+import ../rules/pieces { Piece }
+import ../rules/room { Opening, Room, Side, ceiling }
+import ../rules/space { Extent }
+import ../rules/spans
+import ../rules/survey { Survey }
+import ./frame
+import ./shapes { Chain, Overall, Upright }
+import ./wall_piece { Carcass, FrontFace }
+
+pub view WallView(survey: Survey, side: Side) {
+  room = survey.kitchen.room
+  box = frame.of_wall(room, side)
+
+  <svg
+    class="drawing wall-view"
+    role="group"
+    aria-label="{side.label} view"
+    viewBox="{box.x} {box.y} {box.width} {box.height}"
+    font-size={box.text_size}
+  >
+    <BareWall room={room} side={side}/>
+    <Trim survey={survey} side={side}/>
+    for i, piece in survey.pieces if piece.side == side key i { <Carcass piece={piece}/> }
+    for i, piece in survey.pieces if piece.side == side key i {
+      for index, front in piece.fronts key index {
+        <FrontFace front={front} is_jammed={survey.limit(piece.spot, index) is not none}/>
+      }
+    }
+    <Corners room={room} side={side}/>
+    for i, piece in survey.pieces if piece.side == side key i {
+      <Tag piece={piece} text_size={box.text_size}/>
+    }
+    if room.wall(side).plumbing is some(drain) {
+      <circle class="drain" cx={drain} cy={-14 * inch} r="12"/>
+    }
+    <Chain
+      spans={spans.along(survey.kitchen, side, :upper)}
+      y={-ceiling - box.text_size * 3 / 2}
+      text_size={box.text_size}
+    />
+    <Chain
+      spans={spans.along(survey.kitchen, side, :base)}
+      y={box.text_size * 2}
+      text_size={box.text_size}
+    />
+    <Overall
+      room={room}
+      side={side}
+      y={-ceiling - box.text_size * 13 / 4}
+      text_size={box.text_size}
+    />
+  </svg>
+}
+
+view BareWall(room: Room, side: Side) {
+  (wall, height) = (room.wall(side), Extent(0, ceiling))
+
+  <Upright class="plaster" across={Extent(0, wall.length)} up={height}/>
+  for end in Hand.all if room.ends_at_wall(side, end) or room.corner_at(side, end) is not none {
+    from = if end == :left { -wall_thickness } else { wall.length }
+    <Upright class="masonry" across={Extent(from, from + wall_thickness)} up={height}/>
+  }
+  <Upright
+    class="masonry"
+    across={Extent(0, wall.length).inset(-wall_thickness)}
+    up={Extent(-6, 0)}
+  />
+  for i, opening in wall.openings key i { <OpeningFace opening={opening}/> }
+}
+
+view OpeningFace(opening: Opening) {
+  (x, z) = (Extent(opening.at, opening.end()), Extent(opening.sill, opening.top))
+
+  <Upright class="casing" across={x} up={z}/>
+  if opening.kind == :window {
+    <Upright class="opening-window" across={x.inset(20)} up={Extent(z.from + 20, z.middle() - 4)}/>
+    <Upright class="opening-window" across={x.inset(20)} up={Extent(z.middle() + 4, z.to - 20)}/>
+  } else {
+    <Upright class="opening-doorway" across={x.inset(20)} up={Extent(0, z.to - 20)}/>
+  }
+}
+
+view Trim(survey: Survey, side: Side) {
+  for i, filler in survey.fillers if filler.side == side key i {
+    <Upright class="filler" across={filler.x} up={filler.z}/>
+    if filler.tier == :base {
+      <Upright class="toe-kick" across={filler.x} up={Extent(0, toe_kick)}/>
+    }
+  }
+  for i, top in survey.countertops if top.side == side key i {
+    <Upright class="counter" across={top.x} up={Extent(base_height, counter_height)}/>
+  }
+}
+
+// The rows of the walls on each side are seen end on.
+view Corners(room: Room, side: Side) {
+  for end in Hand.all if room.corner_at(side, end) is not none {
+    for tier in Tier.all {
+      from = if end == :left { 0 } else { room.wall(side).length - tier.depth }
+      up = Extent(max(tier.bottom, toe_kick), tier.top)
+      (width, height) = (tier.depth, up.size())
+      if tier == :base {
+        <Upright class="toe-kick" across={Extent(from, from + width)} up={Extent(0, toe_kick)}/>
+      }
+      <Upright class="section" across={Extent(from, from + width)} up={up}/>
+      <path
+        class="hidden-line"
+        d="M {from} {-tier.top} l {width} {height} m {-width} 0 l {width} {-height}"
+      />
+    }
+  }
+}
+
+// A base unit is labeled on its toe kick, and an upper one above it.
+view Tag(piece: Piece, text_size: Int) {
+  label = "{piece.number} · {piece.product.code()}"
+  size = min(min(text_size, toe_kick * 3 / 4), piece.body.x.size() * 3 / (2 * label.char_count()))
+  is_base = piece.tier() == :base
+
+  if piece.product.kind is :range | :fridge {
+    <text class="tag" x={piece.body.x.middle()} y={-toe_kick} font-size={size}>{label}</text>
+  } else {
+    <text
+      class="tag"
+      class.on-dark={is_base}
+      x={piece.body.x.middle()}
+      y={if is_base { -toe_kick / 2 } else { -piece.body.z.to - size }}
+      font-size={size}
+    >
+      {label}
+    </text>
+  }
+}

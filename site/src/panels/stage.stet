@@ -1,0 +1,58 @@
+// The drawing that's being worked on, under a small copy of each of the others.
+import widgets/tabs
+import ../drawings/plan { Plan }
+import ../drawings/wall_view { WallView }
+import ../rules/catalog { Tier }
+import ../rules/survey { Survey }
+import ../state/design
+import ../state/viewing { View }
+
+pub view Stage() {
+  <section class="stage" aria-label="Drawings">
+    <tabs.Tabs
+      id="views"
+      class="views"
+      aria-label="Views"
+      items={viewing.views}
+      selected={viewing.current}
+      on.select={viewing.show(value)}
+    >
+      view label(shown) {
+        <span class="thumbnail" aria-hidden="true">
+          <Drawing shown={shown} survey={design.surveyed}/>
+        </span>
+        {title(shown)}
+      }
+    </tabs.Tabs>
+    <tabs.Panel id="views" class="board">
+      <div class="row board-tools">
+        if viewing.current == :plan { <TierSwitch/> }
+      </div>
+      <div id="drawing"><Drawing shown={viewing.current} survey={design.surveyed}/></div>
+    </tabs.Panel>
+  </section>
+}
+
+fn title(shown: View) -> Text {
+  match shown {
+    :plan => "Plan"
+    :wall(side) => side.label
+  }
+}
+
+view Drawing(shown: View, survey: Survey) {
+  match shown {
+    :plan => <Plan survey={survey} tier={viewing.tier}/>
+    :wall(side) => <WallView survey={survey} side={side}/>
+  }
+}
+
+view TierSwitch() {
+  <div class="segmented" role="group" aria-label="Row to show">
+    for tier in Tier.all {
+      <button aria-pressed={viewing.tier == tier} on.click={viewing.show_tier(tier)}>
+        {tier.label}
+      </button>
+    }
+  </div>
+}

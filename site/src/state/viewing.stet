@@ -1,0 +1,21 @@
+// Which drawing is on the stage.
+import ../rules/catalog { Tier }
+import ../rules/room { Side }
+import ./design
+
+pub type View = plan | wall(Side)
+
+var chosen = View.plan
+
+// This is the row that the plan shows in full.
+pub var tier = Tier.base
+
+pub live views: List<View> =
+  [View.plan] + design.kitchen.room.shape.sides.map(side => View.wall(side))
+
+// The wall that was chosen may have gone with a change of shape.
+pub live current = if @views.has(@chosen) { @chosen } else { View.plan }
+
+pub fn show(view: View) { @chosen = view }
+
+pub fn show_tier(wanted: Tier) { @tier = wanted }

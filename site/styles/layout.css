@@ -1,0 +1,59 @@
+.app { display: flex; flex-direction: column; min-height: 100dvh; background: #eee9df }
+
+.workspace {
+  display: grid;
+  grid-template: "setup stage review" minmax(0, 1fr) / 19.5rem minmax(0, 1fr) 21rem;
+  height: calc(100dvh - 3.5rem);
+}
+
+.stage { grid-area: stage; display: flex; flex-direction: column; gap: 0.625rem; min-width: 0; padding: 0.75rem }
+
+.views {
+  flex: none;
+  gap: 0.5rem;
+  border: 0;
+  box-shadow: none;
+
+  [role="tab"] {
+    display: grid;
+    flex: 1 1 0;
+    grid-template-columns: minmax(0, 1fr);
+    gap: 0;
+    min-width: 0;
+    max-width: 10rem;
+    height: auto;
+    margin: 0;
+    padding: 0.125rem 0.25rem 0.25rem;
+    border: 2px solid transparent;
+    border-radius: var(--radius);
+    background: #f6f2ea;
+    box-shadow: none;
+    font-size: 0.8125rem;
+  }
+
+  [aria-selected="true"] { border-color: var(--primary); background: white }
+}
+
+.thumbnail {
+  pointer-events: none;
+
+  svg { width: 100%; height: 4rem }
+  svg * { stroke-opacity: 0.35 }
+  :is(text, .chain, .overall, .grid, .hidden-line) { display: none }
+}
+
+.board {
+  display: flex;
+  flex: 1;
+  flex-direction: column;
+  gap: 0.5rem;
+  min-height: 0;
+  margin: 0;
+  padding: 0.75rem;
+  border-radius: 12px;
+  background: var(--paper);
+  box-shadow: 0 1px 3px #0002;
+}
+
+#drawing { flex: 1; min-height: 0 }
+#drawing > svg { width: 100%; height: 100% }

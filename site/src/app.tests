@@ -23,3 +23,18 @@ test "a wall's view names and dimensions both of its rows" {
   // These are the three drawers by the corner, and the door by the end wall.
   expect tab.count(css("#drawing .jammed")) == 4
 }
+
+test "each row is shown adding up to its wall" {
+  tab = open_tab("/")
+  expect tab.texts(css(".sum dd")) == [
+    `39 cabinets + 36 appliances + 36 corners + 2 open = 113"`,
+    `66 cabinets + 24 appliances + 60 corners + 2 fillers = 152"`,
+    `45 cabinets + 30 appliances + 24 corners + 5 fillers = 104"`,
+  ]
+  tab.click("Upper row")
+  expect tab.texts(css(".sum dd")) == [
+    `66 cabinets + 24 corners + 3 fillers + 20 open = 113"`,
+    `57 cabinets + 48 corners + 47 open = 152"`,
+    `48 cabinets + 30 appliances + 24 corners + 2 fillers = 104"`,
+  ]
+}

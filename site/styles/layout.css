@@ -57,3 +57,5 @@
 
 #drawing { flex: 1; min-height: 0 }
 #drawing > svg { width: 100%; height: 100% }
+
+.sums { display: grid; grid-template-columns: minmax(0, 1fr); gap: 0.125rem; margin: 0; padding-top: 0.5rem; border-top: 1px solid var(--border) }

@@ -6,6 +6,8 @@ import ../rules/catalog { Tier }
 import ../rules/survey { Survey }
 import ../state/design
 import ../state/viewing { View }
+import ./sums { Sum }
+import ../rules/kitchen
 
 pub view Stage() {
   <section class="stage" aria-label="Drawings">
@@ -29,6 +31,7 @@ pub view Stage() {
         if viewing.current == :plan { <TierSwitch/> }
       </div>
       <div id="drawing"><Drawing shown={viewing.current} survey={design.surveyed}/></div>
+      <Sums kitchen={design.kitchen}/>
     </tabs.Panel>
   </section>
 }
@@ -55,4 +58,18 @@ view TierSwitch() {
       </button>
     }
   </div>
+}
+
+view Sums(kitchen: kitchen.Kitchen) {
+  <dl class="sums">
+    if viewing.current is :wall(side) {
+      for tier in Tier.all.reversed() {
+        <Sum kitchen={kitchen} side={side} tier={tier} label={tier.label}/>
+      }
+    } else {
+      for side in kitchen.room.shape.sides {
+        <Sum kitchen={kitchen} side={side} tier={viewing.tier} label={side.label}/>
+      }
+    }
+  </dl>
 }

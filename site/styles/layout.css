@@ -59,3 +59,38 @@
 #drawing > svg { width: 100%; height: 100% }
 
 .sums { display: grid; grid-template-columns: minmax(0, 1fr); gap: 0.125rem; margin: 0; padding-top: 0.5rem; border-top: 1px solid var(--border) }
+
+.setup { grid-area: setup; display: flex; flex-direction: column; border-right: 1px solid var(--border); background: white }
+
+.sidebar {
+  position: relative;
+  display: grid;
+  grid-template-columns: minmax(0, 1fr);
+  gap: 0.875rem;
+  align-content: start;
+  margin: 0;
+  padding: 0.875rem 1rem 1.5rem;
+  overflow-y: auto;
+
+  :is(h2, h3, p) { margin: 0 }
+  h2 { font-size: 1.25rem }
+  h3 { font-size: 1.0625rem }
+  p.muted { font-size: 0.8125rem }
+}
+
+.part { display: grid; grid-template-columns: minmax(0, 1fr); gap: 0.5rem }
+
+.tile {
+  display: grid;
+  grid-template-columns: minmax(0, 1fr);
+  gap: 0.25rem;
+  place-items: center;
+  align-content: start;
+  border: 1px solid var(--border);
+  border-radius: var(--radius);
+  background: var(--paper);
+  text-align: center;
+
+  &:hover { border-color: var(--primary) }
+  &[aria-pressed="true"] { border-color: var(--primary); box-shadow: 0 0 0 1px var(--primary) }
+}

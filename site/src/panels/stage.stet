@@ -7,7 +7,7 @@ import ../rules/survey { Survey }
 import ../state/design
 import ../state/viewing { View }
 import ./sums { Sum }
-import ../rules/kitchen
+import ../rules/kitchen { Kitchen }
 
 pub view Stage() {
   <section class="stage" aria-label="Drawings">
@@ -60,7 +60,7 @@ view TierSwitch() {
   </div>
 }
 
-view Sums(kitchen: kitchen.Kitchen) {
+view Sums(kitchen: Kitchen) {
   <dl class="sums">
     if viewing.current is :wall(side) {
       for tier in Tier.all.reversed() {

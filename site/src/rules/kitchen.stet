@@ -55,6 +55,9 @@ pub fn Kitchen.row(self, side: Side, tier: Tier) -> read Row { @rows[row_index(s
 
 pub fn Kitchen.unit(self, slot: Slot) -> Unit? { @row(slot.side, slot.tier).units.get(slot.index) }
 
+// This counts the units on walls that aren't in use too.
+pub fn Kitchen.unit_count(self) -> Int { @rows.sum(row => row.units.size) }
+
 pub fn Kitchen.with_row(take self, side: Side, tier: Tier, row: Row) -> Kitchen {
   require row.bounds == @room.bounds(side, tier)
 

@@ -55,6 +55,17 @@ pub fn Wall.resize(edit self, length: WallLength) {
   }
 }
 
+pub fn Wall.set_open(edit self, end: Hand, is_open: Bool) {
+  @open_ends.retain(other => other != end)
+  if is_open { @open_ends.push(end) }
+}
+
+// A new opening has a usual size, and is in the middle of the wall until it's measured.
+pub fn Wall.add_opening(edit self, kind: OpeningKind) {
+  (width, sill) = (3 * foot, if kind == :window { 42 * inch } else { 0 })
+  @openings.push(Opening { kind, at: (@length - width) / 2, width, sill, top: 82 * inch })
+}
+
 pub table Corner | label: Str {
   closed         | "Closed off"
   susan          | "Lazy Susan"

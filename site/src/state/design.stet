@@ -1,6 +1,52 @@
-// The kitchen that's being planned.
+// The kitchen that's being planned, which is kept in the browser.
+import storage
+import extra/undo
+import widgets/toasts
+import ../rules/kitchen { Kitchen }
+import ../rules/room { Room }
 import ../rules/samples
 import ../rules/survey { Survey }
 
-pub var kitchen = samples.family_u()
+var history = undo.History<Kitchen>.new(max_steps: 200)
+
+live saved = storage.slot("kitchen", samples.family_u(), on.outside_change: forget_history())
+
+pub live kitchen = @saved.value
 pub live surveyed = Survey(@kitchen)
+pub live can_undo = @history.can_undo()
+pub live can_redo = @history.can_redo()
+
+// Every change comes through here, as one step to undo.
+pub fn change_to(next: Kitchen) {
+  if next == @kitchen { return }
+  @history.record(@kitchen)
+  @saved.set(next)
+}
+
+pub fn step_back() {
+  var current = copy @kitchen
+  if @history.undo(edit current) { @saved.set(current) }
+}
+
+pub fn step_forward() {
+  var current = copy @kitchen
+  if @history.redo(edit current) { @saved.set(current) }
+}
+
+// Undo mustn't erase what another tab has done.
+fn forget_history() { @history.clear() }
+
+pub fn remeasure(make_change: fn(edit Room)) {
+  var room = copy @kitchen.room
+  make_change(edit room)
+  next = @kitchen.with_room(room)
+  lost = @kitchen.unit_count() - next.unit_count()
+  change_to(next)
+  if lost > 0 {
+    toasts.show(
+      "Took out {lost.with_noun("piece", "pieces")} that no longer fit. You can undo this.",
+      kind: :warning,
+      duration: 8s,
+    )
+  }
+}

@@ -1,0 +1,71 @@
+import test_tabs { BrowserTab, css, open_tab, role }
+import ../helpers { base_codes, dimensions, enter, sums }
+
+with test_tabs
+
+fn open_measurements() -> BrowserTab { open_tab("/") }
+
+test "the odd inches of a longer wall go to its filler" {
+  tab = open_measurements()
+  enter(tab, "Back wall length", `12' 9 3/8"`)
+  expect tab.value("Back wall length") == "153 3/8"
+  expect sums(tab)[1] == `66 cabinets + 24 appliances + 60 corners + 3⅜ fillers = 153⅜"`
+}
+
+test "a length that can't be used is turned down, with the reason" {
+  (typed, reason) = each(
+    ("long", `Try 126, 126 1/2 or 10' 6".`),
+    ("", `Try 126, 126 1/2 or 10' 6".`),
+    ("12", `Use 48" to 480".`),
+  )
+  tab = open_measurements()
+  enter(tab, "Back wall length", typed)
+  expect tab.is_visible(reason)
+    and tab.value("Back wall length") == "152"
+    and tab.is_disabled("Undo")
+  enter(tab, "Back wall length", "153")
+  expect not tab.is_visible(reason)
+}
+
+test "a shorter wall says what it lost, and Undo brings that back" {
+  tab = open_measurements()
+  enter(tab, "Back wall length", "140")
+  expect tab.is_visible("Took out 1 piece that no longer fit. You can undo this.")
+  expect base_codes(tab) == "U1884L REF36 B21R LS36 BWB15 SB33 DW24 DB21 RG30 B24"
+  tab.click("Undo")
+  expect base_codes(tab).contains("DB18") and tab.value("Back wall length") == "152"
+  tab.click("Redo")
+  expect not base_codes(tab).contains("DB18")
+}
+
+test "windows and doorways can be added, measured and removed" {
+  tab = open_measurements()
+  tab.click("One wall")
+  tab.click(role(:tab, "Back wall"))
+  tab.click("Add a doorway to the back wall")
+  enter(tab, "Back wall doorway 2 from left", "1")
+  enter(tab, "Back wall doorway 2 width", "20")
+  tab.click("Remove back wall window 1")
+  expect tab.value("Back wall doorway 1 width") == "20"
+  expect dimensions(tab) == "1 20 3 21 47 36 24 1 20 15 15 33 24 18 26"
+  enter(tab, "Back wall doorway 1 from left", "140")
+  expect tab.is_visible(`Use 0" to 132".`)
+}
+
+test "a corner cabinet takes its room from both walls" {
+  tab = open_measurements()
+  enter(tab, "Back wall length", "162")
+  enter(tab, "Right wall length", "111")
+  tab.type("Base row, right corner", "Lazy Susan")
+  expect dimensions(tab) == "2 18 36 21 36 36 15 33 24 18 36 36 21 30 24"
+}
+
+test "the kitchen outlasts a reload, and Undo can't erase another tab's work" {
+  (first, second) = (open_measurements(), open_measurements())
+  enter(first, "Back wall length", "153")
+  enter(second, "Right wall length", "105")
+  expect first.is_disabled("Undo")
+  first.reload()
+  expect first.texts(css("#drawing .overall"))
+    == [`Left wall 113"`, `Back wall 153"`, `Right wall 105"`]
+}

@@ -1,7 +1,8 @@
 import widgets/toasts
 import widgets/tooltips
 import ./panels/masthead { Masthead }
-import ./panels/measure { Measure }
+import ./panels/inspector { Inspector }
+import ./panels/setup { Setup }
 import ./panels/stage { Stage }
 import ./state/design
 
@@ -9,8 +10,9 @@ view Page() {
   <div class="app light finish-{design.kitchen.style.finish.name}">
     <Masthead/>
     <main class="workspace">
-      <section class="setup"><div class="sidebar"><Measure/></div></section>
+      <Setup/>
       <Stage/>
+      <div class="review sidebar"><Inspector/></div>
     </main>
     <toasts.ToastList/>
     <tooltips.Tooltips/>

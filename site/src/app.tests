@@ -5,9 +5,9 @@ with test_tabs
 test "the plan names each base cabinet, and dimensions each wall" {
   tab = open_tab("/")
   expect tab.texts(css("#drawing .layer-base .tag-code")).join(" ")
-    == "U1884L REF36 B21R LS36 BWB15 SB33 DW24 DB18 DB21 RG30 B24"
+    == "REF36 B21R LS36 BWB15 SB33 DW24 DB18 DB21 RG30 B24"
   expect tab.texts(css("#drawing .chain text")).join(" ")
-    == "2 18 36 21 36 36 15 33 24 18 2 24 24 2 21 30 24 3"
+    == "20 36 21 36 36 15 33 24 18 2 24 24 2 21 30 24 3"
   expect tab.texts(css("#drawing .overall"))
     == [`Left wall 113"`, `Back wall 152"`, `Right wall 104"`]
 }
@@ -16,7 +16,7 @@ test "a wall's view names and dimensions both of its rows" {
   tab = open_tab("/")
   tab.click("Right wall")
   expect tab.texts(css("#drawing .tag"))
-    == ["9 · DB21", "10 · RG30", "11 · B24", "17 · WLS24", "18 · W2130L", "19 · HD30", "20 · W2730"]
+    == ["8 · DB21", "9 · RG30", "10 · B24", "16 · WLS24", "17 · W2130L", "18 · HD30", "19 · W2730"]
   expect tab.texts(css("#drawing .chain text")).join(" ") == "24 2 21 30 27 24 2 21 30 24 3"
   expect tab.count(css("#drawing .filler")) == 3
 
@@ -27,7 +27,7 @@ test "a wall's view names and dimensions both of its rows" {
 test "each row is shown adding up to its wall" {
   tab = open_tab("/")
   expect tab.texts(css(".sum dd")) == [
-    `39 cabinets + 36 appliances + 36 corners + 2 open = 113"`,
+    `21 cabinets + 36 appliances + 36 corners + 20 open = 113"`,
     `66 cabinets + 24 appliances + 60 corners + 2 fillers = 152"`,
     `45 cabinets + 30 appliances + 24 corners + 5 fillers = 104"`,
   ]

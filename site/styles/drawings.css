@@ -57,3 +57,8 @@
   .jammed .panel { fill: color-mix(in srgb, var(--jam) 45%, white); stroke: var(--jam); stroke-width: 1.5 }
   text.on-dark { fill: white }
 }
+
+.grip { fill: transparent; outline: none; cursor: grab }
+.grip:hover { fill: #ffffff38 }
+.grip:focus-visible { stroke: var(--water); stroke-width: 2; stroke-dasharray: 5 3 }
+.selection { fill: #2f80b81f; stroke: var(--water); stroke-width: 3 }

@@ -94,3 +94,7 @@
   &:hover { border-color: var(--primary) }
   &[aria-pressed="true"] { border-color: var(--primary); box-shadow: 0 0 0 1px var(--primary) }
 }
+
+.steps { flex: none; gap: 0; padding-inline: 0.5rem }
+.steps [role="tab"] { flex: 1; justify-content: center }
+.review { grid-area: review; border-left: 1px solid var(--border); background: white }

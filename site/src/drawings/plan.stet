@@ -11,7 +11,7 @@ import ./plan_piece { FrontFromAbove, Top }
 import ./plan_room { EmptyRoom }
 import ./shapes { Area, Chain, OnWall, Overall }
 
-pub view Plan(survey: Survey, tier: Tier) {
+pub view Plan(survey: Survey, tier: Tier, children: view()) {
   room = survey.kitchen.room
   box = frame.of_plan(room)
 
@@ -48,6 +48,7 @@ pub view Plan(survey: Survey, tier: Tier) {
         />
       </OnWall>
     }
+    children()
   </svg>
 }
 

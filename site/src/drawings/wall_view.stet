@@ -12,7 +12,7 @@ import ./frame
 import ./shapes { Chain, Overall, Upright }
 import ./wall_piece { Carcass, FrontFace }
 
-pub view WallView(survey: Survey, side: Side) {
+pub view WallView(survey: Survey, side: Side, children: view()) {
   room = survey.kitchen.room
   box = frame.of_wall(room, side)
 
@@ -54,6 +54,7 @@ pub view WallView(survey: Survey, side: Side) {
       y={-ceiling - box.text_size * 13 / 4}
       text_size={box.text_size}
     />
+    children()
   </svg>
 }
 

@@ -3,7 +3,11 @@ import ../helpers { base_codes, dimensions, enter, sums }
 
 with test_tabs
 
-fn open_measurements() -> BrowserTab { open_tab("/") }
+fn open_measurements() -> BrowserTab {
+  tab = open_tab("/")
+  tab.click("Measure")
+  tab
+}
 
 test "the odd inches of a longer wall go to its filler" {
   tab = open_measurements()
@@ -31,7 +35,7 @@ test "a shorter wall says what it lost, and Undo brings that back" {
   tab = open_measurements()
   enter(tab, "Back wall length", "140")
   expect tab.is_visible("Took out 1 piece that no longer fit. You can undo this.")
-  expect base_codes(tab) == "U1884L REF36 B21R LS36 BWB15 SB33 DW24 DB21 RG30 B24"
+  expect base_codes(tab) == "REF36 B21R LS36 BWB15 SB33 DW24 DB21 RG30 B24"
   tab.click("Undo")
   expect base_codes(tab).contains("DB18") and tab.value("Back wall length") == "152"
   tab.click("Redo")
@@ -57,7 +61,7 @@ test "a corner cabinet takes its room from both walls" {
   enter(tab, "Back wall length", "162")
   enter(tab, "Right wall length", "111")
   tab.type("Base row, right corner", "Lazy Susan")
-  expect dimensions(tab) == "2 18 36 21 36 36 15 33 24 18 36 36 21 30 24"
+  expect dimensions(tab) == "20 36 21 36 36 15 33 24 18 36 36 21 30 24"
 }
 
 test "the kitchen outlasts a reload, and Undo can't erase another tab's work" {

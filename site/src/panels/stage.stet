@@ -6,6 +6,7 @@ import ../rules/catalog { Tier }
 import ../rules/survey { Survey }
 import ../state/design
 import ../state/viewing { View }
+import ./grips { Grips }
 import ./sums { Sum }
 import ../rules/kitchen { Kitchen }
 
@@ -30,7 +31,9 @@ pub view Stage() {
       <div class="row board-tools">
         if viewing.current == :plan { <TierSwitch/> }
       </div>
-      <div id="drawing"><Drawing shown={viewing.current} survey={design.surveyed}/></div>
+      <div id="drawing">
+        <Drawing shown={viewing.current} survey={design.surveyed}><Grips/></Drawing>
+      </div>
       <Sums kitchen={design.kitchen}/>
     </tabs.Panel>
   </section>
@@ -43,10 +46,10 @@ fn title(shown: View) -> Text {
   }
 }
 
-view Drawing(shown: View, survey: Survey) {
+view Drawing(shown: View, survey: Survey, children: view()) {
   match shown {
-    :plan => <Plan survey={survey} tier={viewing.tier}/>
-    :wall(side) => <WallView survey={survey} side={side}/>
+    :plan => <Plan survey={survey} tier={viewing.tier}>children()</Plan>
+    :wall(side) => <WallView survey={survey} side={side}>children()</WallView>
   }
 }
 

@@ -1,7 +1,7 @@
 // The kitchen as solid shapes. Both the collision check and the drawings are made from these.
 import ./catalog { Hand, Product, Tier, depth_of, heights_of }
 import ./fronts { Front }
-import ./kitchen { Kitchen, Placed, Spot }
+import ./kitchen { Handle, Kitchen, Placed, Slot, Spot }
 import ./room { Side }
 import ./space { Block, Extent }
 
@@ -24,10 +24,8 @@ pub fn Piece.is_main(self) -> Bool { @spot is :in_row(_) or @side == :back }
 pub fn of(kitchen: Kitchen) -> List<Piece> {
   var found = List<Piece>()
   for index, placed in kitchen.placed() {
-    kind = placed.product.kind
-    (bottom, top) = heights_of(kind)
     for (side, x, hinge) in footprints(kitchen, placed) {
-      body = Block { x, y: Extent(0, depth_of(kind)), z: Extent(bottom, top) }
+      body = body_of(placed.product, x)
       found.push(Piece {
         spot: placed.spot,
         number: index + 1,
@@ -40,6 +38,25 @@ pub fn of(kitchen: Kitchen) -> List<Piece> {
   }
 
   found
+}
+
+// Returns a product as it would be at the left end of an empty wall.
+pub fn alone(product: Product, handle: Handle) -> Piece {
+  body = body_of(product, Extent(0, product.width))
+  slot = Slot { side: :back, tier: product.kind.tier, index: 0 }
+  Piece {
+    spot: :in_row(slot),
+    number: 1,
+    product,
+    side: :back,
+    body,
+    fronts: fronts.of(product, body, handle),
+  }
+}
+
+fn body_of(product: Product, x: Extent) -> Block {
+  (bottom, top) = heights_of(product.kind)
+  Block { x, y: Extent(0, depth_of(product.kind)), z: Extent(bottom, top) }
 }
 
 // Returns each wall that something stands against, where along that wall, and which way round.

@@ -22,7 +22,7 @@ test "each wall's units stand against it" {
 
 test "a lazy Susan turns the corner, under one number" {
   expect footprints_of("LS36") == ["x 0-36, y 0-24", "x 0-24, y 24-36"]
-  expect coded("LS36").map(it => it.number) == [4, 4]
+  expect coded("LS36").map(it => it.number) == [3, 3]
   expect coded("LS36").map(it => figure(it.fronts[0].panel.x.size())) == ["11", "11"]
 }
 

@@ -39,6 +39,19 @@ pub fn swap(kitchen: Kitchen, slot: Slot, toward: catalog.Hand) -> Landing? {
   Landing { kitchen: kitchen.with_row(slot.side, slot.tier, changed), slot: Slot { ..slot, index } }
 }
 
+// Changes a unit's size or hinge. It keeps its left edge, unless it's meant to be centered on
+// something.
+pub fn exchange(kitchen: Kitchen, slot: Slot, product: Product) -> Kitchen? {
+  unit = try kitchen.unit(slot)
+  at = if product.kind is :sink_base | :hood {
+    max(0, unit.middle() - product.width / 2)
+  } else {
+    unit.at
+  }
+
+  kitchen.replacing(slot, Unit { product, at })
+}
+
 // Finds a place on one of these walls: where the product belongs if it has such a place, or else
 // the first gap that it fits, or else anywhere that it can push its way into.
 pub fn add(kitchen: Kitchen, product: Product, sides: [Side]) -> Landing? {

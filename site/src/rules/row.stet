@@ -82,6 +82,13 @@ pub fn Row.replacing(self, index: Size, unit: Unit) -> Row? {
   Row.pack_around(@bounds, wishes, index)
 }
 
+// Returns how far left and right a unit can start, if it pushes all the others ahead of it.
+pub fn Row.range_of(self, index: Size) -> (Int, Int) {
+  require index < @units.size
+
+  (@bounds.from + total_width(@units[..index]), @bounds.to - total_width(@units[index..]))
+}
+
 pub fn Row.without(self, index: Size) -> Row {
   require index < @units.size
   claim result.units == @units[..index] + @units[index + 1..]

@@ -33,7 +33,7 @@ fn with_wall(take kitchen: Kitchen, side: Side, units: [Unit]) -> Kitchen {
   kitchen
 }
 
-// This is the first thing that a visitor sees. It looks finished, but its right corner is too
+// This is the first thing that a visitor sees. It has a gap to fill, and its right corner is too
 // tight.
 pub fn family_u() -> Kitchen {
   room = Room {
@@ -48,7 +48,7 @@ pub fn family_u() -> Kitchen {
   furnished(
     room,
     left: [
-      unit(:pantry, 18, 2), unit(:fridge, 36, 20), unit(:door_base, 21, 56, hinge: :right),
+      unit(:fridge, 36, 20), unit(:door_base, 21, 56, hinge: :right),
       unit(:over_fridge, 36, 20), unit(:wall, 30, 59),
     ],
     back: [

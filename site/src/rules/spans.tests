@@ -35,14 +35,13 @@ test "there's no filler at an open end, or beside a doorway" {
     == "open 2, B18L, open 3, Doorway 36, open 1"
 }
 
-test "the upper row makes way for windows and tall units, and the base row doesn't" {
+test "the upper row makes way for a window, and the base row doesn't" {
   kitchen = samples.family_u()
   expect described(kitchen, :back, :base)
     == "corner 36, BWB15, SB33, DW24, DB18, filler 2, corner 24"
   expect described(kitchen, :back, :upper)
     == "corner 24, W2130L, open 3, Window 40, open 4, WG3630, corner 24"
-  expect described(kitchen, :left, :upper)
-    == "open 2, Pantry 18, WR3612, filler 3, W3030, corner 24"
+  expect described(kitchen, :left, :upper) == "open 20, WR3612, filler 3, W3030, corner 24"
   expect described(kitchen, :right, :upper) == "corner 24, filler 2, W2130L, HD30, W2730"
 }
 

@@ -2,7 +2,7 @@
 import storage
 import extra/undo
 import widgets/toasts
-import ../rules/kitchen { Kitchen }
+import ../rules/kitchen { Kitchen, Spot, Style }
 import ../rules/room { Room }
 import ../rules/samples
 import ../rules/survey { Survey }
@@ -10,6 +10,8 @@ import ../rules/survey { Survey }
 var history = undo.History<Kitchen>.new(max_steps: 200)
 
 live saved = storage.slot("kitchen", samples.family_u(), on.outside_change: forget_history())
+
+pub var selected: Spot? = none
 
 pub live kitchen = @saved.value
 pub live surveyed = Survey(@kitchen)
@@ -23,18 +25,35 @@ pub fn change_to(next: Kitchen) {
   @saved.set(next)
 }
 
+pub fn select(spot: Spot?) { @selected = spot }
+
 pub fn step_back() {
   var current = copy @kitchen
-  if @history.undo(edit current) { @saved.set(current) }
+  if @history.undo(edit current) { return_to(current) }
 }
 
 pub fn step_forward() {
   var current = copy @kitchen
-  if @history.redo(edit current) { @saved.set(current) }
+  if @history.redo(edit current) { return_to(current) }
+}
+
+// A selection is a place in a row, where an earlier kitchen may have had something else.
+fn return_to(earlier: Kitchen) {
+  @saved.set(earlier)
+  @selected = none
 }
 
 // Undo mustn't erase what another tab has done.
-fn forget_history() { @history.clear() }
+fn forget_history() {
+  @history.clear()
+  @selected = none
+}
+
+pub fn restyle(style: Style) {
+  var next = copy @kitchen
+  next.style = style
+  change_to(next)
+}
 
 pub fn remeasure(make_change: fn(edit Room)) {
   var room = copy @kitchen.room

@@ -18,4 +18,10 @@ pub live current = if @views.has(@chosen) { @chosen } else { View.plan }
 
 pub fn show(view: View) { @chosen = view }
 
+// Changes as little as it takes for a row to be seen.
+pub fn reveal_row(side: Side, wanted: Tier) {
+  @tier = wanted
+  if @current is :wall(_) { @chosen = :wall(side) }
+}
+
 pub fn show_tier(wanted: Tier) { @tier = wanted }

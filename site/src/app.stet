@@ -4,16 +4,22 @@ import ./panels/masthead { Masthead }
 import ./panels/inspector { Inspector }
 import ./panels/setup { Setup }
 import ./panels/stage { Stage }
+import ./panels/grips { Carried }
+import ./state/carrying
 import ./state/design
 
 view Page() {
-  <div class="app light finish-{design.kitchen.style.finish.name}">
+  <div
+    class="app light finish-{design.kitchen.style.finish.name}"
+    on.keydown.escape={carrying.cancel()}
+  >
     <Masthead/>
-    <main class="workspace">
+    <main class="workspace" on.touchmove={if carrying.load is not none { event.prevent_default() }}>
       <Setup/>
       <Stage/>
       <div class="review sidebar"><Inspector/></div>
     </main>
+    <Carried/>
     <toasts.ToastList/>
     <tooltips.Tooltips/>
   </div>

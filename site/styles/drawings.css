@@ -62,3 +62,20 @@
 .grip:hover { fill: #ffffff38 }
 .grip:focus-visible { stroke: var(--water); stroke-width: 2; stroke-dasharray: 5 3 }
 .selection { fill: #2f80b81f; stroke: var(--water); stroke-width: 3 }
+
+.carried {
+  position: fixed;
+  z-index: 10;
+  padding: 0.25rem 0.75rem;
+  border-radius: 1rem;
+  background: var(--ink);
+  color: white;
+  font-weight: 600;
+  white-space: nowrap;
+  translate: -50% -170%;
+  pointer-events: none;
+
+  &.refused { background: var(--jam) }
+}
+
+.app:has(.carried) * { cursor: grabbing }

@@ -1,6 +1,7 @@
 // The part of the world that a drawing shows. Drawings are made in eighths of an inch.
 import ../rules/inches { foot, inch }
 import ../rules/room { Room, Side, ceiling }
+import ../rules/space { Block, Extent }
 
 // `text_size` grows with the room, so that labels are about the same size on the screen.
 pub data Frame { x: Int, y: Int, width: Int, height: Int, text_size: Int }
@@ -46,4 +47,25 @@ pub fn of_wall(room: Room, side: Side) -> Frame {
     height: ceiling + 9 * text_size,
     text_size,
   }
+}
+
+// Returns the point of the drawing that's at a pixel of its element, or none if that's outside the
+// element. The drawing is as large as fits there, and is centered.
+pub fn Frame.point_at(self, x: F64, y: F64, width: F64, height: F64) -> (Int, Int)? {
+  if not (0.0 <= x <= width and 0.0 <= y <= height) { return none }
+  per_pixel = max(F64(@width) / width, F64(@height) / height)
+  across = try ((x - width / 2.0) * per_pixel).round().to_int()
+  down = try ((y - height / 2.0) * per_pixel).round().to_int()
+  (@x + @width / 2 + across, @y + @height / 2 + down)
+}
+
+// Returns the wall that's nearest to a point on the plan, and how far along it the point is.
+pub fn nearest_wall(room: Room, x: Int, y: Int) -> (Side, Int) {
+  point = Block { x: Extent(x, x), y: Extent(y, y), z: Extent(0, 0) }
+  nearest = room.shape.sides.min_by(side => {
+    seen = point.on_wall(room, side)
+    seen.y.from.abs() + max(0, max(-seen.x.from, seen.x.from - room.wall(side).length))
+  }) else panic("every shape has a wall")
+
+  (nearest, point.on_wall(room, nearest).x.from)
 }

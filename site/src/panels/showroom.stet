@@ -5,6 +5,7 @@ import ../rules/inches { inch }
 import ../rules/kitchen { Finish, Handle, Style }
 import ../rules/pieces
 import ../state/arranging
+import ../state/carrying
 import ../state/design
 
 pub view Showroom() {
@@ -31,7 +32,12 @@ view Offer(kind: Kind) {
   live product = kind.product(@size)
 
   <div class="tile offer">
-    <button class="plain" aria-label="Add {kind.label}" on.click={arranging.add(@product)}>
+    <button
+      class="plain"
+      aria-label="Add {kind.label}"
+      on.pointerdown={carrying.press_product(@product, event)}
+      on.click={arranging.add(@product)}
+    >
       <Portrait product={@product}/>
       {kind.label}
     </button>

@@ -4,6 +4,7 @@ import ../drawings/plan { Plan }
 import ../drawings/wall_view { WallView }
 import ../rules/catalog { Tier }
 import ../rules/survey { Survey }
+import ../state/carrying
 import ../state/design
 import ../state/viewing { View }
 import ./grips { Grips }
@@ -32,9 +33,9 @@ pub view Stage() {
         if viewing.current == :plan { <TierSwitch/> }
       </div>
       <div id="drawing">
-        <Drawing shown={viewing.current} survey={design.surveyed}><Grips/></Drawing>
+        <Drawing shown={viewing.current} survey={carrying.shown}><Grips/></Drawing>
       </div>
-      <Sums kitchen={design.kitchen}/>
+      <Sums kitchen={carrying.shown.kitchen}/>
     </tabs.Panel>
   </section>
 }

@@ -11,7 +11,7 @@ const snap_distance = inch + 4
 const grid = 4
 
 // The kitchen with a unit added or moved, and where that unit now is.
-pub data Landing { kitchen: Kitchen, slot: Slot }
+pub data Landing { kitchen: Kitchen, slot: Slot, replaced: Product? = none }
 
 // Drops a product with its middle near a point on a wall. It pushes its neighbors along, but not
 // past a window or a doorway that it couldn't pass itself. Returns none if there's no room.
@@ -21,6 +21,16 @@ pub fn drop(kitchen: Kitchen, product: Product, side: Side, middle: Int) -> Land
   (changed, index) =
     try kitchen.row(side, tier).adding(unit, stretch_at(kitchen, product.kind, side, middle))
   Landing { kitchen: kitchen.with_row(side, tier, changed), slot: Slot { side, tier, index } }
+}
+
+// If there's no room to push, the product takes the place of the unit that it's dropped on.
+pub fn drop_or_replace(kitchen: Kitchen, product: Product, side: Side, middle: Int) -> Landing? {
+  if drop(kitchen, product, side, middle) is some(landing) { return landing }
+  units = kitchen.row(side, product.kind.tier).units
+  index = try units.find_where(unit => unit.at <= middle < unit.end())
+  cleared = try remove(kitchen, Slot { side, tier: product.kind.tier, index })
+  landing = try drop(cleared, product, side, units[index].at + product.width / 2)
+  Landing { ..landing, replaced: units[index].product }
 }
 
 pub fn move(kitchen: Kitchen, slot: Slot, side: Side, middle: Int) -> Landing? {

@@ -3,7 +3,7 @@ import ./room { Room, Wall }
 import ./samples { doorway, furnished, unit, window }
 
 fn described(landing: Landing?) -> Text {
-  Landing { kitchen, slot } = landing else return "no room"
+  Landing { kitchen, slot, .. } = landing else return "no room"
   units =
     kitchen.row(slot.side, slot.tier).units.map(it => "{it.product.code()} at {figure(it.at)}")
   "{slot.side.name}: {units.join(", ")}"

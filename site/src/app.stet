@@ -4,6 +4,7 @@ import ./panels/masthead { Masthead }
 import ./panels/inspector { Inspector }
 import ./panels/setup { Setup }
 import ./panels/stage { Stage }
+import ./panels/checks { Checks }
 import ./panels/grips { Carried }
 import ./state/carrying
 import ./state/design
@@ -17,7 +18,7 @@ view Page() {
     <main class="workspace" on.touchmove={if carrying.load is not none { event.prevent_default() }}>
       <Setup/>
       <Stage/>
-      <div class="review sidebar"><Inspector/></div>
+      <div class="review sidebar"><Inspector/><Checks/></div>
     </main>
     <Carried/>
     <toasts.ToastList/>

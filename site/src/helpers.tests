@@ -1,5 +1,7 @@
 // What the page tests share.
-import test_tabs { BrowserTab, css }
+import json
+import test_tabs { BrowserTab, css, open_tab }
+import ./rules/kitchen { Kitchen }
 
 pub fn sums(tab: BrowserTab) -> List<Text> { tab.texts(css(".sum dd")) }
 
@@ -13,4 +15,10 @@ pub fn base_codes(tab: BrowserTab) -> Text {
 pub fn enter(tab: BrowserTab, field: Str, text: Str) {
   tab.type(field, text)
   tab.press("enter")
+}
+
+pub fn open_kitchen(kitchen: Kitchen) -> BrowserTab {
+  tab = open_tab("/")
+  tab.store(:local, "kitchen", json.encode(kitchen))
+  tab
 }

@@ -34,6 +34,9 @@
   .jammed .sweep { fill: var(--jam); fill-opacity: 0.08; stroke: var(--jam); stroke-width: 1 }
   .jammed .panel { fill: var(--jam); stroke: var(--jam) }
 
+  .marker circle { fill: var(--jam); stroke: white; stroke-width: 1.5 }
+  .marker text { fill: white; font-size: 0.9em; font-weight: 700 }
+
   .faint :is(.tag, .front, .filler, .hidden-line) { display: none }
   .layer-base.faint { opacity: 0.25 }
   .layer-upper.faint .top { fill: none; stroke-opacity: 0.18; stroke-dasharray: 5 4 }

@@ -5,7 +5,7 @@ import ../rules/pieces { Piece }
 import ../rules/room { Room, has_corner }
 import ../rules/space { Extent }
 import ../rules/spans
-import ../rules/survey { Survey }
+import ../rules/survey { Survey, letter }
 import ./frame
 import ./plan_piece { FrontFromAbove, Top }
 import ./plan_room { EmptyRoom }
@@ -48,6 +48,7 @@ pub view Plan(survey: Survey, tier: Tier, children: view()) {
         />
       </OnWall>
     }
+    <Markers survey={survey} size={box.text_size}/>
     children()
   </svg>
 }
@@ -97,4 +98,13 @@ view Tag(room: Room, piece: Piece) {
     <text class="tag-number" y={-size * 11 / 20}>"{piece.number}"</text>
     <text class="tag-code" y={size * 11 / 20}>{code}</text>
   </g>
+}
+
+view Markers(survey: Survey, size: Int) {
+  for index, jam in survey.first_contacts() key index {
+    <g class="marker" transform="translate({jam.at.0} {jam.at.1})">
+      <circle r={size * 3 / 4}/>
+      <text>{letter(index)}</text>
+    </g>
+  }
 }

@@ -24,6 +24,11 @@ pub fn Extent.past(self, origin: Int) -> Extent { Extent(@from - origin, @to - o
 // Measures the same extent backward from another origin.
 pub fn Extent.short_of(self, origin: Int) -> Extent { Extent(origin - @to, origin - @from) }
 
+// Returns the one point of it that's nearest to a position.
+pub fn Extent.nearest_to(self, position: Int) -> Extent {
+  Extent.around(position.clamp(@from, @to), 0)
+}
+
 // Things that only touch don't overlap.
 pub fn Extent.overlaps(self, other: Extent) -> Bool { @from < other.to and other.from < @to }
 

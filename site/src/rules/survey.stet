@@ -4,12 +4,21 @@ import ./countertops { Countertop }
 import ./fillers { Filler }
 import ./kitchen { Kitchen, Spot }
 import ./pieces { Piece }
+import ./fronts { Motion }
+import ./inches { foot }
 import ./space { Block }
 import ./sweep
 
-// A front that can't open all the way. `opening` is how far it gets, from 0 to 1, and `block` is
-// the part that stops it, in the room's frame.
-pub data Jam { collision: Collision, front: Size, part: Part, block: Block, opening: F64 }
+// A front that can't open all the way. `opening` is how far it gets, from 0 to 1, and `at` is a
+// point on the plan, on the part that stops it.
+pub data Jam {
+  collision: Collision,
+  front: Size,
+  motion: Motion,
+  part: Part,
+  at: (Int, Int),
+  opening: F64,
+}
 
 pub data Survey {
   kitchen: Kitchen,
@@ -33,12 +42,20 @@ pub fn Survey.new(kitchen: Kitchen) -> Survey {
 
 fn Survey.measure(self, hit: Hit) -> Jam {
   mover = @piece(hit.collision.mover) else panic("only a piece can hit anything")
+  front = mover.fronts[hit.front]
+  contact = Block {
+    ..hit.block,
+    x: hit.block.x.nearest_to(front.panel.x.middle()),
+    y: hit.block.y.nearest_to(front.panel.y.to + foot),
+  }.in_room(@kitchen.room, mover.side)
+
   Jam {
     collision: hit.collision,
     front: hit.front,
     part: hit.part,
-    block: hit.block.in_room(@kitchen.room, mover.side),
-    opening: sweep.opening_before(mover.fronts[hit.front], hit.block),
+    motion: front.motion,
+    at: (contact.x.from, contact.y.from),
+    opening: sweep.opening_before(front, hit.block),
   }
 }
 
@@ -54,7 +71,16 @@ pub fn Survey.limit(self, spot: Spot, front: Size) -> F64? {
     .min()
 }
 
-// Returns the first contact of a collision.
-pub fn Survey.worst_jam(self, collision: Collision) -> Jam? {
-  @jams.filter(jam => jam.collision == collision).min_by(jam => jam.opening)
+// Returns one jam for each collision, which is the one that opens least.
+pub fn Survey.first_contacts(self) -> List<Jam> {
+  var worst = Map<Collision, Jam>()
+  for jam in @jams {
+    edit known = worst.get_or_insert(jam.collision, jam)
+    if jam.opening < known.opening { known = jam }
+  }
+
+  worst.values()
 }
+
+// Collisions are lettered, since cabinets are numbered. After Z comes AA.
+pub fn letter(index: Size) -> Text { "{Char(u8('A') + u8(index % 26))}".repeat(index / 26 + 1) }

@@ -13,5 +13,5 @@ test "a drawer gets as far as the handle in its way" {
   // under both.
   expect [0, 1, 2].map(front => survey.limit(drawers, front))
     == [some(9.75 / 21.0), some(3.5 / 21.0), none]
-  expect survey.worst_jam(survey.jams[0].collision)?.front == 1
+  expect survey.first_contacts().map(jam => jam.front) == [1]
 }

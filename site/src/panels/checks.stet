@@ -1,0 +1,80 @@
+// The collisions and their fixes, and anything else that's wrong.
+import icons { Icon }
+import ../rules/fix { Fix }
+import ../rules/proposals { Proposal }
+import ../rules/survey { Jam, Survey, letter }
+import ../rules/warnings
+import ../state/design
+import ./wording
+
+pub view Checks() {
+  live jams = design.surveyed.first_contacts()
+  live cautions = warnings.find(design.kitchen)
+
+  <section class="part" aria-label="Door check" tabindex="-1">
+    <div class="row">
+      <h2>"Door check"</h2>
+      <span
+        class="badge end verdict"
+        class.danger={@jams.size > 0}
+        class.success={@jams.is_empty()}
+        role="status"
+      >
+        if @jams.is_empty() {
+          "No collisions"
+        } else {
+          {@jams.size.with_noun("collision", "collisions")}
+        }
+      </span>
+    </div>
+    for i, warning in @cautions key i {
+      <p class="alert warning caution">{wording.caution(design.surveyed, warning)}</p>
+    }
+    if design.surveyed.pieces.is_empty() {
+      <p class="muted">"Add some cabinets, and each door and drawer will be tried here."</p>
+    } else if @jams.is_empty() {
+      <p class="all-clear">
+        <Icon name={icons.circle_check}/>"Every door and drawer opens all the way."
+      </p>
+    }
+    for index, jam in @jams key jam.collision {
+      <Finding survey={design.surveyed} jam={jam} index={index}/>
+    }
+  </section>
+}
+
+view Finding(survey: Survey, jam: Jam, index: Size) {
+  live offered = proposals.find(survey.kitchen, jam.collision)
+
+  <article class="finding">
+    <div class="summary">
+      <span class="letter">{letter(index)}</span>
+      <strong>{wording.headline(survey, jam)}</strong>
+      <span class="detail">{wording.detail(jam)}</span>
+    </div>
+    for i, proposal in @offered key i { <FixButton survey={survey} proposal={proposal}/> }
+    if @offered.is_empty() {
+      <p class="muted no-fix">
+        "No small change was found that clears this without moving the sink or causing other trouble. Try moving one of them elsewhere."
+      </p>
+    }
+  </article>
+}
+
+view FixButton(survey: Survey, proposal: Proposal) {
+  (title, sentence) = wording.remedy(survey, proposal)
+  others = proposal.fix.others_cleared()
+
+  // The second half of a double click would land on whichever fix had moved up into this one's
+  // place.
+  <button class="plain fix" on.click={if event.click_count < 2 { apply(proposal.fix) }}>
+    <b>{title}</b>
+    if others > 0 { <small>"clears {others} more"</small> }
+    <span class="apply">"Apply"</span>
+    <span class="sentence">{sentence}</span>
+  </button>
+}
+
+fn apply(fix: Fix) {
+  if fix.before == design.kitchen { design.change_to(fix.after) }
+}

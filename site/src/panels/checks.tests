@@ -1,0 +1,73 @@
+import test_tabs { BrowserTab, css, open_tab }
+import ../helpers { dimensions, enter, open_kitchen }
+import ../rules/room { Room }
+import ../rules/samples { furnished, unit }
+
+with test_tabs
+
+fn first_fix() -> Text { css(".finding:first-of-type .summary + .fix") }
+
+fn headlines(tab: BrowserTab) -> List<Text> { tab.texts(css(".finding strong")) }
+
+test "each collision is named, measured and marked on the plan" {
+  tab = open_tab("/")
+  expect headlines(tab) == [
+    "Drawer base #7 hits drawer base #8",
+    "Drawer base #8 hits dishwasher #6",
+    "Drawer base #8 hits drawer base #7",
+    "Wall cabinet #19 hits the wall",
+  ]
+
+  // From the corner, the fronts are at 24¾ inches, and the three handles begin at 33½, 45¼ and 32.
+  expect tab.texts(css(".finding .detail")) == [
+    `It slides 8¾" of 21", into the handle.`,
+    `It slides 20½" of 21", into the handle.`,
+    `It slides 7¼" of 21", into the handle.`,
+    "It swings 83° of 90°, into the wall.",
+  ]
+  expect tab.texts(css("#drawing .marker")) == ["A", "B", "C", "D"]
+}
+
+test "a fix does what it says, and leaves the sink where it was" {
+  tab = open_tab("/")
+  expect tab.has_text(
+    first_fix(),
+    `Change drawer base #7 from 18" to 15", which leaves a filler of 5".`,
+  )
+  tab.click(first_fix())
+  expect tab.has_text(first_fix(), `Slide drawer base #8 over, for a filler of 3".`)
+  expect tab.has_text(first_fix(), "clears 1 more")
+  tab.click(first_fix())
+  expect dimensions(tab) == "20 36 21 36 36 15 33 24 15 5 24 24 3 21 30 24 2"
+  expect headlines(tab) == ["Wall cabinet #19 hits the wall"]
+  tab.click(first_fix())
+  expect tab.is_visible("No collisions") and tab.count(css(".jammed")) == 0
+}
+
+test "a double click applies one fix" {
+  tab = open_tab("/")
+  tab.double_click(first_fix())
+  expect tab.is_visible("3 collisions")
+}
+
+test "smaller handles clear the corner" {
+  tab = open_tab("/")
+  tab.click("Style")
+  tab.click("Knobs")
+  expect headlines(tab) == ["Drawer base #8 hits dishwasher #6", "Wall cabinet #19 hits the wall"]
+}
+
+test "it says so when only moving the sink would help" {
+  tab = open_kitchen(furnished(Room { shape: :one_wall }, back: [unit(:sink_base, 30, 0)]))
+  expect headlines(tab) == ["Sink base #1 hits the wall"]
+  expect tab.count(css(".fix")) == 0 and tab.count(css(".no-fix")) == 1
+}
+
+test "moving the plumbing or the window brings a warning" {
+  tab = open_tab("/")
+  tab.click("Measure")
+  enter(tab, "Back wall drain from left", "90")
+  enter(tab, "Back wall window 1 from left", "40")
+  expect tab.texts(css(".caution"))
+    == ["Sink base #5 isn't over the plumbing.", "Wall cabinet #14 covers part of a window."]
+}

@@ -1,0 +1,72 @@
+// The sentences of the door check.
+import ../rules/inches
+import ../rules/kitchen { Kitchen, Slot, Spot }
+import ../rules/proposals { Proposal }
+import ../rules/spans { Span }
+import ../rules/survey { Jam, Survey }
+import ../rules/warnings { Warning }
+
+pub fn name(survey: Survey, spot: Spot) -> Text {
+  piece = survey.piece(spot) else panic("only a placed piece is named")
+  "{piece.product.kind.label} #{piece.number}"
+}
+
+// This is the name as it goes in the middle of a sentence.
+pub fn lower_name(survey: Survey, spot: Spot) -> Text {
+  whole = name(survey, spot)
+  whole[..1].lower_ascii() + whole[1..]
+}
+
+pub fn headline(survey: Survey, jam: Jam) -> Text {
+  target = if jam.collision.target is :cabinet(spot) {
+    lower_name(survey, spot)
+  } else {
+    "the wall"
+  }
+
+  "{name(survey, jam.collision.mover)} hits {target}"
+}
+
+pub fn detail(jam: Jam) -> Text {
+  stop = if jam.collision.target == :wall { "the wall" } else { "the {jam.part.name}" }
+  if jam.motion is :slides(travel) {
+    free = (jam.opening * F64(travel)).round().to_int_clamped(0, travel)
+    return "It slides {inches.show(free)} of {inches.show(travel)}, into {stop}."
+  }
+
+  if jam.opening == 1.0 { return "Its door grazes {stop}." }
+  "It swings {(jam.opening * 90.0).to_fixed(0)}° of 90°, into {stop}."
+}
+
+// Returns a proposal's title, and what it does.
+pub fn remedy(survey: Survey, proposal: Proposal) -> (Text, Text) {
+  (before, after) = (proposal.fix.before, proposal.fix.after)
+  match proposal.remedy {
+    :wider_filler(slot, gap) => (
+      if gap.content == :filler { "Wider filler" } else { "Wider gap" },
+      "Slide {lower_name(survey, :in_row(slot))} over, for {space(gap)}.",
+    )
+    :narrower_cabinet(slot, gap) => (
+      "Narrower cabinet",
+      "Change {lower_name(survey, :in_row(slot))} from {width(before, slot)} to {width(after, slot)}, which leaves {space(gap)}.",
+    )
+    :other_hinge(slot) =>
+      ("Other hinge", "Hinge {lower_name(survey, :in_row(slot))} on its other side.")
+  }
+}
+
+fn space(gap: Span) -> Text {
+  "a {if gap.content == :filler { "filler" } else { "gap" }} of {inches.show(gap.width())}"
+}
+
+fn width(kitchen: Kitchen, slot: Slot) -> Text {
+  inches.show((kitchen.unit(slot) else panic("a fix keeps every unit")).product.width)
+}
+
+pub fn caution(survey: Survey, warning: Warning) -> Text {
+  match warning {
+    :covers(spot, opening) => "{name(survey, spot)} covers part of a {opening.name}."
+    :overlaps(first, second) => "{name(survey, first)} overlaps {lower_name(survey, second)}."
+    :off_plumbing(sink) => "{name(survey, sink)} isn't over the plumbing."
+  }
+}

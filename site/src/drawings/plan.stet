@@ -6,12 +6,13 @@ import ../rules/room { Room, has_corner }
 import ../rules/space { Extent }
 import ../rules/spans
 import ../rules/survey { Survey, letter }
+import ./doors { Doors }
 import ./frame
 import ./plan_piece { FrontFromAbove, Top }
 import ./plan_room { EmptyRoom }
 import ./shapes { Area, Chain, OnWall, Overall }
 
-pub view Plan(survey: Survey, tier: Tier, children: view()) {
+pub view Plan(survey: Survey, tier: Tier, doors: Doors = Doors {}, children: view()) {
   room = survey.kitchen.room
   box = frame.of_plan(room)
 
@@ -30,7 +31,7 @@ pub view Plan(survey: Survey, tier: Tier, children: view()) {
     }
     for layer in Tier.all {
       <g class="layer-{layer.name}" class.faint={layer != tier}>
-        <Layer survey={survey} tier={layer}/>
+        <Layer survey={survey} tier={layer} doors={if layer == tier { doors } else { Doors {} }}/>
       </g>
     }
     for side in room.shape.sides {
@@ -53,7 +54,7 @@ pub view Plan(survey: Survey, tier: Tier, children: view()) {
   </svg>
 }
 
-view Layer(survey: Survey, tier: Tier) {
+view Layer(survey: Survey, tier: Tier, doors: Doors) {
   room = survey.kitchen.room
 
   for hand in Hand.all if has_corner(room.shape, hand) and room.corner(hand, tier) == :closed {
@@ -75,11 +76,8 @@ view Layer(survey: Survey, tier: Tier) {
   for i, piece in survey.pieces if piece.tier() == tier key i {
     <OnWall room={room} side={piece.side}>
       for index, front in piece.fronts key index {
-        <FrontFromAbove
-          front={front}
-          opening={0.0}
-          is_jammed={survey.limit(piece.spot, index) is not none}
-        />
+        (opening, is_jammed) = doors.pose(survey, piece, index)
+        <FrontFromAbove front={front} opening={opening} is_jammed={is_jammed}/>
       }
     </OnWall>
   }

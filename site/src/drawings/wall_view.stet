@@ -8,11 +8,12 @@ import ../rules/room { Opening, Room, Side, ceiling }
 import ../rules/space { Extent }
 import ../rules/spans
 import ../rules/survey { Survey }
+import ./doors { Doors }
 import ./frame
 import ./shapes { Chain, Overall, Upright }
 import ./wall_piece { Carcass, FrontFace }
 
-pub view WallView(survey: Survey, side: Side, children: view()) {
+pub view WallView(survey: Survey, side: Side, doors: Doors = Doors {}, children: view()) {
   room = survey.kitchen.room
   box = frame.of_wall(room, side)
 
@@ -28,7 +29,8 @@ pub view WallView(survey: Survey, side: Side, children: view()) {
     for i, piece in survey.pieces if piece.side == side key i { <Carcass piece={piece}/> }
     for i, piece in survey.pieces if piece.side == side key i {
       for index, front in piece.fronts key index {
-        <FrontFace front={front} is_jammed={survey.limit(piece.spot, index) is not none}/>
+        (opening, is_jammed) = doors.pose(survey, piece, index)
+        <FrontFace front={front} opening={opening} is_jammed={is_jammed}/>
       }
     }
     <Corners room={room} side={side}/>

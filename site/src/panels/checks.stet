@@ -5,6 +5,9 @@ import ../rules/proposals { Proposal }
 import ../rules/survey { Jam, Survey, letter }
 import ../rules/warnings
 import ../state/design
+import ../rules/kitchen { Spot }
+import ../state/opening
+import ../state/viewing
 import ./wording
 
 pub view Checks() {
@@ -47,11 +50,11 @@ view Finding(survey: Survey, jam: Jam, index: Size) {
   live offered = proposals.find(survey.kitchen, jam.collision)
 
   <article class="finding">
-    <div class="summary">
+    <button class="plain summary" data-tip="Show me" on.click={demonstrate(jam.collision.mover)}>
       <span class="letter">{letter(index)}</span>
       <strong>{wording.headline(survey, jam)}</strong>
       <span class="detail">{wording.detail(jam)}</span>
-    </div>
+    </button>
     for i, proposal in @offered key i { <FixButton survey={survey} proposal={proposal}/> }
     if @offered.is_empty() {
       <p class="muted no-fix">
@@ -73,6 +76,14 @@ view FixButton(survey: Survey, proposal: Proposal) {
     <span class="apply">"Apply"</span>
     <span class="sentence">{sentence}</span>
   </button>
+}
+
+// A wall's view can't show a drawer meeting something on the next wall.
+fn demonstrate(mover: Spot) {
+  viewing.show_tier((design.surveyed.piece(mover) else return).tier())
+  if viewing.current is :wall(_) { viewing.show(:plan) }
+  opening.try_out(mover)
+  Window.scroll_into_view("drawing")
 }
 
 fn apply(fix: Fix) {

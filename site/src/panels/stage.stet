@@ -1,5 +1,8 @@
 // The drawing that's being worked on, under a small copy of each of the others.
+import icons { Icon }
 import widgets/tabs
+import ../drawings/doors { Doors }
+import ../state/opening
 import ../drawings/plan { Plan }
 import ../drawings/wall_view { WallView }
 import ../rules/catalog { Tier }
@@ -31,9 +34,15 @@ pub view Stage() {
     <tabs.Panel id="views" class="board">
       <div class="row board-tools">
         if viewing.current == :plan { <TierSwitch/> }
+        <button class="primary end" on.click={opening.toggle()}>
+          <Icon name={if opening.are_open { icons.door_closed } else { icons.door_open }}/>
+          if opening.are_open { "Shut every door" } else { "Open every door" }
+        </button>
       </div>
       <div id="drawing">
-        <Drawing shown={viewing.current} survey={carrying.shown}><Grips/></Drawing>
+        <Drawing shown={viewing.current} survey={carrying.shown} doors={opening.doors}>
+          <Grips/>
+        </Drawing>
       </div>
       <Sums kitchen={carrying.shown.kitchen}/>
     </tabs.Panel>
@@ -47,10 +56,10 @@ fn title(shown: View) -> Text {
   }
 }
 
-view Drawing(shown: View, survey: Survey, children: view()) {
+view Drawing(shown: View, survey: Survey, doors: Doors = Doors {}, children: view()) {
   match shown {
-    :plan => <Plan survey={survey} tier={viewing.tier}>children()</Plan>
-    :wall(side) => <WallView survey={survey} side={side}>children()</WallView>
+    :plan => <Plan survey={survey} tier={viewing.tier} doors={doors}>children()</Plan>
+    :wall(side) => <WallView survey={survey} side={side} doors={doors}>children()</WallView>
   }
 }
 

@@ -55,6 +55,8 @@
   box-shadow: 0 1px 3px #0002;
 }
 
+.turn { display: flex; gap: 0.75rem; align-items: center; white-space: nowrap }
+
 #drawing { flex: 1; min-height: 0 }
 #drawing > svg { width: 100%; height: 100% }
 

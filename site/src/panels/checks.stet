@@ -68,9 +68,7 @@ view FixButton(survey: Survey, proposal: Proposal) {
   (title, sentence) = wording.remedy(survey, proposal)
   others = proposal.fix.others_cleared()
 
-  // The second half of a double click would land on whichever fix had moved up into this one's
-  // place.
-  <button class="plain fix" on.click={if event.click_count < 2 { apply(proposal.fix) }}>
+  <button class="plain fix" on.click={apply(proposal.fix)}>
     <b>{title}</b>
     if others > 0 { <small>"clears {others} more"</small> }
     <span class="apply">"Apply"</span>

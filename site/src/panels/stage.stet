@@ -3,6 +3,7 @@ import icons { Icon }
 import widgets/tabs
 import ../drawings/doors { Doors }
 import ../state/opening
+import ../drawings/perspective/picture { Picture }
 import ../drawings/plan { Plan }
 import ../drawings/wall_view { WallView }
 import ../rules/catalog { Tier }
@@ -34,13 +35,30 @@ pub view Stage() {
     <tabs.Panel id="views" class="board">
       <div class="row board-tools">
         if viewing.current == :plan { <TierSwitch/> }
+        if viewing.current == :perspective {
+          <label class="turn">
+            "Walk round"
+            <input
+              type="range"
+              min="-40"
+              max="40"
+              value={viewing.turn}
+              on.input={viewing.turn_to(value)}
+            />
+          </label>
+        }
         <button class="primary end" on.click={opening.toggle()}>
           <Icon name={if opening.are_open { icons.door_closed } else { icons.door_open }}/>
           if opening.are_open { "Shut every door" } else { "Open every door" }
         </button>
       </div>
       <div id="drawing">
-        <Drawing shown={viewing.current} survey={carrying.shown} doors={opening.doors}>
+        <Drawing
+          shown={viewing.current}
+          survey={carrying.shown}
+          doors={opening.doors}
+          turn={viewing.turn}
+        >
           <Grips/>
         </Drawing>
       </div>
@@ -52,12 +70,20 @@ pub view Stage() {
 fn title(shown: View) -> Text {
   match shown {
     :plan => "Plan"
+    :perspective => "3D"
     :wall(side) => side.label
   }
 }
 
-view Drawing(shown: View, survey: Survey, doors: Doors = Doors {}, children: view()) {
+view Drawing(
+  shown: View,
+  survey: Survey,
+  doors: Doors = Doors {},
+  turn: Int = 0,
+  children: view(),
+) {
   match shown {
+    :perspective => <Picture survey={survey} turn={turn} doors={doors}/>
     :plan => <Plan survey={survey} tier={viewing.tier} doors={doors}>children()</Plan>
     :wall(side) => <WallView survey={survey} side={side} doors={doors}>children()</WallView>
   }

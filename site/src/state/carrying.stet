@@ -76,6 +76,7 @@ pub fn press_placed(spot: Spot, event: PointerEvent) {
 
 fn lift(lifted: Load) {
   @load = lifted
+  if viewing.current == :perspective { viewing.show(:plan) }
   viewing.show_tier(lifted.product.kind.tier)
   follow()
 }
@@ -100,6 +101,7 @@ fn aim_at(client_x: F64, client_y: F64) -> (Side, Int)? {
   (x, y) = (client_x - box.x, client_y - box.y)
   match viewing.current {
     :wall(side) => (side, (try frame.of_wall(room, side).point_at(x, y, box.width, box.height)).0)
+    :perspective => none
     :plan => {
       (across, down) = try frame.of_plan(room).point_at(x, y, box.width, box.height)
       frame.nearest_wall(room, across, down)

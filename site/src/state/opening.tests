@@ -31,3 +31,14 @@ test "picking a collision opens just that cabinet, in a drawing that shows it" {
   wait(2s)
   expect drawers_out(tab, 70) == 0
 }
+
+test "the 3D view shows jammed fronts in red, until they're cleared" {
+  tab = open_tab("/")
+  tab.click("3D")
+  expect tab.count(css("#drawing .in-jam")) > 0
+  tab.click("Style")
+  tab.click("Edge pulls")
+  tab.click("Measure")
+  tab.click("Left L")
+  expect tab.count(css("#drawing .in-jam")) == 0 and tab.count(css("#drawing .in-finish")) > 0
+}

@@ -3,15 +3,18 @@ import ../rules/catalog { Tier }
 import ../rules/room { Side }
 import ./design
 
-pub type View = plan | wall(Side)
+pub type View = plan | wall(Side) | perspective
 
 var chosen = View.plan
 
 // This is the row that the plan shows in full.
 pub var tier = Tier.base
 
+// This is how far round the room the 3D view has been walked, in degrees.
+pub var turn = 0
+
 pub live views: List<View> =
-  [View.plan] + design.kitchen.room.shape.sides.map(side => View.wall(side))
+  [View.plan] + design.kitchen.room.shape.sides.map(side => View.wall(side)) + [View.perspective]
 
 // The wall that was chosen may have gone with a change of shape.
 pub live current = if @views.has(@chosen) { @chosen } else { View.plan }
@@ -23,5 +26,7 @@ pub fn reveal_row(side: Side, wanted: Tier) {
   @tier = wanted
   if @current is :wall(_) { @chosen = :wall(side) }
 }
+
+pub fn turn_to(degrees: Int) { @turn = degrees }
 
 pub fn show_tier(wanted: Tier) { @tier = wanted }

@@ -1,0 +1,13 @@
+import ../../rules/samples { furnished, unit }
+
+// Returns how far from the right wall anything of a dishwasher is painted, in inches.
+fn reach(doors: Doors) -> F64? {
+  survey = Survey(furnished(Room { shape: :right_l }, right: [unit(:dishwasher, 24, 40)]))
+  steel = faces(survey, doors, Vector(0.0, 2000.0, 600.0)).filter(face => face.paint == :steel)
+  steel.flat_map(face => face.corners).map(corner => 144.0 - corner.x.round() / 8.0).max()
+}
+
+test "a door opens into the room" {
+  expect reach(Doors {}) == 24.75
+  expect reach(Doors { wave: 1.0 }) == 24.75 + 29.75
+}

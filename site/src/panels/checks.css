@@ -46,3 +46,5 @@ section { outline: none }
 .fix small { color: #2c6b3f }
 .sentence { flex-basis: 100% }
 .apply { margin-inline-start: auto; color: var(--primary-text); font-size: 0.8125rem; font-weight: 600; text-decoration: underline }
+
+.crossings ul { margin: 0; padding-inline-start: 1.125rem; font-size: 0.8125rem }

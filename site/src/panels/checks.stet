@@ -1,5 +1,6 @@
 // The collisions and their fixes, and anything else that's wrong.
 import icons { Icon }
+import ../rules/crossings
 import ../rules/fix { Fix }
 import ../rules/proposals { Proposal }
 import ../rules/survey { Jam, Survey, letter }
@@ -43,6 +44,24 @@ pub view Checks() {
     for index, jam in @jams key jam.collision {
       <Finding survey={design.surveyed} jam={jam} index={index}/>
     }
+  </section>
+  <Crossings survey={design.surveyed}/>
+}
+
+view Crossings(survey: Survey) {
+  live pairs = crossings.find(survey)
+
+  if @pairs.is_empty() { return }
+  <section class="part crossings">
+    <h3>"Open one at a time"</h3>
+    <p class="muted">
+      "These cross paths if both are open at once, as is usual at a corner or across an aisle."
+    </p>
+    <ul>
+      for i, pair in @pairs key i {
+        <li>"{wording.name(survey, pair.0)} and {wording.lower_name(survey, pair.1)}"</li>
+      }
+    </ul>
   </section>
 }
 

@@ -71,3 +71,15 @@ test "moving the plumbing or the window brings a warning" {
   expect tab.texts(css(".caution"))
     == ["Sink base #5 isn't over the plumbing.", "Wall cabinet #14 covers part of a window."]
 }
+
+test "doors that only meet when both are open are listed apart" {
+  tab = open_tab("/")
+  expect tab.texts(css(".crossings li")) == [
+    "Door base #2 and trash pull-out #4",
+    "Dishwasher #6 and drawer base #8",
+    "Dishwasher #6 and range #9",
+    "Drawer base #7 and drawer base #8",
+    "Wall cabinet #12 and wall cabinet #14",
+    "Glass door cabinet #15 and wall cabinet #17",
+  ]
+}

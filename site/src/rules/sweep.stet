@@ -16,6 +16,26 @@ pub fn hits(front: Front, block: Block) -> Bool {
   }
 }
 
+// Returns where a front's panel is when it's wide open, or none if it doesn't open.
+pub fn open_panel(front: Front) -> Block? {
+  Block { x, y, z } = front.panel
+  match front.motion {
+    :fixed => none
+    :slides(travel) => Block { x, y: y.past(-travel), z }
+    :swings(:left) => Block {
+      x: Extent(x.from, x.from + y.size()),
+      y: Extent(y.to, y.to + x.size()),
+      z,
+    }
+    :swings(:right) => Block {
+      x: Extent(x.to - y.size(), x.to),
+      y: Extent(y.to, y.to + x.size()),
+      z,
+    }
+    :drops => Block { x, y: Extent(y.to, y.to + z.size()), z: Extent(z.from, z.from + y.size()) }
+  }
+}
+
 fn parts_of(front: Front) -> List<Block> {
   if front.handle is some(handle) { [front.panel, handle] } else { [front.panel] }
 }

@@ -7,7 +7,9 @@ import ./panels/stage { Stage }
 import ./panels/checks { Checks }
 import ./panels/grips { Carried }
 import ./state/carrying
+import ./panels/order_sheet { OrderSheet }
 import ./state/design
+import ./state/viewing
 
 view Page() {
   <div
@@ -15,13 +17,17 @@ view Page() {
     on.keydown.escape={carrying.cancel()}
   >
     <Masthead/>
-    <main class="workspace" on.touchmove={if carrying.load is not none { event.prevent_default() }}>
-      <Setup/>
-      <Stage/>
-      <div class="review sidebar"><Inspector/><Checks/></div>
-    </main>
+    if viewing.is_ordering { <OrderSheet survey={design.surveyed}/> } else { <Workspace/> }
     <Carried/>
     <toasts.ToastList/>
     <tooltips.Tooltips/>
   </div>
+}
+
+view Workspace() {
+  <main class="workspace" on.touchmove={if carrying.load is not none { event.prevent_default() }}>
+    <Setup/>
+    <Stage/>
+    <div class="review sidebar"><Inspector/><Checks/></div>
+  </main>
 }

@@ -1,5 +1,6 @@
 import icons { Icon }
 import ../state/design
+import ../state/viewing
 
 pub view Masthead() {
   <header class="masthead">
@@ -27,6 +28,14 @@ pub view Masthead() {
       >
         <Icon name={icons.redo_2}/>
       </button>
+      <div class="segmented" role="group" aria-label="Page">
+        <button aria-pressed={not viewing.is_ordering} on.click={viewing.set_ordering(false)}>
+          "Design"
+        </button>
+        <button aria-pressed={viewing.is_ordering} on.click={viewing.set_ordering(true)}>
+          "Order list"
+        </button>
+      </div>
     </div>
   </header>
 }

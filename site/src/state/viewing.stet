@@ -13,6 +13,9 @@ pub var tier = Tier.base
 // This is how far round the room the 3D view has been walked, in degrees.
 pub var turn = 0
 
+// The order sheet takes the place of the whole workspace.
+pub var is_ordering = false
+
 pub live views: List<View> =
   [View.plan] + design.kitchen.room.shape.sides.map(side => View.wall(side)) + [View.perspective]
 
@@ -26,6 +29,8 @@ pub fn reveal_row(side: Side, wanted: Tier) {
   @tier = wanted
   if @current is :wall(_) { @chosen = :wall(side) }
 }
+
+pub fn set_ordering(is_wanted: Bool) { @is_ordering = is_wanted }
 
 pub fn turn_to(degrees: Int) { @turn = degrees }
 

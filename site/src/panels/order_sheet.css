@@ -1,0 +1,24 @@
+.order-sheet { box-sizing: border-box; background: white }
+.order-sheet > * { margin: 0 0 1.75rem }
+h2 { margin: 0; font: 700 2rem var(--font-heading) }
+h3 { margin: 0 0 0.5rem; font: 700 1.25rem var(--font-heading); break-after: avoid }
+hgroup p { margin: 0 }
+.total { margin-inline-start: 0.375rem; color: var(--muted-foreground); font: 1rem var(--font-sans) }
+.unresolved { padding: 0.75rem 1rem; border-left: 4px solid var(--jam); background: #fcefec }
+figure { break-inside: avoid }
+figure :global(svg) { width: 100%; height: auto; max-height: 36rem }
+
+@media screen {
+  .order-sheet {
+    width: min(100%, 60rem);
+    margin: 1.25rem auto;
+    padding: clamp(1rem, 4vw, 3rem);
+    border-radius: 4px;
+    box-shadow: 0 1px 6px #0002;
+  }
+}
+
+@media print {
+  button { display: none }
+  figure :global(svg) { max-height: 3.9in }
+}

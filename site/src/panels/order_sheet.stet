@@ -1,0 +1,97 @@
+// All that goes to the dealer and the installer: the order list, the plan and the wall views.
+import browser
+import icons { Icon }
+import extra/data_table { Query, column }
+import ../drawings/plan { Plan }
+import ../drawings/wall_view { WallView }
+import ../rules/catalog { Tier }
+import ../rules/survey { Survey }
+import ../rules/warnings
+import ./schedules { Schedule }
+import ./sums { Sum }
+import ./wording
+
+pub view OrderSheet(survey: Survey) {
+  live tables = schedules.of(survey)
+
+  style = survey.kitchen.style
+
+  <main class="order-sheet">
+    <header class="row">
+      <hgroup>
+        <h2>"Order list"</h2>
+        <p class="muted">"{style.finish.label} finish, with {style.handle.label.lower_ascii()}"</p>
+      </hgroup>
+      <button
+        class="end"
+        on.click={Files.download(File([schedules.to_csv(@tables)], "kitchen-order.csv"))}
+      >
+        <Icon name={icons.download}/>"Download CSV"
+      </button>
+      <button class="primary" on.click={Window.print()}><Icon name={icons.printer}/>"Print"</button>
+    </header>
+    <Unresolved survey={survey}/>
+    for schedule in @tables {
+      <section>
+        <h3>
+          "{schedule.title} "
+          <span class="total">{schedule.summary()}</span>
+        </h3>
+        <Entries schedule={schedule}/>
+      </section>
+    }
+    <p class="muted">
+      "Sizes are typical ones, so check them against your own appliances and handles. Toe kicks, end panels and countertop overhangs at open ends aren't included."
+    </p>
+    <Drawings survey={survey}/>
+  </main>
+}
+
+view Unresolved(survey: Survey) {
+  live troubles = survey.first_contacts().map(jam => "{wording.headline(survey, jam)}.")
+    + warnings.find(survey.kitchen).map(warning => wording.caution(survey, warning))
+
+  if not @troubles.is_empty() {
+    <p class="unresolved"><b>"Before you order: "</b>{@troubles.join(" ")}</p>
+  }
+}
+
+view Entries(schedule: Schedule) {
+  var sort = ""
+  live columns = [
+    column("quantity", "Qty", sortable: false, width: 64),
+    column("code", "Code", width: 100),
+    column("item", "Item", width: 270, cell_class: "wrap"),
+    column("size", schedule.size_heading, sortable: false, width: 160),
+    column("place", "Where", sortable: false, cell_class: "wrap"),
+  ]
+
+  // It's all on one page, so that it all gets printed.
+  live query = Query { sort: @sort, page_size: max(1, schedule.entries.size) }
+  live table = data_table.table(
+    schedule.entries,
+    entry => entry.place,
+    @columns,
+    @query,
+    on.query: @sort = value.sort,
+  )
+
+  <data_table.Table table={@table} label={schedule.title} empty="There are none in this kitchen."/>
+}
+
+view Drawings(survey: Survey) {
+  for tier in Tier.all {
+    <figure><h3>"Plan of the {tier.name} row"</h3><Plan survey={survey} tier={tier}/></figure>
+  }
+  for side in survey.kitchen.room.shape.sides {
+    <figure>
+      <h3>{side.label}</h3>
+      <WallView survey={survey} side={side}/>
+      <dl class="sums">
+        for tier in Tier.all.reversed() {
+          <Sum kitchen={survey.kitchen} side={side} tier={tier} label={tier.label}/>
+        }
+      </dl>
+    </figure>
+  }
+}

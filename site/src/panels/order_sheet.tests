@@ -1,0 +1,70 @@
+import test_tabs { BrowserTab, css, open_tab }
+import ../helpers { open_kitchen }
+import ../rules/room { Room, Wall }
+import ../rules/samples { furnished, unit }
+
+with test_tabs
+
+fn rows(tab: BrowserTab, table: Int) -> List<Text> {
+  cells = tab.texts(css(".order-sheet > section:nth-of-type({table}) tbody td"))
+  var found = List<Text>()
+  for row in cells.chunks(5) { found.push(row.join(" | ")) }
+  found
+}
+
+test "the order list has every piece of the first sample once" {
+  tab = open_tab("/")
+  tab.click("Order list")
+  expect rows(tab, 1) == [
+    `1 | B21R | Door base, hinged right | 21 × 34½ × 24" | #2`,
+    `1 | LS36 | Base lazy Susan | 36 × 34½ × 24" | #3`,
+    `1 | BWB15 | Trash pull-out | 15 × 34½ × 24" | #4`,
+    `1 | SB33 | Sink base | 33 × 34½ × 24" | #5`,
+    `1 | DB18 | Drawer base | 18 × 34½ × 24" | #7`,
+    `1 | DB21 | Drawer base | 21 × 34½ × 24" | #8`,
+    `1 | B24 | Door base | 24 × 34½ × 24" | #10`,
+    `1 | WR3612 | Over-fridge cabinet | 36 × 12 × 24" | #11`,
+    `1 | W3030 | Wall cabinet | 30 × 30 × 12" | #12`,
+    `2 | WLS24 | Wall lazy Susan | 24 × 30 × 12" | #13, #16`,
+    `2 | W2130L | Wall cabinet, hinged left | 21 × 30 × 12" | #14, #17`,
+    `1 | WG3630 | Glass door cabinet | 36 × 30 × 12" | #15`,
+    `1 | W2730 | Wall cabinet | 27 × 30 × 12" | #19`,
+  ]
+  expect rows(tab, 2) == [
+    `1 | F3 | 3" filler strip | 2 × 30" | Back wall, base row, at 126"`,
+    `1 | F3 | 3" filler strip | 2 × 30" | Right wall, base row, at 24"`,
+    `1 | F3 | 3" filler strip | 3 × 30" | Right wall, base row, at 101"`,
+    `1 | F3 | 3" filler strip | 3 × 12" | Left wall, upper row, at 56"`,
+    `1 | F3 | 3" filler strip | 2 × 30" | Right wall, upper row, at 24"`,
+  ]
+  expect rows(tab, 3) == [
+    `1 | CT | Countertop | 31½ × 25½" | Left wall, 56" to 87½"`,
+    `1 | CT | Countertop, 1 sink cutout | 152 × 25½" | Back wall, 0" to 152"`,
+    `1 | CT | Countertop | 21½ × 25½" | Right wall, 25½" to 47"`,
+    `1 | CT | Countertop | 27 × 25½" | Right wall, 77" to 104"`,
+  ]
+  expect rows(tab, 4).map(row => row.split('|').list()[1].trim())
+    == ["REF36", "DW24", "RG30", "HD30"]
+  expect tab.texts(css(".total")) == ["15", "5", `4 · 232" · 41.1 sq ft`, "4"]
+  expect tab.has_text(css(".unresolved"), "Wall cabinet #19 hits the wall.")
+  expect tab.count(css("figure")) == 5
+}
+
+test "the spreadsheet follows a change to the kitchen" {
+  tab = open_tab("/")
+  tab.click("Add Trash pull-out")
+  tab.click("Order list")
+  tab.click("Download CSV")
+  text = tab.downloads()[0].text()
+  expect text.lines().size == 1 + 13 + 5 + 5 + 4
+  expect text.contains(`"Cabinets","BWB15","Trash pull-out","2","15 × 34½ × 24""","#1, #5"`)
+}
+
+test "a long list isn't cut short, and an empty one says so" {
+  room = Room { shape: :one_wall, back: Wall { length: 3840 } }
+  tab = open_kitchen(furnished(room, back: List.filled_by(40, i => unit(:wall, 9, 2 + 11 * i))))
+  tab.click("Order list")
+  expect rows(tab, 2).size == 40
+  expect rows(tab, 4) == [] and tab.is_visible("There are none in this kitchen.")
+  expect tab.count(css(".unresolved")) == 0
+}

@@ -1,0 +1,109 @@
+// The tables of the order sheet, as text. The page and the spreadsheet are both made from these.
+import csv
+import fields
+import ../rules/catalog { counter_depth, depth_of, heights_of }
+import ../rules/countertops { Countertop }
+import ../rules/fillers { Filler }
+import ../rules/inches { figure, foot, show }
+import ../rules/order { Line }
+import ../rules/survey { Survey }
+
+pub data Entry { code: Text, item: Text, quantity: Int = 1, size: Text, place: Text }
+
+pub Entry is fields.Fields
+
+pub data Schedule {
+  key title: Text,
+  size_heading: Text,
+  entries: List<Entry>,
+  totals: List<Text> = [],
+}
+
+pub fn of(survey: Survey) -> List<Schedule> {
+  lines = order.lines(survey.kitchen)
+  cabinets = lines.filter(line => line.product.kind.group != :appliance)
+  appliances = lines.filter(line => line.product.kind.group == :appliance)
+  [
+    Schedule { title: "Cabinets", size_heading: "W × H × D", entries: cabinets.map(product_entry) },
+    Schedule {
+      title: "Fillers",
+      size_heading: "Cut to W × H",
+      entries: survey.fillers.map(filler_entry),
+    },
+    Schedule {
+      title: "Countertops",
+      size_heading: "Length × depth",
+      entries: survey.countertops.map(countertop_entry),
+      totals: countertop_totals(survey),
+    },
+    Schedule {
+      title: "Appliances",
+      size_heading: "W × H × D",
+      entries: appliances.map(product_entry),
+    },
+  ]
+}
+
+fn product_entry(line: Line) -> Entry {
+  product = line.product
+  (bottom, top) = heights_of(product.kind)
+  hinge = if product.has_one_door() { ", hinged {product.hinge.name}" } else { "" }
+  Entry {
+    code: product.code(),
+    item: "{product.kind.label}{hinge}",
+    quantity: line.numbers.size,
+    size: "{figure(product.width)} × {figure(top - bottom)} × {show(depth_of(product.kind))}",
+    place: line.numbers.map(number => "#{number}").join(", "),
+  }
+}
+
+fn filler_entry(filler: Filler) -> Entry {
+  Entry {
+    code: "F{figure(filler.stock_width())}",
+    item: "{show(filler.stock_width())} filler strip",
+    size: "{figure(filler.x.size())} × {show(filler.z.size())}",
+    place: "{filler.side.label}, {filler.tier.name} row, at {show(filler.x.from)}",
+  }
+}
+
+fn countertop_entry(top: Countertop) -> Entry {
+  Entry {
+    code: "CT",
+    item: if top.sinks == 0 {
+      "Countertop"
+    } else {
+      "Countertop, {top.sinks.with_noun("sink cutout", "sink cutouts")}"
+    },
+    size: "{figure(top.x.size())} × {show(counter_depth)}",
+    place: "{top.side.label}, {show(top.x.from)} to {show(top.x.to)}",
+  }
+}
+
+pub fn Schedule.summary(self) -> Text {
+  (["{@entries.sum(entry => entry.quantity)}"] + @totals).join(" · ")
+}
+
+// Countertops are priced by their length or by their area.
+fn countertop_totals(survey: Survey) -> List<Text> {
+  length = survey.countertops.sum(top => top.x.size())
+  [show(length), "{(F64(length * counter_depth) / F64(foot * foot)).to_fixed(1)} sq ft"]
+}
+
+pub fn to_csv(schedules: [Schedule]) -> Text {
+  var out = csv.Writer.for_people(',')
+  out.write_row(["List", "Code", "Item", "Quantity", "Size", "Where"])
+  for schedule in schedules {
+    for entry in schedule.entries {
+      out.write_row([
+        schedule.title,
+        entry.code,
+        entry.item,
+        "{entry.quantity}",
+        entry.size,
+        entry.place,
+      ])
+    }
+  }
+
+  out.take_text()
+}

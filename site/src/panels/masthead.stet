@@ -1,6 +1,7 @@
 import icons { Icon }
 import ../state/design
 import ../state/viewing
+import ./project_menu { ProjectMenu }
 
 pub view Masthead() {
   <header class="masthead">
@@ -10,6 +11,7 @@ pub view Masthead() {
     </svg>
     <h1>"Kitchen Cabinet Run Planner"</h1>
     <div class="row end">
+      <ProjectMenu/>
       <button
         class="ghost icon"
         aria-label="Undo"

@@ -10,6 +10,8 @@ table Step | label: Str {
 
 var step = Step.cabinets
 
+pub fn begin_measuring() { @step = :measure }
+
 pub view Setup() {
   <section class="setup" aria-label="Setup">
     <tabs.Tabs

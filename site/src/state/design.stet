@@ -5,24 +5,49 @@ import widgets/toasts
 import ../rules/kitchen { Kitchen, Spot, Style }
 import ../rules/room { Room }
 import ../rules/samples
+import ../rules/saved
 import ../rules/survey { Survey }
 
 var history = undo.History<Kitchen>.new(max_steps: 200)
 
-live saved = storage.slot("kitchen", samples.family_u(), on.outside_change: forget_history())
+live stored = storage.slot(
+  "kitchen",
+  samples.family_u(),
+  from_text: saved.read,
+  on.outside_change: forget_history(),
+)
 
 pub var selected: Spot? = none
 
-pub live kitchen = @saved.value
+pub live kitchen = @stored.value
 pub live surveyed = Survey(@kitchen)
 pub live can_undo = @history.can_undo()
 pub live can_redo = @history.can_redo()
+
+task report_damage {
+  if @stored.is_unreadable {
+    toasts.show(
+      "Your saved kitchen couldn't be read, so this is a sample.",
+      kind: :error,
+      duration: 0s,
+    )
+  }
+}
 
 // Every change comes through here, as one step to undo.
 pub fn change_to(next: Kitchen) {
   if next == @kitchen { return }
   @history.record(@kitchen)
-  @saved.set(next)
+  @stored.set(next)
+}
+
+pub fn start_from(other: Kitchen) {
+  if other != @kitchen {
+    toasts.show("Undo will bring back the kitchen that you had.")
+  }
+
+  change_to(other)
+  @selected = none
 }
 
 pub fn select(spot: Spot?) { @selected = spot }
@@ -39,7 +64,7 @@ pub fn step_forward() {
 
 // A selection is a place in a row, where an earlier kitchen may have had something else.
 fn return_to(earlier: Kitchen) {
-  @saved.set(earlier)
+  @stored.set(earlier)
   @selected = none
 }
 

@@ -1,0 +1,42 @@
+import test_tabs { BrowserTab, css, open_tab }
+import ../helpers { base_codes, sums }
+
+with test_tabs
+
+fn choose(tab: BrowserTab, item: Str) {
+  tab.click("Kitchen")
+  tab.click(item)
+}
+
+test "an empty room starts at the measurements, and can be undone" {
+  tab = open_tab("/")
+  choose(tab, "Start with an empty room")
+  expect sums(tab) == [`24 corners + 84 open = 108"`, `24 corners + 120 open = 144"`]
+  expect tab.value("Back wall length") == "144"
+  tab.click("Undo")
+  expect base_codes(tab).starts_with("REF36")
+}
+
+test "a saved file opens again, and any other file changes nothing" {
+  tab = open_tab("/")
+  choose(tab, "Sample: apartment L")
+  choose(tab, "Save to a file")
+  tab.add_file("mine.json", "application/json", tab.downloads()[0].body)
+  tab.add_file("other.json", "application/json", "[]".bytes)
+  choose(tab, "Sample: narrow galley")
+  choose(tab, "Open a file…")
+  tab.drop_files(css(".drop-zone"), ["other.json"])
+  expect tab.is_visible("other.json isn't a kitchen that was saved from this page.")
+  tab.click("Cancel")
+  expect base_codes(tab).starts_with("BWB18 DW24")
+  choose(tab, "Open a file…")
+  tab.drop_files(css(".drop-zone"), ["mine.json"])
+  expect base_codes(tab) == "DB21 RG30 B12L DW24 SB36 DB21 REF30R"
+}
+
+test "it says so if the kitchen in the browser can't be read" {
+  tab = open_tab("/")
+  tab.store(:local, "kitchen", "damaged")
+  tab.reload()
+  expect tab.is_visible("Your saved kitchen couldn't be read, so this is a sample.")
+}

@@ -1,0 +1,9 @@
+import ./samples
+
+test "a kitchen that the page couldn't have made isn't read" {
+  text = json.encode(samples.family_u())
+  expect read(text) == samples.family_u()
+  (good, bad) =
+    each((`"width":120`, `"width":119`), ("trash_base", "glass_wall"), (`"sill":336`, `"sill":700`))
+  expect read(text.replace(good, bad)) is none
+}

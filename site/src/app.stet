@@ -8,16 +8,19 @@ import ./panels/checks { Checks }
 import ./panels/grips { Carried }
 import ./state/carrying
 import ./panels/order_sheet { OrderSheet }
+import ./panels/help { Help }
+import ./state/commands
 import ./state/design
 import ./state/viewing
 
 view Page() {
   <div
     class="app light finish-{design.kitchen.style.finish.name}"
-    on.keydown.escape={carrying.cancel()}
+    on.keydown={commands.press(event, commands.anywhere + commands.aliases)}
   >
     <Masthead/>
     if viewing.is_ordering { <OrderSheet survey={design.surveyed}/> } else { <Workspace/> }
+    if viewing.shows_help { <Help on.close={viewing.set_help(false)}/> }
     <Carried/>
     <toasts.ToastList/>
     <tooltips.Tooltips/>

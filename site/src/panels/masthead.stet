@@ -30,6 +30,14 @@ pub view Masthead() {
       >
         <Icon name={icons.redo_2}/>
       </button>
+      <button
+        class="ghost icon wide-only"
+        aria-label="Help"
+        data-tip="Help"
+        on.click={viewing.set_help(true)}
+      >
+        <Icon name={icons.circle_question_mark}/>
+      </button>
       <div class="segmented" role="group" aria-label="Page">
         <button aria-pressed={not viewing.is_ordering} on.click={viewing.set_ordering(false)}>
           "Design"

@@ -9,6 +9,7 @@ import ../drawings/wall_view { WallView }
 import ../rules/catalog { Tier }
 import ../rules/survey { Survey }
 import ../state/carrying
+import ../state/commands
 import ../state/design
 import ../state/viewing { View }
 import ./grips { Grips }
@@ -52,7 +53,7 @@ pub view Stage() {
           if opening.are_open { "Shut every door" } else { "Open every door" }
         </button>
       </div>
-      <div id="drawing">
+      <div id="drawing" on.keydown={commands.press(event, commands.in_drawing)}>
         <Drawing
           shown={viewing.current}
           survey={carrying.shown}

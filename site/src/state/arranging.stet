@@ -25,6 +25,8 @@ pub fn grip_id(spot: Spot) -> HtmlName {
   }
 }
 
+pub fn focus_selected() { Window.focus(grip_id(design.selected else return)) }
+
 pub fn land(landing: Landing) {
   design.change_to(landing.kitchen)
   design.select(:in_row(landing.slot))

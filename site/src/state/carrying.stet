@@ -86,7 +86,11 @@ fn follow() { @aim = aim_at(@drag.pointer.x, @drag.pointer.y) }
 fn put_down() {
   (outcome, was_refused) = (copy @landing, @is_refused)
   let_go()
-  if outcome is some(landed) { arranging.land(landed) }
+  if outcome is some(landed) {
+    arranging.land(landed)
+    arranging.focus_selected()
+  }
+
   if was_refused { toasts.show("There's no room for it there.", kind: :warning) }
 }
 

@@ -16,6 +16,8 @@ pub var turn = 0
 // The order sheet takes the place of the whole workspace.
 pub var is_ordering = false
 
+pub var shows_help = false
+
 pub live views: List<View> =
   [View.plan] + design.kitchen.room.shape.sides.map(side => View.wall(side)) + [View.perspective]
 
@@ -31,6 +33,8 @@ pub fn reveal_row(side: Side, wanted: Tier) {
 }
 
 pub fn set_ordering(is_wanted: Bool) { @is_ordering = is_wanted }
+
+pub fn set_help(is_wanted: Bool) { @shows_help = is_wanted }
 
 pub fn turn_to(degrees: Int) { @turn = degrees }
 

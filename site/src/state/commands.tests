@@ -1,0 +1,34 @@
+import test_tabs { css, open_tab }
+import ../helpers { base_codes, dimensions }
+
+with test_tabs
+
+test "a cabinet can be picked, pushed, swapped and removed by the keyboard" {
+  tab = open_tab("/")
+  tab.press_in("2 B21R, Door base", "enter")
+  tab.press("left")
+  tab.press("shift+left")
+  expect dimensions(tab).starts_with("18⅞ 36 21 1⅛ 36")
+  tab.press("[")
+  expect tab.is_focused("1 B21R, Door base")
+  tab.press(each("delete", "backspace"))
+  expect base_codes(tab).starts_with("REF36 LS36")
+  tab.press("ctrl+z")
+  expect base_codes(tab).starts_with("B21R REF36")
+}
+
+test "keys that are meant for a field or the tabs leave the selected cabinet alone" {
+  tab = open_tab("/")
+  tab.press_in("2 B21R, Door base", "enter")
+  tab.press_in("From the left end", "backspace")
+  tab.press("escape")
+  tab.press_in("2 B21R, Door base", "enter")
+  tab.press_in("Cabinets", "left")
+  expect tab.is_disabled("Undo")
+}
+
+test "the help lists the keys" {
+  tab = open_tab("/")
+  tab.press("?")
+  expect tab.has_text(css("dialog"), "Push left an inch")
+}

@@ -1,10 +1,11 @@
 // Decides where a cabinet lands when it's dropped, or added without saying where.
 import ./catalog { Kind, Product, Tier }
+import ./following
 import ./inches { inch }
 import ./kitchen { Kitchen, Slot }
 import ./obstacles
 import ./room { Side }
-import ./row { Position, Stretch, Unit }
+import ./row { Position, Stretch, Unit, longest_wall }
 import ./spans
 
 const snap_distance = inch + 4
@@ -20,7 +21,10 @@ pub fn drop(kitchen: Kitchen, product: Product, side: Side, middle: Int) -> Land
   unit = Unit { product, at: snapped(kitchen, product, side, middle - product.width / 2) }
   (changed, index) =
     try kitchen.row(side, tier).adding(unit, stretch_at(kitchen, product.kind, side, middle))
-  Landing { kitchen: kitchen.with_row(side, tier, changed), slot: Slot { side, tier, index } }
+  Landing {
+    kitchen: following.with_uppers(kitchen, kitchen.with_row(side, tier, changed), side),
+    slot: Slot { side, tier, index },
+  }
 }
 
 // If there's no room to push, the product takes the place of the unit that it's dropped on.
@@ -34,7 +38,14 @@ pub fn drop_or_replace(kitchen: Kitchen, product: Product, side: Side, middle: I
 }
 
 pub fn move(kitchen: Kitchen, slot: Slot, side: Side, middle: Int) -> Landing? {
-  drop(try remove(kitchen, slot), (try kitchen.unit(slot)).product, side, middle)
+  landing = try drop(try remove(kitchen, slot), (try kitchen.unit(slot)).product, side, middle)
+  Landing { kitchen: following.with_uppers(kitchen, landing.kitchen, side), slot: landing.slot }
+}
+
+pub fn nudge(kitchen: Kitchen, slot: Slot, distance: Int) -> Kitchen? {
+  unit = try kitchen.unit(slot)
+  moved = Unit { ..unit, at: (unit.at + distance).clamp(0, longest_wall) }
+  following.with_uppers(kitchen, try kitchen.replacing(slot, moved), slot.side)
 }
 
 pub fn remove(kitchen: Kitchen, slot: Slot) -> Kitchen? {
@@ -46,7 +57,14 @@ pub fn remove(kitchen: Kitchen, slot: Slot) -> Kitchen? {
 pub fn swap(kitchen: Kitchen, slot: Slot, toward: catalog.Hand) -> Landing? {
   index = try Size.of(slot.index + toward.sign())
   changed = try kitchen.row(slot.side, slot.tier).swapping(min(index, slot.index))
-  Landing { kitchen: kitchen.with_row(slot.side, slot.tier, changed), slot: Slot { ..slot, index } }
+  Landing {
+    kitchen: following.with_uppers(
+      kitchen,
+      kitchen.with_row(slot.side, slot.tier, changed),
+      slot.side,
+    ),
+    slot: Slot { ..slot, index },
+  }
 }
 
 // Changes a unit's size or hinge. It keeps its left edge, unless it's meant to be centered on
@@ -59,7 +77,7 @@ pub fn exchange(kitchen: Kitchen, slot: Slot, product: Product) -> Kitchen? {
     unit.at
   }
 
-  kitchen.replacing(slot, Unit { product, at })
+  following.with_uppers(kitchen, try kitchen.replacing(slot, Unit { product, at }), slot.side)
 }
 
 // Finds a place on one of these walls: where the product belongs if it has such a place, or else

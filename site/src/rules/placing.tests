@@ -72,3 +72,22 @@ test "a move never loses or repeats a cabinet" (moves: List<(u8, Side, Position)
     expect kitchen.placed().map(it => it.product.code()).sorted() == codes
   }
 }
+
+fn hood_after_nudge(units: [Unit], tier: Tier, distance: Int) -> Int? {
+  moved = try nudge(with_window(units), Slot { side: :back, tier, index: 0 }, distance * inch)
+  moved.row(:back, :upper).units[0].at / inch
+}
+
+test "a hood follows its range, but not across a window, and can still be moved by itself" {
+  units = [unit(:range, 30, 80), unit(:hood, 30, 80)]
+  expect hood_after_nudge(units, :base, -10) == 70
+  expect hood_after_nudge(units, :base, -11) == 80
+  expect hood_after_nudge(units, :upper, 3) == 83
+  expect hood_after_nudge([unit(:range, 30, 80), unit(:hood, 30, 81)], :base, 3) == 81
+}
+
+test "a refrigerator that's pushed takes the cabinet over it along" {
+  kitchen = with_window([unit(:fridge, 30, 4), unit(:over_fridge, 30, 4)])
+  landing = drop(kitchen, Kind.door_base.product(18), :back, 41 * inch)
+  expect landing?.kitchen.row(:back, :upper).units[0].at == 2 * inch
+}

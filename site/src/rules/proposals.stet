@@ -2,6 +2,7 @@
 import ./catalog { Hand, Product, narrowest }
 import ./collisions { Collision, Target }
 import ./fix { Fix }
+import ./following
 import ./kitchen { Kitchen, Slot, Spot }
 import ./pieces
 import ./room { Side }
@@ -163,7 +164,7 @@ fn back_off(
 
   for distance in [if enough > least { enough + step } else { enough }, enough] {
     moved = slid(start, way, distance) else continue
-    for after in [with_uppers_following(before, moved, way.slot.side), moved] {
+    for after in [following.with_uppers(before, moved, way.slot.side), moved] {
       if Fix.checked(collision, before, after) is not none { return (after, distance) }
     }
   }
@@ -177,23 +178,6 @@ fn slid(kitchen: Kitchen, way: Retreat, distance: Int) -> Kitchen? {
   moved = Unit { ..unit, at: try Position.of(unit.at + distance * way.away.sign()) }
   after = try kitchen.replacing(way.slot, moved)
   if after.unit(way.slot) == moved { after } else { none }
-}
-
-// A hood stays over its range, and a short cabinet over its refrigerator.
-fn with_uppers_following(before: Kitchen, take after: Kitchen, side: Side) -> Kitchen {
-  for index, upper in before.row(side, :upper).units {
-    below = before.row(side, :base).units.find_where(
-      unit => unit.product.kind == catalog.kind_below(upper.product.kind)
-        and unit.middle() == upper.middle()
-    ) else continue
-    at = Position.of(after.row(side, :base).units[below].middle() - upper.product.width / 2)
-      else continue
-    if after.replacing(Slot { side, tier: :upper, index }, Unit { ..upper, at }) is some(moved) {
-      after = moved
-    }
-  }
-
-  after
 }
 
 fn gap_left_by(after: Kitchen, way: Retreat) -> Span? {

@@ -5,7 +5,7 @@ import ../rules/inches
 import ../rules/kitchen { Slot, Spot }
 import ../rules/placing { Landing }
 import ../rules/room { Side }
-import ../rules/row { Unit, longest_wall }
+import ../rules/row { Unit }
 import ./design
 import ./viewing
 
@@ -58,9 +58,8 @@ pub fn remove() {
 }
 
 pub fn nudge(distance: Int) {
-  (slot, unit) = @selected_unit else return
-  moved = Unit { ..unit, at: (unit.at + distance).clamp(0, longest_wall) }
-  design.change_to(design.kitchen.replacing(slot, moved) else return)
+  (slot, _) = @selected_unit else return
+  design.change_to(placing.nudge(design.kitchen, slot, distance) else return)
 }
 
 pub fn swap(toward: Hand) {

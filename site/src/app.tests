@@ -38,3 +38,19 @@ test "each row is shown adding up to its wall" {
     `48 cabinets + 30 appliances + 24 corners + 2 fillers = 104"`,
   ]
 }
+
+test "each screen fits a phone" {
+  tab = open_tab("/")
+  tab.resize(360, 740)
+  for control in ["Measure", "Style", "Cabinets", "Order list"] {
+    tab.click(control)
+    expect not tab.overflows_horizontally(css("html"))
+  }
+}
+
+test "a gap that a cabinet would fit is marked" {
+  tab = open_tab("/")
+  expect tab.texts(css("#drawing .layer-base .gap")) == [`20" open`]
+  tab.click("Left wall")
+  expect tab.texts(css("#drawing .gap")) == [`20" open`, `20" open`]
+}

@@ -9,6 +9,8 @@
   .overall text, .tag-number { font-weight: 700 }
   .of-filler text { fill: var(--filler-ink); font-weight: 700 }
   .of-filler .ticks { stroke: var(--filler-ink); stroke-width: 1.5 }
+  .gap rect { fill: #ffffff66; stroke: var(--pencil); stroke-dasharray: 5 4 }
+  .gap text { fill: #6b655b }
   .masonry { fill: #45413a; stroke: #45413a }
   .opening-window { fill: #d9ecf5; stroke: var(--ink) }
   .opening-doorway { fill: var(--paper); stroke: var(--pencil) }
@@ -35,9 +37,10 @@
   .jammed .panel { fill: var(--jam); stroke: var(--jam) }
 
   .marker circle { fill: var(--jam); stroke: white; stroke-width: 1.5 }
+  .marker.elsewhere { opacity: 0.55 }
   .marker text { fill: white; font-size: 0.9em; font-weight: 700 }
 
-  .faint :is(.tag, .front, .filler, .hidden-line) { display: none }
+  .faint :is(.tag, .gap, .front, .filler, .hidden-line) { display: none }
   .layer-base.faint { opacity: 0.25 }
   .layer-upper.faint .top { fill: none; stroke-opacity: 0.18; stroke-dasharray: 5 4 }
 }

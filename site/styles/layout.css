@@ -100,3 +100,27 @@
 .steps { flex: none; gap: 0; padding-inline: 0.5rem }
 .steps [role="tab"] { flex: 1; justify-content: center }
 .review { grid-area: review; border-left: 1px solid var(--border); background: white }
+
+@media (width < 68rem) {
+  .workspace {
+    grid-template: "setup stage" minmax(34rem, calc(100dvh - 9rem)) "review review" auto / 19.5rem minmax(0, 1fr);
+    height: auto;
+  }
+
+  .review { border-top: 1px solid var(--border); border-left: 0 }
+}
+
+@media (width < 50rem) {
+  .workspace { grid-template: "stage" "setup" "review" / minmax(0, 1fr) }
+  .setup { border: 0 }
+  .stage, .board { padding: 0.5rem }
+  .views { gap: 0.25rem }
+  .views [role="tab"] { padding-inline: 0; font-size: 0.75rem }
+  .thumbnail svg { height: 2.5rem }
+  #drawing { flex: none }
+  #drawing > svg { height: auto; max-height: 60dvh }
+}
+
+@media print {
+  .app { display: block; background: none }
+}

@@ -15,7 +15,7 @@ pub fn floor_depth(room: Room) -> Int {
 }
 
 pub fn of_plan(room: Room) -> Frame {
-  text_size = max(10 * foot, max(room.back.length, floor_depth(room) * 5 / 4)) / 54
+  text_size = max(10 * foot, max(room.back.length, floor_depth(room) * 5 / 4)) / 50
   margin = 5 * inch + 5 * text_size
   Frame {
     x: -margin,

@@ -10,7 +10,7 @@ import ./doors { Doors }
 import ./frame
 import ./plan_piece { FrontFromAbove, Top }
 import ./plan_room { EmptyRoom }
-import ./shapes { Area, Chain, OnWall, Overall }
+import ./shapes { Area, Chain, Gaps, OnWall, Overall }
 
 pub view Plan(survey: Survey, tier: Tier, doors: Doors = Doors {}, children: view()) {
   room = survey.kitchen.room
@@ -49,7 +49,7 @@ pub view Plan(survey: Survey, tier: Tier, doors: Doors = Doors {}, children: vie
         />
       </OnWall>
     }
-    <Markers survey={survey} size={box.text_size}/>
+    <Markers survey={survey} tier={tier} size={box.text_size}/>
     children()
   </svg>
 }
@@ -57,6 +57,15 @@ pub view Plan(survey: Survey, tier: Tier, doors: Doors = Doors {}, children: vie
 view Layer(survey: Survey, tier: Tier, doors: Doors) {
   room = survey.kitchen.room
 
+  for side in room.shape.sides {
+    <OnWall room={room} side={side}>
+      <Gaps
+        spans={spans.along(survey.kitchen, side, tier)}
+        down={Extent(0, tier.depth)}
+        text_size={frame.of_plan(room).text_size}
+      />
+    </OnWall>
+  }
   for hand in Hand.all if has_corner(room.shape, hand) and room.corner(hand, tier) == :closed {
     (left, depth) = (if hand == :left { 0 } else { room.back.length - tier.depth }, tier.depth)
     <path
@@ -98,9 +107,13 @@ view Tag(room: Room, piece: Piece) {
   </g>
 }
 
-view Markers(survey: Survey, size: Int) {
+view Markers(survey: Survey, tier: Tier, size: Int) {
   for index, jam in survey.first_contacts() key index {
-    <g class="marker" transform="translate({jam.at.0} {jam.at.1})">
+    <g
+      class="marker"
+      class.elsewhere={survey.piece(jam.collision.mover)?.tier() != tier}
+      transform="translate({jam.at.0} {jam.at.1})"
+    >
       <circle r={size * 3 / 4}/>
       <text>{letter(index)}</text>
     </g>

@@ -1,4 +1,5 @@
 // The marks that the drawings share.
+import ../rules/catalog { narrowest }
 import ../rules/inches
 import ../rules/room { Room, Side }
 import ../rules/space { Extent }
@@ -61,4 +62,17 @@ view Ticks(across: Extent, y: Int, size: Int) {
 // Draws a part of a wall from the front. `up` is measured from the floor.
 pub view Upright(across: Extent, up: Extent, ...rect) {
   <rect x={across.from} y={-up.to} width={max(0, across.size())} height={max(0, up.size())} .../>
+}
+
+// Marks each open gap in a row that a cabinet would fit.
+pub view Gaps(spans: [Span], down: Extent, text_size: Int) {
+  for i, span in spans if span.content == :open and span.width() >= narrowest key i {
+    across = Extent(span.from, span.to)
+    <g class="gap">
+      <Area across={across.inset(6)} down={down.inset(6)} rx="8"/>
+      <text x={across.middle()} y={down.middle()} font-size={min(text_size, span.width() / 6)}>
+        "{inches.show(span.width())} open"
+      </text>
+    </g>
+  }
 }

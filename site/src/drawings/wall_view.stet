@@ -1,5 +1,5 @@
 // One wall, as you see it from the middle of the room.
-import ../rules/catalog { Hand, Tier, base_height, counter_height }
+import ../rules/catalog { Hand, Tier }
 import ../rules/collisions { wall_thickness }
 import ../rules/fronts { toe_kick }
 import ../rules/inches { inch }
@@ -10,7 +10,7 @@ import ../rules/spans
 import ../rules/survey { Survey }
 import ./doors { Doors }
 import ./frame
-import ./shapes { Chain, Overall, Upright }
+import ./shapes { Chain, Gaps, Overall, Upright }
 import ./wall_piece { Carcass, FrontFace }
 
 pub view WallView(survey: Survey, side: Side, doors: Doors = Doors {}, children: view()) {
@@ -25,6 +25,13 @@ pub view WallView(survey: Survey, side: Side, doors: Doors = Doors {}, children:
     font-size={box.text_size}
   >
     <BareWall room={room} side={side}/>
+    for tier in Tier.all {
+      <Gaps
+        spans={spans.along(survey.kitchen, side, tier)}
+        down={Extent(-tier.top, -tier.bottom)}
+        text_size={box.text_size}
+      />
+    }
     <Trim survey={survey} side={side}/>
     for i, piece in survey.pieces if piece.side == side key i { <Carcass piece={piece}/> }
     for i, piece in survey.pieces if piece.side == side key i {
@@ -95,8 +102,13 @@ view Trim(survey: Survey, side: Side) {
       <Upright class="toe-kick" across={filler.x} up={Extent(0, toe_kick)}/>
     }
   }
-  for i, top in survey.countertops if top.side == side key i {
-    <Upright class="counter" across={top.x} up={Extent(base_height, counter_height)}/>
+
+  // A countertop that comes round the corner is seen end on.
+  room = survey.kitchen.room
+
+  for i, top in survey.countertops key i {
+    slab = top.slab().in_room(room, top.side).on_wall(room, side)
+    if slab.y.from == 0 { <Upright class="counter" across={slab.x} up={slab.z}/> }
   }
 }
 

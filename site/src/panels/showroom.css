@@ -1,12 +1,12 @@
 .shelf { display: grid; grid-template-columns: repeat(auto-fill, minmax(5rem, 1fr)); gap: 0.375rem }
-.portrait { width: 100%; height: 3rem; overflow: visible }
+.portrait { width: 100%; height: 3.5rem; overflow: visible }
 .offer { grid-template-rows: 1fr auto; gap: 0; place-items: stretch; overflow: hidden }
 
 .offer button {
   display: grid;
   gap: 0.25rem;
   align-content: start;
-  padding: 0.5rem 0.125rem 0.25rem;
+  padding: 0.25rem 0.125rem;
   font-size: 0.75rem;
   line-height: 1.15;
   text-align: center;
@@ -29,3 +29,13 @@
 .handle-choice rect { fill: var(--paint) }
 .handle-choice path { fill: none; stroke: var(--ink); stroke-width: 4; stroke-linejoin: round }
 .handle-choice svg { width: 100%; height: auto }
+
+.shelves { display: grid; gap: 0.875rem }
+
+/* On a phone the catalog is one strip, so that it and the drawing are on the screen together. */
+@media (width < 50rem) {
+  .shelves { display: flex; padding-bottom: 0.5rem; overflow-x: auto }
+  .shelves .part { flex: none }
+  .shelves .shelf { display: flex }
+  .offer { width: 5.5rem }
+}

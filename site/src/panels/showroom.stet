@@ -10,12 +10,14 @@ import ../state/design
 
 pub view Showroom() {
   <p class="muted">"Drag a piece onto the drawing, or click it to fill the next gap."</p>
-  <Shelf
-    title="Base and tall cabinets"
-    kinds={Kind.all.filter(kind => kind.group is :base | :tall)}
-  />
-  <Shelf title="Appliances" kinds={Kind.all.filter(kind => kind.group == :appliance)}/>
-  <Shelf title="Wall cabinets" kinds={Kind.all.filter(kind => kind.group == :wall)}/>
+  <div class="shelves">
+    <Shelf
+      title="Base and tall cabinets"
+      kinds={Kind.all.filter(kind => kind.group is :base | :tall)}
+    />
+    <Shelf title="Appliances" kinds={Kind.all.filter(kind => kind.group == :appliance)}/>
+    <Shelf title="Wall cabinets" kinds={Kind.all.filter(kind => kind.group == :wall)}/>
+  </div>
 }
 
 view Shelf(title: Str, kinds: [Kind]) {
@@ -51,7 +53,7 @@ view Offer(kind: Kind) {
 
 pub view Portrait(product: Product) {
   piece = pieces.alone(product, design.kitchen.style.handle)
-  height = max(piece.body.z.size() + 2 * inch, 42 * inch)
+  height = max(piece.body.z.size() + 2 * inch, 50 * inch)
 
   <svg
     class="drawing wall-view portrait"

@@ -1,12 +1,16 @@
 // The straight lengths of countertop. At a corner, the back wall's length runs through to the side
 // wall, and the side wall's stops at its front edge, so that the corner is only bought once.
-import ./catalog { Hand, counter_depth }
+import ./catalog { Hand, base_height, counter_depth, counter_height }
 import ./kitchen { Kitchen }
 import ./room { Side }
-import ./space { Extent }
+import ./space { Block, Extent }
 import ./spans { Span }
 
 pub data Countertop { side: Side, x: Extent, sinks: Size }
+
+pub fn Countertop.slab(self) -> Block {
+  Block { x: @x, y: Extent(0, counter_depth), z: Extent(base_height, counter_height) }
+}
 
 pub fn of(kitchen: Kitchen) -> List<Countertop> {
   var found = kitchen.room.shape.sides.flat_map(side => along(kitchen, side))

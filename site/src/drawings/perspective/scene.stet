@@ -1,5 +1,4 @@
 // Puts the parts of a kitchen in their places in the room.
-import ../../rules/catalog { base_height, counter_depth, counter_height }
 import ../../rules/fronts { Front }
 import ../../rules/inches { inch }
 import ../../rules/room { Room, Side }
@@ -22,7 +21,7 @@ pub fn faces(survey: Survey, doors: Doors, eye: Vector) -> List<Face> {
   }
 
   for top in survey.countertops {
-    slab = part(:stone, top.x, Extent(0, counter_depth), Extent(base_height, counter_height))
+    slab = Part { paint: :stone, block: top.slab() }
     all.push(Solid(scene.still(top.side, [slab])))
   }
 

@@ -65,7 +65,7 @@
 }
 
 .grip { fill: transparent; outline: none; cursor: grab }
-.grip:hover { fill: #ffffff38 }
+.app:not(:has(.carried)) .grip:hover { fill: #ffffff38 }
 .grip:focus-visible { stroke: var(--water); stroke-width: 2; stroke-dasharray: 5 3 }
 .selection { fill: #2f80b81f; stroke: var(--water); stroke-width: 3 }
 

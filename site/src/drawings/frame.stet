@@ -15,7 +15,7 @@ pub fn floor_depth(room: Room) -> Int {
 }
 
 pub fn of_plan(room: Room) -> Frame {
-  text_size = max(10 * foot, max(room.back.length, floor_depth(room) * 5 / 4)) / 50
+  text_size = max(10 * foot, max(room.back.length, floor_depth(room) * 5 / 4)) / 44
   margin = 5 * inch + 5 * text_size
   Frame {
     x: -margin,
@@ -38,7 +38,7 @@ pub fn placement(room: Room, side: Side) -> (Int, Int, Int) {
 // In a wall's view the floor is at zero, and heights are negative.
 pub fn of_wall(room: Room, side: Side) -> Frame {
   length = room.wall(side).length
-  text_size = max(11 * foot, length) / 56
+  text_size = max(11 * foot, length) / 50
   margin = 5 * inch + text_size
   Frame {
     x: -margin,

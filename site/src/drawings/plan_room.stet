@@ -8,7 +8,7 @@ import ./frame
 import ./shapes { Area, OnWall }
 
 const thickness = Extent(-wall_thickness, 0)
-const end_wall = Extent(-wall_thickness, 42 * inch)
+const end_wall = Extent(-wall_thickness, 34 * inch)
 
 pub view EmptyRoom(room: Room) {
   (width, depth) = (room.back.length, frame.floor_depth(room))

@@ -26,7 +26,7 @@ pub view Carcass(piece: Piece) {
     <Upright class="toe-kick" across={x} up={Extent(0, toe_kick)}/>
   }
   if kind == :range {
-    <Upright class="cooktop" across={x} up={Extent(z.to, counter_height + 3)}/>
+    <Upright class="cooktop" across={x} up={Extent.around(z.to, 6)}/>
   }
   if kind == :sink_base {
     <path

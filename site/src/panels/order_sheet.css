@@ -6,7 +6,7 @@ hgroup p { margin: 0 }
 .total { margin-inline-start: 0.375rem; color: var(--muted-foreground); font: 1rem var(--font-sans) }
 .unresolved { padding: 0.75rem 1rem; border-left: 4px solid var(--jam); background: #fcefec }
 figure { break-inside: avoid }
-figure :global(svg) { width: 100%; height: auto; max-height: 36rem }
+figure :global(.drawing) { width: 100%; height: auto; max-height: 36rem }
 
 @media screen {
   .order-sheet {
@@ -19,6 +19,7 @@ figure :global(svg) { width: 100%; height: auto; max-height: 36rem }
 }
 
 @media print {
-  button { display: none }
-  figure :global(svg) { max-height: 3.9in }
+  .order-sheet { padding-inline: 0.75rem }
+  button, figure :global(div:has(> button)) { display: none }
+  figure :global(.drawing) { max-height: 3.9in }
 }

@@ -2,6 +2,7 @@
 import browser
 import icons { Icon }
 import extra/data_table { Query, column }
+import extra/zoomable { Zoomable }
 import ../drawings/plan { Plan }
 import ../drawings/wall_view { WallView }
 import ../rules/catalog { Tier }
@@ -60,7 +61,7 @@ view Entries(schedule: Schedule) {
   var sort = ""
   live columns = [
     column("quantity", "Qty", sortable: false, width: 64),
-    column("code", "Code", width: 100),
+    column("code", "Code", width: 130, cell_class: "wrap"),
     column("item", "Item", width: 270, cell_class: "wrap"),
     column("size", schedule.size_heading, sortable: false, width: 160),
     column("place", "Where", sortable: false, cell_class: "wrap"),
@@ -81,12 +82,15 @@ view Entries(schedule: Schedule) {
 
 view Drawings(survey: Survey) {
   for tier in Tier.all {
-    <figure><h3>"Plan of the {tier.name} row"</h3><Plan survey={survey} tier={tier}/></figure>
+    <figure>
+      <h3>"Plan of the {tier.name} row"</h3>
+      <Zoomable label="Plan of the {tier.name} row"><Plan survey={survey} tier={tier}/></Zoomable>
+    </figure>
   }
   for side in survey.kitchen.room.shape.sides {
     <figure>
       <h3>{side.label}</h3>
-      <WallView survey={survey} side={side}/>
+      <Zoomable label={side.label}><WallView survey={survey} side={side}/></Zoomable>
       <dl class="sums">
         for tier in Tier.all.reversed() {
           <Sum kitchen={survey.kitchen} side={side} tier={tier} label={tier.label}/>

@@ -68,3 +68,15 @@ test "a long list isn't cut short, and an empty one says so" {
   expect rows(tab, 4) == [] and tab.is_visible("There are none in this kitchen.")
   expect tab.count(css(".unresolved")) == 0
 }
+
+test "the printout has its headings and drawings, and no buttons" {
+  tab = open_tab("/")
+  tab.click("Order list")
+  expect tab.is_visible("Download CSV")
+  tab.resize(720, 1000)
+  tab.set_printing(true)
+  expect tab.texts(css(".order-sheet > section:first-of-type th"))
+    == ["Qty", "Code", "Item", "W × H × D", "Where"]
+  expect tab.count(css("figure .drawing")) == 5
+  expect not tab.is_visible("Download CSV") and not tab.overflows_horizontally(css("html"))
+}

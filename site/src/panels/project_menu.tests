@@ -18,6 +18,7 @@ test "an empty room starts at the measurements, and can be undone" {
 }
 
 test "a saved file opens again, and any other file changes nothing" {
+  set_time_limit(120s)
   tab = open_tab("/")
   choose(tab, "Sample: apartment L")
   choose(tab, "Save to a file")

@@ -62,6 +62,7 @@ pub table depth_of(kind: Kind) -> Int {
 
 // Returns how far the bottom and the top are from the floor.
 pub table heights_of(kind: Kind) -> (Int, Int) {
+  :range       => (0, counter_height)
   :fridge      => (0, 70 * inch)
   :pantry      => (0, 84 * inch)
   :hood        => (66 * inch, 84 * inch)

@@ -80,14 +80,14 @@ pub fn on_top_of(piece: Piece) -> List<Part> {
       part(:metal, Extent.around(x.middle(), 8), Extent(16, 24), Extent(top, top + 88)),
       part(:metal, Extent.around(x.middle(), 8), Extent(24, 84), Extent(top + 80, top + 88)),
     ]
-    :range => [part(:dark, x, piece.body.y, Extent(piece.body.z.to, top))]
+    :range => [part(:dark, x, piece.body.y, film(top + 1))]
       + [x.from + 7 * inch, x.to - 7 * inch].flat_map(
         across => [7 * inch, 18 * inch].map(
           out => part(
             :steel,
             Extent.around(across, 5 * inch),
             Extent.around(out, 5 * inch),
-            film(top),
+            film(top + 1),
           )
         )
       )

@@ -1,10 +1,10 @@
 // The kitchen in 3D.
-import ../../rules/room { ceiling }
+import ../../rules/inches { foot, inch }
+import ../../rules/room { Room, ceiling }
 import ../../rules/space { Block, Extent }
 import ../../rules/survey { Survey }
 import ../doors { Doors }
-import ../frame
-import ./camera { Camera }
+import ./camera { Camera, Vector }
 import ./scene
 import ./solids { Cuboid }
 
@@ -12,14 +12,7 @@ pub view Picture(survey: Survey, turn: Int = 0, doors: Doors = Doors {}) {
   live lens = Camera(survey.kitchen.room, turn)
   live faces = scene.faces(survey, doors, @lens.eye)
 
-  room = survey.kitchen.room
-  whole = Block {
-    x: Extent(0, room.back.length),
-    y: Extent(0, frame.floor_depth(room)),
-    z: Extent(-24, ceiling),
-  }
-
-  outline = Cuboid(whole).corners.map(corner => @lens.project(corner))
+  outline = points_to_show(survey.kitchen.room).map(point => @lens.project(point))
   (left, width) = spread(outline.map(it => it.0))
   (top, height) = spread(outline.map(it => it.1))
 
@@ -38,6 +31,20 @@ pub view Picture(survey: Survey, turn: Int = 0, doors: Doors = Doors {}) {
       />
     }
   </svg>
+}
+
+// The picture is fitted to the walls and what stands along them, and may lose a corner of the
+// floor.
+fn points_to_show(room: Room) -> List<Vector> {
+  room.shape.sides.flat_map(side => {
+    run = Block {
+      x: Extent(0, room.wall(side).length),
+      y: Extent(0, 3 * foot),
+      z: Extent(-4 * inch, ceiling),
+    }
+
+    Cuboid(run.in_room(room, side)).corners
+  })
 }
 
 // Returns the least of some numbers, and how far it is from the greatest.

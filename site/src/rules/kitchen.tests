@@ -5,7 +5,7 @@ fn codes(kitchen: Kitchen) -> Text { kitchen.placed().map(it => it.product.code(
 
 test "cabinets are listed round the room, with each corner cabinet once" {
   expect codes(samples.apartment_l())
-    == "DB21 RG30 B12L DW24 SB36 DB21 REF30R W2130L HD30 W2130L WBC30L W1830R W1830L WR3012"
+    == "DB21 RG30 B12L DW24 SB36 DB21 REF30R W1830L HD30 W2130L WBC30L W1830R W1830L WR3012"
 }
 
 test "a wall that goes out of use takes its cabinets along, and brings them back" {

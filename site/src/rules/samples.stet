@@ -75,7 +75,7 @@ pub fn apartment_l() -> Kitchen {
     room,
     left: [
       unit(:drawer_base, 21, 5), unit(:range, 30, 26), unit(:door_base, 12, 56),
-      unit(:wall, 21, 5), unit(:hood, 30, 26), unit(:wall, 21, 56),
+      unit(:wall, 18, 8), unit(:hood, 30, 26), unit(:wall, 21, 56),
     ],
     back: [
       unit(:dishwasher, 24, 27), unit(:sink_base, 36, 51), unit(:drawer_base, 21, 87),

@@ -8,10 +8,14 @@ import ./space { Extent }
 // The drain has to come up inside the sink base, with this much room for its trap.
 const drain_margin = 3 * inch
 
+// A wall cabinet may hang this far over the edge of a range before it's above a burner.
+const range_margin = 2 * inch
+
 pub type Warning =
   | covers(spot: Spot, opening: OpeningKind)
   | overlaps(first: Spot, second: Spot)
   | off_plumbing(sink: Spot)
+  | over_range(cabinet: Spot)
 
 pub fn find(kitchen: Kitchen) -> List<Warning> {
   all = pieces.of(kitchen)
@@ -26,6 +30,7 @@ pub fn find(kitchen: Kitchen) -> List<Warning> {
     }
 
     if is_off_plumbing(kitchen.room, piece) { found.add(:off_plumbing(piece.spot)) }
+    if all.any(other => hangs_over_burners(piece, other)) { found.add(:over_range(piece.spot)) }
   }
 
   found.keys()
@@ -43,6 +48,14 @@ fn covered_openings(room: Room, piece: Piece) -> List<OpeningKind> {
       )
       .map(it => it.kind)
   })
+}
+
+fn hangs_over_burners(upper: Piece, below: Piece) -> Bool {
+  upper.tier() == :upper
+    and upper.product.kind != :hood
+    and below.product.kind == :range
+    and upper.side == below.side
+    and upper.body.x.overlaps(below.body.x.inset(range_margin))
 }
 
 // Until some plumbing has been entered, a sink may go anywhere.

@@ -36,3 +36,12 @@ test "the drain has to be well inside the sink base" {
   expect find(furnished(room, back: [unit(:sink_base, 30, 35)]))
     == [:off_plumbing(first_on_back(:base))]
 }
+
+test "only a hood belongs over a range" {
+  room = Room { shape: :one_wall }
+  expect find(furnished(room, back: [
+    unit(:range, 30, 20), unit(:wall, 18, 4), unit(:hood, 30, 22),
+  ])) == []
+  expect find(furnished(room, back: [unit(:range, 30, 20), unit(:wall, 18, 5)]))
+    == [:over_range(first_on_back(:upper))]
+}

@@ -54,3 +54,8 @@ test "a gap that a cabinet would fit is marked" {
   tab.click("Left wall")
   expect tab.texts(css("#drawing .gap")) == [`20" open`, `20" open`]
 }
+
+test "random clicks and keys break nothing" {
+  set_time_limit(180s)
+  open_tab("/").run_random_steps(60)
+}

@@ -20,7 +20,7 @@ test "a length that can't be used is turned down, with the reason" {
   (typed, reason) = each(
     ("long", `Try 126, 126 1/2 or 10' 6".`),
     ("", `Try 126, 126 1/2 or 10' 6".`),
-    ("12", `Use 48" to 480".`),
+    ("12", `Use 51" to 480".`),
   )
   tab = open_measurements()
   enter(tab, "Back wall length", typed)

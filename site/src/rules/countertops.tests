@@ -26,3 +26,10 @@ test "a filler between a refrigerator and a wall has no countertop" {
   expect described(furnished(room, back: [unit(:door_base, 18, 0), unit(:fridge, 36, 18)]))
     == ["back 0 to 18"]
 }
+
+test "in the narrowest U, the two side countertops just meet" {
+  narrow = Room { shape: :u, back: Wall { length: room.shortest_wall } }
+  tops = of(furnished(narrow, left: [unit(:door_base, 30, 0)], right: [unit(:door_base, 30, 78)]))
+  expect tops.map(top => top.slab().in_room(narrow, top.side).x)
+    == [Extent(0, 204), Extent(204, 408)]
+}

@@ -17,6 +17,8 @@ pub data Landing { kitchen: Kitchen, slot: Slot, replaced: Product? = none }
 // Drops a product with its middle near a point on a wall. It pushes its neighbors along, but not
 // past a window or a doorway that it couldn't pass itself. Returns none if there's no room.
 pub fn drop(kitchen: Kitchen, product: Product, side: Side, middle: Int) -> Landing? {
+  // A corner's cabinet is chosen with the room, and never goes in a row.
+  if product.kind.group == :corner { return none }
   tier = product.kind.tier
   unit = Unit { product, at: snapped(kitchen, product, side, middle - product.width / 2) }
   (changed, index) =

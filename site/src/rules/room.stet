@@ -19,8 +19,8 @@ pub table Shape | label: Str | sides: [Side] {
   galley        | "Galley"   | [:left, :right]
 }
 
-// The shortest wall has room for a closed corner at each end.
-pub const shortest_wall = 4 * foot
+// The shortest wall has room for a countertop to come out from each end.
+pub const shortest_wall = 2 * catalog.counter_depth
 pub type WallLength = Int where shortest_wall <= it <= longest_wall
 
 pub const ceiling = 8 * foot

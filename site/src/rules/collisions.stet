@@ -1,5 +1,6 @@
 // Opens each door and drawer in turn, with the rest shut, to see what it runs into.
 import ./catalog { Hand, base_height }
+import ./fronts
 import ./inches { inch }
 import ./kitchen { Kitchen, Spot }
 import ./pieces { Piece }
@@ -54,9 +55,12 @@ pub fn hits(kitchen: Kitchen) -> List<Hit> {
 }
 
 fn hits_of(piece: Piece, in_the_room: [Solid]) -> List<Hit> {
+  // Only a handle swings outside its cabinet's width, so most of the room can be ruled out at once.
+  lane = piece.body.x.inset(-fronts.longest_reach)
+  nearby = in_the_room.filter(solid => solid.block.x.overlaps(lane))
   var found = List<Hit>()
   for index, front in piece.fronts {
-    for solid in in_the_room {
+    for solid in nearby {
       if sweep.hits(front, solid.block) and solid.owner != :cabinet(piece.spot) {
         collision = Collision { mover: piece.spot, target: solid.owner }
         found.push(Hit { collision, front: index, part: solid.part, block: solid.block })

@@ -7,6 +7,10 @@ import ./space { Block, Extent }
 pub const toe_kick = 4 * inch + 4
 pub const door_thickness = 6
 
+// No handle stands out further than this.
+pub const longest_reach = 20
+type Reach = Int where 0 < it <= longest_reach
+
 // This is the clearance round each edge of a front.
 const clearance = 1
 const handle_thickness = 4
@@ -29,7 +33,13 @@ pub fn Front.inset(self) -> Block? {
 }
 
 // The plane that a product's fronts hang on, and what they're made of.
-type Face { depth: Int, thickness: Int, material: Material, handle_reach: Int, handle_length: Int }
+type Face {
+  depth: Int,
+  thickness: Int,
+  material: Material,
+  handle_reach: Reach,
+  handle_length: Int,
+}
 
 pub fn of(product: Product, body: Block, handle: Handle) -> List<Front> {
   face = face_of(product, body, handle)

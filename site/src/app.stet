@@ -16,7 +16,7 @@ import ./state/viewing
 view Page() {
   <div
     class="app light finish-{design.kitchen.style.finish.name}"
-    on.keydown={commands.press(event, commands.anywhere + commands.aliases)}
+    on.keydown={commands.press(event, commands.on_page)}
   >
     <Masthead/>
     if viewing.is_ordering { <OrderSheet survey={design.surveyed}/> } else { <Workspace/> }

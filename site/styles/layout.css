@@ -99,7 +99,7 @@
 
 .steps { flex: none; gap: 0; padding-inline: 0.5rem }
 .steps [role="tab"] { flex: 1; justify-content: center }
-.review { grid-area: review; border-left: 1px solid var(--border); background: white }
+.review { grid-area: review; display: flex; flex-direction: column; border-left: 1px solid var(--border); background: white }
 
 @media (width < 68rem) {
   .workspace {

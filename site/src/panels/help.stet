@@ -14,7 +14,7 @@ pub view Help(on.close) {
       <li><b>"Fix"</b>" whatever turns red. No fix will move your sink."</li>
       <li><b>"Print"</b>" the order list, with its plans and wall views."</li>
     </ol>
-    <shortcuts.Sheet commands={commands.in_drawing + commands.anywhere}/>
+    <shortcuts.Sheet commands={commands.listed}/>
     <footer><button on.click={on.close()}>"Close"</button></footer>
   </dialog.Dialog>
 }

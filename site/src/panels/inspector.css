@@ -3,6 +3,10 @@
 .widths button { padding: 0.25rem }
 .moves { display: grid; grid-template-columns: minmax(0, 1fr) repeat(3, auto); gap: 0.25rem; align-items: end }
 
+@media (width >= 68rem) {
+  .inspector { position: sticky; top: 0; z-index: 1; background: white; box-shadow: 0 -1rem white }
+}
+
 /* Where the door check is below the drawing, this stays in sight along the bottom. */
 @media (width < 68rem) {
   .inspector {

@@ -21,7 +21,7 @@ pub const in_drawing: List<Command<Order>> = [
   Command { id: :swap(:right), label: "Swap with the right neighbor", keys: "]" },
 ]
 
-pub const anywhere: List<Command<Order>> = [
+const anywhere: List<Command<Order>> = [
   Command { id: :remove, label: "Remove the selected piece", keys: "delete" },
   Command { id: :let_go, label: "Cancel a drag, or deselect", keys: "escape" },
   Command { id: :toggle_doors, label: "Open or shut every door", keys: "o" },
@@ -30,10 +30,10 @@ pub const anywhere: List<Command<Order>> = [
   Command { id: :help, label: "Show this help", keys: "?" },
 ]
 
-// The key that a Mac labels Delete is Backspace. The help leaves this out.
-pub const aliases: List<Command<Order>> = [
-  Command { id: :remove, label: "Remove", keys: "backspace" },
-]
+pub const listed = in_drawing + anywhere
+
+// The key that a Mac labels Delete is Backspace.
+pub const on_page = anywhere + [Command { id: Order.remove, label: "Remove", keys: "backspace" }]
 
 var listener = shortcuts.Listener()
 

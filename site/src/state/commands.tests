@@ -32,3 +32,13 @@ test "the help lists the keys" {
   tab.press("?")
   expect tab.has_text(css("dialog"), "Push left an inch")
 }
+
+test "Delete can't reach a cabinet whose wall has gone" {
+  tab = open_tab("/")
+  tab.press_in("2 B21R, Door base", "enter")
+  tab.click("Measure")
+  tab.click("Right L")
+  tab.press("delete")
+  tab.click("U shape")
+  expect base_codes(tab).starts_with("REF36 B21R")
+}

@@ -86,6 +86,7 @@ pub fn remeasure(make_change: fn(edit Room)) {
   next = @kitchen.with_room(room)
   lost = @kitchen.unit_count() - next.unit_count()
   change_to(next)
+  if @selected is some(spot) and next.product(spot) is none { @selected = none }
   if lost > 0 {
     toasts.show(
       "Took out {lost.with_noun("piece", "pieces")} that no longer fit. You can undo this.",

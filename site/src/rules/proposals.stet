@@ -124,13 +124,16 @@ fn narrow_cabinet(kitchen: Kitchen, collision: Collision, way: Retreat) -> Idea?
   none
 }
 
-// Width that's saved beyond the sink is no use, since the sink can't move to pass it on.
+// Width that's saved beyond the sink is no use, since the sink can't move to pass it on. Nor is it
+// needed beyond an open gap.
 fn cabinets_behind(kitchen: Kitchen, way: Retreat) -> List<Slot> {
   row = kitchen.row(way.slot.side, way.slot.tier)
   var found = List<Slot>(), index: Int = way.slot.index
   while row.units.get(index) is some(unit) and unit.product.kind != :sink_base {
     if unit.product.kind.group != :appliance { found.push(Slot { ..way.slot, index }) }
     index += way.away.sign()
+    next = row.units.get(index) else break
+    if max(next.at - unit.end(), unit.at - next.end()) >= narrowest { break }
   }
 
   found

@@ -43,6 +43,11 @@ test "an appliance borrows its filler from the cabinet behind it" {
     == [unit(:sink_base, 30, 3), unit(:drawer_base, 18, 33), unit(:fridge, 36, 51)]
 }
 
+test "a cabinet beyond an open gap isn't narrowed for nothing" {
+  expect remedies(one_wall(120, [unit(:fridge, 36, 0), unit(:door_base, 24, 60)]))
+    == ["2¾ beside REF36"]
+}
+
 test "the cabinet over a refrigerator moves with it" {
   kitchen = one_wall(90, [unit(:fridge, 36, 0), unit(:over_fridge, 36, 0)])
   fix = find(kitchen, collisions.find(kitchen)[0])[0].fix

@@ -22,3 +22,17 @@ pub fn open_kitchen(kitchen: Kitchen) -> BrowserTab {
   tab.store(:local, "kitchen", json.encode(kitchen))
   tab
 }
+
+// Measures shapes on the screen, to the nearest inch, against one that's `width` inches wide. A
+// half inch always rounds down.
+pub fn measured(tab: BrowserTab, selector: Str, against: Str, width: Int) -> List<Text> {
+  origin = tab.bounding_box(css("#drawing {against}"))
+  scale = F64(width) / origin.width
+  tab.bounding_boxes(css("#drawing {selector}")).map(box => {
+    (x, y) = (box.x - origin.x, box.y - origin.y)
+    ends = [x, x + box.width, y, y + box.height].map(
+      pixels => (pixels * scale - 0.1).round().to_int_clamped()
+    )
+    "x {ends[0]}-{ends[1]}, y {ends[2]}-{ends[3]}"
+  })
+}

@@ -92,3 +92,12 @@ test "a finger drags a cabinet after resting on it" {
   tab.finger_up()
   expect base_codes(tab).starts_with("B21R REF36")
 }
+
+test "a cabinet that's grabbed by its edge moves as far as the pointer does" {
+  tab = open_wide()
+  point_at_floor(tab, 12.0, 90.0)
+  tab.pointer_down()
+  point_at_floor(tab, 12.0, 97.0)
+  tab.pointer_up()
+  expect dimensions(tab).starts_with("13 36 7 21 36")
+}

@@ -51,7 +51,7 @@ fn covered_runs(row: [Span]) -> List<List<Span>> {
     is_covered = match span.content {
       :unit(_, product) => product.kind.has_countertop()
       :corner(_) | :filler => true
-      :open | :blocked(_) => false
+      :open | :blocked(_) => is_under_overhang(span, row)
     }
 
     if is_covered { runs[runs.size - 1].push(span) } else { runs.push([]) }
@@ -60,11 +60,19 @@ fn covered_runs(row: [Span]) -> List<List<Span>> {
   runs
 }
 
+// A corner's top overhangs its cabinet, so it bridges a gap that's narrower than that.
+fn is_under_overhang(gap: Span, row: [Span]) -> Bool {
+  (first, last) = (row[0], row[row.size - 1])
+  (first.content is :corner(_) and gap.to <= counter_depth)
+    or (last.content is :corner(_) and gap.from >= last.to - counter_depth)
+}
+
 // A filler by itself gets no top, and nor does a closed corner that nothing has been joined to.
 fn needs_top(kitchen: Kitchen, run: [Span]) -> Bool {
   run.any(span => match span.content {
     :unit(_, _) => true
-    :corner(hand) => run.size > 1 or kitchen.room.corner_product(hand, :base) is not none
+    :corner(hand) =>
+      run.any(it => it.content == :filler) or kitchen.room.corner_product(hand, :base) is not none
     else => false
   })
 }

@@ -33,3 +33,11 @@ test "in the narrowest U, the two side countertops just meet" {
   expect tops.map(top => top.slab().in_room(narrow, top.side).x)
     == [Extent(0, 204), Extent(204, 408)]
 }
+
+test "a sliver of doorway beside a corner doesn't leave two tops overlapping" {
+  back = Wall { length: 57 * inch + 1, openings: [samples.doorway(21, 36)] }
+  kitchen = furnished(Room { shape: :u, back }, back: [unit(:door_base, 9, 24)], right: [
+    unit(:drawer_base, 12, 24),
+  ])
+  expect described(kitchen) == ["back 0 to 57⅛", "right 25½ to 36"]
+}

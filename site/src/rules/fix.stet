@@ -1,9 +1,10 @@
 // What makes a change a fix. The search in proposals.stet may try anything, but this file is the
 // only place where a Fix can be made.
+import ./catalog { Product, Tier }
 import ./collisions { Collision }
 import ./kitchen { Kitchen, Slot }
 import ./room { Side }
-import ./row { Row }
+import ./row { Row, Unit }
 import ./warnings
 
 // `after` is `before` with a change that clears `collision`.
@@ -18,6 +19,8 @@ pub type Fix {
       @after.unit(slot) == unit
     }
   }
+  // A collision names places in a row, so each place has to hold the same piece as before.
+  claim every slot: Slot { is_same_piece(@before.unit(slot), @after.unit(slot)) }
   // Nor does it do other harm. It doesn't get there by changing the room or the handles, or by
   // taking a cabinet out, and it doesn't trade one trouble for another.
   claim @after.room == @before.room and @after.style == @before.style
@@ -25,12 +28,21 @@ pub type Fix {
   claim every other in collisions.find(@after) { collisions.find(@before).has(other) }
   claim every warning in warnings.find(@after) { warnings.find(@before).has(warning) }
 
+// A piece may have moved or been rehinged. Only a cabinet may have changed its width, and only to a
+// narrower one that's stocked.
+spec fn is_same_piece(before: Unit?, after: Unit?) -> Bool {
+  was = before?.product else return after is none
+  now = after?.product else return false
+  now.kind == was.kind
+    and if now.width != was.width {
+      now.width < was.width and now.kind.widths().has(now.width) and now.kind.group != :appliance
+    }
+}
+
 pub fn Fix.checked(collision: Collision, before: Kitchen, after: Kitchen) -> Fix? {
   if after.room != before.room or after.style != before.style { return none }
   if after.placed().size != before.placed().size { return none }
-  if not Side.all.all(side => keeps_sinks(before.row(side, :base), after.row(side, :base))) {
-    return none
-  }
+  if not Side.all.all(side => keeps_wall(before, after, side)) { return none }
 
   (known, remaining) = (collisions.find(before), collisions.find(after))
   if not known.has(collision) or remaining.has(collision) { return none }
@@ -38,6 +50,25 @@ pub fn Fix.checked(collision: Collision, before: Kitchen, after: Kitchen) -> Fix
   known_warnings = warnings.find(before)
   if not warnings.find(after).all(warning => known_warnings.has(warning)) { return none }
   Fix { collision, before, after }
+}
+
+fn keeps_wall(before: Kitchen, after: Kitchen, side: Side) -> Bool {
+  keeps_sinks(before.row(side, :base), after.row(side, :base))
+    and Tier.all.all(tier => keeps_pieces(before.row(side, tier), after.row(side, tier)))
+}
+
+fn keeps_pieces(before: Row, after: Row) -> Bool {
+  if after.units.size != before.units.size { return false }
+  for index, unit in before.units {
+    if not may_become(unit.product, after.units[index].product) { return false }
+  }
+
+  true
+}
+
+fn may_become(was: Product, now: Product) -> Bool {
+  if now.kind != was.kind or now.width > was.width { return false }
+  now.width == was.width or (was.kind.group != :appliance and was.kind.widths().has(now.width))
 }
 
 fn keeps_sinks(before: Row, after: Row) -> Bool {

@@ -34,3 +34,53 @@ test "a fix can't take the cabinet away, or push one into a doorway" {
   expect not is_fix([unit(:door_base, 18, 0)], [])
   expect not is_fix([unit(:door_base, 18, 0)], [unit(:door_base, 18, 53)])
 }
+
+test "a fix can't turn one piece into another" {
+  door = unit(:door_base, 18, 0)
+  expect not is_fix([door], [unit(:dishwasher, 24, 0)])
+  expect not is_fix([door], [unit(:drawer_base, 18, 0)])
+  expect not is_fix(
+    [door, unit(:door_base, 30, 20)],
+    [unit(:door_base, 18, 2), unit(:sink_base, 30, 20)],
+  )
+}
+
+test "a fix can't change the order of the pieces" {
+  expect not is_fix(
+    [unit(:door_base, 18, 0), unit(:drawer_base, 18, 18)],
+    [unit(:drawer_base, 18, 0), unit(:door_base, 18, 18)],
+  )
+  expect not is_fix(
+    [unit(:door_base, 18, 0), unit(:door_base, 15, 18)],
+    [unit(:door_base, 15, 2), unit(:door_base, 18, 17)],
+  )
+}
+
+test "a fix can't move a piece to another row" {
+  before = [unit(:door_base, 18, 0), unit(:door_base, 18, 20)]
+  expect not is_fix(before, [unit(:door_base, 18, 2), unit(:wall, 18, 20)])
+}
+
+test "a fix can only change a width to a cabinet's narrower stock one" {
+  expect not is_fix([unit(:door_base, 18, 0)], [unit(:door_base, each(16, 21), 2)])
+  expect is_fix([unit(:fridge, 33, 0)], [unit(:fridge, 33, 3)])
+  expect not is_fix([unit(:fridge, 33, 0)], [unit(:fridge, 30, 3)])
+}
+
+test "a fix can't trade its collision for another, or name one that isn't there" {
+  pantry = unit(:pantry, 18, 38, hinge: :right)
+  before = [unit(:door_base, 18, 0), pantry, unit(:wall, 12, 10, hinge: :right)]
+  expect is_fix(before, [unit(:door_base, 18, 2), pantry, unit(:wall, 12, 24, hinge: :right)])
+  expect not is_fix(before, [unit(:door_base, 18, 2), pantry, unit(:wall, 12, 26, hinge: :right)])
+  expect not is_fix([unit(:door_base, 18, 2)], [unit(:door_base, 18, 3)])
+}
+
+test "a fix can't take the wall away, or change the handles" {
+  before = along_one_wall([unit(:door_base, 18, 1)])
+  var open_ended = copy before.room, with_knobs = copy before
+  open_ended.back.set_open(:left, true)
+  with_knobs.style.handle = :knob
+  after = each(before.with_room(open_ended), with_knobs)
+  expect collisions.find(after) == []
+  expect Fix.checked(hinged_at_wall, before, after) is none
+}

@@ -2,7 +2,8 @@
 import icons { Icon }
 import ../rules/crossings
 import ../rules/fix { Fix }
-import ../rules/proposals { Proposal }
+import ../rules/proposals
+import ../rules/remedy { Proposal }
 import ../rules/survey { Jam, Survey, letter }
 import ../rules/warnings
 import ../state/design

@@ -1,7 +1,7 @@
 // The sentences of the door check.
 import ../rules/inches
 import ../rules/kitchen { Kitchen, Slot, Spot }
-import ../rules/proposals { Proposal }
+import ../rules/remedy { Proposal }
 import ../rules/spans { Span }
 import ../rules/survey { Jam, Survey }
 import ../rules/warnings { Warning }

@@ -5,20 +5,13 @@ import ./fix { Fix }
 import ./following
 import ./kitchen { Kitchen, Slot, Spot }
 import ./pieces
+import ./remedy { Proposal, Remedy }
 import ./room { Side }
 import ./row { Position, Row, Unit }
 import ./spans { Span }
 
 // Fillers are proposed in quarters of an inch.
 const step = 2
-
-// A wider filler or a narrower cabinet opens up a `gap`, which is on the wall of `slot`.
-pub type Remedy =
-  | wider_filler(slot: Slot, gap: Span)
-  | narrower_cabinet(slot: Slot, gap: Span)
-  | other_hinge(slot: Slot)
-
-pub data Proposal { remedy: Remedy, fix: Fix }
 
 // Returns the best remedy of each kind that works.
 pub fn find(kitchen: Kitchen, collision: Collision) -> List<Proposal> {
@@ -35,10 +28,8 @@ pub fn find(kitchen: Kitchen, collision: Collision) -> List<Proposal> {
   var found = List<Proposal>()
   for candidate in best {
     idea = candidate else continue
-    found.push(Proposal {
-      remedy: idea.remedy,
-      fix: Fix.checked(collision, kitchen, idea.after) else continue,
-    })
+    fix = Fix.checked(collision, kitchen, idea.after) else continue
+    found.push(Proposal.checked(idea.remedy, fix) else continue)
   }
 
   found

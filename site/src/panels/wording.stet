@@ -40,6 +40,19 @@ pub fn detail(jam: Jam) -> Text {
 
 // Returns a proposal's title, and what it does.
 pub fn remedy(survey: Survey, proposal: Proposal) -> (Text, Text) {
+  // The lengths in the sentence are those of the change itself.
+  claim if proposal.remedy is :wider_filler(_, gap) | :narrower_cabinet(_, gap) {
+    result.1.ends_with(" of {inches.show(gap.width())}.")
+  }
+
+  claim if proposal.remedy is :narrower_cabinet(slot, _) {
+    proposal.fix.before.unit(slot) is some(was)
+      and proposal.fix.after.unit(slot) is some(now)
+      and result.1.contains(
+        " from {inches.show(was.product.width)} to {inches.show(now.product.width)},"
+      )
+  }
+
   (before, after) = (proposal.fix.before, proposal.fix.after)
   match proposal.remedy {
     :wider_filler(slot, gap) => (

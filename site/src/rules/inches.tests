@@ -20,3 +20,12 @@ test "whatever is written reads back the same" (length: u16) {
   expect read(show(length)) == Int(length)
   expect read(typed(length)) == Int(length)
 }
+
+// Claims about what's written end at `show` and `figure`, so no length is left to chance.
+test "each length that fits on a wall is written as itself" {
+  for length in 0..=40 * foot {
+    expect read(show(length)) == length and read(figure(length)) == length
+  }
+
+  expect List.filled_by(8, eighths => figure(inch + eighths)).join(" ") == "1 1⅛ 1¼ 1⅜ 1½ 1⅝ 1¾ 1⅞"
+}

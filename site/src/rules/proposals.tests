@@ -1,3 +1,4 @@
+import ./helpers { crowded }
 import ./inches { figure, inch }
 import ./room { Room, Wall }
 import ./samples { furnished, unit }
@@ -90,4 +91,20 @@ test "no proposal moves a sink or leaves its collision" (
 
 fn sinks(kitchen: Kitchen) -> List<pieces.Piece> {
   pieces.of(kitchen).filter(it => it.product.kind == :sink_base)
+}
+
+test "no fix is lost for being wrongly described" (seed: u32, pick: u8) {
+  kitchen = crowded(seed)
+  found = collisions.find(kitchen)
+  if found.is_empty() { return }
+  collision = found[Int(pick) % found.size]
+  ideas = retreats(kitchen, collision).flat_map(way => [
+    widen_filler(kitchen, collision, way),
+    narrow_cabinet(kitchen, collision, way),
+  ])
+  for candidate in ideas + [swap_hinge(kitchen, collision)] {
+    idea = candidate else continue
+    fix = Fix.checked(collision, kitchen, idea.after) else continue
+    expect Proposal.checked(idea.remedy, fix) is not none
+  }
 }

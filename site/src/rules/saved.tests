@@ -1,3 +1,4 @@
+import ./helpers { crowded }
 import ./samples
 
 test "a kitchen that the page couldn't have made isn't read" {
@@ -6,4 +7,8 @@ test "a kitchen that the page couldn't have made isn't read" {
   (good, bad) =
     each((`"width":120`, `"width":119`), ("trash_base", "glass_wall"), (`"sill":336`, `"sill":700`))
   expect read(text.replace(good, bad)) is none
+}
+
+test "a crowded kitchen reads back" (seed: u32) {
+  expect read(json.encode(crowded(seed))) == crowded(seed)
 }

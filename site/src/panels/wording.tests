@@ -1,0 +1,74 @@
+import ../rules/collisions
+import ../rules/helpers { crowded }
+import ../rules/proposals
+import ../rules/room { Room, Wall }
+import ../rules/samples { furnished, unit }
+
+fn offers(kitchen: Kitchen) -> List<Text> {
+  proposals.find(kitchen, collisions.find(kitchen)[0]).map(proposal => {
+    (title, sentence) = remedy(Survey(kitchen), proposal)
+    "{title}: {sentence}"
+  })
+}
+
+test "each remedy has its words" {
+  expect offers(furnished(Room { shape: :one_wall }, back: [unit(:door_base, 18, 0)])) == [
+    `Wider filler: Slide door base #1 over, for a filler of 1¾".`,
+    `Narrower cabinet: Change door base #1 from 18" to 15", which leaves a filler of 3".`,
+    "Other hinge: Hinge door base #1 on its other side.",
+  ]
+}
+
+test "a space that no strip will close isn't called a filler" {
+  room = Room { shape: :one_wall, back: Wall { length: 800, openings: [samples.doorway(0, 1)] } }
+  expect offers(furnished(room, back: [unit(:fridge, 36, 1)]))
+    == [`Wider gap: Slide refrigerator #1 over, for a gap of 1¾".`]
+}
+
+// Reads the length that follows some words in a sentence.
+fn length_after(sentence: Str, words: Str) -> Int? {
+  inches.read((try sentence.cut_text(words).1).cut('"').0)
+}
+
+// Goes by the words alone, as their reader would, and by what would be ordered before and after.
+fn hold_to_words(title: Str, sentence: Str, before: Survey, after: Survey) {
+  named = before.pieces.find_where(
+    it => sentence.contains("{it.product.kind.label.lower_ascii()} #{it.number} ")
+  ) else panic("a sentence names a piece")
+  (was, now) = (before.pieces[named], after.pieces[named])
+  var expected = before.pieces.map(it => it.product)
+  match title {
+    "Narrower cabinet" => {
+      expect length_after(sentence, " from ") == Int(was.product.width)
+      expected[named].width = length_after(sentence, " to ") else panic("it has a width")
+      expect now.product.width < was.product.width
+        and now.product.kind.widths().has(now.product.width)
+    }
+    "Other hinge" => {
+      expected[named].hinge = was.product.hinge.opposite()
+      expect after.pieces.map(it => it.body) == before.pieces.map(it => it.body)
+    }
+    else =>
+      expect now.body != was.body and (title == "Wider filler") == sentence.contains("a filler")
+  }
+
+  expect after.pieces.map(it => it.product) == expected
+  strips = after.fillers.filter(
+    it => it.side == now.side and it.tier == now.tier() and not before.fillers.has(it)
+  )
+  if sentence.contains("a filler") {
+    expect strips.any(strip => strip.x.size() == length_after(sentence, "a filler of "))
+  }
+}
+
+test "in any kitchen, a fix does what its words say" (seed: u32, pick: u8) {
+  before = Survey(crowded(seed))
+  jams = before.first_contacts()
+  if jams.is_empty() { return }
+  for proposal in proposals.find(before.kitchen, jams[Int(pick) % jams.size].collision) {
+    (title, sentence) = remedy(before, proposal)
+    after = Survey(proposal.fix.after)
+    hold_to_words(title, sentence, before, after)
+    expect after.first_contacts().size == jams.size - 1 - proposal.fix.others_cleared()
+  }
+}

@@ -1,0 +1,66 @@
+// What the tests of the rules share.
+import random { Rng }
+import ./catalog { Hand, Kind, Tier }
+import ./inches { inch }
+import ./kitchen { Handle, Kitchen }
+import ./room { Corner, OpeningKind, Room, Shape, Side, shortest_wall }
+import ./row { Row, Stretch, Unit }
+
+// Returns a small kitchen whose rows are nearly full, which is where doors collide. Generated steps
+// seldom get that far. Each of these is one that the page would open from a file.
+pub fn crowded(seed: u32) -> Kitchen {
+  var rng = random.new(seed)
+  var kitchen = Kitchen(any_room(edit rng))
+  kitchen.style.handle = pick(edit rng, Handle.all)
+  for side in Side.all {
+    for tier in Tier.all {
+      filled = any_row(edit rng, kitchen.room.bounds(side, tier), tier)
+      kitchen = kitchen.with_row(side, tier, filled)
+    }
+  }
+
+  kitchen
+}
+
+fn pick<T: Copy>(edit rng: Rng, choices: [T]) -> T { choices[rng.below(choices.size)] }
+
+fn any_room(edit rng: Rng) -> Room {
+  var measured = Room { shape: pick(edit rng, Shape.all) }
+  for side in Side.all {
+    edit wall = measured.wall(side)
+    most_to_spare = pick(edit rng, [15, 50, 100]) * inch
+    wall.resize(shortest_wall + rng.below(most_to_spare))
+    for end in Hand.all { wall.set_open(end, rng.chance(0.3)) }
+    if rng.chance(0.15) { wall.add_opening(pick(edit rng, OpeningKind.all)) }
+  }
+
+  for hand in Hand.all {
+    for tier in Tier.all {
+      measured.chosen_corner(hand, tier) = pick(edit rng, Corner.all)
+    }
+  }
+
+  measured
+}
+
+fn any_row(edit rng: Rng, bounds: Stretch, tier: Tier) -> Row {
+  kinds = Kind.all.filter(kind => kind.tier == tier and kind.group != :corner)
+  var units = List<Unit>(), edge: Int = bounds.from
+  for _ in 0..8 {
+    kind = pick(edit rng, kinds)
+    size = pick(edit rng, kind.sizes)
+    product = kind.product(size, hinge: pick(edit rng, Hand.all))
+    widest_gap = pick(edit rng, [0, 0, 3, 9, 20]) * inch
+    at = edge + rng.below(widest_gap + 1)
+    if at + product.width > bounds.to { continue }
+    units.push(Unit { product, at })
+    edge = at + product.width
+  }
+
+  // Half of the rows grow from the right, so that both ends get their share of tight fits.
+  if rng.chance(0.5) {
+    units = units.reversed().map(unit => Unit { ..unit, at: bounds.from + bounds.to - unit.end() })
+  }
+
+  Row.pack(bounds, units) else panic("only what fits was added")
+}

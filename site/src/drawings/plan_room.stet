@@ -1,14 +1,14 @@
 // The empty room, from above.
 import ../rules/catalog { Hand }
-import ../rules/collisions { wall_thickness }
-import ../rules/inches { foot, inch }
+import ../rules/collisions { end_wall_length, wall_thickness }
+import ../rules/inches { foot }
 import ../rules/room { Room, Side }
 import ../rules/space { Extent }
 import ./frame
 import ./shapes { Area, OnWall }
 
 const thickness = Extent(-wall_thickness, 0)
-const end_wall = Extent(-wall_thickness, 34 * inch)
+const end_wall = Extent(-wall_thickness, end_wall_length)
 
 pub view EmptyRoom(room: Room) {
   (width, depth) = (room.back.length, frame.floor_depth(room))

@@ -10,6 +10,7 @@ import ./space { Block, Extent }
 import ./sweep
 
 pub const wall_thickness = 4 * inch + 4
+pub const end_wall_length = 34 * inch
 
 // What can be hit: another cabinet or appliance, or a wall of the room.
 pub type Target = cabinet(Spot) | wall
@@ -101,18 +102,22 @@ fn parts_of(piece: Piece) -> List<(Part, Block)> {
   parts
 }
 
-// Nobody has measured the wall that a run ends at, so it's taken to be longer than any door.
+// Nobody has measured the wall that a run ends at, so it's taken to be longer than any of that
+// run's doors. The other walls' doors meet it as it's drawn.
 fn walls(room: Room, seen_from: Side) -> List<Block> {
   (behind, z) = (Extent(-wall_thickness, 0), Extent(0, ceiling))
   var found = List<Block>()
   for side in room.shape.sides {
-    wall = Block { x: Extent(0, room.wall(side).length), y: behind, z }
-    found.push(wall.in_room(room, side).on_wall(room, seen_from))
-  }
+    var blocks: List<Block> = [Block { x: Extent(0, room.wall(side).length), y: behind, z }]
+    y = Extent(0, if side == seen_from { longest_wall } else { end_wall_length })
+    for end in Hand.all {
+      x = if end == :left { behind } else { behind.short_of(room.wall(side).length) }
+      if room.ends_at_wall(side, end) { blocks.push(Block { x, y, z }) }
+    }
 
-  for end in Hand.all {
-    x = if end == :left { behind } else { behind.short_of(room.wall(seen_from).length) }
-    if room.ends_at_wall(seen_from, end) { found.push(Block { x, y: Extent(0, longest_wall), z }) }
+    for block in blocks {
+      found.push(block.in_room(room, side).on_wall(room, seen_from))
+    }
   }
 
   found

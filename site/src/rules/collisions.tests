@@ -63,3 +63,10 @@ test "a corner cabinet's handle is in the way too" {
   room = Room { shape: :left_l, left_corner: Corners { base: :blind } }
   expect described(furnished(room, left: [unit(:drawer_base, 18, 65)])) == ["DB18 hits BBC45L"]
 }
+
+test "a door hits the wall that another run ends at" {
+  // The dishwasher's door reaches 54½ inches out, and the end wall comes 34 inches across.
+  (length, at, expected) = each((54, 33, "DW24 hits wall"), (55, 33, ""), (54, 34, ""))
+  room = Room { shape: :left_l, left: Wall { length: length * inch } }
+  expect described(furnished(room, back: [unit(:dishwasher, 24, at)])).join(", ") == expected
+}

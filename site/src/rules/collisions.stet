@@ -1,5 +1,7 @@
 // Opens each door and drawer in turn, with the rest shut, to see what it runs into.
-import ./catalog { Hand, base_height }
+import ./catalog { Hand, Tier, base_height }
+import ./countertops { Countertop }
+import ./fillers
 import ./fronts
 import ./inches { inch }
 import ./kitchen { Kitchen, Spot }
@@ -12,13 +14,14 @@ import ./sweep
 pub const wall_thickness = 4 * inch + 4
 pub const end_wall_length = 34 * inch
 
-// What can be hit: another cabinet or appliance, or a wall of the room.
+// What can be hit: another cabinet or appliance, or a wall of the room. A filler or a countertop
+// counts as part of the nearest piece.
 pub type Target = cabinet(Spot) | wall
 
 // Some door or drawer of `mover` hits some part of `target`.
 pub data Collision { mover: Spot, target: Target }
 
-pub type Part = handle | front | side | countertop
+pub type Part = handle | front | side | countertop | filler
 
 type Solid { owner: Target, part: Part, block: Block }
 
@@ -39,14 +42,23 @@ pub fn find(kitchen: Kitchen) -> List<Collision> {
 pub fn Collision.happens_in(self, kitchen: Kitchen) -> Bool {
   all = pieces.of(kitchen)
   mover = all.first_where(piece => piece.spot == @mover) else return false
-  hits_of(mover, solids(kitchen.room, all, mover.side)).any(hit => hit.collision == self)
+  targets = all.filter(piece => @target == :cabinet(piece.spot))
+
+  // The trim is slower to work out, and seldom the only thing that's hit.
+  @is_among(mover, solids(kitchen.room, targets, mover.side))
+    or @is_among(mover, seen_from_wall(kitchen.room, trim(kitchen, all), mover.side))
+}
+
+fn Collision.is_among(self, mover: Piece, in_the_room: [Solid]) -> Bool {
+  hits_of(mover, in_the_room).any(hit => hit.collision == self)
 }
 
 pub fn hits(kitchen: Kitchen) -> List<Hit> {
   all = pieces.of(kitchen)
+  between = trim(kitchen, all)
   var found = List<Hit>()
   for side in kitchen.room.shape.sides {
-    in_the_room = solids(kitchen.room, all, side)
+    in_the_room = solids(kitchen.room, all, side) + seen_from_wall(kitchen.room, between, side)
     for piece in all {
       if piece.side == side { found.append(hits_of(piece, in_the_room)) }
     }
@@ -100,6 +112,51 @@ fn parts_of(piece: Piece) -> List<(Part, Block)> {
   }
 
   parts
+}
+
+// Returns the fillers, and the countertop that's over no cabinet, in the room's frame.
+fn trim(kitchen: Kitchen, all: [Piece]) -> List<Solid> {
+  var found = fillers.of(kitchen)
+    .map(it => attached(kitchen.room, all, it.side, it.tier, :filler, it.strip()))
+  for top in countertops.of(kitchen) {
+    for x in bridges(top, all) {
+      found.push(attached(kitchen.room, all, top.side, :base, :countertop, Block {
+        ..top.slab(),
+        x,
+      }))
+    }
+  }
+
+  found
+}
+
+// Returns where a countertop crosses a filler or a closed corner.
+fn bridges(top: Countertop, all: [Piece]) -> List<Extent> {
+  var found = List<Extent>(), edge = top.x.from
+  for piece in all {
+    if piece.side == top.side and piece.tier() == :base and piece.body.x.overlaps(top.x) {
+      found.push(Extent(edge, piece.body.x.from))
+      edge = piece.body.x.to
+    }
+  }
+
+  found.push(Extent(edge, top.x.to))
+  found.filter(x => x.size() > 0)
+}
+
+// At a corner, trim can touch a piece on each wall, and then it goes with the one on its own.
+fn attached(room: Room, all: [Piece], side: Side, tier: Tier, part: Part, block: Block) -> Solid {
+  placed = block.in_room(room, side)
+  nearest = all.min_by(piece => {
+    body = piece.body.in_room(room, piece.side)
+    (piece.tier() != tier, body.x.gap_to(placed.x) + body.y.gap_to(placed.y), piece.side != side)
+  }) else panic("trim is fixed to something")
+
+  Solid { owner: :cabinet(nearest.spot), part, block: placed }
+}
+
+fn seen_from_wall(room: Room, in_the_room: [Solid], side: Side) -> List<Solid> {
+  in_the_room.map(solid => Solid { ..solid, block: solid.block.on_wall(room, side) })
 }
 
 // Nobody has measured the wall that a run ends at, so it's taken to be longer than any of that

@@ -1,6 +1,9 @@
+import ./helpers { crowded }
 import ./kitchen { Handle }
 import ./room { Corners, Wall }
+import ./row { Unit }
 import ./samples { furnished, unit }
+import ./survey { Survey }
 
 fn described(kitchen: Kitchen) -> List<Text> {
   find(kitchen).map(collision => {
@@ -69,4 +72,34 @@ test "a door hits the wall that another run ends at" {
   (length, at, expected) = each((54, 33, "DW24 hits wall"), (55, 33, ""), (54, 34, ""))
   room = Room { shape: :left_l, left: Wall { length: length * inch } }
   expect described(furnished(room, back: [unit(:dishwasher, 24, at)])).join(", ") == expected
+}
+
+test "a door hits the countertop over a filler" {
+  room = Room { shape: :left_l }
+  kitchen = furnished(room, left: [unit(:pantry, 15, 69)], back: [unit(:drawer_base, 18, 32)])
+  expect described(kitchen) == ["U1584L hits DB18"]
+  expect hits(kitchen).map(hit => hit.part) == [:countertop]
+}
+
+test "a handle hits the next wall's filler" {
+  room = Room { shape: :left_l }
+  kitchen = furnished(room, left: [Unit { ..unit(:wall, 30, 0), at: 57 * inch + 2 }], back: [
+    unit(:wall, 9, 13),
+  ])
+  expect hits(kitchen)
+      .filter(hit => code_at(kitchen, hit.collision.mover) == "W930L")
+      .map(hit => hit.part)
+    == [:filler]
+}
+
+test "the page, the fixes and the search all see the same collisions" (seed: u32) {
+  kitchen = crowded(seed)
+  found = find(kitchen)
+  expect Survey(kitchen).first_contacts().map(jam => jam.collision) == found
+  spots = kitchen.placed().map(it => it.spot)
+  mover = spots.get(Int(seed) % max(1, spots.size)) else return
+  for target in spots.map(spot => Target.cabinet(spot)) + [Target.wall] {
+    collision = Collision { mover, target }
+    expect collision.happens_in(kitchen) == found.has(collision)
+  }
 }

@@ -1,14 +1,19 @@
 // The strips to cut, and the stock that each is cut from.
 import ./catalog { Tier, heights_of }
-import ./fronts { toe_kick }
+import ./fronts { door_thickness, toe_kick }
 import ./inches { inch }
 import ./kitchen { Kitchen }
 import ./room { Side }
-import ./space { Extent }
+import ./space { Block, Extent }
 import ./spans { Span }
 
 // `x` is along the wall, and `z` is up it.
 pub data Filler { side: Side, tier: Tier, x: Extent, z: Extent }
+
+// A filler is flush with the boxes of its row.
+pub fn Filler.strip(self) -> Block {
+  Block { x: @x, y: Extent(@tier.depth - door_thickness, @tier.depth), z: @z }
+}
 
 pub fn Filler.stock_width(self) -> Int {
   claim if @x.size() < catalog.narrowest { result >= @x.size() }

@@ -108,3 +108,14 @@ test "no fix is lost for being wrongly described" (seed: u32, pick: u8) {
     expect Proposal.checked(idea.remedy, fix) is not none
   }
 }
+
+test "a wider filler is no fix if its countertop stays in the way" {
+  kitchen = furnished(
+    Room { shape: :left_l, left: Wall { length: 63 * inch, open_ends: [:left] } },
+    left: [unit(:sink_base, 24, 0), unit(:pantry, 15, 24)],
+    back: [unit(:drawer_base, 18, 27)],
+  )
+
+  // It takes an open gap, which has no countertop.
+  expect remedies(kitchen) == ["9¼ beside DB18, or DB15 and 9¼"]
+}

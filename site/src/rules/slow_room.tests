@@ -2,10 +2,12 @@
 // only a second opinion can show what that misses.
 //
 // The model stands everything in one frame, moves each front a little at a time, and tries it
-// against all that's in the room. It takes sizes from the catalog and from `fronts.of`, and uses
-// none of the check's frames, sweeps or placing of pieces.
+// against all that's in the room. It takes the sizes of fronts, fillers and countertops from the
+// real code, and uses none of the check's frames, sweeps or placing of pieces.
 import ./catalog { Hand, Product, Tier, depth_of, heights_of }
 import ./collisions { Hit }
+import ./countertops
+import ./fillers
 import ./fronts { Front }
 import ./helpers { crowded }
 import ./inches { foot, inch }
@@ -115,7 +117,7 @@ fn corner_of(measured: Room, side: Side, end: Hand) -> Hand? {
   if side == :left or next == :left { Hand.left } else { Hand.right }
 }
 
-type Thing = piece(Spot) | wall | countertop
+type Thing = piece(Spot) | wall | countertop | filler
 
 // Returns all that a door on one wall could hit, each with the wall that it's measured from.
 fn things(design: Kitchen, own_wall: Side) -> List<(Thing, Side, Block)> {
@@ -126,6 +128,13 @@ fn things(design: Kitchen, own_wall: Side) -> List<(Thing, Side, Block)> {
     }
 
     if it.body.z.to == catalog.base_height { found.push((:countertop, it.side, slab(it.body.x))) }
+  }
+
+  // Whatever is on the order list will be in the room.
+  for top in countertops.of(design) { found.push((:countertop, top.side, slab(top.x))) }
+  for it in fillers.of(design) {
+    strip = Block { x: it.x, y: Extent(it.tier.depth - 6, it.tier.depth), z: it.z }
+    found.push((:filler, it.side, strip))
   }
 
   (thick, z) = (4 * inch + 4, Extent(0, 8 * foot))
@@ -198,6 +207,7 @@ fn nearest_approaches(design: Kitchen, mover: Standing) -> Map<Meeting, F64> {
 fn meeting_of(hit: Hit) -> Meeting {
   thing: Thing = match (hit.part, hit.collision.target) {
     (:countertop, _) => :countertop
+    (:filler, _) => :filler
     (_, :cabinet(spot)) => :piece(spot)
     (_, :wall) => :wall
   }

@@ -29,6 +29,8 @@ pub fn Extent.nearest_to(self, position: Int) -> Extent {
   Extent.around(position.clamp(@from, @to), 0)
 }
 
+pub fn Extent.gap_to(self, other: Extent) -> Int { max(0, max(@from - other.to, other.from - @to)) }
+
 // Things that only touch don't overlap.
 pub fn Extent.overlaps(self, other: Extent) -> Bool { @from < other.to and other.from < @to }
 

@@ -2,7 +2,7 @@
 // front.
 import ../../rules/catalog { counter_height }
 import ../../rules/fillers { Filler }
-import ../../rules/fronts { Front, door_thickness, toe_kick }
+import ../../rules/fronts { Front, toe_kick }
 import ../../rules/inches { inch }
 import ../../rules/pieces { Piece }
 import ../../rules/room { Wall, ceiling }
@@ -96,8 +96,7 @@ pub fn on_top_of(piece: Piece) -> List<Part> {
 }
 
 pub fn of_filler(filler: Filler) -> List<Part> {
-  strip =
-    part(:finish, filler.x, Extent(filler.tier.depth - door_thickness, filler.tier.depth), filler.z)
+  strip = Part { paint: :finish, block: filler.strip() }
   if filler.tier == :base { [kick(filler.x, strip.block.y), strip] } else { [strip] }
 }
 

@@ -30,6 +30,9 @@ type Solid { owner: Target, part: Part, block: Block }
 pub data Hit { collision: Collision, front: Size, part: Part, block: Block }
 
 pub fn find(kitchen: Kitchen) -> List<Collision> {
+  claim every hit in hits(kitchen) { result.has(hit.collision) }
+  claim every collision in result { result.count_of(collision) == 1 }
+
   var found = List<Collision>()
   for hit in hits(kitchen) {
     if not found.has(hit.collision) { found.push(hit.collision) }
@@ -67,13 +70,39 @@ pub fn hits(kitchen: Kitchen) -> List<Hit> {
   found
 }
 
+// If the front hits a solid that isn't its own piece's, that's among the hits.
+spec fn tells_of(found: [Hit], piece: Piece, front: fronts.Front, solid: Solid) -> Bool {
+  if sweep.hits(front, solid.block) and solid.owner != :cabinet(piece.spot) {
+    any hit in found {
+      hit.collision == Collision { mover: piece.spot, target: solid.owner }
+    }
+  }
+}
+
 fn hits_of(piece: Piece, in_the_room: [Solid]) -> List<Hit> {
+  // Ruling things out early never loses a hit.
+  claim if piece.is_well_hung() {
+    every front in piece.fronts {
+      every solid in in_the_room { tells_of(result, piece, front, solid) }
+    }
+  }
+
   // Only a handle swings outside its cabinet's width, so most of the room can be ruled out at once.
   lane = piece.body.x.inset(-fronts.longest_reach)
   nearby = in_the_room.filter(solid => solid.block.x.overlaps(lane))
   var found = List<Hit>()
   for index, front in piece.fronts {
-    for solid in nearby {
+    invariant every done in piece.fronts[..index] {
+      every solid in nearby { tells_of(found, piece, done, solid) }
+    }
+
+    for at, solid in nearby {
+      invariant every done in piece.fronts[..index] {
+        every other in nearby { tells_of(found, piece, done, other) }
+      }
+
+      invariant every other in nearby[..at] { tells_of(found, piece, front, other) }
+
       if sweep.hits(front, solid.block) and solid.owner != :cabinet(piece.spot) {
         collision = Collision { mover: piece.spot, target: solid.owner }
         found.push(Hit { collision, front: index, part: solid.part, block: solid.block })

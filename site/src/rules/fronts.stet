@@ -41,7 +41,28 @@ type Face {
   handle_length: Int,
 }
 
+// A front that opens is within its cabinet's width, and its handle is no bigger than the longest.
+pub spec fn Front.hangs_within(self, x: Extent) -> Bool {
+  @motion == :fixed
+    or (x.from <= @panel.x.from < @panel.x.to <= x.to
+      and if @handle is some(handle) {
+        x.from <= handle.x.from
+          and handle.x.to <= x.to
+          and handle.y.to <= @panel.y.to + longest_reach
+      })
+}
+
 pub fn of(product: Product, body: Block, handle: Handle) -> List<Front> {
+  claim if product.kind.widths().has(product.width)
+      and body.x.to - body.x.from == product.width
+      and body.y.to == catalog.depth_of(product.kind) {
+    every front in result { front.hangs_within(body.x) }
+  }
+
+  claim if product.kind is :base_susan | :wall_susan {
+    every front in result { front.motion == :fixed }
+  }
+
   face = face_of(product, body, handle)
   (x, top) = (body.x, body.z.to)
   under_counter = Extent(top - top_drawer, top)

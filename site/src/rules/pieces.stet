@@ -21,7 +21,16 @@ pub fn Piece.tier(self) -> Tier { @product.kind.tier }
 // This is false only for the second piece of a lazy Susan.
 pub fn Piece.is_main(self) -> Bool { @spot is :in_row(_) or @side == :back }
 
+pub spec fn Piece.is_well_hung(self) -> Bool {
+  every front in @fronts { front.hangs_within(@body.x) }
+}
+
 pub fn of(kitchen: Kitchen) -> List<Piece> {
+  // The door check relies on this to rule most of the room out.
+  claim every piece in result {
+    if piece.product.kind.widths().has(piece.product.width) { piece.is_well_hung() }
+  }
+
   var found = List<Piece>()
   for index, placed in kitchen.placed() {
     for (side, x, hinge) in footprints(kitchen, placed) {

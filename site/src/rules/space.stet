@@ -59,3 +59,8 @@ pub fn Block.on_wall(self, room: Room, side: Side) -> Block {
     :right => Block { x: @y, y: @x.short_of(room.back.length), z: @z }
   }
 }
+
+// Two things meet or don't, whichever wall they're seen from.
+pub proof fn frames_agree(a: Block, b: Block, room: Room, side: Side) {
+  claim a.on_wall(room, side).overlaps(b.on_wall(room, side)) == a.overlaps(b)
+}

@@ -1,9 +1,16 @@
 // The space that a door or a drawer passes through as it opens. Doors open to a right angle.
-import ./fronts { Front }
+import ./fronts { Front, longest_reach }
 import ./space { Block, Extent }
 
 // Whether opening the front, with its handle, would run into a block in the same wall's frame.
 pub fn hits(front: Front, block: Block) -> Bool {
+  // Nothing is hit that's further to the side than a handle reaches.
+  claim every x: Extent {
+    if result and front.hangs_within(x) {
+      x.from - longest_reach < block.x.to and block.x.from < x.to + longest_reach
+    }
+  }
+
   match front.motion {
     :fixed => false
     :slides(travel) => parts_of(front)

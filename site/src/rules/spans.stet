@@ -4,6 +4,7 @@ import ./catalog { Hand, Product, Tier, narrowest }
 import ./kitchen { Kitchen }
 import ./obstacles { Cause, Obstacle }
 import ./room { Side }
+import ./row { Row, Unit }
 
 pub type Content =
   | unit(index: Size, product: Product)
@@ -26,11 +27,32 @@ pub fn along(kitchen: Kitchen, side: Side, tier: Tier) -> List<Span> {
     }
   }
 
+  // Nothing is shown that isn't there.
+  claim every span in result { is_really_there(span, kitchen.row(side, tier)) }
+
+  // So the pieces and the corners take up just what they measure.
+  claim result.sum(span => span.cabinet_width()) == cabinets_width(kitchen.row(side, tier).units)
+  claim result.sum(span => span.appliance_width())
+    == appliances_width(kitchen.row(side, tier).units)
+  claim result.sum(span => span.corner_width())
+    == kitchen.room.wall(side).length - kitchen.row(side, tier).bounds.length()
+
   row = kitchen.row(side, tier)
   around = surroundings(kitchen, side, tier)
   var tape = Tape {}
   tape.add_corner(row.bounds.from, kitchen.room.corner_at(side, :left))
   for index, unit in row.units {
+    invariant tape.end == if index == 0 { row.bounds.from } else { row.units[index - 1].end() }
+    invariant every span in tape.spans { is_really_there(span, row) }
+    invariant tape.spans.sum(span => span.cabinet_width()) == cabinets_width(row.units[..index])
+    invariant tape.spans.sum(span => span.appliance_width()) == appliances_width(row.units[..index])
+    invariant tape.spans.sum(span => span.corner_width()) == row.bounds.from
+    invariant every i in 0..index {
+      any span in tape.spans {
+        span.from == row.units[i].at and span.content == :unit(i, row.units[i].product)
+      }
+    }
+
     tape.add_leftover(unit.at, around)
     tape.add(unit.end(), :unit(index, unit.product))
   }
@@ -56,6 +78,40 @@ spec fn is_honest(span: Span) -> Bool {
   }
 }
 
+// A piece is the row's own, at its own place. The corners are all that's outside the row's bounds.
+spec fn is_really_there(span: Span, row: Row) -> Bool {
+  match span.content {
+    :unit(index, product) =>
+      row.units.get(index) is some(unit) and unit.product == product and unit.at == span.from
+    :corner(_) => span.to <= row.bounds.from or row.bounds.to <= span.from
+    else => row.bounds.from <= span.from and span.to <= row.bounds.to
+  }
+}
+
+pub spec fn Span.cabinet_width(self) -> Int {
+  if @content is :unit(_, product) and product.kind.group != :appliance { @to - @from } else { 0 }
+}
+
+pub spec fn Span.appliance_width(self) -> Int {
+  if @content is :unit(_, product) and product.kind.group == :appliance { @to - @from } else { 0 }
+}
+
+pub spec fn Span.corner_width(self) -> Int {
+  if @content is :corner(_) { @to - @from } else { 0 }
+}
+
+pub spec fn Span.filler_width(self) -> Int {
+  if @content == :filler { @to - @from } else { 0 }
+}
+
+pub spec fn cabinets_width(units: [Unit]) -> Int {
+  units.sum(unit => if unit.product.kind.group != :appliance { unit.product.width } else { 0 })
+}
+
+pub spec fn appliances_width(units: [Unit]) -> Int {
+  units.sum(unit => if unit.product.kind.group == :appliance { unit.product.width } else { 0 })
+}
+
 // The spans that have been measured off so far, which reach to `end`.
 type Tape { spans: List<Span> = [], end: Int = 0 }
   claim @spans.sum(span => span.width()) == @end
@@ -75,9 +131,27 @@ fn Tape.add_corner(edit self, to: Int, corner: Hand?) {
   }
 }
 
+spec fn Tape.has_only_gaps_after(self, earlier: Tape) -> Bool {
+  earlier.end <= @end
+    and earlier.spans.is_prefix_of(@spans)
+    and @spans.sum(span => span.cabinet_width()) == earlier.spans.sum(span => span.cabinet_width())
+    and @spans.sum(span => span.appliance_width())
+      == earlier.spans.sum(span => span.appliance_width())
+    and @spans.sum(span => span.corner_width()) == earlier.spans.sum(span => span.corner_width())
+    and every i in earlier.spans.size..@spans.size {
+      @spans[i].content is :filler | :open | :blocked(_)
+        and earlier.end <= @spans[i].from
+        and @spans[i].to <= @end
+    }
+}
+
 // Measures off the space up to `to`, in a piece for each thing that's there.
 fn Tape.add_leftover(edit self, to: Int, around: Surroundings) {
+  claim @end == max(old @end, to) and @has_only_gaps_after(old self)
+
   while @end < to {
+    invariant @end <= max(old @end, to) and @has_only_gaps_after(old self)
+
     next = around.next_edge(@end, to)
     @add(next, around.content(@end, next))
   }

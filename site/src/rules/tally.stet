@@ -18,8 +18,26 @@ pub data Share { key use: Use, length: Int }
 pub fn of(kitchen: Kitchen, side: Side, tier: Tier) -> List<Share> {
   claim result.sum(share => share.length) == kitchen.room.wall(side).length
 
+  // Each total is of just what its label says, so the open gaps are all that's left.
+  spec row = kitchen.row(side, tier)
+  claim total(result, :cabinets) == spans.cabinets_width(row.units)
+  claim total(result, :appliances) == spans.appliances_width(row.units)
+  claim total(result, :corners) == kitchen.room.wall(side).length - row.bounds.length()
+  claim total(result, :fillers) == spans.along(kitchen, side, tier).sum(span => span.filler_width())
+  claim every share in result { share.length > 0 }
+  claim every use: Use { result.count(share => share.use == use) <= 1 }
+
   var shares = List<Share>()
-  for span in spans.along(kitchen, side, tier) {
+  all = spans.along(kitchen, side, tier)
+  for index, span in all {
+    invariant shares.sum(share => share.length) == all[..index].sum(it => it.width())
+    invariant total(shares, :cabinets) == all[..index].sum(it => it.cabinet_width())
+    invariant total(shares, :appliances) == all[..index].sum(it => it.appliance_width())
+    invariant total(shares, :corners) == all[..index].sum(it => it.corner_width())
+    invariant total(shares, :fillers) == all[..index].sum(it => it.filler_width())
+    invariant every share in shares { share.length > 0 }
+    invariant every use: Use { shares.count(share => share.use == use) <= 1 }
+
     match shares.find_where(share => share.use == use_of(span)) {
       some(at) => shares[at].length += span.width()
       none => shares.push(Share { use: use_of(span), length: span.width() })
@@ -28,6 +46,10 @@ pub fn of(kitchen: Kitchen, side: Side, tier: Tier) -> List<Share> {
 
   shares.sort_by(share => Int(share.use))
   shares
+}
+
+spec fn total(shares: [Share], use: Use) -> Int {
+  shares.sum(share => if share.use == use { share.length } else { 0 })
 }
 
 // A window, a doorway or the top of a pantry is an open gap as far as its row is concerned.

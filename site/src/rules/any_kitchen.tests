@@ -3,6 +3,7 @@ import json
 import ./catalog { Hand, Kind, Tier }
 import ./collisions
 import ./countertops
+import ./helpers { crowded }
 import ./kitchen { Handle, Kitchen }
 import ./order
 import ./pieces
@@ -47,8 +48,9 @@ fn after(step: Step, before: Kitchen) -> Kitchen? {
 
 fn stock(kind: Kind, size: u8) -> Int { kind.sizes[Int(size) % kind.sizes.size] }
 
-fn built(steps: [Step]) -> Kitchen {
-  var current = Kitchen(Room { shape: :u })
+// Starts from an empty room, or from a crowded one if there's a seed.
+fn built(seed: u32?, steps: [Step]) -> Kitchen {
+  var current = seed.map(crowded) else Kitchen(Room { shape: :u })
   for step in steps {
     if after(step, current) is some(next) { current = next }
   }
@@ -62,8 +64,11 @@ fn sinks(design: Kitchen) -> List<Block> {
     .map(it => it.body.in_room(design.room, it.side))
 }
 
-test "each wall adds up, each cabinet is ordered, and it all reads back" (steps: List<Step>) {
-  design = built(steps)
+test "each wall adds up, each cabinet is ordered, and it all reads back" (
+  seed: u32?,
+  steps: List<Step>,
+) {
+  design = built(seed, steps)
   var codes = List<Text>()
   for tier in Tier.all {
     codes.extend(Hand.all.filter_map(hand => design.room.corner_product(hand, tier)?.code()))
@@ -78,8 +83,8 @@ test "each wall adds up, each cabinet is ordered, and it all reads back" (steps:
   expect saved.read(json.encode(design)) == design
 }
 
-test "each base cabinet is under just one countertop" (steps: List<Step>) {
-  design = built(steps)
+test "each base cabinet is under just one countertop" (seed: u32?, steps: List<Step>) {
+  design = built(seed, steps)
   slabs = countertops.of(design).map(top => top.slab().in_room(design.room, top.side))
   expect slabs.all(slab => slabs.count(other => other.overlaps(slab)) == 1)
   for piece in pieces.of(design) {
@@ -91,8 +96,13 @@ test "each base cabinet is under just one countertop" (steps: List<Step>) {
 
 fn shared(a: space.Extent, b: space.Extent) -> Int { max(0, min(a.to, b.to) - max(a.from, b.from)) }
 
-test "each fix frees its door and leaves the sinks" (steps: List<Step>, handle: Handle, pick: u8) {
-  var design = built(steps)
+test "each fix frees its door and leaves the sinks" (
+  seed: u32?,
+  steps: List<Step>,
+  handle: Handle,
+  pick: u8,
+) {
+  var design = built(seed, steps)
   design.style.handle = handle
   found = collisions.find(design)
   if found.is_empty() { return }

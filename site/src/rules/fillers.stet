@@ -32,6 +32,13 @@ pub fn of(kitchen: Kitchen) -> List<Filler> {
 }
 
 fn in_row(kitchen: Kitchen, side: Side, tier: Tier) -> List<Filler> {
+  // There's one strip for each filler in the row's dimensions, cut to its width.
+  claim result.map(filler => (filler.x.from, filler.x.to))
+    == spans.along(kitchen, side, tier)
+      .filter(span => span.content == :filler)
+      .map(span => (span.from, span.to))
+  claim every filler in result { filler.side == side and filler.tier == tier }
+
   all = spans.along(kitchen, side, tier)
   var found = List<Filler>()
   for index, span in all {

@@ -1,4 +1,6 @@
+import ./helpers { crowded }
 import ./inches { figure }
+import ./pieces { Piece }
 import ./room { Room, Wall }
 import ./samples { furnished, unit }
 
@@ -12,4 +14,42 @@ test "a filler is as tall as its shorter neighbor, and comes from the narrowest 
     == [
       "2 by 79½ from 3", "3 by 30 from 3", "3⅛ by 30 from 6", "6 by 12 from 6", "6⅛ by 30 from 12",
     ]
+}
+
+// What an eighth of an inch of a row has in it. A strip is fixed to an anchor, and may close
+// against a stop.
+type Cell = anchor | stop | other | free
+
+fn cell(kitchen: Kitchen, on_wall: [Piece], side: Side, tier: Tier, at: Int) -> Cell {
+  wall = kitchen.room.wall(side)
+  here = on_wall.filter(it => it.body.x.from <= at < it.body.x.to)
+  if here.any(it => it.tier() == tier and it.product.kind != :hood) { return :anchor }
+  if here.any(it => it.product.kind is :pantry | :fridge) { return :stop }
+  for (end, distance) in [(catalog.Hand.left, at), (catalog.Hand.right, wall.length - 1 - at)] {
+    if kitchen.room.corner_at(side, end) is not none and distance < tier.depth { return :stop }
+    if distance < 0 {
+      return if wall.open_ends.has(end) { :other } else { :stop }
+    }
+  }
+
+  is_opening =
+    wall.openings.any(it => it.at <= at < it.end() and (it.kind == :doorway or tier == :upper))
+  if is_opening or here.any(it => it.tier() == tier) { :other } else { :free }
+}
+
+test "the fillers are those that a walk along the wall finds" (seed: u32, side: Side, tier: Tier) {
+  kitchen = crowded(seed)
+  on_wall = pieces.of(kitchen).filter(it => it.side == side)
+  var expected = List<Extent>(), last = Cell.other, from = -1
+  for at in -1..=kitchen.room.wall(side).length {
+    next = cell(kitchen, on_wall, side, tier, at)
+    if next == :free { continue }
+    if 0 < at - from < 9 * inch and [last, next].has(:anchor) and not [last, next].has(:other) {
+      expected.push(Extent(from, at))
+    }
+
+    (last, from) = (next, at + 1)
+  }
+
+  expect of(kitchen).filter(it => it.side == side and it.tier == tier).map(it => it.x) == expected
 }

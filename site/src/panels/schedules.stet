@@ -20,6 +20,28 @@ pub data Schedule {
 }
 
 pub fn of(survey: Survey) -> List<Schedule> {
+  spec cabinet_lines =
+    order.lines(survey.kitchen).filter(line => line.product.kind.group != :appliance)
+  spec appliance_lines =
+    order.lines(survey.kitchen).filter(line => line.product.kind.group == :appliance)
+  claim result.map(schedule => schedule.title)
+    == ["Cabinets", "Fillers", "Countertops", "Appliances"]
+
+  // Each line of the order is one row, in one of two tables.
+  claim lists(result[0].entries, cabinet_lines)
+  claim lists(result[3].entries, appliance_lines)
+
+  // So nobody orders more pieces than they've placed, or fewer.
+  claim (result[0].entries + result[3].entries).sum(entry => entry.quantity)
+      == survey.kitchen.placed().size by {
+    quantities_add_up(result[0].entries, result[3].entries, order.lines(survey.kitchen))
+  }
+
+  // There's one of each strip, and one of each length of countertop.
+  claim result[1].entries.size == survey.fillers.size
+    and result[2].entries.size == survey.countertops.size
+  claim every entry in result[1].entries + result[2].entries { entry.quantity == 1 }
+
   lines = order.lines(survey.kitchen)
   cabinets = lines.filter(line => line.product.kind.group != :appliance)
   appliances = lines.filter(line => line.product.kind.group == :appliance)
@@ -42,6 +64,29 @@ pub fn of(survey: Survey) -> List<Schedule> {
       entries: appliances.map(product_entry),
     },
   ]
+}
+
+spec fn lists(entries: [Entry], lines: [Line]) -> Bool {
+  entries.size == lines.size and every i, line in lines {
+    entries[i].code == line.product.code() and entries[i].quantity == line.numbers.size
+  }
+}
+
+proof fn quantities_add_up(cabinets: [Entry], appliances: [Entry], lines: [Line]) {
+  require lists(cabinets, lines.filter(line => line.product.kind.group != :appliance))
+  require lists(appliances, lines.filter(line => line.product.kind.group == :appliance))
+  claim (cabinets + appliances).sum(entry => entry.quantity) == lines.sum(line => line.numbers.size)
+
+  quantities_match(cabinets, lines.filter(line => line.product.kind.group != :appliance))
+  quantities_match(appliances, lines.filter(line => line.product.kind.group == :appliance))
+  prove lines.filter(line => line.product.kind.group != :appliance).sum(line => line.numbers.size)
+      + lines.filter(line => line.product.kind.group == :appliance).sum(line => line.numbers.size)
+    == lines.sum(line => line.numbers.size)
+}
+
+proof fn quantities_match(entries: [Entry], lines: [Line]) {
+  require lists(entries, lines)
+  claim entries.sum(entry => entry.quantity) == lines.sum(line => line.numbers.size)
 }
 
 fn product_entry(line: Line) -> Entry {

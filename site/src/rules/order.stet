@@ -19,8 +19,13 @@ pub fn lines(kitchen: Kitchen) -> List<Line> {
   // Each is on a line for its own kind and width, and for its own hinge if that matters.
   claim every line in result {
     every number in line.numbers {
-      placed.get(number - 1) is some(it) and is_alike(it.product, line.product)
+      placed.get(number - 1) is some(it) and is_same_item(it.product, line.product)
     }
+  }
+
+  // So there are as many of each item as were placed.
+  claim every item: Product {
+    quantity_of(result, item) == placed.count(it => is_same_item(it.product, item))
   }
 
   var found = List<Line>()
@@ -40,6 +45,15 @@ pub fn lines(kitchen: Kitchen) -> List<Line> {
 
 spec fn times_ordered(order: [Line], number: Int) -> Int {
   order.sum(line => line.numbers.count(it => it == number))
+}
+
+pub spec fn quantity_of(order: [Line], item: Product) -> Int {
+  order.sum(line => if is_same_item(line.product, item) { line.numbers.size } else { 0 })
+}
+
+// Two products are one item if they're equal, but for a hinge that they haven't got.
+pub spec fn is_same_item(a: Product, b: Product) -> Bool {
+  if a.is_handed() { a == b } else { Product { ..a, hinge: b.hinge } == b }
 }
 
 fn is_alike(a: Product, b: Product) -> Bool {

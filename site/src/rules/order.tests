@@ -1,3 +1,5 @@
+import ./catalog { Hand, Kind }
+import ./pieces
 import ./room { Corners, Room }
 import ./samples { furnished, unit }
 
@@ -20,3 +22,21 @@ test "a corner cabinet is ordered once, and hinges only split a line where they 
 }
 
 test "an empty kitchen has nothing to order" { expect lines(furnished(Room { shape: :u })) == [] }
+
+test "two stock products share a code just when they share a line" {
+  stock = Kind.all.flat_map(
+    kind => kind.sizes.flat_map(size => Hand.all.map(hinge => kind.product(size, hinge: hinge)))
+  )
+  for a in stock {
+    expect stock.filter(b => b.code() == a.code()) == stock.filter(b => is_alike(a, b))
+  }
+}
+
+test "a hinge is ordered just where it changes the doors" {
+  kind = each(Kind.all.filter(it => it is not :base_susan | :wall_susan))
+  for size in kind.sizes {
+    (left, right) = (kind.product(size, hinge: :left), kind.product(size, hinge: :right))
+    expect is_alike(left, right)
+      == (pieces.alone(left, :bar).fronts == pieces.alone(right, :bar).fronts)
+  }
+}

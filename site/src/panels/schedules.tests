@@ -1,0 +1,71 @@
+import ../rules/catalog { Hand, Tier }
+import ../rules/helpers { crowded }
+import ../rules/kitchen { Kitchen }
+import ../rules/tally
+
+fn entries_of(design: Kitchen, title: Str) -> List<Entry> {
+  of(Survey(design)).filter(it => it.title == title).flat_map(it => it.entries)
+}
+
+// Reads the first length of a size such as 21 × 34½ × 24".
+fn width_of(entry: Entry) -> Int {
+  inches.read(entry.size.cut(' ').0) else panic("a size begins with a length")
+}
+
+test "ordering from the tables brings each placed piece once" (seed: u32) {
+  design = crowded(seed)
+  placed = Tier.all.flat_map(
+    tier => Hand.all.filter_map(hand => design.room.corner_product(hand, tier))
+      + design.room.shape.sides.flat_map(side => design.row(side, tier).units.map(it => it.product))
+  )
+  for (title, is_appliance) in [("Cabinets", false), ("Appliances", true)] {
+    wanted =
+      placed.filter(it => (it.kind is :dishwasher | :range | :fridge | :hood) == is_appliance)
+    delivered = entries_of(design, title)
+      .flat_map(it => List.filled_by(it.quantity, _ => (it.code, width_of(it))))
+    expect delivered.sorted() == wanted.map(it => (it.code(), Int(it.width))).sorted()
+  }
+}
+
+test "each number on the drawings is in one row, which describes that piece" (seed: u32) {
+  design = crowded(seed)
+  entries = entries_of(design, "Cabinets") + entries_of(design, "Appliances")
+  expect entries.all(entry => numbers_of(entry).size == entry.quantity)
+  for piece in Survey(design).pieces {
+    rows = entries.filter(entry => numbers_of(entry).has("#{piece.number}"))
+    expect rows.map(row => row.code) == [piece.product.code()]
+    expect rows[0].item.starts_with(piece.product.kind.label)
+    expect rows[0].item.ends_with("hinged {piece.product.hinge.name}")
+      == piece.product.has_one_door()
+  }
+}
+
+fn numbers_of(entry: Entry) -> List<Text> {
+  entry.place.split(',').list().map(it => Text(it.trim()))
+}
+
+test "the strips that are ordered come to each row's total of fillers" (seed: u32) {
+  design = crowded(seed)
+  strips = entries_of(design, "Fillers")
+  expect strips.all(it => inches.read(it.code[1..]) is some(stock) and stock >= width_of(it))
+  for side in design.room.shape.sides {
+    for tier in Tier.all {
+      in_row = strips.filter(it => it.place.starts_with("{side.label}, {tier.name} row"))
+      expect in_row.sum(it => it.quantity * width_of(it))
+        == tally.of(design, side, tier).filter(it => it.use == :fillers).sum(it => it.length)
+    }
+  }
+}
+
+test "each countertop is ordered at its length" (seed: u32) {
+  design = crowded(seed)
+  expect entries_of(design, "Countertops").map(width_of)
+    == countertops.of(design).map(top => top.x.size())
+}
+
+// The page's tables use the place as a row's key.
+test "no two rows of a table have the same place" (seed: u32) {
+  for schedule in of(Survey(crowded(seed))) {
+    expect Set.of(schedule.entries.map(it => it.place)).size == schedule.entries.size
+  }
+}

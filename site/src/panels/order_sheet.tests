@@ -1,5 +1,8 @@
+import csv
 import test_tabs { BrowserTab, css, open_tab }
 import ../helpers { open_kitchen }
+import ../rules/helpers as rules_helpers { crowded }
+import ../rules/kitchen { Kitchen }
 import ../rules/room { Room, Wall }
 import ../rules/samples { furnished, unit }
 
@@ -79,4 +82,30 @@ test "the printout has its headings and drawings, and no buttons" {
     == ["Qty", "Code", "Item", "W × H × D", "Where"]
   expect tab.count(css("figure .drawing")) == 5
   expect not tab.is_visible("Download CSV") and not tab.overflows_horizontally(css("html"))
+}
+
+// Three of the longest walls, with a filler between each two of the narrowest cabinets.
+fn largest() -> Kitchen {
+  wall = Wall { length: 3840 }
+  units = List.filled_by(42, i => unit(:door_base, 9, 30 + 10 * i))
+    + List.filled_by(44, i => unit(:wall, 9, 20 + 10 * i))
+  furnished(
+    Room { shape: :u, left: wall, back: wall, right: wall },
+    left: units,
+    back: units,
+    right: units,
+  )
+}
+
+test "the page and the download have the same rows, and every piece" {
+  set_time_limit(120s)
+  design = each(crowded(1), crowded(2), crowded(3), largest())
+  tab = open_kitchen(design)
+  tab.click("Order list")
+  tab.click("Download CSV")
+  sheet = csv.rows(tab.downloads()[0].text(), ',')
+  expect sheet[1..].map(row => [row[3], row[1], row[2], row[4], row[5]].join(" | "))
+    == [1, 2, 3, 4].flat_map(table => rows(tab, table))
+  pieces = sheet.filter(row => row[0] is "Cabinets" | "Appliances")
+  expect pieces.sum(row => row[3].to_int() else panic("it's a quantity")) == design.placed().size
 }

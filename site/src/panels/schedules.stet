@@ -134,12 +134,24 @@ fn countertop_totals(survey: Survey) -> List<Text> {
   [show(length), "{(F64(length * counter_depth) / F64(foot * foot)).to_fixed(1)} sq ft"]
 }
 
-pub fn to_csv(schedules: [Schedule]) -> Text {
-  var out = csv.Writer.for_people(',')
-  out.write_row(["List", "Code", "Item", "Quantity", "Size", "Where"])
-  for schedule in schedules {
-    for entry in schedule.entries {
-      out.write_row([
+// Returns a row of headings, and then a row for each entry of each table.
+fn spreadsheet(schedules: [Schedule]) -> List<List<Text>> {
+  claim every row in result { row.size == 6 }
+  claim spells_out(result, schedules.flat_map(schedule => schedule.entries))
+
+  var rows: List<List<Text>> = [["List", "Code", "Item", "Quantity", "Size", "Where"]]
+  for index, schedule in schedules {
+    invariant every row in rows { row.size == 6 }
+    invariant spells_out(rows, schedules[..index].flat_map(it => it.entries))
+
+    for at, entry in schedule.entries {
+      invariant every row in rows { row.size == 6 }
+      invariant spells_out(
+        rows,
+        schedules[..index].flat_map(it => it.entries) + schedule.entries[..at],
+      )
+
+      rows.push([
         schedule.title,
         entry.code,
         entry.item,
@@ -148,6 +160,32 @@ pub fn to_csv(schedules: [Schedule]) -> Text {
         entry.place,
       ])
     }
+  }
+
+  rows
+}
+
+spec fn spells_out(rows: [List<Text>], entries: [Entry]) -> Bool {
+  rows.size == 1 + entries.size and every i, entry in entries {
+    rows[i + 1] is [_, code, _, quantity, _, _]
+      and code == entry.code
+      and quantity == signed_decimal(entry.quantity)
+  }
+}
+
+pub fn to_csv(schedules: [Schedule]) -> Text {
+  // The text reads back as those rows, cell for cell.
+  claim csv.is_written_table(result, spreadsheet(schedules), ',', true)
+
+  rows = spreadsheet(schedules)
+  var out = csv.Writer.for_people(',')
+  for index, row in rows {
+    invariant out.escapes_formulas() and out.separator_byte() == ','
+    invariant csv.is_written_table(out.pending_text(), rows[..index], ',', true)
+
+    spec before = out.pending_text()
+    out.write_row(row)
+    proof csv.written_table_grows(out.pending_text(), before, rows, index, out)
   }
 
   out.take_text()

@@ -69,3 +69,19 @@ test "no two rows of a table have the same place" (seed: u32) {
     expect Set.of(schedule.entries.map(it => it.place)).size == schedule.entries.size
   }
 }
+
+test "the spreadsheet has just what the tables have, under the right headings" (seed: u32) {
+  tables = of(Survey(crowded(seed)))
+  text = to_csv(tables)
+  var sheet = csv.named_reader(text, ',')
+  for schedule in tables {
+    for entry in schedule.entries {
+      expect sheet.next()
+      expect ["List", "Quantity", "Code", "Item", "Size", "Where"].map(
+        name => Text(sheet.get(name) else "missing")
+      ) == [schedule.title, "{entry.quantity}", entry.code, entry.item, entry.size, entry.place]
+    }
+  }
+
+  expect not sheet.next()
+}

@@ -23,10 +23,7 @@ pub view OrderSheet(survey: Survey) {
         <h2>"Order list"</h2>
         <p class="muted">"{style.finish.label} finish, with {style.handle.label.lower_ascii()}"</p>
       </hgroup>
-      <button
-        class="end"
-        on.click={Files.download(File([schedules.to_csv(@tables)], "kitchen-order.csv"))}
-      >
+      <button class="end" on.click={download(@tables)}>
         <Icon name={icons.download}/>"Download CSV"
       </button>
       <button class="primary" on.click={Window.print()}><Icon name={icons.printer}/>"Print"</button>
@@ -46,6 +43,11 @@ pub view OrderSheet(survey: Survey) {
     </p>
     <Drawings survey={survey}/>
   </main>
+}
+
+// Without the byte-order mark, Excel would garble each ½ and × in the sizes.
+fn download(tables: [Schedule]) {
+  Files.download(File(["\u{feff}{schedules.to_csv(tables)}"], "kitchen-order.csv"))
 }
 
 view Unresolved(survey: Survey) {

@@ -109,3 +109,10 @@ test "the page and the download have the same rows, and every piece" {
   pieces = sheet.filter(row => row[0] is "Cabinets" | "Appliances")
   expect pieces.sum(row => row[3].to_int() else panic("it's a quantity")) == design.placed().size
 }
+
+test "the download is marked as UTF-8" {
+  tab = open_tab("/")
+  tab.click("Order list")
+  tab.click("Download CSV")
+  expect tab.downloads()[0].body.starts_with("\u{feff}")
+}

@@ -103,3 +103,10 @@ test "the page, the fixes and the search all see the same collisions" (seed: u32
     expect collision.happens_in(kitchen) == found.has(collision)
   }
 }
+
+test "a door hits the countertop over a filler in the right corner too" {
+  kitchen = furnished(Room { shape: :right_l }, back: [unit(:drawer_base, 18, 94)], right: [
+    unit(:pantry, 15, 24, hinge: :right),
+  ])
+  expect described(kitchen) == ["U1584R hits DB18"]
+}

@@ -36,3 +36,10 @@ test "a wide cabinet has a pair of doors" {
   expect coded("B24")[0].fronts.map(it => it.motion)
     == [:slides(168), :swings(:left), :swings(:right)]
 }
+
+test "a lazy Susan's doors are at the ends that are out of the corner" {
+  // The first two are in the left corner, and the others in the right.
+  expect coded("WLS24").map(
+    it => "{it.side.name} {figure(it.fronts[0].panel.x.from)}-{figure(it.fronts[0].panel.x.to)}"
+  ) == ["back 12⅞-23⅞", "left 89⅛-100⅛", "back 128⅛-139⅛", "right 12⅞-23⅞"]
+}

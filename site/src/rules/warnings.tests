@@ -45,3 +45,15 @@ test "only a hood belongs over a range" {
   expect find(furnished(room, back: [unit(:range, 30, 20), unit(:wall, 18, 5)]))
     == [:over_range(first_on_back(:upper))]
 }
+
+test "pieces on two walls can overlap at their corner" {
+  kitchen = furnished(Room { shape: :right_l }, back: [unit(:door_base, 18, 102)], right: [
+    unit(:range, 30, 24),
+  ])
+  expect find(kitchen) == []
+  deeper = furnished(Room { shape: :right_l }, back: [unit(:fridge, 30, 90)], right: [
+    unit(:range, 30, 24),
+  ])
+  expect find(deeper)
+    == [:overlaps(first_on_back(:base), :in_row(Slot { side: :right, tier: :base, index: 0 }))]
+}

@@ -1,3 +1,4 @@
+import ./helpers { crowded }
 import ./inches { figure }
 import ./room { Room, Wall }
 import ./samples { doorway, furnished, unit, window }
@@ -90,4 +91,34 @@ test "a refrigerator that's pushed takes the cabinet over it along" {
   kitchen = with_window([unit(:fridge, 30, 4), unit(:over_fridge, 30, 4)])
   landing = drop(kitchen, Kind.door_base.product(18), :back, 41 * inch)
   expect landing?.kitchen.row(:back, :upper).units[0].at == 2 * inch
+}
+
+type Rearrangement = move(Side, middle: u8) | nudge(i8) | swap(catalog.Hand)
+
+fn inventory(kitchen: Kitchen) -> List<Text> {
+  kitchen.placed().map(it => it.product.code()).sorted()
+}
+
+test "rearranging never changes what there is to order" (
+  seed: u32,
+  steps: List<(u8, Rearrangement)>,
+) {
+  var kitchen = crowded(seed)
+  for (pick, step) in steps {
+    slots =
+      kitchen.placed().filter_map(it => if it.spot is :in_row(slot) { some(slot) } else { none })
+    slot = slots.get(Int(pick) % max(1, slots.size)) else return
+    next = match step {
+      :move(side, middle) => if kitchen.room.shape.sides.has(side) {
+        move(kitchen, slot, side, Int(middle) * 4)?.kitchen
+      } else {
+        none
+      }
+      :nudge(distance) => nudge(kitchen, slot, distance)
+      :swap(toward) => swap(kitchen, slot, toward)?.kitchen
+    }
+
+    kitchen = next else continue
+    expect inventory(kitchen) == inventory(crowded(seed))
+  }
 }

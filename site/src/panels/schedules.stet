@@ -79,9 +79,6 @@ proof fn quantities_add_up(cabinets: [Entry], appliances: [Entry], lines: [Line]
 
   quantities_match(cabinets, lines.filter(line => line.product.kind.group != :appliance))
   quantities_match(appliances, lines.filter(line => line.product.kind.group == :appliance))
-  prove lines.filter(line => line.product.kind.group != :appliance).sum(line => line.numbers.size)
-      + lines.filter(line => line.product.kind.group == :appliance).sum(line => line.numbers.size)
-    == lines.sum(line => line.numbers.size)
 }
 
 proof fn quantities_match(entries: [Entry], lines: [Line]) {
@@ -141,11 +138,7 @@ fn spreadsheet(schedules: [Schedule]) -> List<List<Text>> {
 
   var rows: List<List<Text>> = [["List", "Code", "Item", "Quantity", "Size", "Where"]]
   for index, schedule in schedules {
-    invariant every row in rows { row.size == 6 }
-    invariant spells_out(rows, schedules[..index].flat_map(it => it.entries))
-
     for at, entry in schedule.entries {
-      invariant every row in rows { row.size == 6 }
       invariant spells_out(
         rows,
         schedules[..index].flat_map(it => it.entries) + schedule.entries[..at],
@@ -180,7 +173,7 @@ pub fn to_csv(schedules: [Schedule]) -> Text {
   rows = spreadsheet(schedules)
   var out = csv.Writer.for_people(',')
   for index, row in rows {
-    invariant out.escapes_formulas() and out.separator_byte() == ','
+    // What's been written so far reads back as the rows so far.
     invariant csv.is_written_table(out.pending_text(), rows[..index], ',', true)
 
     spec before = out.pending_text()

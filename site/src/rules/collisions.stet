@@ -92,10 +92,6 @@ fn hits_of(piece: Piece, in_the_room: [Solid]) -> List<Hit> {
   nearby = in_the_room.filter(solid => solid.block.x.overlaps(lane))
   var found = List<Hit>()
   for index, front in piece.fronts {
-    invariant every done in piece.fronts[..index] {
-      every solid in nearby { tells_of(found, piece, done, solid) }
-    }
-
     for at, solid in nearby {
       invariant every done in piece.fronts[..index] {
         every other in nearby { tells_of(found, piece, done, other) }

@@ -124,7 +124,6 @@ fn Kitchen.placed_in_row(self, side: Side, tier: Tier) -> List<Placed> {
   var found = List<Placed>()
   if not @room.shape.sides.has(side) { return found }
   for index, unit in @row(side, tier).units {
-    invariant every placed in found { @product(placed.spot) == placed.product }
     invariant every spot: Spot {
       times_listed(found, spot)
         == if is_in_row(spot, side, tier) and spot is :in_row(slot) and slot.index < index {

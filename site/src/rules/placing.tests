@@ -122,3 +122,9 @@ test "rearranging never changes what there is to order" (
     expect inventory(kitchen) == inventory(crowded(seed))
   }
 }
+
+test "a hood that's over the edge of a window follows its range off it, but no further on" {
+  units = [unit(:range, 30, 69), unit(:hood, 30, 69)]
+  expect hood_after_nudge(units, :base, 5) == 74
+  expect hood_after_nudge(units, :base, -20) == 69
+}

@@ -119,3 +119,26 @@ test "a wider filler is no fix if its countertop stays in the way" {
   // It takes an open gap, which has no countertop.
   expect remedies(kitchen) == ["9¼ beside DB18, or DB15 and 9¼"]
 }
+
+test "a filler isn't paid for with more of a doorway" {
+  (doorway_at, expected) = each((39, "2¾ beside REF36"), (35, ""))
+  back = Wall { length: 144 * inch, openings: [samples.doorway(doorway_at, 36)] }
+  expect remedies(furnished(Room { shape: :one_wall, back }, back: [unit(:fridge, 36, 0)]))
+    == [expected]
+}
+
+test "one door isn't freed by pushing another harder against its wall" {
+  kitchen = one_wall(62, [
+    unit(:door_base, 18, 1),
+    unit(:dishwasher, 24, 19),
+    unit(:door_base, 18, 43, hinge: :right),
+  ])
+  expect remedies(kitchen) == ["B15L and 4, or B18R", "B15R and 4, or B18L"]
+}
+
+test "a door isn't freed from the wall to hit what only its drawer hit before" {
+  room = Room { shape: :galley, back: Wall { length: 66 * inch } }
+  kitchen = furnished(room, left: [unit(:door_base, 36, 0)], right: [unit(:drawer_base, 12, 88)])
+  at_wall = collisions.find(kitchen).filter(it => it.target == :wall)
+  expect at_wall.map(it => find(kitchen, it).map(described)) == [["B33 and 3"]]
+}

@@ -5,6 +5,7 @@ import ./collisions { Collision }
 import ./kitchen { Kitchen, Slot }
 import ./room { Side }
 import ./row { Row, Unit }
+import ./survey { Survey }
 import ./warnings
 
 // `after` is `before` with a change that clears `collision`.
@@ -27,6 +28,19 @@ pub type Fix {
   claim @after.placed().size == @before.placed().size
   claim every other in collisions.find(@after) { collisions.find(@before).has(other) }
   claim every warning in warnings.find(@after) { warnings.find(@before).has(warning) }
+  // What was wrong already gets no worse. Whatever stops a door or a drawer stopped that one
+  // before, and no later.
+  claim every now in Survey(@after).jams {
+    any was in Survey(@before).jams {
+      was.collision == now.collision
+        and was.front == now.front
+        and was.z == now.z
+        and was.opening <= now.opening
+    }
+  }
+  claim every warning, size in warnings.measure(@after) {
+    warnings.measure(@before).get(warning) is some(was) and size <= was
+  }
 
 // A piece may have moved or been rehinged. Only a cabinet may have changed its width, and only to a
 // narrower one that's stocked.
@@ -42,7 +56,7 @@ spec fn is_same_piece(before: Unit?, after: Unit?) -> Bool {
 pub fn Fix.checked(collision: Collision, before: Kitchen, after: Kitchen) -> Fix? {
   if after.room != before.room or after.style != before.style { return none }
   if after.placed().size != before.placed().size { return none }
-  if not Side.all.all(side => keeps_wall(before, after, side)) { return none }
+  if not keeps_walls(before, after) { return none }
 
   (known, remaining) = (collisions.find(before), collisions.find(after))
   if not known.has(collision) or remaining.has(collision) { return none }
@@ -50,6 +64,12 @@ pub fn Fix.checked(collision: Collision, before: Kitchen, after: Kitchen) -> Fix
   known_warnings = warnings.find(before)
   if not warnings.find(after).all(warning => known_warnings.has(warning)) { return none }
   Fix { collision, before, after }
+}
+
+fn keeps_walls(before: Kitchen, after: Kitchen) -> Bool {
+  claim if result { every slot: Slot { is_same_piece(before.unit(slot), after.unit(slot)) } }
+
+  Side.all.all(side => keeps_wall(before, after, side))
 }
 
 fn keeps_wall(before: Kitchen, after: Kitchen, side: Side) -> Bool {

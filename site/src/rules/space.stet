@@ -31,6 +31,10 @@ pub fn Extent.nearest_to(self, position: Int) -> Extent {
 
 pub fn Extent.gap_to(self, other: Extent) -> Int { max(0, max(@from - other.to, other.from - @to)) }
 
+pub fn Extent.shared_with(self, other: Extent) -> Int {
+  max(0, min(@to, other.to) - max(@from, other.from))
+}
+
 // Things that only touch don't overlap.
 pub fn Extent.overlaps(self, other: Extent) -> Bool { @from < other.to and other.from < @to }
 

@@ -6,14 +6,16 @@ import ./kitchen { Kitchen, Spot }
 import ./pieces { Piece }
 import ./fronts { Motion }
 import ./inches { foot }
-import ./space { Block }
+import ./space { Block, Extent }
 import ./sweep
 
 // A front that can't open all the way. `opening` is how far it gets, from 0 to 1, and `at` is a
-// point on the plan, on the part that stops it.
+// point on the plan, on the part that stops it. `front` is its index in its piece, and `z` is how
+// high it hangs.
 pub data Jam {
   collision: Collision,
   front: Size,
+  z: Extent,
   motion: Motion,
   part: Part,
   at: (Int, Int),
@@ -52,6 +54,7 @@ fn Survey.measure(self, hit: Hit) -> Jam {
   Jam {
     collision: hit.collision,
     front: hit.front,
+    z: front.panel.z,
     part: hit.part,
     motion: front.motion,
     at: (contact.x.from, contact.y.from),

@@ -17,27 +17,37 @@ pub type Warning =
   | off_plumbing(sink: Spot)
   | over_range(cabinet: Spot)
 
-pub fn find(kitchen: Kitchen) -> List<Warning> {
+pub fn find(kitchen: Kitchen) -> List<Warning> { measure(kitchen).keys() }
+
+// Returns each warning with its size: the length that's covered, or the area of floor that two
+// pieces share. A sink is just on its plumbing or off it.
+pub fn measure(kitchen: Kitchen) -> Map<Warning, Int> {
   all = pieces.of(kitchen)
   bodies = all.map(piece => piece.body.in_room(kitchen.room, piece.side))
-  var found = Set<Warning>()
+  var found = Map<Warning, Int>()
   for index, piece in all {
-    for kind in covered_openings(kitchen.room, piece) { found.add(:covers(piece.spot, kind)) }
-    for earlier in 0..index {
-      if bodies[earlier].overlaps(bodies[index]) {
-        found.add(:overlaps(all[earlier].spot, piece.spot))
+    for (kind, length) in covered_openings(kitchen.room, piece) {
+      found.get_or_insert(:covers(piece.spot, kind), 0) += length
+    }
+
+    body = bodies[index]
+    for earlier, other in bodies[..index] {
+      if body.overlaps(other) {
+        found[:overlaps(all[earlier].spot, piece.spot)] =
+          body.x.shared_with(other.x) * body.y.shared_with(other.y)
       }
     }
 
-    if is_off_plumbing(kitchen.room, piece) { found.add(:off_plumbing(piece.spot)) }
-    if all.any(other => hangs_over_burners(piece, other)) { found.add(:over_range(piece.spot)) }
+    if is_off_plumbing(kitchen.room, piece) { found[:off_plumbing(piece.spot)] = 1 }
+    overhang = all.sum(other => length_over_burners(piece, other))
+    if overhang > 0 { found[:over_range(piece.spot)] = overhang }
   }
 
-  found.keys()
+  found
 }
 
 // A cabinet in a corner can cover an opening with its side, so every wall is tried.
-fn covered_openings(room: Room, piece: Piece) -> List<OpeningKind> {
+fn covered_openings(room: Room, piece: Piece) -> List<(OpeningKind, Int)> {
   room.shape.sides.flat_map(side => {
     body = piece.body.in_room(room, piece.side).on_wall(room, side)
     room.wall(side).openings
@@ -46,16 +56,16 @@ fn covered_openings(room: Room, piece: Piece) -> List<OpeningKind> {
           and body.x.overlaps(Extent(it.at, it.end()))
           and body.z.overlaps(Extent(it.sill, it.top))
       )
-      .map(it => it.kind)
+      .map(it => (it.kind, body.x.shared_with(Extent(it.at, it.end()))))
   })
 }
 
-fn hangs_over_burners(upper: Piece, below: Piece) -> Bool {
-  upper.tier() == :upper
+fn length_over_burners(upper: Piece, below: Piece) -> Int {
+  is_at_risk = upper.tier() == :upper
     and upper.product.kind != :hood
     and below.product.kind == :range
     and upper.side == below.side
-    and upper.body.x.overlaps(below.body.x.inset(range_margin))
+  if is_at_risk { upper.body.x.shared_with(below.body.x.inset(range_margin)) } else { 0 }
 }
 
 // Until some plumbing has been entered, a sink may go anywhere.

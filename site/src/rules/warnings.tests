@@ -57,3 +57,13 @@ test "pieces on two walls can overlap at their corner" {
   expect find(deeper)
     == [:overlaps(first_on_back(:base), :in_row(Slot { side: :right, tier: :base, index: 0 }))]
 }
+
+// A fix's claims share these sizes with its check.
+test "each warning has its size" {
+  back = Wall { length: 144 * inch, openings: [window(70, 12), window(100, 12)] }
+  sizes = measure(furnished(Room { shape: :one_wall, back }, back: [
+    unit(:pantry, 18, 0), unit(:range, 30, 30),
+    unit(:wall, 12, 16), unit(:wall, 12, 53), unit(:wall, 24, 79),
+  ]))
+  expect sizes.values() == [2 * inch * 12 * inch, 5 * inch, 6 * inch]
+}

@@ -61,13 +61,31 @@ pub fn Fix.checked(collision: Collision, before: Kitchen, after: Kitchen) -> Fix
   (known, remaining) = (collisions.find(before), collisions.find(after))
   if not known.has(collision) or remaining.has(collision) { return none }
   if not remaining.all(other => known.has(other)) { return none }
-  known_warnings = warnings.find(before)
-  if not warnings.find(after).all(warning => known_warnings.has(warning)) { return none }
+  if not warnings.are_no_worse(before, after) or not jams_are_no_worse(before, after) {
+    return none
+  }
+
   Fix { collision, before, after }
 }
 
+// A narrower pantry can have fewer doors, so an index alone doesn't say that a door is the same
+// one.
+fn jams_are_no_worse(before: Kitchen, after: Kitchen) -> Bool {
+  known = Survey(before).jams
+  Survey(after).jams.all(
+    now => known.any(
+      was => was.collision == now.collision
+        and was.front == now.front
+        and was.z == now.z
+        and was.opening <= now.opening
+    )
+  )
+}
+
 fn keeps_walls(before: Kitchen, after: Kitchen) -> Bool {
-  claim if result { every slot: Slot { is_same_piece(before.unit(slot), after.unit(slot)) } }
+  claim if result {
+    every slot: Slot { is_same_piece(before.unit(slot), after.unit(slot)) }
+  }
 
   Side.all.all(side => keeps_wall(before, after, side))
 }

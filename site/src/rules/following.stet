@@ -13,7 +13,7 @@ pub fn with_uppers(before: Kitchen, take after: Kitchen, side: Side) -> Kitchen 
     slot = Slot { side, tier: :upper, index }
     wanted = Unit { ..upper, at: Position.of(middle - upper.product.width / 2) else continue }
     moved = after.replacing(slot, wanted) else continue
-    if moved.unit(slot) == wanted and adds_no_warning(after, moved) { after = moved }
+    if moved.unit(slot) == wanted and warnings.are_no_worse(after, moved) { after = moved }
   }
 
   after
@@ -31,9 +31,4 @@ fn middles(kitchen: Kitchen, side: Side, kind: Kind) -> List<Int> {
   kitchen.row(side, :base).units
     .filter(unit => unit.product.kind == kind)
     .map(unit => unit.middle())
-}
-
-fn adds_no_warning(before: Kitchen, after: Kitchen) -> Bool {
-  known = warnings.find(before)
-  warnings.find(after).all(warning => known.has(warning))
 }

@@ -19,6 +19,11 @@ pub type Warning =
 
 pub fn find(kitchen: Kitchen) -> List<Warning> { measure(kitchen).keys() }
 
+pub fn are_no_worse(before: Kitchen, after: Kitchen) -> Bool {
+  known = measure(before)
+  measure(after).all((warning, size) => known.get(warning) is some(was) and size <= was)
+}
+
 // Returns each warning with its size: the length that's covered, or the area of floor that two
 // pieces share. A sink is just on its plumbing or off it.
 pub fn measure(kitchen: Kitchen) -> Map<Warning, Int> {

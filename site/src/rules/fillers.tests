@@ -53,3 +53,13 @@ test "the fillers are those that a walk along the wall finds" (seed: u32, side: 
 
   expect of(kitchen).filter(it => it.side == side and it.tier == tier).map(it => it.x) == expected
 }
+
+test "a cabinet that's narrower than the refrigerator under it has a filler on each side" {
+  kitchen = furnished(Room { shape: :one_wall }, back: [
+    unit(:pantry, 18, 10), unit(:fridge, 36, 28),
+    unit(:over_fridge, 30, 31), unit(:wall, 18, 65),
+  ])
+  expect of(kitchen)
+      .map(it => "{figure(it.x.size())} by {figure(it.z.size())} at {figure(it.x.from)}")
+    == ["3 by 12 at 28", "4 by 12 at 61"]
+}

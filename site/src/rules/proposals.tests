@@ -142,3 +142,8 @@ test "a door isn't freed from the wall to hit what only its drawer hit before" {
   at_wall = collisions.find(kitchen).filter(it => it.target == :wall)
   expect at_wall.map(it => find(kitchen, it).map(described)) == [["B33 and 3"]]
 }
+
+test "a cabinet over a refrigerator can have a filler of its own" {
+  kitchen = one_wall(90, [unit(:fridge, 30, 0, hinge: :right), unit(:over_fridge, 30, 0)])
+  expect remedies(kitchen) == ["1¾ beside WR3012, or WR2412 and 6"]
+}

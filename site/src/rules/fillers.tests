@@ -37,21 +37,42 @@ fn cell(kitchen: Kitchen, on_wall: [Piece], side: Side, tier: Tier, at: Int) -> 
   if is_opening or here.any(it => it.tier() == tier) { :other } else { :free }
 }
 
-test "the fillers are those that a walk along the wall finds" (seed: u32, side: Side, tier: Tier) {
-  kitchen = crowded(seed)
-  on_wall = pieces.of(kitchen).filter(it => it.side == side)
-  var expected = List<Extent>(), last = Cell.other, from = -1
+fn walk(kitchen: Kitchen, on_wall: [Piece], side: Side, tier: Tier) -> List<Extent> {
+  var gaps = List<Extent>(), last = Cell.other, from = -1
   for at in -1..=kitchen.room.wall(side).length {
     next = cell(kitchen, on_wall, side, tier, at)
     if next == :free { continue }
     if 0 < at - from < 9 * inch and [last, next].has(:anchor) and not [last, next].has(:other) {
-      expected.push(Extent(from, at))
+      gaps.push(Extent(from, at))
     }
 
     (last, from) = (next, at + 1)
   }
 
-  expect of(kitchen).filter(it => it.side == side and it.tier == tier).map(it => it.x) == expected
+  gaps
+}
+
+test "the fillers are those that a walk along the wall finds" (seed: u32) {
+  kitchen = crowded(seed)
+  for side in Side.all {
+    on_wall = pieces.of(kitchen).filter(it => it.side == side)
+    for tier in Tier.all {
+      var expected = walk(kitchen, on_wall, side, tier)
+
+      // What's wholly below a piece can't fill a gap beside it.
+      for piece in on_wall.filter(it => it.tier() == tier and it.body.z.from > tier.bottom) {
+        level = on_wall.filter(it => it.body.z.to > piece.body.z.from)
+        for gap in walk(kitchen, level, side, tier) {
+          if gap.gap_to(piece.body.x) == 0 {
+            expected = expected.filter(it => not it.overlaps(gap)) + [gap]
+          }
+        }
+      }
+
+      expect of(kitchen).filter(it => it.side == side and it.tier == tier).map(it => it.x)
+        == expected.sorted_by(gap => gap.from)
+    }
+  }
 }
 
 test "a cabinet that's narrower than the refrigerator under it has a filler on each side" {

@@ -152,24 +152,27 @@ fn Tape.add_leftover(edit self, to: Int, around: Surroundings) {
   while @end < to {
     invariant @end <= max(old @end, to) and @has_only_gaps_after(old self)
 
-    next = around.next_edge(@end, to)
-    @add(next, around.content(@end, next))
+    (next, content) = around.next_span(@end, to)
+    @add(next, content)
   }
 }
 
 // A filler is fastened to the side of one of the row's own cabinets, which are at `anchors`. It
-// closes against another of those, or against one of the `stops`, such as a wall or a pantry.
-type Surroundings { obstacles: List<Obstacle>, anchors: List<Int> = [], stops: List<Int> = [] }
+// closes against another of those, a tall unit, or one of the `stops`, such as a wall.
+// `high_anchors` are the anchors that are wholly above a refrigerator's height.
+type Surroundings {
+  obstacles: List<Obstacle>,
+  anchors: List<Int> = [],
+  high_anchors: List<Int> = [],
+  stops: List<Int> = [],
+}
 
 fn surroundings(kitchen: Kitchen, side: Side, tier: Tier) -> Surroundings {
   row = kitchen.row(side, tier)
   var around = Surroundings { obstacles: obstacles.in_row(kitchen, side, tier) }
   for unit in row.units {
     if unit.product.kind != :hood { around.anchors.extend([unit.at, unit.end()]) }
-  }
-
-  for obstacle in around.obstacles {
-    if obstacle.cause is :tall(_) { around.stops.extend([obstacle.from, obstacle.to]) }
+    if unit.product.kind == :over_fridge { around.high_anchors.extend([unit.at, unit.end()]) }
   }
 
   for (end, at) in [(Hand.left, row.bounds.from), (Hand.right, row.bounds.to)] {
@@ -184,6 +187,23 @@ fn surroundings(kitchen: Kitchen, side: Side, tier: Tier) -> Surroundings {
   around
 }
 
+// Returns where the span that starts at `from` stops, and what's in it.
+fn Surroundings.next_span(self, from: Int, limit: Int) -> (Int, Content) {
+  proved require from < limit
+  claim from < result.0 <= limit and result.1 is :filler | :open | :blocked(_)
+  claim if result.1 == :filler { result.0 - from < narrowest }
+
+  // The filler beside an over-fridge cabinet passes over the refrigerator, as the cabinet does.
+  high = Surroundings { ..self, obstacles: @obstacles.filter(it => it.cause != :tall(:fridge)) }
+  far = high.next_edge(from, limit)
+  if (@high_anchors.has(from) or @high_anchors.has(far)) and high.content(from, far) == :filler {
+    return (far, :filler)
+  }
+
+  to = @next_edge(from, limit)
+  (to, @content(from, to))
+}
+
 fn Surroundings.next_edge(self, after: Int, limit: Int) -> Int {
   edges = @obstacles.flat_map(it => [it.from, it.to])
   edges.filter(edge => after < edge < limit).min() else limit
@@ -195,7 +215,13 @@ fn Surroundings.content(self, from: Int, to: Int) -> Content {
     return :blocked(obstacle.cause)
   }
 
-  is_enclosed = [from, to].all(edge => @anchors.has(edge) or @stops.has(edge))
+  is_enclosed = [from, to].all(edge => @is_closed_at(edge))
   is_anchored = @anchors.has(from) or @anchors.has(to)
   if to - from < narrowest and is_enclosed and is_anchored { :filler } else { :open }
+}
+
+fn Surroundings.is_closed_at(self, edge: Int) -> Bool {
+  @anchors.has(edge)
+    or @stops.has(edge)
+    or @obstacles.any(it => it.cause is :tall(_) and (it.from == edge or it.to == edge))
 }

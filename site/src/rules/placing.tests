@@ -128,3 +128,10 @@ test "a hood that's over the edge of a window follows its range off it, but no f
   expect hood_after_nudge(units, :base, 5) == 74
   expect hood_after_nudge(units, :base, -20) == 69
 }
+
+test "a pantry or a refrigerator stops at the window, as a wall cabinet does" {
+  expect dropped([], :pantry, 18, 50) == "back: U1884L at 22"
+  beside_window = with_window([unit(:door_base, 30, 0)])
+  expect described(add(beside_window, Kind.fridge.product(36), [:back]))
+    == "back: B30 at 0, REF36 at 70"
+}

@@ -2,6 +2,8 @@ import ./helpers { crowded }
 import ./inches { figure }
 import ./room { Room, Wall }
 import ./samples { doorway, furnished, unit, window }
+import ./space { Extent }
+import ./warnings
 
 fn described(landing: Landing?) -> Text {
   Landing { kitchen, slot, .. } = landing else return "no room"
@@ -134,4 +136,35 @@ test "a pantry or a refrigerator stops at the window, as a wall cabinet does" {
   beside_window = with_window([unit(:door_base, 30, 0)])
   expect described(add(beside_window, Kind.fridge.product(36), [:back]))
     == "back: B30 at 0, REF36 at 70"
+}
+
+test "nothing lands across an opening, or is turned away from a wall that has room" (
+  kind: Kind,
+  openings: List<(u8, u8, u8)>,
+  neighbor_at: u8,
+  middle: u8,
+) {
+  // A corner's cabinet comes with the room, and is never placed.
+  if kind.group == :corner { return }
+  var back = Wall { length: 150 * inch }
+  for (at, width, sill) in openings[..min(openings.size, 3)] {
+    back.openings.push(room.Opening { ..window(at % 110, 6 + width % 34), sill: Int(sill) * 2 })
+  }
+
+  neighbor = unit(if kind.tier == :base { :door_base } else { :wall }, 30, neighbor_at % 120)
+  kitchen = furnished(Room { shape: :one_wall, back }, back: [neighbor])
+  product = kind.product(kind.usual)
+  added = add(kitchen, product, [:back])
+  for outcome in [added, drop_or_replace(kitchen, product, :back, Int(middle) * 5)] {
+    landing = outcome else continue
+    expect not warnings.find(landing.kitchen)
+      .any(it => it is :covers(spot, _) and spot == :in_row(landing.slot))
+  }
+
+  top = catalog.heights_of(kind).1
+  taken = back.openings.filter(it => it.sill < top).map(it => Extent(it.at, it.end()))
+    + [Extent(neighbor.at, neighbor.end())]
+  for at in 0..=back.length - product.width by inch {
+    expect added is not none or taken.any(it => it.overlaps(Extent(at, at + product.width)))
+  }
 }

@@ -14,13 +14,18 @@ pub fn Cause.label(self) -> Text {
 
 pub data Obstacle { cause: Cause, from: Int, to: Int, bottom: Int, top: Int }
 
-pub fn Obstacle.blocks(self, kind: Kind) -> Bool {
-  (bottom, top) = heights_of(kind)
-  @bottom < top and bottom < @top
-}
-
 // Returns the windows, doorways and tall units that reach into a row's height.
 pub fn in_row(kitchen: Kitchen, side: Side, tier: Tier) -> List<Obstacle> {
+  at_any_height(kitchen, side, tier).filter(it => it.bottom < tier.top and tier.bottom < it.top)
+}
+
+// Returns those that reach into a kind's own height. A pantry is taller than its row.
+pub fn in_way_of(kitchen: Kitchen, side: Side, kind: Kind) -> List<Obstacle> {
+  (bottom, top) = heights_of(kind)
+  at_any_height(kitchen, side, kind.tier).filter(it => it.bottom < top and bottom < it.top)
+}
+
+fn at_any_height(kitchen: Kitchen, side: Side, tier: Tier) -> List<Obstacle> {
   var found = kitchen.room.wall(side).openings.map(it => Obstacle {
     cause: :opening(it.kind),
     from: it.at,
@@ -42,5 +47,5 @@ pub fn in_row(kitchen: Kitchen, side: Side, tier: Tier) -> List<Obstacle> {
     }
   }
 
-  found.filter(it => it.bottom < tier.top and tier.bottom < it.top)
+  found
 }

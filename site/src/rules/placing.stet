@@ -6,6 +6,7 @@ import ./kitchen { Kitchen, Slot }
 import ./obstacles
 import ./room { Side }
 import ./row { Position, Stretch, Unit, longest_wall }
+import ./space { Extent }
 import ./spans
 
 const snap_distance = inch + 4
@@ -115,12 +116,17 @@ fn homes(kitchen: Kitchen, kind: Kind, side: Side) -> List<Int> {
 // Returns where the product's middle would go in each gap, and whether it fits there. A run grows
 // out from its corner, which on the left wall is at the right end.
 fn gaps(kitchen: Kitchen, product: Product, side: Side) -> List<(Int, Bool)> {
-  found = spans.along(kitchen, side, product.kind.tier)
+  var free = spans.along(kitchen, side, product.kind.tier)
     .filter(span => span.content is :open | :filler)
-    .map(span => {
-      half = min(product.width, span.width()) / 2
-      (if side == :left { span.to - half } else { span.from + half }, span.width() >= product.width)
-    })
+    .map(span => Extent(span.from, span.to))
+  for obstacle in obstacles.in_way_of(kitchen, side, product.kind) {
+    free = free.flat_map(gap => gap.without(Extent(obstacle.from, obstacle.to)))
+  }
+
+  found = free.map(gap => {
+    half = min(product.width, gap.size()) / 2
+    (if side == :left { gap.to - half } else { gap.from + half }, gap.size() >= product.width)
+  })
 
   if side == :left { found.reversed() } else { found }
 }
@@ -128,8 +134,7 @@ fn gaps(kitchen: Kitchen, product: Product, side: Side) -> List<(Int, Bool)> {
 // Returns the part of the wall round a point that's clear of anything that this kind can't cover.
 fn stretch_at(kitchen: Kitchen, kind: Kind, side: Side, point: Int) -> Stretch {
   var from = 0, to: Int = kitchen.room.wall(side).length
-  for obstacle in obstacles.in_row(kitchen, side, kind.tier) {
-    if not obstacle.blocks(kind) { continue }
+  for obstacle in obstacles.in_way_of(kitchen, side, kind) {
     if (obstacle.from + obstacle.to) / 2 <= point {
       from = max(from, obstacle.to)
     } else {

@@ -35,6 +35,11 @@ pub fn Extent.shared_with(self, other: Extent) -> Int {
   max(0, min(@to, other.to) - max(@from, other.from))
 }
 
+// Returns the parts of it that are on either side of another.
+pub fn Extent.without(self, other: Extent) -> List<Extent> {
+  [Extent(@from, min(@to, other.from)), Extent(max(@from, other.to), @to)].filter(part => part.size() > 0)
+}
+
 // Things that only touch don't overlap.
 pub fn Extent.overlaps(self, other: Extent) -> Bool { @from < other.to and other.from < @to }
 

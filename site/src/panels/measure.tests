@@ -1,5 +1,7 @@
 import test_tabs { BrowserTab, css, open_tab, role }
-import ../helpers { base_codes, dimensions, enter, sums }
+import ../helpers { base_codes, dimensions, enter, open_kitchen, sums }
+import ../rules/room { Room }
+import ../rules/samples { furnished, unit }
 
 with test_tabs
 
@@ -72,4 +74,14 @@ test "the kitchen outlasts a reload, and Undo can't erase another tab's work" {
   first.reload()
   expect first.texts(css("#drawing .overall"))
     == [`Left wall 113"`, `Back wall 153"`, `Right wall 105"`]
+}
+
+test "a range that a corner cabinet pushes along takes its hood" {
+  tab = open_kitchen(furnished(Room { shape: :left_l }, back: [
+    unit(:door_base, 18, 24), unit(:range, 30, 42), unit(:hood, 30, 42),
+  ]))
+  tab.click("Measure")
+  tab.click(role(:tab, "Back wall"))
+  tab.type("Base row, left corner", "Lazy Susan")
+  expect dimensions(tab) == "12 42 30 60 36 18 30 60"
 }

@@ -168,3 +168,11 @@ test "nothing lands across an opening, or is turned away from a wall that has ro
     expect added is not none or taken.any(it => it.overlaps(Extent(at, at + product.width)))
   }
 }
+
+test "a cabinet follows its own refrigerator past another" {
+  kitchen = furnished(Room { shape: :one_wall }, back: [
+    unit(:fridge, 36, 4), unit(:fridge, 24, 50), unit(:over_fridge, 36, 4),
+  ])
+  landing = move(kitchen, Slot { side: :back, tier: :base, index: 0 }, :back, 110 * inch)
+  expect landing?.kitchen.row(:back, :upper).units[0].at == 92 * inch
+}

@@ -43,7 +43,7 @@ fn after(step: Step, before: Kitchen) -> Kitchen? {
     :opening(side, kind) => measured.wall(side).add_opening(kind)
   }
 
-  before.with_room(measured)
+  placing.refit(before, measured)
 }
 
 fn stock(kind: Kind, size: u8) -> Int { kind.sizes[Int(size) % kind.sizes.size] }

@@ -4,7 +4,7 @@ import ./following
 import ./inches { inch }
 import ./kitchen { Kitchen, Slot }
 import ./obstacles
-import ./room { Side }
+import ./room { Room, Side }
 import ./row { Position, Stretch, Unit, longest_wall }
 import ./space { Extent }
 import ./spans
@@ -82,6 +82,9 @@ pub fn exchange(kitchen: Kitchen, slot: Slot, product: Product) -> Kitchen? {
 
   following.with_uppers(kitchen, try kitchen.replacing(slot, Unit { product, at }), slot.side)
 }
+
+// Fits the kitchen to a room that has been measured again.
+pub fn refit(kitchen: Kitchen, room: Room) -> Kitchen { kitchen.with_room(room) }
 
 // Finds a place on one of these walls: where the product belongs if it has such a place, or else
 // the first gap that it fits, or else anywhere that it can push its way into.

@@ -3,6 +3,7 @@ import storage
 import extra/undo
 import widgets/toasts
 import ../rules/kitchen { Kitchen, Spot, Style }
+import ../rules/placing
 import ../rules/room { Room }
 import ../rules/samples
 import ../rules/saved
@@ -83,7 +84,7 @@ pub fn restyle(style: Style) {
 pub fn remeasure(make_change: fn(edit Room)) {
   var room = copy @kitchen.room
   make_change(edit room)
-  next = @kitchen.with_room(room)
+  next = placing.refit(@kitchen, room)
   lost = @kitchen.unit_count() - next.unit_count()
   change_to(next)
   if @selected is some(spot) and next.product(spot) is none { @selected = none }

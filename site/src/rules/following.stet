@@ -1,15 +1,26 @@
 // A hood stays over its range, and a short cabinet over its refrigerator.
-import ./catalog { Kind }
+import ./catalog
 import ./kitchen { Kitchen, Slot }
 import ./room { Side }
 import ./row { Position, Unit }
 import ./warnings
 
-// `after` is `before` with a change to one row. Whatever was centered over an appliance that has
-// moved goes along with it, if it can get all the way there and does no harm.
-pub fn with_uppers(before: Kitchen, take after: Kitchen, side: Side) -> Kitchen {
+// `after` is `before` with a change to one wall. Whatever was centered over an appliance that has
+// moved goes along with it, if it can get all the way there and does no harm. The pieces keep their
+// order, but for one that was `lifted` from an index, and one that has `landed` at an index.
+pub fn with_uppers(
+  before: Kitchen,
+  take after: Kitchen,
+  side: Side,
+  lifted: Size? = none,
+  landed: Size? = none,
+) -> Kitchen {
+  (earlier, later) = (before.row(side, :base).units, copy after.row(side, :base).units)
+  if later == earlier { return after }
   for index, upper in before.row(side, :upper).units {
-    middle = new_middle(before, after, side, upper) else continue
+    was = earlier.find_where(unit => is_centered_over(upper, unit)) else continue
+    middle = later.get(new_index(was, lifted, landed) else continue)?.middle() else continue
+    if middle == upper.middle() { continue }
     slot = Slot { side, tier: :upper, index }
     wanted = Unit { ..upper, at: Position.of(middle - upper.product.width / 2) else continue }
     moved = after.replacing(slot, wanted) else continue
@@ -19,16 +30,12 @@ pub fn with_uppers(before: Kitchen, take after: Kitchen, side: Side) -> Kitchen 
   after
 }
 
-// Returns where the appliance under an upper unit has gone, if it has moved along its wall.
-fn new_middle(before: Kitchen, after: Kitchen, side: Side, upper: Unit) -> Int? {
-  kind = try catalog.kind_below(upper.product.kind)
-  (earlier, later) = (middles(before, side, kind), middles(after, side, kind))
-  if earlier.size != later.size or later.has(upper.middle()) { return none }
-  later[try earlier.find(upper.middle())]
+fn is_centered_over(upper: Unit, below: Unit) -> Bool {
+  below.product.kind == catalog.kind_below(upper.product.kind) and below.middle() == upper.middle()
 }
 
-fn middles(kitchen: Kitchen, side: Side, kind: Kind) -> List<Int> {
-  kitchen.row(side, :base).units
-    .filter(unit => unit.product.kind == kind)
-    .map(unit => unit.middle())
+fn new_index(index: Size, lifted: Size?, landed: Size?) -> Size? {
+  if index == lifted { return landed }
+  among_the_rest = if lifted is some(gone) and gone < index { index - 1 } else { index }
+  if landed is some(new) and new <= among_the_rest { among_the_rest + 1 } else { among_the_rest }
 }

@@ -25,7 +25,12 @@ pub fn drop(kitchen: Kitchen, product: Product, side: Side, middle: Int) -> Land
   (changed, index) =
     try kitchen.row(side, tier).adding(unit, stretch_at(kitchen, product.kind, side, middle))
   Landing {
-    kitchen: following.with_uppers(kitchen, kitchen.with_row(side, tier, changed), side),
+    kitchen: following.with_uppers(
+      kitchen,
+      kitchen.with_row(side, tier, changed),
+      side,
+      landed: index,
+    ),
     slot: Slot { side, tier, index },
   }
 }
@@ -42,7 +47,15 @@ pub fn drop_or_replace(kitchen: Kitchen, product: Product, side: Side, middle: I
 
 pub fn move(kitchen: Kitchen, slot: Slot, side: Side, middle: Int) -> Landing? {
   landing = try drop(try remove(kitchen, slot), (try kitchen.unit(slot)).product, side, middle)
-  Landing { kitchen: following.with_uppers(kitchen, landing.kitchen, side), slot: landing.slot }
+  if side != slot.side { return landing }
+  followed = following.with_uppers(
+    kitchen,
+    landing.kitchen,
+    side,
+    lifted: slot.index,
+    landed: landing.slot.index,
+  )
+  Landing { kitchen: followed, slot: landing.slot }
 }
 
 pub fn nudge(kitchen: Kitchen, slot: Slot, distance: Int) -> Kitchen? {
@@ -65,6 +78,8 @@ pub fn swap(kitchen: Kitchen, slot: Slot, toward: catalog.Hand) -> Landing? {
       kitchen,
       kitchen.with_row(slot.side, slot.tier, changed),
       slot.side,
+      lifted: slot.index,
+      landed: index,
     ),
     slot: Slot { ..slot, index },
   }
@@ -84,7 +99,11 @@ pub fn exchange(kitchen: Kitchen, slot: Slot, product: Product) -> Kitchen? {
 }
 
 // Fits the kitchen to a room that has been measured again.
-pub fn refit(kitchen: Kitchen, room: Room) -> Kitchen { kitchen.with_room(room) }
+pub fn refit(kitchen: Kitchen, room: Room) -> Kitchen {
+  var fitted = kitchen.with_room(room)
+  for side in room.shape.sides { fitted = following.with_uppers(kitchen, fitted, side) }
+  fitted
+}
 
 // Finds a place on one of these walls: where the product belongs if it has such a place, or else
 // the first gap that it fits, or else anywhere that it can push its way into.

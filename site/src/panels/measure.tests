@@ -85,3 +85,15 @@ test "a range that a corner cabinet pushes along takes its hood" {
   tab.type("Base row, left corner", "Lazy Susan")
   expect dimensions(tab) == "12 42 30 60 36 18 30 60"
 }
+
+const moved_notice = "Moved what was measured past the new end of the wall. You can undo this."
+
+test "a slip in a wall's length doesn't move its drain without a word" {
+  tab = open_kitchen(furnished(Room { shape: :one_wall }))
+  tab.click("Measure")
+  tab.click("Add plumbing to the back wall")
+  enter(tab, "Back wall length", "54")
+  expect tab.value("Back wall drain from left") == "54" and tab.is_visible(moved_notice)
+  tab.click("Undo")
+  expect tab.value("Back wall drain from left") == "72"
+}

@@ -1,7 +1,8 @@
 import test_tabs { BrowserTab, css, open_tab, role }
 import ../helpers { base_codes, dimensions, enter, open_kitchen, sums }
-import ../rules/room { Room }
-import ../rules/samples { furnished, unit }
+import ../rules/room { Room, Wall }
+import ../rules/saved
+import ../rules/samples { doorway, furnished, unit, window }
 
 with test_tabs
 
@@ -96,4 +97,27 @@ test "a slip in a wall's length doesn't move its drain without a word" {
   expect tab.value("Back wall drain from left") == "54" and tab.is_visible(moved_notice)
   tab.click("Undo")
   expect tab.value("Back wall drain from left") == "72"
+}
+
+test "a length changes another measurement only when it says so" {
+  (side, shape, field) = each(
+    (Side.left, Shape.u, "Left wall length"),
+    (Side.back, Shape.u, "Back wall length"),
+    (Side.back, Shape.galley, "Distance between the walls"),
+  )
+  wall = each(
+    Wall { length: 120 * inch, openings: [window(50, 30)] },
+    Wall { length: 120 * inch, openings: [doorway(0, 80)] },
+    Wall { length: 120 * inch, plumbing: 80 * inch },
+  )
+  var measured = Room { shape }
+  measured.wall(side) = wall
+  tab = open_kitchen(furnished(measured))
+  tab.click("Measure")
+  for length in ["200", "80", "79 7/8"] {
+    enter(tab, field, length)
+    kept = saved.read(tab.stored(:local, "kitchen") else "") else panic("it was saved")
+    expect tab.is_visible(moved_notice)
+      == (Wall { ..kept.room.wall(side), length: wall.length } != wall)
+  }
 }

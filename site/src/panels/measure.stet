@@ -29,7 +29,7 @@ pub view Measure() {
       length={room.back.length}
       least={shortest_wall}
       most={longest_wall}
-      on.measure={remeasure(it => it.back.resize(value))}
+      on.measure={design.resize_wall(:back, value)}
     />
   }
   for side in room.shape.sides { <WallFields room={room} side={side}/> }
@@ -71,7 +71,7 @@ view WallFields(room: Room, side: Side) {
       length={wall.length}
       least={shortest_wall}
       most={longest_wall}
-      on.measure={remeasure(it => it.wall(side).resize(value))}
+      on.measure={design.resize_wall(side, value)}
     />
     for end in Hand.all if room.corner_at(side, end) is none {
       <label>

@@ -4,7 +4,7 @@ import extra/undo
 import widgets/toasts
 import ../rules/kitchen { Kitchen, Spot, Style }
 import ../rules/placing
-import ../rules/room { Room }
+import ../rules/room { Room, Side, Wall, WallLength }
 import ../rules/samples
 import ../rules/saved
 import ../rules/survey { Survey }
@@ -89,10 +89,18 @@ pub fn remeasure(make_change: fn(edit Room)) {
   change_to(next)
   if @selected is some(spot) and next.product(spot) is none { @selected = none }
   if lost > 0 {
-    toasts.show(
-      "Took out {lost.with_noun("piece", "pieces")} that no longer fit. You can undo this.",
-      kind: :warning,
-      duration: 8s,
-    )
+    warn_of_loss("Took out {lost.with_noun("piece", "pieces")} that no longer fit.")
   }
+}
+
+pub fn resize_wall(side: Side, length: WallLength) {
+  as_measured = Wall { ..@kitchen.room.wall(side), length }
+  remeasure(it => it.wall(side).resize(length))
+  if @kitchen.room.wall(side) != as_measured {
+    warn_of_loss("Moved what was measured past the new end of the wall.")
+  }
+}
+
+fn warn_of_loss(sentence: Str) {
+  toasts.show("{sentence} You can undo this.", kind: :warning, duration: 8s)
 }

@@ -41,3 +41,11 @@ test "it says so if the kitchen in the browser can't be read" {
   tab.reload()
   expect tab.is_visible("Your saved kitchen couldn't be read, so this is a sample.")
 }
+
+test "a look at a sample doesn't cost you your own kitchen" {
+  tab = open_tab("/")
+  tab.press_in("Add Pantry", "enter")
+  choose(tab, each("Sample: apartment L", "Start with an empty room"))
+  tab.reload()
+  expect base_codes(tab).starts_with("U1884L REF36")
+}

@@ -37,7 +37,9 @@ pub fn Extent.shared_with(self, other: Extent) -> Int {
 
 // Returns the parts of it that are on either side of another.
 pub fn Extent.without(self, other: Extent) -> List<Extent> {
-  [Extent(@from, min(@to, other.from)), Extent(max(@from, other.to), @to)].filter(part => part.size() > 0)
+  [Extent(@from, min(@to, other.from)), Extent(max(@from, other.to), @to)].filter(
+    part => part.size() > 0
+  )
 }
 
 // Things that only touch don't overlap.

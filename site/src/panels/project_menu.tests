@@ -1,4 +1,4 @@
-import test_tabs { BrowserTab, css, open_tab }
+import test_tabs { BrowserTab, css, open_tab, role }
 import ../helpers { base_codes, sums }
 
 with test_tabs
@@ -48,4 +48,21 @@ test "a look at a sample doesn't cost you your own kitchen" {
   choose(tab, each("Sample: apartment L", "Start with an empty room"))
   tab.reload()
   expect base_codes(tab).starts_with("U1884L REF36")
+}
+
+test "nothing in the Kitchen menu replaces your work without asking" {
+  set_time_limit(120s)
+  tab = open_tab("/")
+  tab.press_in("Add Pantry", "enter")
+  tab.add_file("galley.json", "application/json", json.encode(samples.narrow_galley()).bytes)
+  mine = tab.stored(:local, "kitchen")
+  tab.click("Kitchen")
+  items = tab.texts(role(:menuitem))
+  expect mine is not none and items.has("Open a file…")
+  for item in items {
+    tab.reload()
+    choose(tab, item)
+    if tab.count(css(".drop-zone")) > 0 { tab.drop_files(css(".drop-zone"), ["galley.json"]) }
+    expect tab.stored(:local, "kitchen") == mine
+  }
 }

@@ -1,3 +1,4 @@
+import widgets/dialog
 import widgets/toasts
 import widgets/tooltips
 import ./panels/masthead { Masthead }
@@ -22,6 +23,7 @@ view Page() {
     if viewing.is_ordering { <OrderSheet survey={design.surveyed}/> } else { <Workspace/> }
     if viewing.shows_help { <Help on.close={viewing.set_help(false)}/> }
     <Carried/>
+    <dialog.ConfirmDialog/>
     <toasts.ToastList/>
     <tooltips.Tooltips/>
   </div>

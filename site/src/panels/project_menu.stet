@@ -6,7 +6,6 @@ import uploads
 import widgets/dialog
 import widgets/menus
 import ../rules/kitchen { Kitchen }
-import ../rules/room { Room }
 import ../rules/samples
 import ../rules/saved
 import ../state/design
@@ -21,13 +20,9 @@ pub view ProjectMenu() {
       <Icon name={icons.folder_open}/><span class="wide-only">"Kitchen"</span>
     }
     <menus.MenuItem on.click={start_empty()}>"Start with an empty room"</menus.MenuItem>
-    <menus.MenuItem on.click={design.start_from(samples.family_u())}>
-      "Sample: family U"
-    </menus.MenuItem>
-    <menus.MenuItem on.click={design.start_from(samples.apartment_l())}>
-      "Sample: apartment L"
-    </menus.MenuItem>
-    <menus.MenuItem on.click={design.start_from(samples.narrow_galley())}>
+    <menus.MenuItem on.click={start(samples.family_u())}>"Sample: family U"</menus.MenuItem>
+    <menus.MenuItem on.click={start(samples.apartment_l())}>"Sample: apartment L"</menus.MenuItem>
+    <menus.MenuItem on.click={start(samples.narrow_galley())}>
       "Sample: narrow galley"
     </menus.MenuItem>
     <hr/>
@@ -39,8 +34,16 @@ pub view ProjectMenu() {
   if @is_opening { <OpenDialog on.close={@is_opening = false}/> }
 }
 
-fn start_empty() {
-  design.start_from(Kitchen(Room { shape: :left_l }))
+action start(sample: Kitchen) {
+  skip if running
+
+  _ = await design.start_from(sample)
+}
+
+action start_empty() {
+  skip if running
+
+  if not await design.start_from(samples.empty_room()) { return }
   viewing.set_ordering(false)
   setup.begin_measuring()
 }
@@ -54,8 +57,7 @@ view OpenDialog(on.close) {
     file = files.first() else return
     text = await Files.read_text(file)
     if text is some(contents) and saved.read(contents) is some(opened) {
-      design.start_from(opened)
-      await on.close()
+      if await design.start_from(opened) { await on.close() }
     } else {
       @problem = "{Files.name(file)} isn't a kitchen that was saved from this page."
     }

@@ -66,3 +66,25 @@ test "nothing in the Kitchen menu replaces your work without asking" {
     expect tab.stored(:local, "kitchen") == mine
   }
 }
+
+test "your own kitchen is replaced only if you agree" {
+  set_time_limit(120s)
+  tab = open_tab("/")
+  tab.press_in("Add Pantry", "enter")
+  tab.add_file("galley.json", "application/json", json.encode(samples.narrow_galley()).bytes)
+  from_file = each(false, true)
+  if from_file { choose(tab, "Open a file…") }
+  for (answer, first_piece) in [("Keep it", "U1884L"), ("Replace it", "BWB18")] {
+    if from_file {
+      tab.drop_files(css(".drop-zone"), ["galley.json"])
+    } else {
+      choose(tab, "Sample: narrow galley")
+    }
+
+    tab.click(answer)
+    expect base_codes(tab).starts_with(first_piece)
+  }
+
+  tab.click("Undo")
+  expect base_codes(tab).starts_with("U1884L")
+}

@@ -33,6 +33,14 @@ fn with_wall(take kitchen: Kitchen, side: Side, units: [Unit]) -> Kitchen {
   kitchen
 }
 
+// Whether it's just as the Kitchen menu would give it again, and so has none of anyone's work in
+// it.
+pub fn is_untouched(kitchen: Kitchen) -> Bool {
+  [empty_room(), family_u(), apartment_l(), narrow_galley()].has(kitchen)
+}
+
+pub fn empty_room() -> Kitchen { Kitchen(Room { shape: :left_l }) }
+
 // This is the first thing that a visitor sees. It has a gap to fill, and its right corner is too
 // tight.
 pub fn family_u() -> Kitchen {

@@ -1,6 +1,7 @@
 // The kitchen that's being planned, which is kept in the browser.
 import storage
 import extra/undo
+import widgets/dialog
 import widgets/toasts
 import ../rules/kitchen { Kitchen, Spot, Style }
 import ../rules/placing
@@ -42,13 +43,23 @@ pub fn change_to(next: Kitchen) {
   @stored.set(next)
 }
 
-pub fn start_from(other: Kitchen) {
-  if other != @kitchen {
-    toasts.show("Undo will bring back the kitchen that you had.")
+// Undo doesn't outlast the page, so this asks before it replaces anyone's work. Returns false if
+// they'd rather keep it.
+pub fn start_from(other: Kitchen) -> Bool {
+  if other != @kitchen and not samples.is_untouched(@kitchen) {
+    agrees = await dialog.confirm(
+      "Replace your kitchen?",
+      detail: "Undo can bring it back only while this page stays open. To keep it, choose Save to a file first.",
+      accept: "Replace it",
+      decline: "Keep it",
+      is_destructive: true,
+    )
+    if not agrees { return false }
   }
 
   change_to(other)
   @selected = none
+  true
 }
 
 pub fn select(spot: Spot?) { @selected = spot }

@@ -5,7 +5,7 @@ import ./collisions { Collision }
 import ./kitchen { Kitchen, Slot }
 import ./room { Side }
 import ./row { Row, Unit }
-import ./survey { Survey }
+import ./survey { Jam, Survey }
 import ./warnings
 
 // `after` is `before` with a change that clears `collision`.
@@ -56,30 +56,27 @@ spec fn is_same_piece(before: Unit?, after: Unit?) -> Bool {
 pub fn Fix.checked(collision: Collision, before: Kitchen, after: Kitchen) -> Fix? {
   if after.room != before.room or after.style != before.style { return none }
   if after.placed().size != before.placed().size { return none }
-  if not keeps_walls(before, after) { return none }
+  if not does_no_harm(before, Survey(before).jams, after) { return none }
 
   (known, remaining) = (collisions.find(before), collisions.find(after))
   if not known.has(collision) or remaining.has(collision) { return none }
   if not remaining.all(other => known.has(other)) { return none }
-  if not warnings.are_no_worse(before, after) or not jams_are_no_worse(before, after) {
-    return none
-  }
-
   Fix { collision, before, after }
 }
 
-// A narrower pantry can have fewer doors, so an index alone doesn't say that a door is the same
-// one.
-fn jams_are_no_worse(before: Kitchen, after: Kitchen) -> Bool {
-  known = Survey(before).jams
-  Survey(after).jams.all(
-    now => known.any(
-      was => was.collision == now.collision
-        and was.front == now.front
-        and was.z == now.z
-        and was.opening <= now.opening
-    )
-  )
+// `jams` are those of `before`. The search asks this of many changes, and works them out only once.
+pub fn does_no_harm(before: Kitchen, jams: [Jam], after: Kitchen) -> Bool {
+  keeps_walls(before, after)
+    and warnings.are_no_worse(before, after)
+    and Survey(after).jams.all(now => jams.any(was => is_as_bad(was, now)))
+}
+
+// A narrower pantry can have fewer doors, so an index alone doesn't say which door it is.
+fn is_as_bad(was: Jam, now: Jam) -> Bool {
+  was.collision == now.collision
+    and was.front == now.front
+    and was.z == now.z
+    and was.opening <= now.opening
 }
 
 fn keeps_walls(before: Kitchen, after: Kitchen) -> Bool {

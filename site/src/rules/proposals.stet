@@ -9,9 +9,13 @@ import ./remedy { Proposal, Remedy }
 import ./room { Side }
 import ./row { Position, Row, Unit }
 import ./spans { Span }
+import ./survey { Survey }
 
 // Fillers are proposed in quarters of an inch.
 const step = 2
+
+// Each try opens every door in the room, so a long run isn't tried to its end.
+const most_cabinets_to_try = 4
 
 // Returns the best remedy of each kind that works.
 pub fn find(kitchen: Kitchen, collision: Collision) -> List<Proposal> {
@@ -19,10 +23,10 @@ pub fn find(kitchen: Kitchen, collision: Collision) -> List<Proposal> {
     proposal.fix.collision == collision and proposal.fix.before == kitchen
   }
 
-  ways = retreats(kitchen, collision)
+  (before, ways) = (Survey(kitchen), retreats(kitchen, collision))
   best = [
-    ways.filter_map(way => widen_filler(kitchen, collision, way)).min_by(it => it.cost),
-    ways.filter_map(way => narrow_cabinet(kitchen, collision, way)).min_by(it => it.cost),
+    ways.filter_map(way => widen_filler(before, collision, way)).min_by(it => it.cost),
+    ways.filter_map(way => narrow_cabinet(before, collision, way)).min_by(it => it.cost),
     swap_hinge(kitchen, collision),
   ]
   var found = List<Proposal>()
@@ -86,24 +90,28 @@ fn end_of_run(row: Row, start: Size, toward: Hand) -> Size {
   index
 }
 
-fn widen_filler(kitchen: Kitchen, collision: Collision, way: Retreat) -> Idea? {
-  (after, cost) = try back_off(kitchen, kitchen, collision, way, step)
+fn widen_filler(before: Survey, collision: Collision, way: Retreat) -> Idea? {
+  (after, cost) = try back_off(before, before.kitchen, collision, way, step)
   Idea { remedy: :wider_filler(way.slot, try gap_left_by(after, way)), after, cost }
 }
 
 // Tries one size down before two, and the nearest cabinet before those behind it.
-fn narrow_cabinet(kitchen: Kitchen, collision: Collision, way: Retreat) -> Idea? {
+fn narrow_cabinet(before: Survey, collision: Collision, way: Retreat) -> Idea? {
+  kitchen = before.kitchen
   for sizes_down in 1..=2 {
+    var tried = 0
     for slot in cabinets_behind(kitchen, way) {
+      if tried == most_cabinets_to_try { break }
       unit = try kitchen.unit(slot)
       product = unit.product.narrower(sizes_down) else continue
+      tried += 1
       saved = unit.product.width - product.width
       at = if way.away == :right { unit.at + saved } else { unit.at }
       narrowed = try kitchen.replacing(slot, Unit { product, at })
 
       // Those in front close up behind it, so that all the width that's saved goes to the filler.
       closing_up = if slot == way.slot { 0 } else { saved }
-      (after, _) = back_off(kitchen, narrowed, collision, way, closing_up) else continue
+      (after, _) = back_off(before, narrowed, collision, way, closing_up) else continue
       return Idea {
         remedy: :narrower_cabinet(slot, try gap_left_by(after, way)),
         after,
@@ -144,7 +152,7 @@ fn swap_hinge(kitchen: Kitchen, collision: Collision) -> Idea? {
 // Slides a unit of `start` by the least distance that clears the collision, and returns that too.
 // If that's a near miss, it goes a step further where it can, since no wall is quite square.
 fn back_off(
-  before: Kitchen,
+  before: Survey,
   start: Kitchen,
   collision: Collision,
   way: Retreat,
@@ -156,14 +164,19 @@ fn back_off(
     if enough >= narrowest { return none }
   }
 
-  for distance in [if enough > least { enough + step } else { enough }, enough] {
+  for spare in reverse 0..=(if enough > least { 1 } else { 0 }) {
+    distance = enough + spare * step
     moved = slid(start, way, distance) else continue
-    for after in [following.with_uppers(before, moved, way.slot.side), moved] {
-      if Fix.checked(collision, before, after) is not none { return (after, distance) }
-    }
+    followed = following.with_uppers(before.kitchen, moved, way.slot.side)
+    if followed != moved and will_do(before, collision, followed) { return (followed, distance) }
+    if will_do(before, collision, moved) { return (moved, distance) }
   }
 
   none
+}
+
+fn will_do(before: Survey, collision: Collision, after: Kitchen) -> Bool {
+  fix.does_no_harm(before.kitchen, before.jams, after) and not collision.happens_in(after)
 }
 
 // Returns none if the row is too full for the unit to go that far.

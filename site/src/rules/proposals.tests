@@ -99,8 +99,8 @@ test "no fix is lost for being wrongly described" (seed: u32, pick: u8) {
   if found.is_empty() { return }
   collision = found[Int(pick) % found.size]
   ideas = retreats(kitchen, collision).flat_map(way => [
-    widen_filler(kitchen, collision, way),
-    narrow_cabinet(kitchen, collision, way),
+    widen_filler(Survey(kitchen), collision, way),
+    narrow_cabinet(Survey(kitchen), collision, way),
   ])
   for candidate in ideas + [swap_hinge(kitchen, collision)] {
     idea = candidate else continue

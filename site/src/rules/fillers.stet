@@ -28,6 +28,13 @@ pub fn Filler.stock_width(self) -> Int {
 }
 
 pub fn of(kitchen: Kitchen) -> List<Filler> {
+  // No row that's in use is left without its strips.
+  claim every side in kitchen.room.shape.sides {
+    every tier in Tier.all {
+      every filler in in_row(kitchen, side, tier) { result.has(filler) }
+    }
+  }
+
   Tier.all.flat_map(tier => kitchen.room.shape.sides.flat_map(side => in_row(kitchen, side, tier)))
 }
 

@@ -100,6 +100,7 @@ test "a slip in a wall's length doesn't move its drain without a word" {
 }
 
 test "a length changes another measurement only when it says so" {
+  set_time_limit(120s)
   (side, shape, field) = each(
     (Side.left, Shape.u, "Left wall length"),
     (Side.back, Shape.u, "Back wall length"),

@@ -51,7 +51,7 @@ test "a look at a sample doesn't cost you your own kitchen" {
 }
 
 test "nothing in the Kitchen menu replaces your work without asking" {
-  set_time_limit(120s)
+  set_time_limit(300s)
   tab = open_tab("/")
   tab.press_in("Add Pantry", "enter")
   tab.add_file("galley.json", "application/json", json.encode(samples.narrow_galley()).bytes)

@@ -4,8 +4,8 @@ import ../rules/proposals
 import ../rules/room { Room, Wall }
 import ../rules/samples { furnished, unit }
 
-fn offers(kitchen: Kitchen) -> List<Text> {
-  proposals.find(kitchen, collisions.find(kitchen)[0]).map(proposal => {
+fn offers(kitchen: Kitchen, collision: Size = 0) -> List<Text> {
+  proposals.find(kitchen, collisions.find(kitchen)[collision]).map(proposal => {
     (title, sentence) = remedy(Survey(kitchen), proposal)
     "{title}: {sentence}"
   })
@@ -71,4 +71,17 @@ test "in any kitchen, a fix does what its words say" (seed: u32, pick: u8) {
     hold_to_words(title, sentence, before, after)
     expect after.first_contacts().size == jams.size - 1 - proposal.fix.others_cleared()
   }
+}
+
+test "a wider filler isn't offered if it pushes a hood off its range" {
+  expect offers(furnished(Room { shape: :one_wall }, back: [
+    unit(:door_base, 18, 0, hinge: :right), unit(:range, 30, 18),
+    unit(:wall, 18, 0), unit(:hood, 30, 18),
+  ]))
+    == [
+      `Narrower cabinet: Change wall cabinet #3 from 18" to 15", which leaves a filler of 3".`,
+      "Other hinge: Hinge wall cabinet #3 on its other side.",
+    ]
+  expect offers(samples.family_u(), collision: 3)
+    == [`Narrower cabinet: Change wall cabinet #19 from 27" to 24", which leaves a filler of 3".`]
 }

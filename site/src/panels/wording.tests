@@ -1,5 +1,7 @@
 import ../rules/collisions
-import ../rules/helpers { crowded }
+import ../rules/helpers { appliance_run, crowded }
+import ../rules/inches { inch }
+import ../rules/pieces { Piece }
 import ../rules/proposals
 import ../rules/room { Room, Wall }
 import ../rules/samples { furnished, unit }
@@ -84,4 +86,32 @@ test "a wider filler isn't offered if it pushes a hood off its range" {
     ]
   expect offers(samples.family_u(), collision: 3)
     == [`Narrower cabinet: Change wall cabinet #19 from 27" to 24", which leaves a filler of 3".`]
+}
+
+fn distance_off_center(survey: Survey, hood: Piece) -> Int {
+  survey.pieces
+      .filter(it => it.product.kind == :range and it.side == hood.side)
+      .map(it => (it.body.x.middle() - hood.body.x.middle()).abs())
+      .min()
+    else panic("each hood in a run has a range")
+}
+
+test "a fix takes a hood further off center only within an inch, and then says so" (seed: u32) {
+  before = Survey(appliance_run(seed))
+  for jam in before.first_contacts() {
+    for proposal in proposals.find(before.kitchen, jam.collision) {
+      after = Survey(proposal.fix.after)
+      var ending = ""
+      for index, piece in before.pieces {
+        if piece.product.kind != :hood { continue }
+        distance = distance_off_center(after, after.pieces[index])
+        if distance <= distance_off_center(before, piece) { continue }
+        expect distance <= inch
+        ending.add(" Range hood #{piece.number} ends up off center by {inches.show(distance)}.")
+      }
+
+      (_, words) = remedy(before, proposal)
+      expect words.strip_suffix(ending) is some(rest) and not rest.contains("off center")
+    }
+  }
 }

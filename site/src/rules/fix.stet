@@ -2,6 +2,7 @@
 // only place where a Fix can be made.
 import ./catalog { Product, Tier }
 import ./collisions { Collision }
+import ./inches { inch }
 import ./kitchen { Kitchen, Slot }
 import ./room { Side }
 import ./row { Row, Unit }
@@ -41,6 +42,24 @@ pub type Fix {
   claim every warning, size in warnings.measure(@after) {
     warnings.measure(@before).get(warning) is some(was) and size <= was
   }
+  // A hood ends up within an inch of a range's middle, or else as near to one as it was.
+  claim every slot: Slot {
+    if @after.product(:in_row(slot))?.kind == :hood
+        and @before.unit(slot) is some(was)
+        and @after.unit(slot) is some(now) {
+      every reach: Int {
+        if reach >= inch and has_range_within(@before, slot.side, was, reach) {
+          has_range_within(@after, slot.side, now, reach)
+        }
+      }
+    }
+  }
+
+spec fn has_range_within(kitchen: Kitchen, side: Side, hood: Unit, reach: Int) -> Bool {
+  any unit in kitchen.row(side, :base).units {
+    unit.product.kind == :range and -reach <= unit.middle() - hood.middle() <= reach
+  }
+}
 
 // A piece may have moved or been rehinged. Only a cabinet may have changed its width, and only to a
 // narrower one that's stocked.

@@ -3,8 +3,9 @@ import random { Rng }
 import ./catalog { Hand, Kind, Tier }
 import ./inches { inch }
 import ./kitchen { Handle, Kitchen }
-import ./room { Corner, OpeningKind, Room, Shape, Side, shortest_wall }
+import ./room { Corner, Opening, OpeningKind, Room, Shape, Side, shortest_wall }
 import ./row { Row, Stretch, Unit }
+import ./samples { furnished }
 
 // Returns a small kitchen whose rows are nearly full, which is where doors collide. Generated steps
 // seldom get that far. Each of these is one that the page would open from a file.
@@ -20,6 +21,31 @@ pub fn crowded(seed: u32) -> Kitchen {
   }
 
   kitchen
+}
+
+// Returns a run of appliances, with a door hinged against the wall at the start of each row, so that
+// its fixes push them along. Each hood is over its range, or nearly so.
+pub fn appliance_run(seed: u32) -> Kitchen {
+  var rng = random.new(seed), edge = 18 * inch
+  var units: List<Unit> = [samples.unit(:door_base, 18, 0), samples.unit(:wall, 18, 0)]
+  for _ in 0..=rng.below(4) {
+    kind = pick(edit rng, [Kind.range, Kind.range, Kind.dishwasher, Kind.fridge, Kind.drawer_base])
+    at = edge + pick(edit rng, [0, 0, 4, 10])
+    above: Kind = match kind {
+      :range => :hood
+      :fridge => :over_fridge
+      else => :wall
+    }
+
+    units.push(Unit { product: kind.product(24), at })
+    units.push(Unit { product: above.product(24), at: at + pick(edit rng, [0, 0, 0, -7, 6, 12]) })
+    edge = at + 24 * inch
+  }
+
+  // A window can keep the upper row from following.
+  var measured = Room { shape: :one_wall }
+  if rng.chance(0.3) { measured.back.openings.push(Opening { ..samples.window(0, 12), at: edge }) }
+  furnished(measured, back: units)
 }
 
 fn pick<T: Copy>(edit rng: Rng, choices: [T]) -> T { choices[rng.below(choices.size)] }

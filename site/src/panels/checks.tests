@@ -83,3 +83,20 @@ test "doors that only meet when both are open are listed apart" {
     "Glass door cabinet #15 and wall cabinet #17",
   ]
 }
+
+test "a hood has a warning once it's over an inch off center, or has no range" {
+  tab = open_kitchen(furnished(Room { shape: :one_wall }, back: [
+    unit(:range, 30, 18), unit(:hood, 30, 19),
+  ]))
+  expect tab.count(css(".caution")) == 0
+  tab.click("Back wall")
+  tab.press_in("2 HD30, Range hood", "enter")
+  enter(tab, "From the left end", "19 1/8")
+  expect tab.texts(css(".caution")) == ["Range hood #2 isn't centered over a range."]
+  enter(tab, "From the left end", "18")
+  tab.press_in("1 RG30, Range", "enter")
+  tab.click("Remove")
+  expect tab.texts(css(".caution")) == ["Range hood #1 isn't centered over a range."]
+  tab.click("Order list")
+  expect tab.has_text(css(".unresolved"), "Range hood #1 isn't centered over a range.")
+}

@@ -1,4 +1,6 @@
 // The sentences of the door check.
+import ../rules/fix { Fix }
+import ../rules/hoods
 import ../rules/inches
 import ../rules/kitchen { Kitchen, Slot, Spot }
 import ../rules/remedy { Proposal }
@@ -42,7 +44,7 @@ pub fn detail(jam: Jam) -> Text {
 pub fn remedy(survey: Survey, proposal: Proposal) -> (Text, Text) {
   // The lengths in the sentence are those of the change itself.
   claim if proposal.remedy is :wider_filler(_, gap) | :narrower_cabinet(_, gap) {
-    result.1.ends_with(" of {inches.show(gap.width())}.")
+    result.1.contains(" of {inches.show(gap.width())}.")
   }
 
   claim if proposal.remedy is :narrower_cabinet(slot, _) {
@@ -53,6 +55,11 @@ pub fn remedy(survey: Survey, proposal: Proposal) -> (Text, Text) {
       )
   }
 
+  (title, sentence) = change(survey, proposal)
+  (title, sentence + hoods_off_center(survey, proposal.fix))
+}
+
+fn change(survey: Survey, proposal: Proposal) -> (Text, Text) {
   (before, after) = (proposal.fix.before, proposal.fix.after)
   match proposal.remedy {
     :wider_filler(slot, gap) => (
@@ -66,6 +73,20 @@ pub fn remedy(survey: Survey, proposal: Proposal) -> (Text, Text) {
     :other_hinge(slot) =>
       ("Other hinge", "Hinge {lower_name(survey, :in_row(slot))} on its other side.")
   }
+}
+
+// Returns a sentence for each hood that a fix takes further off center.
+fn hoods_off_center(survey: Survey, fix: Fix) -> Text {
+  var text = ""
+  for placed in fix.before.placed() {
+    if placed.product.kind != :hood { continue }
+    was = hoods.distance_off_center(fix.before, placed.spot) else continue
+    if hoods.distance_off_center(fix.after, placed.spot) is some(now) and now > was {
+      text.add(" {name(survey, placed.spot)} ends up off center by {inches.show(now)}.")
+    }
+  }
+
+  text
 }
 
 fn space(gap: Span) -> Text {
@@ -82,5 +103,6 @@ pub fn caution(survey: Survey, warning: Warning) -> Text {
     :overlaps(first, second) => "{name(survey, first)} overlaps {lower_name(survey, second)}."
     :over_range(cabinet) => "{name(survey, cabinet)} hangs over the burners."
     :off_plumbing(sink) => "{name(survey, sink)} isn't over the plumbing."
+    :off_center(hood) => "{name(survey, hood)} isn't centered over a range."
   }
 }

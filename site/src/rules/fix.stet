@@ -2,8 +2,9 @@
 // only place where a Fix can be made.
 import ./catalog { Product, Tier }
 import ./collisions { Collision }
+import ./hoods { has_range_within }
 import ./inches { inch }
-import ./kitchen { Kitchen, Slot }
+import ./kitchen { Kitchen, Slot, Spot }
 import ./room { Side }
 import ./row { Row, Unit }
 import ./survey { Jam, Survey }
@@ -42,22 +43,18 @@ pub type Fix {
   claim every warning, size in warnings.measure(@after) {
     warnings.measure(@before).get(warning) is some(was) and size <= was
   }
-  // A hood ends up within an inch of a range's middle, or else as near to one as it was.
-  claim every slot: Slot {
-    if @after.product(:in_row(slot))?.kind == :hood
-        and @before.unit(slot) is some(was)
-        and @after.unit(slot) is some(now) {
-      every reach: Int {
-        if reach >= inch and has_range_within(@before, slot.side, was, reach) {
-          has_range_within(@after, slot.side, now, reach)
-        }
+  claim every slot: Slot { keeps_hood(@before, @after, slot) }
+
+// A hood ends up within an inch of a range's middle, or else as near to one as it was.
+spec fn keeps_hood(before: Kitchen, after: Kitchen, slot: Slot) -> Bool {
+  if after.product(:in_row(slot))?.kind == :hood
+      and before.unit(slot) is some(was)
+      and after.unit(slot) is some(now) {
+    every reach: Int {
+      if reach >= inch and has_range_within(before, slot.side, was, reach) {
+        has_range_within(after, slot.side, now, reach)
       }
     }
-  }
-
-spec fn has_range_within(kitchen: Kitchen, side: Side, hood: Unit, reach: Int) -> Bool {
-  any unit in kitchen.row(side, :base).units {
-    unit.product.kind == :range and -reach <= unit.middle() - hood.middle() <= reach
   }
 }
 
@@ -80,7 +77,23 @@ pub fn Fix.checked(collision: Collision, before: Kitchen, after: Kitchen) -> Fix
   (known, remaining) = (collisions.find(before), collisions.find(after))
   if not known.has(collision) or remaining.has(collision) { return none }
   if not remaining.all(other => known.has(other)) { return none }
+  prove every slot: Slot { keeps_hood(before, after, slot) } by {
+    hood_is_kept(before, after, slot)
+  }
+
   Fix { collision, before, after }
+}
+
+proof fn hood_is_kept(before: Kitchen, after: Kitchen, slot: Slot) {
+  require warnings.are_no_worse(before, after)
+  require keeps_pieces(before.row(slot.side, :base), after.row(slot.side, :base))
+  claim keeps_hood(before, after, slot)
+
+  spot = Spot.in_row(slot)
+  (was, now) = (hoods.distance_off_center(before, spot), hoods.distance_off_center(after, spot))
+  prove if after.product(spot)?.kind == :hood and was is some(earlier) and now is some(later) {
+    later <= max(inch, earlier)
+  }
 }
 
 // `jams` are those of `before`. The search asks this of many changes, and works them out only once.

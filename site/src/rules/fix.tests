@@ -84,3 +84,10 @@ test "a fix can't take the wall away, or change the handles" {
   expect collisions.find(after) == []
   expect Fix.checked(hinged_at_wall, before, after) is none
 }
+
+test "a fix can move a hood that has no range, or bring one nearer, but not take one further" {
+  (door, slid, range) = (unit(:door_base, 18, 0), unit(:door_base, 18, 2), unit(:range, 30, 30))
+  expect is_fix([door, unit(:hood, 30, 35)], [slid, unit(:hood, 30, each(25, 40))])
+  expect is_fix([door, range, unit(:hood, 30, 35)], [slid, range, unit(:hood, 30, 33)])
+  expect not is_fix([door, range, unit(:hood, 30, 35)], [slid, range, unit(:hood, 30, 36)])
+}

@@ -6,8 +6,11 @@ import ./row { Position, Unit }
 import ./warnings
 
 // `after` is `before` with a change to one wall. Whatever was centered over an appliance that has
-// moved goes along with it, if it can get all the way there and does no harm. The pieces keep their
-// order, but for one that was `lifted` from an index, and one that has `landed` at an index.
+// moved goes along with it, if it can get all the way there and fits as well. It may push a hood
+// off center, since that gets a warning, where a cabinet that stayed behind would get none.
+//
+// The pieces keep their order, but for one that was `lifted` from an index, and one that has
+// `landed` at an index.
 pub fn with_uppers(
   before: Kitchen,
   take after: Kitchen,
@@ -24,7 +27,7 @@ pub fn with_uppers(
     slot = Slot { side, tier: :upper, index }
     wanted = Unit { ..upper, at: Position.of(middle - upper.product.width / 2) else continue }
     moved = after.replacing(slot, wanted) else continue
-    if moved.unit(slot) == wanted and warnings.are_no_worse(after, moved) { after = moved }
+    if moved.unit(slot) == wanted and warnings.fits_no_worse(after, moved) { after = moved }
   }
 
   after

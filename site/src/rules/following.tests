@@ -43,3 +43,15 @@ test "a hood that has its row to itself stays over its own range" (steps: List<(
     expect kitchen.row(:back, :upper).units.map(it => it.middle()) == [range.middle()]
   }
 }
+
+test "a cabinet follows its refrigerator even if that pushes a hood off center" {
+  kitchen = furnished(Room { shape: :one_wall }, back: [
+    unit(:fridge, 30, 4), unit(:range, 30, 52),
+    unit(:over_fridge, 30, 4), unit(:wall, 18, 34), unit(:hood, 30, 52),
+  ])
+  moved = placing.nudge(kitchen, Slot { side: :back, tier: :base, index: 0 }, 2 * inch)
+    else panic("there's room")
+  expect moved.row(:back, :upper).units.map(it => it.at / inch) == [6, 36, 54]
+  expect warnings.find(moved)
+    == [:off_center(:in_row(Slot { side: :back, tier: :upper, index: 2 }))]
+}

@@ -23,8 +23,8 @@ pub fn crowded(seed: u32) -> Kitchen {
   kitchen
 }
 
-// Returns a run of appliances, with a door hinged against the wall at the start of each row, so that
-// its fixes push them along. Each hood is over its range, or nearly so.
+// Returns a run of appliances, with a door hinged against the wall at the start of each row, so
+// that its fixes push them along. Each hood is over its range, or nearly so.
 pub fn appliance_run(seed: u32) -> Kitchen {
   var rng = random.new(seed), edge = 18 * inch
   var units: List<Unit> = [samples.unit(:door_base, 18, 0), samples.unit(:wall, 18, 0)]
@@ -44,7 +44,10 @@ pub fn appliance_run(seed: u32) -> Kitchen {
 
   // A window can keep the upper row from following.
   var measured = Room { shape: :one_wall }
-  if rng.chance(0.3) { measured.back.openings.push(Opening { ..samples.window(0, 12), at: edge }) }
+  if rng.chance(0.3) {
+    measured.back.openings.push(Opening { ..samples.window(0, 12), at: edge })
+  }
+
   furnished(measured, back: units)
 }
 

@@ -1,4 +1,5 @@
 // What's wrong with a kitchen even while its doors are shut.
+import ./hoods
 import ./inches { inch }
 import ./kitchen { Kitchen, Spot }
 import ./pieces { Piece }
@@ -11,22 +12,75 @@ const drain_margin = 3 * inch
 // A wall cabinet may hang this far over the edge of a range before it's above a burner.
 const range_margin = 2 * inch
 
+// A hood's middle may be this far from its range's.
+const hood_margin = inch
+
 pub type Warning =
   | covers(spot: Spot, opening: OpeningKind)
   | overlaps(first: Spot, second: Spot)
   | off_plumbing(sink: Spot)
   | over_range(cabinet: Spot)
+  | off_center(hood: Spot)
 
 pub fn find(kitchen: Kitchen) -> List<Warning> { measure(kitchen).keys() }
 
 pub fn are_no_worse(before: Kitchen, after: Kitchen) -> Bool {
-  known = measure(before)
-  measure(after).all((warning, size) => known.get(warning) is some(was) and size <= was)
+  claim every warning: Warning {
+    if result and measure(after).get(warning) is some(size) {
+      measure(before).get(warning) is some(was) and size <= was
+    }
+  }
+
+  claim if result { every warning in find(after) { find(before).has(warning) } }
+
+  has_no_growth(measure(before), measure(after))
 }
 
-// Returns each warning with its size: the length that's covered, or the area of floor that two
-// pieces share. A sink is just on its plumbing or off it.
+// Like `are_no_worse`, but a hood may have gone further off center.
+pub fn fits_no_worse(before: Kitchen, after: Kitchen) -> Bool {
+  has_no_growth(misfits(before), misfits(after))
+}
+
+fn has_no_growth(known: Map<Warning, Int>, now: Map<Warning, Int>) -> Bool {
+  now.all((warning, size) => known.get(warning) is some(was) and size <= was)
+}
+
+// Returns each warning with its size.
 pub fn measure(kitchen: Kitchen) -> Map<Warning, Int> {
+  claim every spot: Spot {
+    result.get(:off_center(spot)) == hood_warning_size(kitchen, spot)
+  }
+
+  all = kitchen.placed()
+  var found = misfits(kitchen)
+  for index, placed in all {
+    invariant every spot: Spot {
+      found.get(:off_center(spot))
+        == if all[..index].any(it => it.spot == spot) {
+          hood_warning_size(kitchen, spot)
+        } else {
+          none
+        }
+    }
+
+    found[:off_center(placed.spot)] = hood_warning_size(kitchen, placed.spot) else continue
+  }
+
+  found
+}
+
+// Where there's no range, one place is as bad as another.
+fn hood_warning_size(kitchen: Kitchen, spot: Spot) -> Int? {
+  if kitchen.product(spot)?.kind != :hood { return none }
+  distance = hoods.distance_off_center(kitchen, spot) else return 1
+  if distance > hood_margin { distance } else { none }
+}
+
+// Returns all the other warnings. A size is the length that's covered, or the area of floor that
+// two things share. A sink is just on its plumbing or off it.
+fn misfits(kitchen: Kitchen) -> Map<Warning, Int> {
+  claim every hood: Spot { not result.has(:off_center(hood)) }
+
   all = pieces.of(kitchen)
   bodies = all.map(piece => piece.body.in_room(kitchen.room, piece.side))
   var found = Map<Warning, Int>()

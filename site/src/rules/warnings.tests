@@ -41,7 +41,7 @@ test "only a hood belongs over a range" {
   room = Room { shape: :one_wall }
   expect find(furnished(room, back: [
     unit(:range, 30, 20), unit(:wall, 18, 4), unit(:hood, 30, 22),
-  ])) == []
+  ])) == [:off_center(:in_row(Slot { side: :back, tier: :upper, index: 1 }))]
   expect find(furnished(room, back: [unit(:range, 30, 20), unit(:wall, 18, 5)]))
     == [:over_range(first_on_back(:upper))]
 }
@@ -66,4 +66,17 @@ test "each warning has its size" {
     unit(:wall, 12, 16), unit(:wall, 12, 53), unit(:wall, 24, 79),
   ]))
   expect sizes.values() == [2 * inch * 12 * inch, 5 * inch, 6 * inch]
+}
+
+test "a hood's warning grows with its distance from the nearest range on its own wall" {
+  (at, size) =
+    each<(Int, Int?)>((31, none), (28, 2 * inch), (50, 20 * inch), (87, 3 * inch), (89, none))
+  kitchen = furnished(Room { shape: :left_l }, left: [unit(:hood, 30, at / 2)], back: [
+    unit(:range, 30, 30),
+    unit(:range, 24, 93),
+    unit(:hood, 30, at),
+  ])
+  sizes = measure(kitchen)
+  expect sizes.get(:off_center(first_on_back(:upper))) == size
+  expect sizes.get(:off_center(:in_row(Slot { side: :left, tier: :upper, index: 0 }))) == 1
 }

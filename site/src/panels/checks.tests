@@ -100,3 +100,20 @@ test "a hood has a warning once it's over an inch off center, or has no range" {
   tab.click("Order list")
   expect tab.has_text(css(".unresolved"), "Range hood #1 isn't centered over a range.")
 }
+
+test "the sample's proposals say what becomes of its range and its hood" {
+  tab = open_tab("/")
+  expect tab.count(css(".caution")) == 0
+  expect [1, 2, 3, 4].map(n => tab.texts(css(".finding:nth-of-type({n}) .sentence"))) == [
+    [`Change drawer base #7 from 18" to 15", which leaves a filler of 5".`],
+    [
+      `Slide drawer base #8 over, for a filler of 3". It also moves range #9. Range hood #18 ends up off center by 1".`,
+      `Change drawer base #8 from 21" to 18", which leaves a filler of 5".`,
+    ],
+    [
+      `Slide drawer base #8 over, for a filler of 2¼". It also moves range #9. Range hood #18 ends up off center by ¼".`,
+      `Change drawer base #8 from 21" to 18", which leaves a filler of 5".`,
+    ],
+    [`Change wall cabinet #19 from 27" to 24", which leaves a filler of 3".`],
+  ]
+}

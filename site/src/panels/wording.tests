@@ -115,3 +115,14 @@ test "a fix takes a hood further off center only within an inch, and then says s
     }
   }
 }
+
+test "a wider filler names the range and the hood that it moves" {
+  expect offers(furnished(Room { shape: :one_wall }, back: [
+    unit(:door_base, 18, 0), unit(:range, 30, 18),
+    unit(:wall, 18, 0, hinge: :right), unit(:hood, 30, 18),
+  ])) == [
+    `Wider filler: Slide door base #1 over, for a filler of 1¾". It also moves range #2 and range hood #4.`,
+    `Narrower cabinet: Change door base #1 from 18" to 15", which leaves a filler of 3".`,
+    "Other hinge: Hinge door base #1 on its other side.",
+  ]
+}

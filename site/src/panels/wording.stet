@@ -55,6 +55,14 @@ pub fn remedy(survey: Survey, proposal: Proposal) -> (Text, Text) {
       )
   }
 
+  // Every appliance that moves is named.
+  claim every slot: Slot {
+    if proposal.fix.before.product(:in_row(slot))?.kind.group == :appliance
+        and proposal.fix.after.unit(slot)?.at != proposal.fix.before.unit(slot)?.at {
+      result.1.contains(lower_name(survey, :in_row(slot)))
+    }
+  }
+
   (title, sentence) = change(survey, proposal)
   (title, sentence + hoods_off_center(survey, proposal.fix))
 }

@@ -120,9 +120,38 @@ test "a wider filler names the range and the hood that it moves" {
   expect offers(furnished(Room { shape: :one_wall }, back: [
     unit(:door_base, 18, 0), unit(:range, 30, 18),
     unit(:wall, 18, 0, hinge: :right), unit(:hood, 30, 18),
-  ])) == [
-    `Wider filler: Slide door base #1 over, for a filler of 1¾". It also moves range #2 and range hood #4.`,
-    `Narrower cabinet: Change door base #1 from 18" to 15", which leaves a filler of 3".`,
-    "Other hinge: Hinge door base #1 on its other side.",
-  ]
+  ]))
+    == [
+      `Wider filler: Slide door base #1 over, for a filler of 1¾". It also moves range #2 and range hood #4.`,
+      `Narrower cabinet: Change door base #1 from 18" to 15", which leaves a filler of 3".`,
+      "Other hinge: Hinge door base #1 on its other side.",
+    ]
+}
+
+test "a fix names each other appliance that it moves, in order, and nothing else" (
+  seed: u32,
+  pick: u8,
+) {
+  before = Survey(each(crowded(seed), appliance_run(seed)))
+  jams = before.first_contacts()
+  if jams.is_empty() { return }
+  for proposal in proposals.find(before.kitchen, jams[Int(pick) % jams.size].collision) {
+    after = pieces.of(proposal.fix.after)
+    sentences = remedy(before, proposal).1.split('.').list()
+    var moved = List<Text>()
+    for index, piece in before.pieces {
+      called = "{piece.product.kind.label.lower_ascii()} #{piece.number}"
+      if piece.product.kind is :dishwasher | :range | :fridge | :hood
+          and after[index].body != piece.body
+          and not sentences[0].contains("{called} ") {
+        moved.push(called)
+      }
+    }
+
+    match sentences[1].strip_prefix(" It also moves ") {
+      some(names) =>
+        expect not moved.is_empty() and names.replace(" and ", ", ") == moved.join(", ")
+      none => expect moved == []
+    }
+  }
 }

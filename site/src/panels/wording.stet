@@ -64,7 +64,7 @@ pub fn remedy(survey: Survey, proposal: Proposal) -> (Text, Text) {
   }
 
   (title, sentence) = change(survey, proposal)
-  (title, sentence + hoods_off_center(survey, proposal.fix))
+  (title, sentence + also_moved(survey, proposal) + hoods_off_center(survey, proposal.fix))
 }
 
 fn change(survey: Survey, proposal: Proposal) -> (Text, Text) {
@@ -82,6 +82,32 @@ fn change(survey: Survey, proposal: Proposal) -> (Text, Text) {
       ("Other hinge", "Hinge {lower_name(survey, :in_row(slot))} on its other side.")
   }
 }
+
+// Appliances have fixed connections, so they're named where cabinets aren't.
+fn also_moved(survey: Survey, proposal: Proposal) -> Text {
+  claim every slot in proposal.fix.moved_appliances() {
+    slot == proposal.remedy.named() or result.contains(lower_name(survey, :in_row(slot)))
+  }
+
+  names = proposal.fix.moved_appliances()
+    .filter(slot => slot != proposal.remedy.named())
+    .map(slot => lower_name(survey, :in_row(slot)))
+  if names.is_empty() { "" } else { " It also moves {listed(names)}." }
+}
+
+fn listed(names: [Text]) -> Text {
+  claim every item in names { result.contains(item) }
+
+  var text = ""
+  for index, item in names {
+    if index > 0 { text.add(if index == names.size - 1 { " and " } else { ", " }) }
+    text.add(item)
+  }
+
+  text
+}
+
+expect listed(["a", "b", "c"]) == "a, b and c"
 
 // Returns a sentence for each hood that a fix takes further off center.
 fn hoods_off_center(survey: Survey, fix: Fix) -> Text {

@@ -150,3 +150,26 @@ fn keeps_sinks(before: Row, after: Row) -> Bool {
 pub fn Fix.others_cleared(self) -> Int {
   collisions.find(@before).size - collisions.find(@after).size - 1
 }
+
+// These are in order of number.
+pub fn Fix.moved_appliances(self) -> List<Slot> {
+  claim every slot: Slot { result.has(slot) == @moves_appliance(slot) }
+
+  all = @before.placed()
+  var found = List<Slot>()
+  for index, placed in all {
+    invariant every slot: Slot {
+      found.has(slot)
+        == (all[..index].any(it => it.spot == :in_row(slot)) and @moves_appliance(slot))
+    }
+
+    if placed.spot is :in_row(slot) and @moves_appliance(slot) { found.push(slot) }
+  }
+
+  found
+}
+
+fn Fix.moves_appliance(self, slot: Slot) -> Bool {
+  @before.product(:in_row(slot))?.kind.group == :appliance
+    and @after.unit(slot)?.at != @before.unit(slot)?.at
+}

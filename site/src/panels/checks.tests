@@ -1,7 +1,8 @@
 import test_tabs { BrowserTab, css, open_tab }
 import ../helpers { dimensions, enter, open_kitchen }
-import ../rules/room { Room }
-import ../rules/samples { furnished, unit }
+import ../rules/inches { inch }
+import ../rules/room { Room, Wall }
+import ../rules/samples { doorway, furnished, unit, window }
 
 with test_tabs
 
@@ -116,4 +117,37 @@ test "the sample's proposals say what becomes of its range and its hood" {
     ],
     [`Change wall cabinet #19 from 27" to 24", which leaves a filler of 3".`],
   ]
+}
+
+test "a corner's countertop has a warning while it crosses a doorway, and keeps its length" {
+  warning = "The back wall's countertop covers part of a doorway."
+  (at, count) = each(("60", 1), ("46 5/8", 1), ("46 1/2", 0))
+  left = Wall { length: 108 * inch, openings: [doorway(0, 36)] }
+  tab = open_kitchen(furnished(Room { shape: :left_l, left }, back: [unit(:door_base, 24, 27)]))
+  tab.click("Measure")
+  enter(tab, "Left wall doorway 1 from left", at)
+  expect tab.texts(css(".caution")) == List<Text>.filled(count, warning)
+  tab.click("Order list")
+  expect tab.texts(css(".unresolved")) == List.filled(count, "Before you order: {warning}")
+  expect tab.is_visible(`51 × 25½"`)
+}
+
+test "a countertop has a warning if it's higher than a sill" {
+  back = Wall { length: 144 * inch, openings: [window(54, 36)] }
+  tab = open_kitchen(furnished(Room { shape: :one_wall, back }, back: [unit(:sink_base, 36, 54)]))
+  tab.click("Measure")
+  enter(tab, "Back wall window 1 floor to sill", "35")
+  expect tab.texts(css(".caution")) == ["The back wall's countertop covers part of a window."]
+  enter(tab, "Back wall window 1 floor to sill", "36")
+  expect tab.count(css(".caution")) == 0
+}
+
+test "a countertop has a warning if it cuts into a range" {
+  tab = open_kitchen(furnished(Room { shape: :left_l }, left: [unit(:range, 30, 53)], back: [
+    unit(:door_base, 24, 31),
+  ]))
+  expect tab.texts(css(".caution")) == ["The back wall's countertop runs into range #1."]
+  tab.press_in("1 RG30, Range", "enter")
+  enter(tab, "From the left end", "52 1/2")
+  expect tab.count(css(".caution")) == 0
 }

@@ -5,7 +5,6 @@ import ../rules/fix { Fix }
 import ../rules/proposals
 import ../rules/remedy { Proposal }
 import ../rules/survey { Jam, Survey, letter }
-import ../rules/warnings
 import ../state/design
 import ../rules/kitchen { Spot }
 import ../state/opening
@@ -14,7 +13,7 @@ import ./wording
 
 pub view Checks() {
   live jams = design.surveyed.first_contacts()
-  live cautions = warnings.find(design.kitchen)
+  live cautions = wording.cautions(design.surveyed)
 
   <section class="part" aria-label="Door check" tabindex="-1">
     <div class="row">
@@ -32,8 +31,8 @@ pub view Checks() {
         }
       </span>
     </div>
-    for i, warning in @cautions key i {
-      <p class="alert warning caution">{wording.caution(design.surveyed, warning)}</p>
+    for i, caution in @cautions key i {
+      <p class="alert warning caution">{caution}</p>
     }
     if design.surveyed.pieces.is_empty() {
       <p class="muted">"Add some cabinets, and each door and drawer will be tried here."</p>

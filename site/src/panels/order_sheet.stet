@@ -7,7 +7,6 @@ import ../drawings/plan { Plan }
 import ../drawings/wall_view { WallView }
 import ../rules/catalog { Tier }
 import ../rules/survey { Survey }
-import ../rules/warnings
 import ./schedules { Schedule }
 import ./sums { Sum }
 import ./wording
@@ -52,7 +51,7 @@ fn download(tables: [Schedule]) {
 
 view Unresolved(survey: Survey) {
   live troubles = survey.first_contacts().map(jam => "{wording.headline(survey, jam)}.")
-    + warnings.find(survey.kitchen).map(warning => wording.caution(survey, warning))
+    + wording.cautions(survey)
 
   if not @troubles.is_empty() {
     <p class="unresolved"><b>"Before you order: "</b>{@troubles.join(" ")}</p>

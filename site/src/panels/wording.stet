@@ -131,6 +131,11 @@ fn width(kitchen: Kitchen, slot: Slot) -> Text {
   inches.show((kitchen.unit(slot) else panic("a fix keeps every unit")).product.width)
 }
 
+// A countertop that covers two windows has the same sentence for both, and that's said once.
+pub fn cautions(survey: Survey) -> List<Text> {
+  Set.of(warnings.find(survey.kitchen).map(warning => caution(survey, warning))).keys()
+}
+
 pub fn caution(survey: Survey, warning: Warning) -> Text {
   match warning {
     :covers(spot, opening) => "{name(survey, spot)} covers part of a {opening.name}."
@@ -138,5 +143,9 @@ pub fn caution(survey: Survey, warning: Warning) -> Text {
     :over_range(cabinet) => "{name(survey, cabinet)} hangs over the burners."
     :off_plumbing(sink) => "{name(survey, sink)} isn't over the plumbing."
     :off_center(hood) => "{name(survey, hood)} isn't centered over a range."
+    :countertop_covers(top, _, opening) =>
+      "The {top.name} wall's countertop covers part of a {opening.kind.name}."
+    :countertop_cuts(top, spot) =>
+      "The {top.name} wall's countertop runs into {lower_name(survey, spot)}."
   }
 }

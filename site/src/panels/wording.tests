@@ -3,7 +3,7 @@ import ../rules/helpers { appliance_run, crowded }
 import ../rules/inches { inch }
 import ../rules/pieces { Piece }
 import ../rules/proposals
-import ../rules/room { Room, Wall }
+import ../rules/room { Opening, Room, Wall }
 import ../rules/samples { furnished, unit }
 
 fn offers(kitchen: Kitchen, collision: Size = 0) -> List<Text> {
@@ -154,4 +154,12 @@ test "a fix names each other appliance that it moves, in order, and nothing else
       none => expect moved == []
     }
   }
+}
+
+test "a countertop that covers two windows is told of once" {
+  openings = [50, 70].map(at => Opening { ..samples.window(at, 12), sill: 35 * inch })
+  kitchen = furnished(Room { shape: :one_wall, back: Wall { length: 144 * inch, openings } }, back: [
+    unit(:sink_base, 36, 48),
+  ])
+  expect cautions(Survey(kitchen)) == ["The back wall's countertop covers part of a window."]
 }

@@ -1,5 +1,5 @@
 import ./inches { inch }
-import ./room { Room, Wall }
+import ./room { Opening, Room, Wall }
 import ./samples { doorway, furnished, unit }
 
 const hinged_at_wall = Collision {
@@ -90,4 +90,13 @@ test "a fix can move a hood that has no range, or bring one nearer, but not take
   expect is_fix([door, unit(:hood, 30, 35)], [slid, unit(:hood, 30, each(25, 40))])
   expect is_fix([door, range, unit(:hood, 30, 35)], [slid, range, unit(:hood, 30, 33)])
   expect not is_fix([door, range, unit(:hood, 30, 35)], [slid, range, unit(:hood, 30, 36)])
+}
+
+test "a fix can slide a countertop off a window, but not further over it or onto another" {
+  (windows, is_allowed) = each<(List<Int>, Bool)>(([0], true), ([17], false), ([0, 19], false))
+  openings = windows.map(at => Opening { ..samples.window(at, 12), sill: 35 * inch })
+  measured = Room { shape: :one_wall, back: Wall { length: 100 * inch, openings } }
+  before = furnished(measured, back: [unit(:door_base, 18, 0)])
+  after = furnished(measured, back: [unit(:door_base, 18, 2)])
+  expect (Fix.checked(hinged_at_wall, before, after) is not none) == is_allowed
 }

@@ -51,6 +51,11 @@ pub fn Block.overlaps(self, other: Block) -> Bool {
   @x.overlaps(other.x) and @y.overlaps(other.y) and @z.overlaps(other.z)
 }
 
+// Returns the area of floor that both are over.
+pub fn Block.area_shared_with(self, other: Block) -> Int {
+  @x.shared_with(other.x) * @y.shared_with(other.y)
+}
+
 // Takes a block from a wall's frame to the room's.
 pub fn Block.in_room(self, room: Room, side: Side) -> Block {
   claim result.on_wall(room, side) == self

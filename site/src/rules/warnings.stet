@@ -1,10 +1,11 @@
 // What's wrong with a kitchen even while its doors are shut.
+import ./countertops
 import ./hoods
 import ./inches { inch }
 import ./kitchen { Kitchen, Spot }
 import ./pieces { Piece }
-import ./room { OpeningKind, Room }
-import ./space { Extent }
+import ./room { Opening, OpeningKind, Room, Side }
+import ./space { Block, Extent }
 
 // The drain has to come up inside the sink base, with this much room for its trap.
 const drain_margin = 3 * inch
@@ -15,12 +16,16 @@ const range_margin = 2 * inch
 // A hood's middle may be this far from its range's.
 const hood_margin = inch
 
+// A countertop is long enough to slide off one opening and onto another, so each opening that it
+// covers is a warning of its own.
 pub type Warning =
   | covers(spot: Spot, opening: OpeningKind)
   | overlaps(first: Spot, second: Spot)
   | off_plumbing(sink: Spot)
   | over_range(cabinet: Spot)
   | off_center(hood: Spot)
+  | countertop_covers(top: Side, wall: Side, opening: Opening)
+  | countertop_cuts(top: Side, spot: Spot)
 
 pub fn find(kitchen: Kitchen) -> List<Warning> { measure(kitchen).keys() }
 
@@ -31,7 +36,9 @@ pub fn are_no_worse(before: Kitchen, after: Kitchen) -> Bool {
     }
   }
 
-  claim if result { every warning in find(after) { find(before).has(warning) } }
+  claim if result {
+    every warning in find(after) { find(before).has(warning) }
+  }
 
   has_no_growth(measure(before), measure(after))
 }
@@ -85,15 +92,14 @@ fn misfits(kitchen: Kitchen) -> Map<Warning, Int> {
   bodies = all.map(piece => piece.body.in_room(kitchen.room, piece.side))
   var found = Map<Warning, Int>()
   for index, piece in all {
-    for (kind, length) in covered_openings(kitchen.room, piece) {
-      found.get_or_insert(:covers(piece.spot, kind), 0) += length
+    body = bodies[index]
+    for (_, opening, length) in covered_openings(kitchen.room, body) {
+      found.get_or_insert(:covers(piece.spot, opening.kind), 0) += length
     }
 
-    body = bodies[index]
     for earlier, other in bodies[..index] {
       if body.overlaps(other) {
-        found[:overlaps(all[earlier].spot, piece.spot)] =
-          body.x.shared_with(other.x) * body.y.shared_with(other.y)
+        found[:overlaps(all[earlier].spot, piece.spot)] = body.area_shared_with(other)
       }
     }
 
@@ -102,20 +108,37 @@ fn misfits(kitchen: Kitchen) -> Map<Warning, Int> {
     if overhang > 0 { found[:over_range(piece.spot)] = overhang }
   }
 
+  for top in countertops.of(kitchen) {
+    slab = top.slab().in_room(kitchen.room, top.side)
+    for (wall, opening, length) in covered_openings(kitchen.room, slab) {
+      found.get_or_insert(:countertop_covers(top.side, wall, opening), 0) += length
+    }
+
+    for index, body in bodies {
+      if slab.overlaps(body) {
+        found.get_or_insert(
+          :countertop_cuts(top.side, all[index].spot),
+          0,
+        ) += slab.area_shared_with(body)
+      }
+    }
+  }
+
   found
 }
 
-// A cabinet in a corner can cover an opening with its side, so every wall is tried.
-fn covered_openings(room: Room, piece: Piece) -> List<(OpeningKind, Int)> {
+// Something in a corner can cover an opening with its side, so every wall is tried. `block` is in
+// the room's frame.
+fn covered_openings(room: Room, block: Block) -> List<(Side, Opening, Int)> {
   room.shape.sides.flat_map(side => {
-    body = piece.body.in_room(room, piece.side).on_wall(room, side)
+    body = block.on_wall(room, side)
     room.wall(side).openings
       .filter(
         it => body.y.from <= 0
           and body.x.overlaps(Extent(it.at, it.end()))
           and body.z.overlaps(Extent(it.sill, it.top))
       )
-      .map(it => (it.kind, body.x.shared_with(Extent(it.at, it.end()))))
+      .map(it => (side, it, body.x.shared_with(Extent(it.at, it.end()))))
   })
 }
 

@@ -19,7 +19,10 @@ test "a base cabinet fits under a window, but a pantry doesn't" {
 test "a blind corner cabinet can cover a doorway in the other wall" {
   left = Wall { length: 100 * inch, openings: [doorway(50, 36)] }
   room = Room { shape: :left_l, left, left_corner: Corners { base: :blind } }
-  expect find(furnished(room)) == [:covers(:in_corner(:left, :base), :doorway)]
+  expect find(furnished(room)) == [
+    :covers(:in_corner(:left, :base), :doorway),
+    :countertop_covers(:back, :left, doorway(50, 36)),
+  ]
 }
 
 test "only a short cabinet fits over a refrigerator" {
@@ -50,7 +53,8 @@ test "pieces on two walls can overlap at their corner" {
   kitchen = furnished(Room { shape: :right_l }, back: [unit(:door_base, 18, 102)], right: [
     unit(:range, 30, 24),
   ])
-  expect find(kitchen) == []
+  expect find(kitchen)
+    == [:countertop_cuts(:back, :in_row(Slot { side: :right, tier: :base, index: 0 }))]
   deeper = furnished(Room { shape: :right_l }, back: [unit(:fridge, 30, 90)], right: [
     unit(:range, 30, 24),
   ])

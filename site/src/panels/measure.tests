@@ -122,3 +122,42 @@ test "a length changes another measurement only when it says so" {
       == (Wall { ..kept.room.wall(side), length: wall.length } != wall)
   }
 }
+
+const end_field = "Back wall: length of the wall at the left end"
+
+test "a refrigerator clears an end wall that's measured to be a stub" {
+  tab = open_kitchen(furnished(Room { shape: :one_wall }, back: [unit(:fridge, 36, 0)]))
+  tab.click("Measure")
+  for length in ["", "60"] {
+    enter(tab, end_field, length)
+    expect tab.texts(css(".finding strong")) == ["Refrigerator #1 hits the wall"]
+  }
+
+  enter(tab, end_field, "24")
+  expect tab.is_visible("No collisions")
+  tab.reload()
+  expect tab.is_visible("No collisions")
+}
+
+test "an end wall that's measured across a galley stops a drawer, and then its cabinet" {
+  galley = Room {
+    shape: :galley,
+    back: Wall { length: 96 * inch },
+    right: Wall { length: 144 * inch },
+  }
+
+  tab = open_kitchen(furnished(galley, right: [unit(:drawer_base, 24, 100)]))
+  tab.click("Measure")
+  for (length, troubles) in [
+    ("48", ""),
+    ("60", "Drawer base #1 hits the wall"),
+    ("", ""),
+    ("80", "Drawer base #1 runs into the wall. Drawer base #1 hits the wall"),
+  ] {
+    enter(tab, "Left wall: length of the wall at the left end", length)
+    expect tab.texts(css(".caution, .finding strong")).join(" ") == troubles
+  }
+
+  tab.click("Order list")
+  expect tab.has_text(css(".unresolved"), "Drawer base #1 runs into the wall.")
+}

@@ -1,6 +1,8 @@
 import test_tabs { BoundingBox, BrowserTab, css, wait }
 import ../helpers { measured, open_kitchen }
-import ../rules/room { Wall }
+import ../rules/inches { inch }
+import ../rules/kitchen { Kitchen }
+import ../rules/room { EndLength, Shape, Side, Wall }
 import ../rules/samples { furnished, unit, window }
 
 with test_tabs
@@ -32,4 +34,35 @@ fn is_on_drawn_wall(tab: BrowserTab, mark: BoundingBox) -> Bool {
 test "a refrigerator's mark is on the wall that it hits" {
   tab = open_kitchen(furnished(Room { shape: :one_wall }, back: [unit(:fridge, 36, 0)]))
   expect is_on_drawn_wall(tab, tab.bounding_box(css("#drawing .marker circle")))
+}
+
+// Each end of each run that meets a wall has a refrigerator against it.
+fn with_ends(shape: Shape, length: EndLength?) -> Kitchen {
+  wall = Wall { length: 144 * inch, left_end: length, right_end: length }
+  walls = Room { shape, left: wall, back: wall, right: wall }
+  rows = Side.all.map(
+    side => Hand.all
+      .filter(end => walls.ends_at_wall(side, end))
+      .map(end => unit(:fridge, 36, if end == :left { 0 } else { 108 }))
+  )
+  furnished(walls, left: rows[0], back: rows[1], right: rows[2])
+}
+
+test "every end wall is drawn whole, at the length that's measured, with its marks on it" {
+  set_time_limit(180s)
+  (shape, ends) = each((Shape.one_wall, 2), (Shape.left_l, 2), (Shape.galley, 4))
+  length = each<EndLength?>(none, 38 * inch, 480 * inch)
+  tab = open_kitchen(with_ends(shape, length))
+  marks = tab.bounding_boxes(css("#drawing .marker circle"))
+  expect marks.size == ends and marks.all(mark => is_on_drawn_wall(tab, mark))
+
+  // The masonry starts at the back of the run's own wall, which is 4½ inches thick.
+  solid = (length else (34 * inch)) + 4 * inch + 4
+  expect tab.count(css("#drawing .masonry[height='{solid}']")) == ends
+  expect tab.count(css("#drawing .unmeasured")) == if length is none { ends } else { 0 }
+  whole = tab.bounding_box(css("#drawing > svg"))
+  for box in tab.bounding_boxes(css("#drawing .masonry")) {
+    expect whole.x <= box.x and box.x + box.width <= whole.x + whole.width
+    expect whole.y <= box.y and box.y + box.height <= whole.y + whole.height
+  }
 }

@@ -1,6 +1,7 @@
 // A slow model of what can't be fitted. It counts eighths of an inch across the floor, uses none of
 // the real check's frames or boxes, and goes by the sentences that a person reads.
 import random
+import ../rules/catalog { Hand }
 import ../rules/helpers { crowded }
 import ../rules/inches { inch }
 import ../rules/kitchen { Kitchen }
@@ -110,4 +111,30 @@ test "those kitchens have countertops in every sort of trouble" {
   for words in ["a doorway", "a window", "into range", "into refrigerator", "into pantry"] {
     expect all.contains(words)
   }
+}
+
+fn of_end_walls(survey: Survey) -> Map<Text, Int> {
+  (measured, thick) = (survey.kitchen.room, 4 * inch + 4)
+  var found = List<(Text, Int)>()
+  for side in measured.shape.sides {
+    wall = measured.wall(side)
+    for (end, at, length) in [
+      (Hand.left, -thick, wall.left_end),
+      (Hand.right, Int(wall.length), wall.right_end),
+    ] {
+      if not measured.ends_at_wall(side, end) { continue }
+      masonry = Patch(measured, side, eighths(at, at + thick), eighths(0, length else (34 * inch)))
+      for piece in survey.pieces {
+        area = masonry.area_shared_with(under(measured, piece))
+        found.push(("{wording.name(survey, piece.spot)} runs into the wall.", area))
+      }
+    }
+  }
+
+  totals(found)
+}
+
+test "the end walls' warnings and their sizes agree with the model" (seed: u32) {
+  survey = Survey(crowded(seed))
+  expect reported(survey, "the wall.") == of_end_walls(survey)
 }

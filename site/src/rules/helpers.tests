@@ -20,7 +20,21 @@ pub fn crowded(seed: u32) -> Kitchen {
     }
   }
 
-  kitchen
+  kitchen.with_room(with_some_ends_measured(edit rng, kitchen.room))
+}
+
+// An end that's open, or in a corner, may still have a length from when it met a wall.
+fn with_some_ends_measured(edit rng: Rng, take measured: Room) -> Room {
+  for side in Side.all {
+    for end in Hand.all {
+      most_to_spare = pick(edit rng, [1, 12, 60, 456]) * inch
+      if rng.chance(0.4) {
+        measured.wall(side).measure_end(end, room.shortest_end_wall + rng.below(most_to_spare + 1))
+      }
+    }
+  }
+
+  measured
 }
 
 // Returns a run of appliances, with a door hinged against the wall at the start of each row, so

@@ -23,6 +23,10 @@ pub table Shape | label: Str | sides: [Side] {
 pub const shortest_wall = 2 * catalog.counter_depth
 pub type WallLength = Int where shortest_wall <= it <= longest_wall
 
+// The wall that a run ends at is measured out into the room from the run's own wall.
+pub const shortest_end_wall = 2 * foot
+pub type EndLength = Int where shortest_end_wall <= it <= longest_wall
+
 pub const ceiling = 8 * foot
 pub type Height = Int where 0 <= it <= ceiling
 
@@ -37,12 +41,22 @@ pub data Opening { kind: OpeningKind, at: Position, width: Position, sill: Heigh
 pub fn Opening.end(self) -> Int { @at + @width }
 
 // `plumbing` is the middle of the sink's drain. An end that isn't a corner meets another wall,
-// unless it's among `open_ends`.
+// unless it's among `open_ends`. `left_end` and `right_end` are the lengths of those other walls, if they've been measured.
 pub data Wall {
   length: WallLength,
   openings: List<Opening> = [],
   plumbing: Position? = none,
   open_ends: List<Hand> = [],
+  left_end: EndLength? = none,
+  right_end: EndLength? = none,
+}
+
+pub fn Wall.end_length(self, end: Hand) -> EndLength? {
+  if end == :left { @left_end } else { @right_end }
+}
+
+pub fn Wall.measure_end(edit self, end: Hand, length: EndLength?) {
+  if end == :left { @left_end = length } else { @right_end = length }
 }
 
 // Whatever would be left past the end of a shorter wall is brought back onto it.

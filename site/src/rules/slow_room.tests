@@ -142,9 +142,14 @@ fn things(design: Kitchen, own_wall: Side) -> List<(Thing, Side, Block)> {
     wall = design.room.wall(side)
     found.push((:wall, side, Block { x: Extent(0, wall.length), y: Extent(-thick, 0), z }))
 
-    // An end wall is longer than its own run's doors. The other walls' doors meet it as it's drawn.
-    y = Extent(0, if side == own_wall { 10 * foot } else { 34 * inch })
-    for (end, at) in [(Hand.left, -thick), (Hand.right, Int(wall.length))] {
+    // An end wall that isn't measured is longer than its own run's doors, and 34 inches to the
+    // rest.
+    guess = if side == own_wall { 10 * foot } else { 34 * inch }
+    for (end, at, length) in [
+      (Hand.left, -thick, wall.left_end),
+      (Hand.right, Int(wall.length), wall.right_end),
+    ] {
+      y = Extent(0, length else guess)
       if corner_of(design.room, side, end) is none and not wall.open_ends.has(end) {
         found.push((:wall, side, Block { x: Extent(at, at + thick), y, z }))
       }

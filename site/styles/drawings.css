@@ -24,6 +24,7 @@
 
 .plan {
   .floor { fill: #f3ead9 }
+  .unmeasured { fill: none; stroke: #45413a; stroke-dasharray: 4 3 }
   .grid { stroke: #e6dac3 }
   .top { fill: color-mix(in srgb, var(--paint) 42%, white); stroke: var(--ink) }
   .top.tall { fill: color-mix(in srgb, var(--paint) 72%, white) }

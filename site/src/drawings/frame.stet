@@ -1,4 +1,5 @@
 // The part of the world that a drawing shows. Drawings are made in eighths of an inch.
+import ../rules/end_walls
 import ../rules/inches { foot, inch }
 import ../rules/room { Room, Side, ceiling }
 import ../rules/space { Block, Extent }
@@ -14,14 +15,30 @@ pub fn floor_depth(room: Room) -> Int {
     else 0
 }
 
+// Returns how far the plan goes across and down. A measured end wall can reach past the others.
+pub fn plan_extents(room: Room) -> (Extent, Extent) {
+  var across = Extent(0, room.back.length), down = Extent(0, floor_depth(room))
+  for end in end_walls.of(room) {
+    length = end.block.y.to
+    match end.side {
+      :left => across.to = max(across.to, length)
+      :back => down.to = max(down.to, length)
+      :right => across.from = min(across.from, room.back.length - length)
+    }
+  }
+
+  (across, down)
+}
+
 pub fn of_plan(room: Room) -> Frame {
-  text_size = max(10 * foot, max(room.back.length, floor_depth(room) * 5 / 4)) / 44
+  (across, down) = plan_extents(room)
+  text_size = max(10 * foot, max(across.size(), down.size() * 5 / 4)) / 44
   margin = 5 * inch + 5 * text_size
   Frame {
-    x: -margin,
+    x: across.from - margin,
     y: -margin,
-    width: room.back.length + 2 * margin,
-    height: floor_depth(room) + margin * 3 / 2,
+    width: across.size() + 2 * margin,
+    height: down.size() + margin * 3 / 2,
     text_size,
   }
 }

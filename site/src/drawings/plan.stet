@@ -1,8 +1,7 @@
 // The floor plan. It shows one tier in full, and the other faintly.
 import ../rules/catalog { Hand, Tier, counter_depth }
-import ../rules/collisions { wall_thickness }
 import ../rules/pieces { Piece }
-import ../rules/room { Room, has_corner }
+import ../rules/room { Room, has_corner, wall_thickness }
 import ../rules/space { Extent }
 import ../rules/spans
 import ../rules/survey { Survey, letter }

@@ -51,7 +51,7 @@ fn with_ends(shape: Shape, length: EndLength?) -> Kitchen {
 test "every end wall is drawn whole, at the length that's measured, with its marks on it" {
   set_time_limit(180s)
   (shape, ends) = each((Shape.one_wall, 2), (Shape.left_l, 2), (Shape.galley, 4))
-  length = each<EndLength?>(none, 38 * inch, 480 * inch)
+  length = each<EndLength?>(none, 60 * inch, 480 * inch)
   tab = open_kitchen(with_ends(shape, length))
   marks = tab.bounding_boxes(css("#drawing .marker circle"))
   expect marks.size == ends and marks.all(mark => is_on_drawn_wall(tab, mark))

@@ -1,17 +1,20 @@
 // The empty room, from above.
 import ../rules/catalog { Hand }
-import ../rules/collisions { end_wall_length, wall_thickness }
+import ../rules/end_walls
 import ../rules/inches { foot }
-import ../rules/room { Room, Side }
+import ../rules/room { Room, Side, wall_thickness }
 import ../rules/space { Extent }
 import ./frame
 import ./shapes { Area, OnWall }
 
 const thickness = Extent(-wall_thickness, 0)
-const end_wall = Extent(-wall_thickness, end_wall_length)
+
+// An end wall that isn't measured goes on in dashes to here. A mark is a foot in front of its door,
+// and the deepest door, a refrigerator's, is 31 inches out.
+const dashed_to = 4 * foot
 
 pub view EmptyRoom(room: Room) {
-  (width, depth) = (room.back.length, frame.floor_depth(room))
+  (width, depth) = (room.back.length, frame.plan_extents(room).1.to)
 
   <Area class="floor" across={Extent(0, width)} down={Extent(0, depth)}/>
   for feet in 1..=width / foot { <path class="grid" d="M {feet * foot} 0 V {depth}"/> }
@@ -25,12 +28,15 @@ view WallFromAbove(room: Room, side: Side) {
   wall = room.wall(side)
 
   <Area class="masonry" across={Extent(0, wall.length)} down={thickness}/>
-  for end in Hand.all {
+  for end in Hand.all if room.corner_at(side, end) is not none {
     across = if end == :left { thickness } else { thickness.short_of(wall.length) }
-    if room.ends_at_wall(side, end) {
-      <Area class="masonry" across={across} down={end_wall}/>
-    } else if room.corner_at(side, end) is not none {
-      <Area class="masonry" across={across} down={thickness}/>
+    <Area class="masonry" across={across} down={thickness}/>
+  }
+  for i, end in end_walls.of_run(room, side) key i {
+    (across, length) = (end.block.x, end.block.y.to)
+    <Area class="masonry" across={across} down={Extent(-wall_thickness, length)}/>
+    if not end.is_measured {
+      <Area class="unmeasured" across={across} down={Extent(length, dashed_to)}/>
     }
   }
   for i, opening in wall.openings key i {

@@ -1,10 +1,9 @@
 // One wall, as you see it from the middle of the room.
 import ../rules/catalog { Hand, Tier }
-import ../rules/collisions { wall_thickness }
 import ../rules/fronts { toe_kick }
 import ../rules/inches { inch }
 import ../rules/pieces { Piece }
-import ../rules/room { Opening, Room, Side, ceiling }
+import ../rules/room { Opening, Room, Side, ceiling, wall_thickness }
 import ../rules/space { Extent }
 import ../rules/spans
 import ../rules/survey { Survey }

@@ -140,6 +140,7 @@ pub fn caution(survey: Survey, warning: Warning) -> Text {
   match warning {
     :covers(spot, opening) => "{name(survey, spot)} covers part of a {opening.name}."
     :overlaps(first, second) => "{name(survey, first)} overlaps {lower_name(survey, second)}."
+    :in_wall(spot) => "{name(survey, spot)} runs into the wall."
     :over_range(cabinet) => "{name(survey, cabinet)} hangs over the burners."
     :off_plumbing(sink) => "{name(survey, sink)} isn't over the plumbing."
     :off_center(hood) => "{name(survey, hood)} isn't centered over a range."

@@ -1,18 +1,15 @@
 // Opens each door and drawer in turn, with the rest shut, to see what it runs into.
-import ./catalog { Hand, Tier, base_height }
+import ./catalog { Tier, base_height }
 import ./countertops { Countertop }
+import ./end_walls
 import ./fillers
 import ./fronts
-import ./inches { inch }
 import ./kitchen { Kitchen, Spot }
 import ./pieces { Piece }
-import ./room { Room, Side, ceiling }
+import ./room { Room, Side, ceiling, wall_thickness }
 import ./row { longest_wall }
 import ./space { Block, Extent }
 import ./sweep
-
-pub const wall_thickness = 4 * inch + 4
-pub const end_wall_length = 34 * inch
 
 // What can be hit: another cabinet or appliance, or a wall of the room. A filler or a countertop
 // counts as part of the nearest piece.
@@ -184,17 +181,18 @@ fn seen_from_wall(room: Room, in_the_room: [Solid], side: Side) -> List<Solid> {
   in_the_room.map(solid => Solid { ..solid, block: solid.block.on_wall(room, side) })
 }
 
-// Nobody has measured the wall that a run ends at, so it's taken to be longer than any of that
-// run's doors. The other walls' doors meet it as it's drawn.
+// If nobody has measured the wall that a run ends at, it's taken to be longer than any of that
+// run's doors. The other walls' doors meet the part that's drawn solid.
 fn walls(room: Room, seen_from: Side) -> List<Block> {
   (behind, z) = (Extent(-wall_thickness, 0), Extent(0, ceiling))
   var found = List<Block>()
   for side in room.shape.sides {
     var blocks: List<Block> = [Block { x: Extent(0, room.wall(side).length), y: behind, z }]
-    y = Extent(0, if side == seen_from { longest_wall } else { end_wall_length })
-    for end in Hand.all {
-      x = if end == :left { behind } else { behind.short_of(room.wall(side).length) }
-      if room.ends_at_wall(side, end) { blocks.push(Block { x, y, z }) }
+    for end in end_walls.of_run(room, side) {
+      is_as_drawn = end.is_measured or side != seen_from
+      blocks.push(
+        if is_as_drawn { end.block } else { Block { ..end.block, y: Extent(0, longest_wall) } }
+      )
     }
 
     for block in blocks {

@@ -1,4 +1,5 @@
 import ./helpers { crowded }
+import ./inches { inch }
 import ./kitchen { Handle }
 import ./room { Corners, Wall }
 import ./row { Unit }

@@ -100,3 +100,18 @@ test "a fix can slide a countertop off a window, but not further over it or onto
   after = furnished(measured, back: [unit(:door_base, 18, 2)])
   expect (Fix.checked(hinged_at_wall, before, after) is not none) == is_allowed
 }
+
+test "a fix can't push a piece into an end wall, or further in" {
+  // The end wall is from 60 to 64½ inches along the right wall. A hood has no door to hit it with.
+  left = Wall { length: 60 * inch, left_end: 80 * inch }
+  galley = Room { shape: :galley, left, back: Wall { length: 96 * inch } }
+  (from, to, is_allowed) = each((38, 37, true), (37, 38, false), (36, 37, false))
+  before = furnished(galley, right: [unit(:door_base, 18, 0), unit(:hood, 24, from)])
+  after = furnished(galley, right: [unit(:door_base, 18, 2), unit(:hood, 24, to)])
+  collision = Collision {
+    mover: :in_row(Slot { side: :right, tier: :base, index: 0 }),
+    target: :wall,
+  }
+
+  expect (Fix.checked(collision, before, after) is not none) == is_allowed
+}

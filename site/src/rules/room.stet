@@ -27,6 +27,7 @@ pub type WallLength = Int where shortest_wall <= it <= longest_wall
 pub const shortest_end_wall = 2 * foot
 pub type EndLength = Int where shortest_end_wall <= it <= longest_wall
 
+pub const wall_thickness = 4 * inch + 4
 pub const ceiling = 8 * foot
 pub type Height = Int where 0 <= it <= ceiling
 

@@ -1,5 +1,6 @@
 // What's wrong with a kitchen even while its doors are shut.
 import ./countertops
+import ./end_walls
 import ./hoods
 import ./inches { inch }
 import ./kitchen { Kitchen, Spot }
@@ -21,6 +22,7 @@ const hood_margin = inch
 pub type Warning =
   | covers(spot: Spot, opening: OpeningKind)
   | overlaps(first: Spot, second: Spot)
+  | in_wall(spot: Spot)
   | off_plumbing(sink: Spot)
   | over_range(cabinet: Spot)
   | off_center(hood: Spot)
@@ -90,6 +92,7 @@ fn misfits(kitchen: Kitchen) -> Map<Warning, Int> {
 
   all = pieces.of(kitchen)
   bodies = all.map(piece => piece.body.in_room(kitchen.room, piece.side))
+  ends = end_walls.of(kitchen.room).map(end => end.block.in_room(kitchen.room, end.side))
   var found = Map<Warning, Int>()
   for index, piece in all {
     body = bodies[index]
@@ -103,6 +106,8 @@ fn misfits(kitchen: Kitchen) -> Map<Warning, Int> {
       }
     }
 
+    buried = ends.sum(end => body.area_shared_with(end))
+    if buried > 0 { found.get_or_insert(:in_wall(piece.spot), 0) += buried }
     if is_off_plumbing(kitchen.room, piece) { found[:off_plumbing(piece.spot)] = 1 }
     overhang = all.sum(other => length_over_burners(piece, other))
     if overhang > 0 { found[:over_range(piece.spot)] = overhang }

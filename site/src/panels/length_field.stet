@@ -1,13 +1,15 @@
 import ../rules/inches
 
-// A field for a measurement. One that can't be used is turned down, with the reason.
+// A field for a measurement. One that can't be used is turned down, with the reason. One that `is_optional` can be cleared.
 pub view LengthField(
   label: Str,
   name: Str,
-  length: Size,
+  length: Size?,
   least: Int = 0,
   most: Int,
+  is_optional: Bool = false,
   on.measure: Int,
+  on.clear,
 ) {
   var problem: Text? = none
 
@@ -20,6 +22,7 @@ pub view LengthField(
   fn enter(text: Str) {
     @problem = none
     match inches.read(text) {
+      none if is_optional and text.is_blank() => on.clear()
       none => @problem = `Try 126, 126 1/2 or 10' 6".`
       some(entered) if least <= entered <= most => on.measure(entered)
       some(_) => @problem = "Use {inches.show(least)} to {inches.show(most)}."
@@ -32,7 +35,8 @@ pub view LengthField(
       <input
         aria-label={name}
         autocomplete="off"
-        value={inches.typed(length)}
+        placeholder={if is_optional { "Not measured" } else { none }}
+        value={length.map(inches.typed) else ""}
         on.change={enter(value)}
       />
       <span class="muted">"in"</span>

@@ -3,7 +3,8 @@ import icons { Icon }
 import ../rules/catalog { Hand, Tier }
 import ../rules/inches { inch }
 import ../rules/room {
-  Corner, Opening, OpeningKind, Room, Shape, Side, ceiling, has_corner, shortest_wall,
+  Corner, Opening, OpeningKind, Room, Shape, Side, ceiling, has_corner, shortest_end_wall,
+  shortest_wall,
 }
 import ../rules/row { longest_wall }
 import ../state/design { remeasure }
@@ -83,6 +84,18 @@ view WallFields(room: Room, side: Side) {
         />
         "The {end.name} end meets a wall"
       </label>
+      if room.ends_at_wall(side, end) {
+        <LengthField
+          label="That wall's length, out into the room"
+          name="{side.label}: length of the wall at the {end.name} end"
+          length={wall.end_length(end)}
+          least={shortest_end_wall}
+          most={longest_wall}
+          is_optional={true}
+          on.measure={remeasure(it => it.wall(side).measure_end(end, value))}
+          on.clear={remeasure(it => it.wall(side).measure_end(end, none))}
+        />
+      }
     }
     for index, opening in wall.openings key index {
       <OpeningFields side={side} index={index} opening={opening} wall_length={wall.length}/>

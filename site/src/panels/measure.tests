@@ -161,3 +161,39 @@ test "an end wall that's measured across a galley stops a drawer, and then its c
   tab.click("Order list")
   expect tab.has_text(css(".unresolved"), "Drawer base #1 runs into the wall.")
 }
+
+test "an end wall's length is refused, cleared and undone like any other" {
+  set_time_limit(120s)
+  tab = open_kitchen(furnished(Room { shape: :one_wall }))
+  tab.click("Measure")
+  enter(tab, end_field, "23")
+  expect tab.is_visible(`Use 24" to 480".`)
+    and tab.value(end_field) == ""
+    and tab.is_disabled("Undo")
+  enter(tab, end_field, `5' 1/2"`)
+  for (typed, reason) in [
+    ("480 1/8", `Use 24" to 480".`),
+    ("long", `Try 126, 126 1/2 or 10' 6".`),
+  ] {
+    enter(tab, end_field, typed)
+    expect tab.is_visible(reason) and tab.value(end_field) == "60 1/2"
+  }
+
+  expect tab.value("Back wall: length of the wall at the right end") == ""
+  enter(tab, end_field, " ")
+  expect tab.value(end_field) == "" and tab.count(css("small.danger")) == 0
+  tab.click("Undo")
+  expect tab.value(end_field) == "60 1/2"
+}
+
+test "only an end that meets a wall has a length, which comes back with the wall" {
+  tab = open_measurements()
+  (field, fields) =
+    ("Right wall: length of the wall at the right end", css("[placeholder='Not measured']"))
+  expect tab.count(fields) == 1
+  enter(tab, field, "480")
+  tab.click("Right wall: the right end meets a wall")
+  expect tab.count(fields) == 0 and tab.is_visible("3 collisions")
+  tab.click("Right wall: the right end meets a wall")
+  expect tab.value(field) == "480" and tab.is_visible("4 collisions")
+}

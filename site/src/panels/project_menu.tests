@@ -88,3 +88,31 @@ test "your own kitchen is replaced only if you agree" {
   tab.click("Undo")
   expect base_codes(tab).starts_with("U1884L")
 }
+
+// The page wrote this before end walls could be measured.
+const older_kitchen = [
+  `{"room":{"shape":"left_l","left":{"length":432,"openings":[],"open_ends":[]},`,
+  `"back":{"length":1152,"openings":[{"kind":"window","at":480,"width":240,"sill":336,`,
+  `"top":656}],"plumbing":600,"open_ends":[]},"right":{"length":864,"openings":[],`,
+  `"open_ends":[]},"left_corner":{"base":"closed","upper":"closed"},`,
+  `"right_corner":{"base":"closed","upper":"closed"}},"rows":[{"bounds":{"from":0,`,
+  `"to":240},"units":[]},{"bounds":{"from":0,"to":336},"units":[]},{"bounds":{"from":192,`,
+  `"to":1152},"units":[{"product":{"kind":"dishwasher","width":192,"hinge":"left"},`,
+  `"at":264},{"product":{"kind":"sink_base","width":288,"hinge":"left"},"at":456},`,
+  `{"product":{"kind":"fridge","width":288,"hinge":"left"},"at":864}]},`,
+  `{"bounds":{"from":96,"to":1152},"units":[{"product":{"kind":"hood","width":240,`,
+  `"hinge":"left"},"at":160}]},{"bounds":{"from":0,"to":864},"units":[]},`,
+  `{"bounds":{"from":0,"to":864},"units":[]}],"style":{"handle":"bar","finish":"sage"}}`,
+]
+
+test "an older kitchen opens with the pieces, the collisions and the order that it had" {
+  tab = open_tab("/")
+  tab.store(:local, "kitchen", older_kitchen.join(""))
+  tab.reload()
+  expect base_codes(tab) == "DW24 SB36 REF36"
+  expect tab.texts(css(".finding strong"))
+    == ["Dishwasher #1 hits the wall", "Refrigerator #3 hits the wall"]
+  tab.click("Order list")
+  expect tab.texts(css("tbody td:nth-child(2)")) == ["SB36", "CT", "DW24", "REF36", "HD30"]
+  expect tab.is_visible(`Back wall, 33" to 93"`)
+}

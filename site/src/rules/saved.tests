@@ -12,3 +12,9 @@ test "a kitchen that the page couldn't have made isn't read" {
 test "a crowded kitchen reads back" (seed: u32) {
   expect read(json.encode(crowded(seed))) == crowded(seed)
 }
+
+test "an end wall's length is read only if it could have been entered" {
+  (length, is_read) = each((191, false), (192, true), (3840, true), (3841, false))
+  text = json.encode(samples.family_u()).replace(`"plumbing"`, "\"left_end\":{length},\"plumbing\"")
+  expect (read(text) is not none) == is_read
+}

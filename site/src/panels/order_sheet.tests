@@ -116,3 +116,13 @@ test "the download is marked as UTF-8" {
   tab.click("Download CSV")
   expect tab.downloads()[0].body.starts_with("\u{feff}")
 }
+
+test "the zoom buttons leave the back wall's dimensions in sight" {
+  tab = open_tab("/")
+  tab.resize(1440, 900)
+  tab.click("Order list")
+  buttons = tab.bounding_boxes(css("figure:nth-of-type(4) button"))
+  for dimension in tab.bounding_boxes(css("figure:nth-of-type(4) .chain > g")) {
+    expect not buttons.any(button => button.overlaps(dimension))
+  }
+}

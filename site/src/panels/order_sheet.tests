@@ -126,3 +126,17 @@ test "the zoom buttons leave the back wall's dimensions in sight" {
     expect not buttons.any(button => button.overlaps(dimension))
   }
 }
+
+test "no zoom button is over any drawing's frame, at any width or zoom" {
+  set_time_limit(120s)
+  tab = open_tab("/")
+  tab.click("Order list")
+  tab.click(css("figure:first-of-type [aria-label='Zoom in']"))
+  for width in [320, 390, 768, 1440] {
+    tab.resize(width, 900)
+    buttons = tab.bounding_boxes(css("figure button"))
+    frames = tab.bounding_boxes(css("figure .zoomable-frame"))
+    expect (buttons.size, frames.size) == (15, 5)
+    expect not frames.any(frame => buttons.any(button => button.overlaps(frame)))
+  }
+}

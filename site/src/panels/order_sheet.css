@@ -8,6 +8,9 @@ hgroup p { margin: 0 }
 figure { break-inside: avoid }
 figure :global(.drawing) { width: 100%; height: auto; max-height: 36rem }
 
+/* The buttons go under the drawing, where they can't cover a figure. */
+figure :global(.zoomable-buttons) { position: static; width: fit-content; margin: 0.25rem 0 0.25rem auto }
+
 @media screen {
   .order-sheet {
     width: min(100%, 60rem);

@@ -1,4 +1,9 @@
-import test_tabs { BrowserTab, css, open_tab, role }
+import test_tabs { BoundingBox, BrowserTab, css, open_tab, role }
+import ../helpers { open_kitchen }
+import ../rules/helpers as rules_helpers { crowded }
+import ../rules/inches { foot }
+import ../rules/room { Room, Wall }
+import ../rules/samples { furnished, unit }
 
 with test_tabs
 
@@ -12,4 +17,49 @@ test "the sample's numbers and dimensions can be read on a phone" {
   expect numbers.size == 10 and numbers.all(box => box.height >= legible)
   tab.click("Back wall")
   expect tab.bounding_boxes(css("#drawing .chain text")).all(box => box.height >= legible)
+}
+
+fn boxes(tab: BrowserTab, selector: Str) -> List<BoundingBox> {
+  target = css("#drawing {selector}:not(.faint *)")
+  if tab.count(target) == 0 { [] } else { tab.bounding_boxes(target) }
+}
+
+// Shows each of a kitchen's plans and walls in turn.
+fn on_a_phone(design: Kitchen, check: fn(BrowserTab)) {
+  tab = open_kitchen(design)
+  tab.resize(390, 800)
+  walls = design.room.shape.sides.map(side => role(:tab, side.label))
+  for control in Tier.all.map(tier => role(:button, tier.label)) + walls {
+    tab.click(control)
+    check(tab)
+  }
+}
+
+test "every figure on every sample's drawings can be read on a phone" {
+  set_time_limit(180s)
+  turned = "[transform$='rotate(90)'] *, [transform$='rotate(-90)'] *"
+  on_a_phone(each(samples.family_u(), samples.apartment_l(), samples.narrow_galley()), tab => {
+    expect boxes(tab, "text:not({turned}, .marker *)").all(box => box.height >= legible)
+    expect boxes(tab, "text:is({turned})").all(box => box.width >= legible)
+  })
+}
+
+fn long_wall() -> Kitchen {
+  furnished(Room { shape: :one_wall, back: Wall { length: 20 * foot + 3 } }, back: [
+    unit(:door_base, 12, 2), unit(:door_base, 9, 14), unit(:sink_base, 36, 24),
+    unit(:drawer_base, 15, 60), unit(:drawer_base, 12, 75), unit(:door_base, 12, 227),
+  ])
+}
+
+test "on a phone, no figure covers another or is cut off" {
+  set_time_limit(180s)
+  on_a_phone(each(samples.family_u(), long_wall(), crowded(1), crowded(2)), tab => {
+    whole = tab.bounding_box(css("#drawing > svg"))
+    all = boxes(tab, ":is(.chain, .overall, .gap) text") + boxes(tab, ".tag")
+    for box in all {
+      expect all.count(other => other.overlaps(box)) == 1
+      expect whole.x <= box.x and box.x + box.width <= whole.x + whole.width
+      expect whole.y <= box.y and box.y + box.height <= whole.y + whole.height
+    }
+  })
 }

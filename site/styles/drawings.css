@@ -63,6 +63,7 @@
   .section { fill: #e7e1d4; stroke: var(--pencil) }
   .jammed .panel { fill: color-mix(in srgb, var(--jam) 45%, white); stroke: var(--jam); stroke-width: 1.5 }
   text.on-dark { fill: white }
+  &.large-lettering .on-dark { stroke: color-mix(in srgb, var(--paint) 40%, black); stroke-width: 3; stroke-linejoin: round; paint-order: stroke }
 }
 
 .grip { fill: transparent; outline: none; cursor: grab }

@@ -4,8 +4,22 @@ import ../rules/inches { foot, inch }
 import ../rules/room { Room, Side, ceiling }
 import ../rules/space { Block, Extent }
 
+// Each number is how many times the text's size goes into the room's width, or the wall's length.
+pub table Lettering | per_plan: Int | per_wall: Int {
+  normal | 44 | 50
+  large | 20 | 27
+}
+
 // `text_size` grows with the room, so that labels are about the same size on the screen.
-pub data Frame { x: Int, y: Int, width: Int, height: Int, text_size: Int }
+pub data Frame { x: Int, y: Int, width: Int, height: Int, text_size: Int, lettering: Lettering }
+
+// A label has to be `size` to fit. Normal lettering shrinks it, and large cuts it to its number.
+pub fn Frame.shortens(self, size: Int) -> Bool { @lettering == :large and size < @text_size }
+
+// Returns the size at which a bare number fits a width, clear of its neighbors.
+pub fn Frame.size_to_fit(self, number: Str, width: Int) -> Int {
+  min(@text_size, width * 4 / (3 * number.char_count()))
+}
 
 // Returns how far the floor is drawn out from the back wall.
 pub fn floor_depth(room: Room) -> Int {
@@ -30,9 +44,9 @@ pub fn plan_extents(room: Room) -> (Extent, Extent) {
   (across, down)
 }
 
-pub fn of_plan(room: Room) -> Frame {
+pub fn of_plan(room: Room, lettering: Lettering) -> Frame {
   (across, down) = plan_extents(room)
-  text_size = max(10 * foot, max(across.size(), down.size() * 5 / 4)) / 44
+  text_size = max(10 * foot, max(across.size(), down.size() * 5 / 4)) / lettering.per_plan
   margin = 5 * inch + 5 * text_size
   Frame {
     x: across.from - margin,
@@ -40,6 +54,7 @@ pub fn of_plan(room: Room) -> Frame {
     width: across.size() + 2 * margin,
     height: down.size() + margin * 3 / 2,
     text_size,
+    lettering,
   }
 }
 
@@ -53,9 +68,9 @@ pub fn placement(room: Room, side: Side) -> (Int, Int, Int) {
 }
 
 // In a wall's view the floor is at zero, and heights are negative.
-pub fn of_wall(room: Room, side: Side) -> Frame {
+pub fn of_wall(room: Room, side: Side, lettering: Lettering) -> Frame {
   length = room.wall(side).length
-  text_size = max(11 * foot, length) / 50
+  text_size = max(11 * foot, length) / lettering.per_wall
   margin = 5 * inch + text_size
   Frame {
     x: -margin,
@@ -63,6 +78,7 @@ pub fn of_wall(room: Room, side: Side) -> Frame {
     width: length + 2 * margin,
     height: ceiling + 9 * text_size,
     text_size,
+    lettering,
   }
 }
 

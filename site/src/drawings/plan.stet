@@ -6,14 +6,14 @@ import ../rules/space { Extent }
 import ../rules/spans
 import ../rules/survey { Survey, letter }
 import ./doors { Doors }
-import ./frame
+import ./frame { Frame, Lettering }
 import ./plan_piece { FrontFromAbove, Top }
 import ./plan_room { EmptyRoom }
 import ./shapes { Area, Chain, Gaps, OnWall, Overall }
 
-pub view Plan(survey: Survey, tier: Tier, doors: Doors = Doors {}, children: view()) {
+pub view Plan(survey: Survey, tier: Tier, doors: Doors = Doors {}, lettering: Lettering = :normal, children: view()) {
   room = survey.kitchen.room
-  box = frame.of_plan(room)
+  box = frame.of_plan(room, lettering)
 
   <svg
     class="drawing plan"
@@ -30,7 +30,7 @@ pub view Plan(survey: Survey, tier: Tier, doors: Doors = Doors {}, children: vie
     }
     for layer in Tier.all {
       <g class="layer-{layer.name}" class.faint={layer != tier}>
-        <Layer survey={survey} tier={layer} doors={if layer == tier { doors } else { Doors {} }}/>
+        <Layer box={box} survey={survey} tier={layer} doors={if layer == tier { doors } else { Doors {} }}/>
       </g>
     }
     for side in room.shape.sides {
@@ -53,7 +53,7 @@ pub view Plan(survey: Survey, tier: Tier, doors: Doors = Doors {}, children: vie
   </svg>
 }
 
-view Layer(survey: Survey, tier: Tier, doors: Doors) {
+view Layer(box: Frame, survey: Survey, tier: Tier, doors: Doors) {
   room = survey.kitchen.room
 
   for side in room.shape.sides {
@@ -61,7 +61,7 @@ view Layer(survey: Survey, tier: Tier, doors: Doors) {
       <Gaps
         spans={spans.along(survey.kitchen, side, tier)}
         down={Extent(0, tier.depth)}
-        text_size={frame.of_plan(room).text_size}
+        box={box}
       />
     </OnWall>
   }
@@ -74,7 +74,7 @@ view Layer(survey: Survey, tier: Tier, doors: Doors) {
   }
   for i, piece in survey.pieces if piece.tier() == tier key i {
     <OnWall room={room} side={piece.side}><Top piece={piece}/></OnWall>
-    if piece.is_main() { <Tag room={room} piece={piece}/> }
+    if piece.is_main() { <Tag box={box} room={room} piece={piece}/> }
   }
   for i, filler in survey.fillers if filler.tier == tier key i {
     <OnWall room={room} side={filler.side}>
@@ -91,18 +91,20 @@ view Layer(survey: Survey, tier: Tier, doors: Doors) {
   }
 }
 
-// A label stays upright, and shrinks to fit a narrow cabinet.
-view Tag(room: Room, piece: Piece) {
+// A label stays upright, and shrinks or loses its code to fit a narrow cabinet.
+view Tag(box: Frame, room: Room, piece: Piece) {
   body = piece.body.in_room(room, piece.side)
-  code = piece.product.code()
-  size = min(
-    frame.of_plan(room).text_size,
-    min(body.x.size() * 4 / (3 * code.size), body.y.size() * 2 / 5),
-  )
+  (number, code) = ("{piece.number}", piece.product.code())
+  size = min(box.text_size, min(body.x.size() * 4 / (3 * code.size), body.y.size() * 2 / 5))
 
   <g class="tag" transform="translate({body.x.middle()} {body.y.middle()})" font-size={size}>
-    <text class="tag-number" y={-size * 11 / 20}>"{piece.number}"</text>
-    <text class="tag-code" y={size * 11 / 20}>{code}</text>
+    if box.shortens(size) {
+      alone = min(box.size_to_fit(number, body.x.size()), body.y.size() * 5 / 6)
+      <text class="tag-number" font-size={alone}>{number}</text>
+    } else {
+      <text class="tag-number" y={-size * 11 / 20}>{number}</text>
+      <text class="tag-code" y={size * 11 / 20}>{code}</text>
+    }
   </g>
 }
 

@@ -4,7 +4,8 @@ import ../rules/inches
 import ../rules/room { Room, Side }
 import ../rules/space { Extent }
 import ../rules/spans { Span }
-import ./frame
+import ./figures
+import ./frame { Frame }
 
 pub view Area(across: Extent, down: Extent, ...rect) {
   <rect
@@ -23,20 +24,19 @@ pub view OnWall(room: Room, side: Side, children: view()) {
   <g transform="translate({x} {y}) rotate({degrees})">children()</g>
 }
 
-// A chain of dimensions, with one for each span of a row. A figure that's too wide for its span
-// goes on the other side of the line.
+// A chain of dimensions, with one for each span of a row.
 pub view Chain(spans: [Span], y: Int, text_size: Int) {
   <g class="chain">
-    for i, span in spans key i {
-      figure = inches.figure(span.width())
-      is_tight = span.width() < figure.char_count() * text_size * 3 / 4
+    for i, figure in figures.along(spans, text_size) key i {
+      span = spans[i]
       <g class.of-filler={span.content == :filler}>
         <Ticks across={Extent(span.from, span.to)} y={y} size={text_size / 4}/>
         <text
-          x={(span.from + span.to) / 2}
-          y={y + (if is_tight { 1 } else { -1 }) * text_size * 4 / 5}
+          x={figure.middle}
+          y={y + (if figure.is_below { 1 } else { -1 }) * text_size * 4 / 5}
+          font-size={figure.size}
         >
-          {figure}
+          {figure.text}
         </text>
       </g>
     }
@@ -65,14 +65,18 @@ pub view Upright(across: Extent, up: Extent, ...rect) {
 }
 
 // Marks each open gap in a row that a cabinet would fit.
-pub view Gaps(spans: [Span], down: Extent, text_size: Int) {
+pub view Gaps(spans: [Span], down: Extent, box: Frame) {
   for i, span in spans if span.content == :open and span.width() >= narrowest key i {
     across = Extent(span.from, span.to)
+    (label, size) = gap_label(box, span.width())
     <g class="gap">
       <Area across={across.inset(6)} down={down.inset(6)} rx="8"/>
-      <text x={across.middle()} y={down.middle()} font-size={min(text_size, span.width() / 6)}>
-        "{inches.show(span.width())} open"
-      </text>
+      <text x={across.middle()} y={down.middle()} font-size={size}>{label}</text>
     </g>
   }
+}
+
+fn gap_label(box: Frame, width: Int) -> (Text, Int) {
+  (length, size) = (inches.show(width), min(box.text_size, width / 6))
+  if box.shortens(size) { (length, box.size_to_fit(length, width)) } else { ("{length} open", size) }
 }

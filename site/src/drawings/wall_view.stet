@@ -8,16 +8,17 @@ import ../rules/space { Extent }
 import ../rules/spans
 import ../rules/survey { Survey }
 import ./doors { Doors }
-import ./frame
+import ./frame { Frame, Lettering }
 import ./shapes { Chain, Gaps, Overall, Upright }
 import ./wall_piece { Carcass, FrontFace }
 
-pub view WallView(survey: Survey, side: Side, doors: Doors = Doors {}, children: view()) {
+pub view WallView(survey: Survey, side: Side, doors: Doors = Doors {}, lettering: Lettering = :normal, children: view()) {
   room = survey.kitchen.room
-  box = frame.of_wall(room, side)
+  box = frame.of_wall(room, side, lettering)
 
   <svg
     class="drawing wall-view"
+    class.large-lettering={lettering == :large}
     role="group"
     aria-label="{side.label} view"
     viewBox="{box.x} {box.y} {box.width} {box.height}"
@@ -28,7 +29,7 @@ pub view WallView(survey: Survey, side: Side, doors: Doors = Doors {}, children:
       <Gaps
         spans={spans.along(survey.kitchen, side, tier)}
         down={Extent(-tier.top, -tier.bottom)}
-        text_size={box.text_size}
+        box={box}
       />
     }
     <Trim survey={survey} side={side}/>
@@ -41,7 +42,7 @@ pub view WallView(survey: Survey, side: Side, doors: Doors = Doors {}, children:
     }
     <Corners room={room} side={side}/>
     for i, piece in survey.pieces if piece.side == side key i {
-      <Tag piece={piece} text_size={box.text_size}/>
+      <Tag box={box} piece={piece}/>
     }
     if room.wall(side).plumbing is some(drain) {
       <circle class="drain" cx={drain} cy={-14 * inch} r="12"/>
@@ -131,10 +132,10 @@ view Corners(room: Room, side: Side) {
 }
 
 // A base unit is labeled on its toe kick, and an upper one above it.
-view Tag(piece: Piece, text_size: Int) {
-  label = "{piece.number} · {piece.product.code()}"
-  size = min(min(text_size, toe_kick * 3 / 4), piece.body.x.size() * 3 / (2 * label.char_count()))
+view Tag(box: Frame, piece: Piece) {
+  (label, size) = fitted_label(box, piece)
   is_base = piece.tier() == :base
+  above = min(piece.body.z.to + size, ceiling - size * 3 / 5)
 
   if piece.product.kind is :range | :fridge {
     <text class="tag" x={piece.body.x.middle()} y={-toe_kick} font-size={size}>{label}</text>
@@ -143,10 +144,19 @@ view Tag(piece: Piece, text_size: Int) {
       class="tag"
       class.on-dark={is_base}
       x={piece.body.x.middle()}
-      y={if is_base { -toe_kick / 2 } else { -piece.body.z.to - size }}
+      y={if is_base { -max(toe_kick, size) / 2 } else { -above }}
       font-size={size}
     >
       {label}
     </text>
   }
+}
+
+// Large lettering may be taller than the toe kick.
+fn fitted_label(box: Frame, piece: Piece) -> (Text, Int) {
+  (number, width) = ("{piece.number}", piece.body.x.size())
+  label = "{number} · {piece.product.code()}"
+  size = min(box.text_size, width * 3 / (2 * label.char_count()))
+  if box.shortens(size) { return (number, box.size_to_fit(number, width)) }
+  (label, if box.lettering == :large { size } else { min(size, toe_kick * 3 / 4) })
 }

@@ -2,6 +2,7 @@
 import icons { Icon }
 import widgets/tabs
 import ../drawings/doors { Doors }
+import ../drawings/frame { Lettering }
 import ../state/opening
 import ../drawings/perspective/picture { Picture }
 import ../drawings/plan { Plan }
@@ -59,6 +60,7 @@ pub view Stage() {
           survey={carrying.shown}
           doors={opening.doors}
           turn={viewing.turn}
+          lettering={viewing.lettering}
         >
           <Grips/>
         </Drawing>
@@ -81,12 +83,17 @@ view Drawing(
   survey: Survey,
   doors: Doors = Doors {},
   turn: Int = 0,
+  lettering: Lettering = :normal,
   children: view(),
 ) {
   match shown {
     :perspective => <Picture survey={survey} turn={turn} doors={doors}/>
-    :plan => <Plan survey={survey} tier={viewing.tier} doors={doors}>children()</Plan>
-    :wall(side) => <WallView survey={survey} side={side} doors={doors}>children()</WallView>
+    :plan => <Plan survey={survey} tier={viewing.tier} doors={doors} lettering={lettering}>
+      children()
+    </Plan>
+    :wall(side) => <WallView survey={survey} side={side} doors={doors} lettering={lettering}>
+      children()
+    </WallView>
   }
 }
 

@@ -1,5 +1,5 @@
 import test_tabs { BoundingBox, BrowserTab, css, open_tab, role }
-import ../helpers { open_kitchen }
+import ../helpers { base_codes, open_kitchen }
 import ../rules/helpers as rules_helpers { crowded }
 import ../rules/inches { foot }
 import ../rules/room { Room, Wall }
@@ -8,15 +8,16 @@ import ../rules/samples { furnished, unit }
 with test_tabs
 
 // A line of text is a little taller than its font's size, so this is a font of about 11 pixels.
-const legible = 12.0
+// Lines are whole pixels, though Chromium can give 11.99997 for 12.
+fn is_legible(line: F64) -> Bool { line.round() >= 12.0 }
 
 test "the sample's numbers and dimensions can be read on a phone" {
   tab = open_tab("/")
   tab.resize(390, 800)
   numbers = tab.bounding_boxes(css("#drawing .layer-base .tag-number"))
-  expect numbers.size == 10 and numbers.all(box => box.height >= legible)
+  expect numbers.size == 10 and numbers.all(box => is_legible(box.height))
   tab.click("Back wall")
-  expect tab.bounding_boxes(css("#drawing .chain text")).all(box => box.height >= legible)
+  expect tab.bounding_boxes(css("#drawing .chain text")).all(box => is_legible(box.height))
 }
 
 fn boxes(tab: BrowserTab, selector: Str) -> List<BoundingBox> {
@@ -39,15 +40,16 @@ test "every figure on every sample's drawings can be read on a phone" {
   set_time_limit(180s)
   turned = "[transform$='rotate(90)'] *, [transform$='rotate(-90)'] *"
   on_a_phone(each(samples.family_u(), samples.apartment_l(), samples.narrow_galley()), tab => {
-    expect boxes(tab, "text:not({turned}, .marker *)").all(box => box.height >= legible)
-    expect boxes(tab, "text:is({turned})").all(box => box.width >= legible)
+    expect boxes(tab, "text:not({turned}, .marker *)").all(box => is_legible(box.height))
+    expect boxes(tab, "text:is({turned})").all(box => is_legible(box.width))
   })
 }
 
 fn long_wall() -> Kitchen {
-  furnished(Room { shape: :one_wall, back: Wall { length: 20 * foot + 3 } }, back: [
+  furnished(Room { shape: :one_wall, back: Wall { length: 40 * foot - 3 } }, back: [
     unit(:door_base, 12, 2), unit(:door_base, 9, 14), unit(:sink_base, 36, 24),
-    unit(:drawer_base, 15, 60), unit(:drawer_base, 12, 75), unit(:door_base, 12, 227),
+    unit(:drawer_base, 15, 60), unit(:drawer_base, 12, 75), unit(:door_base, 12, 467),
+    unit(:wall, 15, 2), unit(:wall, 24, 18), unit(:wall, 30, 45),
   ])
 }
 
@@ -62,4 +64,12 @@ test "on a phone, no figure covers another or is cut off" {
       expect whole.y <= box.y and box.y + box.height <= whole.y + whole.height
     }
   })
+}
+
+test "a code is dropped only while it doesn't fit" {
+  tab = open_tab("/")
+  tab.resize(390, 800)
+  expect base_codes(tab) == "REF36 B21R LS36 SB33 DW24 DB21 RG30 B24"
+  tab.resize(1440, 900)
+  expect base_codes(tab) == "REF36 B21R LS36 BWB15 SB33 DW24 DB18 DB21 RG30 B24"
 }

@@ -104,10 +104,14 @@ fn aim_at(client_x: F64, client_y: F64) -> (Side, Int)? {
   box = try page.rect("#drawing > svg")
   (x, y) = (client_x - box.x, client_y - box.y)
   match viewing.current {
-    :wall(side) => (side, (try frame.of_wall(room, side).point_at(x, y, box.width, box.height)).0)
+    :wall(side) => (
+      side,
+      (try frame.of_wall(room, side, viewing.lettering).point_at(x, y, box.width, box.height)).0,
+    )
     :perspective => none
     :plan => {
-      (across, down) = try frame.of_plan(room).point_at(x, y, box.width, box.height)
+      (across, down) =
+        try frame.of_plan(room, viewing.lettering).point_at(x, y, box.width, box.height)
       frame.nearest_wall(room, across, down)
     }
   }

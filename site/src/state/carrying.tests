@@ -101,3 +101,13 @@ test "a cabinet that's grabbed by its edge moves as far as the pointer does" {
   tab.pointer_up()
   expect dimensions(tab).starts_with("13 36 7 21 36")
 }
+
+test "a drag follows the pointer on a phone, where the plan has wider margins" {
+  tab = open_tab("/")
+  tab.resize(390, 800)
+  point_at_floor(tab, 12.0, 80.0)
+  tab.pointer_down()
+  point_at_floor(tab, 12.0, 95.0)
+  tab.pointer_up()
+  expect dimensions(tab).starts_with("5 36 15 21 36")
+}

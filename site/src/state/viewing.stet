@@ -1,4 +1,5 @@
 // Which drawing is on the stage.
+import ../drawings/frame { Lettering }
 import ../rules/catalog { Tier }
 import ../rules/room { Side }
 import ./design
@@ -17,6 +18,16 @@ pub var turn = 0
 pub var is_ordering = false
 
 pub var shows_help = false
+
+// The stage's drawing can't be zoomed, so on a phone it has larger figures.
+pub var lettering = Lettering.normal
+
+task suit_screen {
+  loop {
+    @lettering = if Window.matches_media("(width < 36rem)") { :large } else { :normal }
+    await Window.wait_for(["resize"])
+  }
+}
 
 pub live views: List<View> =
   [View.plan] + design.kitchen.room.shape.sides.map(side => View.wall(side)) + [View.perspective]

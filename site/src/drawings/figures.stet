@@ -4,7 +4,8 @@ import ../rules/spans { Span }
 
 pub data Figure { text: Text, middle: Int, size: Int, is_below: Bool = false }
 
-// A figure that's too wide for its span goes below the line, unless the last one there is in the way. Any that are still too close together shrink.
+// A figure that's too wide for its span goes below the line, unless the last one there is in the
+// way. Any that are still too close together shrink.
 pub fn along(spans: [Span], text_size: Int) -> List<Figure> {
   var found = List<Figure>()
   for span in spans {

@@ -6,8 +6,8 @@ import ../rules/space { Block, Extent }
 
 // Each number is how many times the text's size goes into the room's width, or the wall's length.
 pub table Lettering | per_plan: Int | per_wall: Int {
-  normal | 44 | 50
-  large | 20 | 27
+  normal            | 44            | 50
+  large             | 20            | 27
 }
 
 // `text_size` grows with the room, so that labels are about the same size on the screen.

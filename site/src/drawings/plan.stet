@@ -11,7 +11,13 @@ import ./plan_piece { FrontFromAbove, Top }
 import ./plan_room { EmptyRoom }
 import ./shapes { Area, Chain, Gaps, OnWall, Overall }
 
-pub view Plan(survey: Survey, tier: Tier, doors: Doors = Doors {}, lettering: Lettering = :normal, children: view()) {
+pub view Plan(
+  survey: Survey,
+  tier: Tier,
+  doors: Doors = Doors {},
+  lettering: Lettering = :normal,
+  children: view(),
+) {
   room = survey.kitchen.room
   box = frame.of_plan(room, lettering)
 
@@ -30,7 +36,12 @@ pub view Plan(survey: Survey, tier: Tier, doors: Doors = Doors {}, lettering: Le
     }
     for layer in Tier.all {
       <g class="layer-{layer.name}" class.faint={layer != tier}>
-        <Layer box={box} survey={survey} tier={layer} doors={if layer == tier { doors } else { Doors {} }}/>
+        <Layer
+          box={box}
+          survey={survey}
+          tier={layer}
+          doors={if layer == tier { doors } else { Doors {} }}
+        />
       </g>
     }
     for side in room.shape.sides {
@@ -58,11 +69,7 @@ view Layer(box: Frame, survey: Survey, tier: Tier, doors: Doors) {
 
   for side in room.shape.sides {
     <OnWall room={room} side={side}>
-      <Gaps
-        spans={spans.along(survey.kitchen, side, tier)}
-        down={Extent(0, tier.depth)}
-        box={box}
-      />
+      <Gaps spans={spans.along(survey.kitchen, side, tier)} down={Extent(0, tier.depth)} box={box}/>
     </OnWall>
   }
   for hand in Hand.all if has_corner(room.shape, hand) and room.corner(hand, tier) == :closed {

@@ -78,5 +78,9 @@ pub view Gaps(spans: [Span], down: Extent, box: Frame) {
 
 fn gap_label(box: Frame, width: Int) -> (Text, Int) {
   (length, size) = (inches.show(width), min(box.text_size, width / 6))
-  if box.shortens(size) { (length, box.size_to_fit(length, width)) } else { ("{length} open", size) }
+  if box.shortens(size) {
+    (length, box.size_to_fit(length, width))
+  } else {
+    ("{length} open", size)
+  }
 }

@@ -12,7 +12,13 @@ import ./frame { Frame, Lettering }
 import ./shapes { Chain, Gaps, Overall, Upright }
 import ./wall_piece { Carcass, FrontFace }
 
-pub view WallView(survey: Survey, side: Side, doors: Doors = Doors {}, lettering: Lettering = :normal, children: view()) {
+pub view WallView(
+  survey: Survey,
+  side: Side,
+  doors: Doors = Doors {},
+  lettering: Lettering = :normal,
+  children: view(),
+) {
   room = survey.kitchen.room
   box = frame.of_wall(room, side, lettering)
 

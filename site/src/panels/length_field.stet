@@ -1,6 +1,7 @@
 import ../rules/inches
 
-// A field for a measurement. One that can't be used is turned down, with the reason. One that `is_optional` can be cleared.
+// A field for a measurement. One that can't be used is turned down, with the reason. One that
+// `is_optional` can be cleared.
 pub view LengthField(
   label: Str,
   name: Str,

@@ -100,7 +100,10 @@ fn listed(names: [Text]) -> Text {
 
   var text = ""
   for index, item in names {
-    if index > 0 { text.add(if index == names.size - 1 { " and " } else { ", " }) }
+    if index > 0 {
+      text.add(if index == names.size - 1 { " and " } else { ", " })
+    }
+
     text.add(item)
   }
 

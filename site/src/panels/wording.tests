@@ -158,8 +158,9 @@ test "a fix names each other appliance that it moves, in order, and nothing else
 
 test "a countertop that covers two windows is told of once" {
   openings = [50, 70].map(at => Opening { ..samples.window(at, 12), sill: 35 * inch })
-  kitchen = furnished(Room { shape: :one_wall, back: Wall { length: 144 * inch, openings } }, back: [
-    unit(:sink_base, 36, 48),
-  ])
+  kitchen = furnished(
+    Room { shape: :one_wall, back: Wall { length: 144 * inch, openings } },
+    back: [unit(:sink_base, 36, 48)],
+  )
   expect cautions(Survey(kitchen)) == ["The back wall's countertop covers part of a window."]
 }

@@ -13,7 +13,8 @@ pub spec fn has_range_within(kitchen: Kitchen, side: Side, hood: Unit, reach: In
 pub fn distance_off_center(kitchen: Kitchen, hood: Spot) -> Int? {
   claim if hood is :in_row(slot) and kitchen.unit(slot) is some(unit) {
     every reach: Int {
-      has_range_within(kitchen, slot.side, unit, reach) == (result is some(distance) and distance <= reach)
+      has_range_within(kitchen, slot.side, unit, reach)
+        == (result is some(distance) and distance <= reach)
     }
   }
 

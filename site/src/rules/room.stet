@@ -42,7 +42,8 @@ pub data Opening { kind: OpeningKind, at: Position, width: Position, sill: Heigh
 pub fn Opening.end(self) -> Int { @at + @width }
 
 // `plumbing` is the middle of the sink's drain. An end that isn't a corner meets another wall,
-// unless it's among `open_ends`. `left_end` and `right_end` are the lengths of those other walls, if they've been measured.
+// unless it's among `open_ends`. `left_end` and `right_end` are the lengths of those other walls,
+// if they've been measured.
 pub data Wall {
   length: WallLength,
   openings: List<Opening> = [],

@@ -120,12 +120,9 @@ fn misfits(kitchen: Kitchen) -> Map<Warning, Int> {
     }
 
     for index, body in bodies {
-      if slab.overlaps(body) {
-        found.get_or_insert(
-          :countertop_cuts(top.side, all[index].spot),
-          0,
-        ) += slab.area_shared_with(body)
-      }
+      if not slab.overlaps(body) { continue }
+      area = slab.area_shared_with(body)
+      found.get_or_insert(:countertop_cuts(top.side, all[index].spot), 0) += area
     }
   }
 

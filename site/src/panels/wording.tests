@@ -35,7 +35,7 @@ fn length_after(sentence: Str, words: Str) -> Int? {
 // Goes by the words alone, as their reader would, and by what would be ordered before and after.
 fn hold_to_words(title: Str, sentence: Str, before: Survey, after: Survey) {
   named = before.pieces.find_where(
-    it => sentence.contains("{it.product.kind.label.lower_ascii()} #{it.number} ")
+    it => sentence.cut('.').0.contains("{it.product.kind.label.lower_ascii()} #{it.number} ")
   ) else panic("a sentence names a piece")
   (was, now) = (before.pieces[named], after.pieces[named])
   var expected = before.pieces.map(it => it.product)
@@ -163,4 +163,14 @@ test "a countertop that covers two windows is told of once" {
     back: [unit(:sink_base, 36, 48)],
   )
   expect cautions(Survey(kitchen)) == ["The back wall's countertop covers part of a window."]
+}
+
+test "a narrower cabinet names the appliances that close up behind it" {
+  kitchen = furnished(Room { shape: :one_wall }, back: [
+    unit(:fridge, 36, 0), unit(:dishwasher, 24, 36), unit(:drawer_base, 21, 60),
+  ])
+  expect offers(kitchen) == [
+    `Wider filler: Slide refrigerator #1 over, for a filler of 2¾". It also moves dishwasher #2.`,
+    `Narrower cabinet: Change drawer base #3 from 21" to 18", which leaves a filler of 3". It also moves refrigerator #1 and dishwasher #2.`,
+  ]
 }

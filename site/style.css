@@ -14,6 +14,7 @@
   --pencil: #8b8478;
   --filler: #f2b338;
   --filler-ink: #96600a;
+  --end-panel: #7a5230;
   --jam: #d23b2a;
   --water: #2f80b8;
   --steel: #ccd1d4;

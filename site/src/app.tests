@@ -1,4 +1,7 @@
 import test_tabs { css, open_tab }
+import ./helpers { dimensions, open_kitchen, sums }
+import ./rules/helpers as rules_helpers { after_dishwasher }
+import ./rules/samples { unit }
 
 with test_tabs
 
@@ -37,6 +40,14 @@ test "each row is shown adding up to its wall" {
     `57 cabinets + 48 corners + 47 open = 152"`,
     `48 cabinets + 30 appliances + 24 corners + 2 fillers = 104"`,
   ]
+}
+
+test "a panel is in the dimensions and the totals, and its gap is marked if a cabinet would fit" {
+  tab = open_kitchen(after_dishwasher([]))
+  expect dimensions(tab) == "3 36 24 ¾ 80¼"
+  expect sums(tab) == [`36 cabinets + 24 appliances + 3 fillers + ¾ panels + 80¼ open = 144"`]
+  tight = open_kitchen(after_dishwasher([unit(:door_base, 24, 72)]))
+  expect tight.texts(css("#drawing .layer-base .gap")) == [`8¼" open`, `48" open`]
 }
 
 test "each screen fits a phone" {

@@ -3,7 +3,7 @@ import ../rules/catalog { narrowest }
 import ../rules/inches
 import ../rules/room { Room, Side }
 import ../rules/space { Extent }
-import ../rules/spans { Span }
+import ../rules/spans { Span, free_space }
 import ./figures
 import ./frame { Frame }
 
@@ -66,8 +66,11 @@ pub view Upright(across: Extent, up: Extent, ...rect) {
 
 // Marks each open gap in a row that a cabinet would fit.
 pub view Gaps(spans: [Span], down: Extent, box: Frame) {
-  for i, span in spans if span.content == :open and span.width() >= narrowest key i {
+  roomy = free_space(spans).filter(space => space.size() >= narrowest)
+
+  for i, span in spans if span.content == :open key i {
     across = Extent(span.from, span.to)
+    if not roomy.any(space => space.overlaps(across)) { continue }
     (label, size) = gap_label(box, span.width())
     <g class="gap">
       <Area across={across.inset(6)} down={down.inset(6)} rx="8"/>

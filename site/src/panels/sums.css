@@ -19,4 +19,5 @@ span::before {
 .use-appliances::before { background: var(--steel) }
 .use-corners::before { background: #d9d0bc }
 .use-fillers::before { background: var(--filler) }
+.use-panels::before { background: var(--end-panel) }
 .use-open::before { border-style: dashed }

@@ -31,6 +31,9 @@ pub const base_height = 34 * inch + 4
 pub const counter_height = 36 * inch
 pub const counter_depth = 25 * inch + 4
 
+// A panel holds up the countertop beside a dishwasher.
+pub const panel_thickness = 6
+
 // The sizes here are in whole inches.
 pub table Kind | label: Str                  | prefix: Str | group: Group | tier: Tier | usual: Int | sizes: [Int] {
   door_base    | "Door base"                 | "B"         | :base        | :base      | 18         | [9, 12, 15, 18, 21, 24, 27, 30, 33, 36]

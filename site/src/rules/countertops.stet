@@ -50,7 +50,7 @@ fn covered_runs(row: [Span]) -> List<List<Span>> {
   for span in row {
     is_covered = match span.content {
       :unit(_, product) => product.kind.has_countertop()
-      :corner(_) | :filler => true
+      :corner(_) | :filler | :panel(_) => true
       :open | :blocked(_) => is_under_overhang(span, row)
     }
 

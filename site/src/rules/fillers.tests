@@ -37,6 +37,17 @@ fn cell(kitchen: Kitchen, on_wall: [Piece], side: Side, tier: Tier, at: Int) -> 
   if is_opening or here.any(it => it.tier() == tier) { :other } else { :free }
 }
 
+// A dishwasher's panel takes ¾ inch from a filler that has a range or a refrigerator across it.
+fn less_panel(gap: Extent, in_row: [Piece]) -> Extent {
+  left = in_row.first_where(it => it.body.x.to == gap.from)?.product.kind
+  right = in_row.first_where(it => it.body.x.from == gap.to)?.product.kind
+  match (left, right) {
+    (some(:dishwasher), some(:range | :fridge)) if gap.size() >= 6 => Extent(gap.from + 6, gap.to)
+    (some(:range | :fridge), some(:dishwasher)) if gap.size() >= 6 => Extent(gap.from, gap.to - 6)
+    else => gap
+  }
+}
+
 fn walk(kitchen: Kitchen, on_wall: [Piece], side: Side, tier: Tier) -> List<Extent> {
   var gaps = List<Extent>(), last = Cell.other, from = -1
   for at in -1..=kitchen.room.wall(side).length {
@@ -58,6 +69,8 @@ test "the fillers are those that a walk along the wall finds" (seed: u32) {
     on_wall = pieces.of(kitchen).filter(it => it.side == side)
     for tier in Tier.all {
       var expected = walk(kitchen, on_wall, side, tier)
+        .map(gap => less_panel(gap, on_wall.filter(it => it.tier() == tier)))
+        .filter(gap => gap.size() > 0)
 
       // What's wholly below a piece can't fill a gap beside it.
       for piece in on_wall.filter(it => it.tier() == tier and it.body.z.from > tier.bottom) {

@@ -3,7 +3,7 @@ import random { Rng }
 import ./catalog { Hand, Kind, Tier }
 import ./inches { inch }
 import ./kitchen { Handle, Kitchen }
-import ./room { Corner, Opening, OpeningKind, Room, Shape, Side, shortest_wall }
+import ./room { Corner, Opening, OpeningKind, Room, Shape, Side, Wall, shortest_wall }
 import ./row { Row, Stretch, Unit }
 import ./samples { furnished }
 
@@ -63,6 +63,22 @@ pub fn appliance_run(seed: u32) -> Kitchen {
   }
 
   furnished(measured, back: units)
+}
+
+// A kitchen with just one wall, whose `length` is as a person would type it.
+pub fn along_wall(length: Str, units: [Unit], open_ends: [Hand] = []) -> Kitchen {
+  back = Wall { length: inches.read(length) else panic("it's a length"), open_ends }
+  furnished(Room { shape: :one_wall, back }, back: units)
+}
+
+// Like `samples.unit`, but its place may have a fraction.
+pub fn unit_at(kind: Kind, size: Int, at: Str) -> Unit {
+  Unit { product: kind.product(size), at: inches.read(at) else panic("it's a length") }
+}
+
+// A sink base from 3 to 39 inches and a dishwasher from there to 63, and then some other units.
+pub fn after_dishwasher(others: [Unit]) -> Kitchen {
+  along_wall("144", [samples.unit(:sink_base, 36, 3), samples.unit(:dishwasher, 24, 39)] + others)
 }
 
 fn pick<T: Copy>(edit rng: Rng, choices: [T]) -> T { choices[rng.below(choices.size)] }

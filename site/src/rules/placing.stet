@@ -138,9 +138,7 @@ fn homes(kitchen: Kitchen, kind: Kind, side: Side) -> List<Int> {
 // Returns where the product's middle would go in each gap, and whether it fits there. A run grows
 // out from its corner, which on the left wall is at the right end.
 fn gaps(kitchen: Kitchen, product: Product, side: Side) -> List<(Int, Bool)> {
-  var free = spans.along(kitchen, side, product.kind.tier)
-    .filter(span => span.content is :open | :filler)
-    .map(span => Extent(span.from, span.to))
+  var free = spans.free_space(spans.along(kitchen, side, product.kind.tier))
   for obstacle in obstacles.in_way_of(kitchen, side, product.kind) {
     free = free.flat_map(gap => gap.without(Extent(obstacle.from, obstacle.to)))
   }

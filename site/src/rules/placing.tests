@@ -1,4 +1,4 @@
-import ./helpers { crowded }
+import ./helpers { along_wall, crowded }
 import ./inches { figure }
 import ./room { Room, Wall }
 import ./samples { doorway, furnished, unit, window }
@@ -175,4 +175,12 @@ test "a cabinet follows its own refrigerator past another" {
   ])
   landing = move(kitchen, Slot { side: :back, tier: :base, index: 0 }, :back, 110 * inch)
   expect landing?.kitchen.row(:back, :upper).units[0].at == 92 * inch
+}
+
+test "a cabinet fills a gap that it just fits, as if the dishwashers had no panels there" {
+  kitchen = along_wall("144", [unit(:dishwasher, 24, 0), unit(:dishwasher, 24, 48)])
+  expect described(add(kitchen, Kind.door_base.product(24), [:back]))
+    == "back: DW24 at 0, B24 at 24, DW24 at 48"
+  expect described(add(kitchen, Kind.door_base.product(30), [:back]))
+    == "back: DW24 at 0, DW24 at 48, B30 at 72"
 }

@@ -1,15 +1,18 @@
-// Accounts for every eighth of an inch of a wall. Fillers and gaps aren't stored anywhere: they're
-// what's left over between the things that are.
-import ./catalog { Hand, Product, Tier, narrowest }
+// Accounts for every eighth of an inch of a wall. Fillers, panels and gaps aren't stored anywhere:
+// they're in what's left over between the things that are.
+import ./catalog { Hand, Product, Tier, narrowest, panel_thickness }
 import ./kitchen { Kitchen }
 import ./obstacles { Cause, Obstacle }
 import ./room { Side }
 import ./row { Row, Unit }
+import ./space { Extent }
 
+// A panel is on the left or the right of its dishwasher.
 pub type Content =
   | unit(index: Size, product: Product)
   | corner(Hand)
   | filler
+  | panel(Hand)
   | open
   | blocked(Cause)
 
@@ -74,6 +77,7 @@ spec fn is_honest(span: Span) -> Bool {
   span.width() > 0 and match span.content {
     :unit(_, product) => span.width() == product.width
     :filler => span.width() < narrowest
+    :panel(_) => span.width() == panel_thickness
     else => true
   }
 }
@@ -102,6 +106,10 @@ pub spec fn Span.corner_width(self) -> Int {
 
 pub spec fn Span.filler_width(self) -> Int {
   if @content == :filler { @to - @from } else { 0 }
+}
+
+pub spec fn Span.panel_width(self) -> Int {
+  if @content is :panel(_) { @to - @from } else { 0 }
 }
 
 pub spec fn cabinets_width(units: [Unit]) -> Int {
@@ -139,7 +147,7 @@ spec fn Tape.has_only_gaps_after(self, earlier: Tape) -> Bool {
       == earlier.spans.sum(span => span.appliance_width())
     and @spans.sum(span => span.corner_width()) == earlier.spans.sum(span => span.corner_width())
     and every i in earlier.spans.size..@spans.size {
-      @spans[i].content is :filler | :open | :blocked(_)
+      @spans[i].content is :filler | :panel(_) | :open | :blocked(_)
         and earlier.end <= @spans[i].from
         and @spans[i].to <= @end
     }
@@ -153,18 +161,38 @@ fn Tape.add_leftover(edit self, to: Int, around: Surroundings) {
     invariant @end <= max(old @end, to) and @has_only_gaps_after(old self)
 
     (next, content) = around.next_span(@end, to)
-    @add(next, content)
+    @add_gap(next, content, around)
   }
+}
+
+// What a gap's panels leave of it stays open or a filler, however narrow that is.
+fn Tape.add_gap(edit self, to: Int, content: Content, around: Surroundings) {
+  proved require content is :filler | :open | :blocked(_)
+  proved require is_honest(Span { from: @end, to, content })
+  claim @end == to and @has_only_gaps_after(old self)
+
+  from = @end
+  if around.needs_panel(from, to, content) and to - from >= panel_thickness {
+    @add(from + panel_thickness, :panel(:right))
+  }
+
+  ends_in_panel = around.needs_panel(to, from, content) and to - @end >= panel_thickness
+  rest_ends = if ends_in_panel { to - panel_thickness } else { to }
+  if @end < rest_ends { @add(rest_ends, content) }
+  if ends_in_panel { @add(to, :panel(:left)) }
 }
 
 // A filler is fastened to the side of one of the row's own cabinets, which are at `anchors`. It
 // closes against another of those, a tall unit, or one of the `stops`, such as a wall.
-// `high_anchors` are the anchors that are wholly above a refrigerator's height.
+// `high_anchors` are the anchors that are wholly above a refrigerator's height. The sides of
+// `dishwashers` need holding up, which those of `freestanding` appliances can't do.
 type Surroundings {
   obstacles: List<Obstacle>,
   anchors: List<Int> = [],
   high_anchors: List<Int> = [],
   stops: List<Int> = [],
+  dishwashers: List<Int> = [],
+  freestanding: List<Int> = [],
 }
 
 fn surroundings(kitchen: Kitchen, side: Side, tier: Tier) -> Surroundings {
@@ -173,6 +201,8 @@ fn surroundings(kitchen: Kitchen, side: Side, tier: Tier) -> Surroundings {
   for unit in row.units {
     if unit.product.kind != :hood { around.anchors.extend([unit.at, unit.end()]) }
     if unit.product.kind == :over_fridge { around.high_anchors.extend([unit.at, unit.end()]) }
+    if unit.product.kind == :dishwasher { around.dishwashers.extend([unit.at, unit.end()]) }
+    if unit.product.kind is :range | :fridge { around.freestanding.extend([unit.at, unit.end()]) }
   }
 
   for (end, at) in [(Hand.left, row.bounds.from), (Hand.right, row.bounds.to)] {
@@ -224,4 +254,28 @@ fn Surroundings.is_closed_at(self, edge: Int) -> Bool {
   @anchors.has(edge)
     or @stops.has(edge)
     or @obstacles.any(it => it.cause is :tall(_) and (it.from == edge or it.to == edge))
+}
+
+// Whether there's a dishwasher at one end of a gap, and nothing to hold up its countertop. A filler
+// would be fixed to whatever is at its `far` end.
+fn Surroundings.needs_panel(self, near: Int, far: Int, content: Content) -> Bool {
+  @dishwashers.has(near) and (content == :open or (content == :filler and @freestanding.has(far)))
+}
+
+// Returns each open gap and filler as it was before its panels were taken from it, since a panel
+// never stops a piece.
+pub fn free_space(row: [Span]) -> List<Extent> {
+  var found = List<Extent>()
+  for index, span in row {
+    if span.content is not :open | :filler | :panel(_) { continue }
+    previous = row.get(index - 1)?.content
+    if previous == :panel(:right)
+        or (span.content == :panel(:left) and previous is some(:open | :filler)) {
+      found[found.size - 1].to = span.to
+    } else {
+      found.push(Extent(span.from, span.to))
+    }
+  }
+
+  found
 }

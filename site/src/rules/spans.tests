@@ -1,3 +1,4 @@
+import ./helpers { after_dishwasher, along_wall, unit_at }
 import ./inches { figure, inch }
 import ./room { Room, Wall }
 import ./samples { doorway, furnished, unit, window }
@@ -9,6 +10,7 @@ fn described(kitchen: Kitchen, side: Side, tier: Tier) -> Text {
       :unit(_, product) => product.code()
       :corner(_) => "corner {figure(span.width())}"
       :filler => "filler {figure(span.width())}"
+      :panel(hand) => "{hand.name} panel {figure(span.width())}"
       :open => "open {figure(span.width())}"
       :blocked(cause) => "{cause.label()} {figure(span.width())}"
     })
@@ -59,4 +61,22 @@ test "the strip between a pantry and a wall is only counted in the base row" {
 test "windows that overlap, or run off the wall, aren't counted twice" {
   wall = Wall { length: 60 * inch, openings: [window(30, 50), window(10, 30)] }
   expect described(one_wall(wall, []), :back, :upper) == "open 10, Window 20, Window 10, Window 20"
+}
+
+test "a panel takes its width from the gap or the filler, and the rest stays as it was" {
+  (others, expected) = each<(List<row.Unit>, Text)>(
+    ([], "right panel ¾, open 80¼"),
+    ([unit(:door_base, 24, 72)], "right panel ¾, open 8¼, B24, open 48"),
+    ([unit_at(:door_base, 24, "71⅞")], "filler 8⅞, B24, open 48⅛"),
+    ([unit(:range, 30, 66)], "right panel ¾, filler 2¼, RG30, open 48"),
+    ([unit_at(:range, 30, "63¾")], "right panel ¾, RG30, open 50¼"),
+    ([unit_at(:range, 30, "63⅝")], "filler ⅝, RG30, open 50⅜"),
+  )
+  expect described(after_dishwasher(others), :back, :base) == "filler 3, SB36, DW24, {expected}"
+}
+
+test "two dishwashers need panels between them only across an open gap" {
+  kitchen = along_wall("86", [0, 26, 59].map(at => unit(:dishwasher, 24, at)))
+  expect described(kitchen, :back, :base)
+    == "DW24, filler 2, DW24, right panel ¾, open 7½, left panel ¾, DW24, filler 3"
 }

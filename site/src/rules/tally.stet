@@ -9,6 +9,7 @@ pub table Use | label: Str {
   appliances  | "appliances"
   corners     | "corners"
   fillers     | "fillers"
+  panels      | "panels"
   open        | "open"
 }
 
@@ -24,6 +25,7 @@ pub fn of(kitchen: Kitchen, side: Side, tier: Tier) -> List<Share> {
   claim total(result, :appliances) == spans.appliances_width(row.units)
   claim total(result, :corners) == kitchen.room.wall(side).length - row.bounds.length()
   claim total(result, :fillers) == spans.along(kitchen, side, tier).sum(span => span.filler_width())
+  claim total(result, :panels) == spans.along(kitchen, side, tier).sum(span => span.panel_width())
   claim every share in result { share.length > 0 }
   claim every use: Use { result.count(share => share.use == use) <= 1 }
 
@@ -35,6 +37,7 @@ pub fn of(kitchen: Kitchen, side: Side, tier: Tier) -> List<Share> {
     invariant total(shares, :appliances) == all[..index].sum(it => it.appliance_width())
     invariant total(shares, :corners) == all[..index].sum(it => it.corner_width())
     invariant total(shares, :fillers) == all[..index].sum(it => it.filler_width())
+    invariant total(shares, :panels) == all[..index].sum(it => it.panel_width())
     invariant every share in shares { share.length > 0 }
     invariant every use: Use { shares.count(share => share.use == use) <= 1 }
 
@@ -58,6 +61,7 @@ fn use_of(span: Span) -> Use {
     :unit(_, product) => if product.kind.group == :appliance { :appliances } else { :cabinets }
     :corner(_) => :corners
     :filler => :fillers
+    :panel(_) => :panels
     :open | :blocked(_) => :open
   }
 }

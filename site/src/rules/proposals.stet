@@ -1,5 +1,5 @@
 // Searches for the smallest changes that clear a collision.
-import ./catalog { Hand, Product, narrowest }
+import ./catalog { Hand, Product, narrowest, panel_thickness }
 import ./collisions { Collision, Target }
 import ./fix { Fix }
 import ./following
@@ -91,7 +91,16 @@ fn end_of_run(row: Row, start: Size, toward: Hand) -> Size {
 }
 
 fn widen_filler(before: Survey, collision: Collision, way: Retreat) -> Idea? {
-  (after, cost) = try back_off(before, before.kitchen, collision, way, step)
+  nearest = try back_off(before, before.kitchen, collision, way, step)
+
+  // If new panels take all the space that opens up, it has to go further to leave a wider gap.
+  taken = (panels_ahead(nearest.0, way) - panels_ahead(before.kitchen, way)) * panel_thickness
+  (after, cost) = if taken < nearest.1 {
+    nearest
+  } else {
+    try back_off(before, before.kitchen, collision, way, taken + step)
+  }
+
   Idea { remedy: :wider_filler(way.slot, try gap_left_by(after, way)), after, cost }
 }
 
@@ -188,8 +197,18 @@ fn slid(kitchen: Kitchen, way: Retreat, distance: Int) -> Kitchen? {
 }
 
 fn gap_left_by(after: Kitchen, way: Retreat) -> Span? {
-  all = spans.along(after, way.slot.side, way.slot.tier)
-  position = try all.find_where(span => span.content is :unit(index, _) and index == way.slot.index)
-  gap = try all.get(position - way.away.sign())
+  gap = try spans_ahead(after, way).first_where(span => span.content is not :panel(_))
   if gap.content is :filler | :open { gap } else { none }
+}
+
+fn panels_ahead(kitchen: Kitchen, way: Retreat) -> Int {
+  spans_ahead(kitchen, way).count(span => span.content is :panel(_))
+}
+
+// Returns the part of its row that a unit backs away from, with the nearest span first.
+fn spans_ahead(kitchen: Kitchen, way: Retreat) -> List<Span> {
+  all = spans.along(kitchen, way.slot.side, way.slot.tier)
+  position = all.find_where(span => span.content is :unit(index, _) and index == way.slot.index)
+    else panic("a unit is in its row's dimensions")
+  if way.away == :right { all[..position].reversed() } else { all[position + 1..] }
 }

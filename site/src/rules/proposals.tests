@@ -1,4 +1,4 @@
-import ./helpers { crowded }
+import ./helpers { crowded, unit_at }
 import ./inches { figure, inch }
 import ./room { Room, Wall }
 import ./samples { furnished, unit }
@@ -146,4 +146,16 @@ test "a door isn't freed from the wall to hit what only its drawer hit before" {
 test "a cabinet over a refrigerator can have a filler of its own" {
   kitchen = one_wall(90, [unit(:fridge, 30, 0, hinge: :right), unit(:over_fridge, 30, 0)])
   expect remedies(kitchen) == ["1¾ beside WR3012, or WR2412 and 6"]
+}
+
+test "a dishwasher can slide away from a corner, and its new panel isn't counted in the gap" {
+  // It has to get past a refrigerator's handles, which reach 33½ inches out.
+  (at, expected) = each(("27", "9 beside DW24"), ("32⅞", "9⅛ beside DW24"))
+  kitchen = furnished(Room { shape: :left_l }, left: [unit(:fridge, 36, 42)], back: [
+    unit_at(:dishwasher, 24, at),
+  ])
+  collision = collisions.find(kitchen)
+      .first_where(it => kitchen.product(it.mover)?.kind == :dishwasher)
+    else panic("it hits the refrigerator")
+  expect find(kitchen, collision).map(described) == [expected]
 }

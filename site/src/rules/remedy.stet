@@ -1,6 +1,6 @@
 // What a proposal says that its fix does. This file is the only place where a Proposal can be made,
 // so none can say one thing and do another.
-import ./catalog { Product, Tier }
+import ./catalog { Hand, Product, Tier }
 import ./fix { Fix }
 import ./kitchen { Kitchen, Slot }
 import ./room { Side }
@@ -58,9 +58,15 @@ spec fn opens_up(fix: Fix, slot: Slot, gap: Span) -> Bool {
     }
 }
 
+// Only the piece's own panel may stand between it and the gap.
 spec fn slides_away(fix: Fix, slot: Slot, gap: Span) -> Bool {
   (some(was), some(now)) = (fix.before.unit(slot), fix.after.unit(slot)) else return false
-  (now.at > was.at and gap.to == now.at) or (now.at < was.at and gap.from == now.end())
+  row = spans.along(fix.after, slot.side, slot.tier)
+  (now.at > was.at
+      and (gap.to == now.at or row.has(Span { from: gap.to, to: now.at, content: :panel(:left) })))
+    or (now.at < was.at
+      and (gap.from == now.end()
+        or row.has(Span { from: now.end(), to: gap.from, content: :panel(:right) })))
 }
 
 spec fn narrows(fix: Fix, slot: Slot) -> Bool {
@@ -84,7 +90,7 @@ pub fn Proposal.checked(remedy: Remedy, fix: Fix) -> Proposal? {
   (was, now) = (try fix.before.unit(remedy.named()), try fix.after.unit(remedy.named()))
   is_done = match remedy {
     :wider_filler(slot, gap) => now.at != was.at
-      and (if now.at > was.at { gap.to == now.at } else { gap.from == now.end() })
+      and is_beside(fix.after, slot, now, gap, if now.at > was.at { :left } else { :right })
       and is_widened(fix, slot, gap)
     :narrower_cabinet(slot, gap) =>
       now.product.width < was.product.width and is_widened(fix, slot, gap)
@@ -124,6 +130,12 @@ fn Remedy.allows(self, slot: Slot, was: Unit, now: Unit) -> Bool {
     and (now.product.width == was.product.width
       or (slot == named and self is :narrower_cabinet(_, _)))
     and (now.product.hinge == was.product.hinge or (slot == named and self is :other_hinge(_)))
+}
+
+fn is_beside(kitchen: Kitchen, slot: Slot, unit: Unit, gap: Span, hand: Hand) -> Bool {
+  (from, to): (Int, Int) = if hand == :left { (gap.to, unit.at) } else { (unit.end(), gap.from) }
+  panel = Span { from, to, content: :panel(hand) }
+  from == to or spans.along(kitchen, slot.side, slot.tier).has(panel)
 }
 
 fn is_widened(fix: Fix, slot: Slot, gap: Span) -> Bool {

@@ -17,6 +17,7 @@
   .drain { fill: var(--water); stroke: white; stroke-width: 1.5 }
   .counter { fill: var(--stone); stroke: var(--pencil) }
   .filler { fill: var(--filler); stroke: var(--filler-ink); stroke-width: 0.75 }
+  .end-panel { fill: var(--end-panel); stroke: var(--end-panel); stroke-width: 0.75 }
   .panel { fill: var(--paint); stroke: var(--ink); stroke-width: 0.75 }
   .steel .panel { fill: var(--steel) }
   .tap { fill: none; stroke: #6f777c; stroke-width: 8; stroke-linecap: round; vector-effect: none }

@@ -88,6 +88,11 @@ view Layer(box: Frame, survey: Survey, tier: Tier, doors: Doors) {
       <Area class="filler" across={filler.x} down={Extent(0, tier.depth)}/>
     </OnWall>
   }
+  for i, panel in survey.panels if tier == :base key i {
+    <OnWall room={room} side={panel.side}>
+      <Area class="end-panel" across={panel.x} down={panel.block().y}/>
+    </OnWall>
+  }
   for i, piece in survey.pieces if piece.tier() == tier key i {
     <OnWall room={room} side={piece.side}>
       for index, front in piece.fronts key index {

@@ -66,3 +66,8 @@ test "every end wall is drawn whole, at the length that's measured, with its mar
     expect whole.y <= box.y and box.y + box.height <= whole.y + whole.height
   }
 }
+
+test "a dishwasher's panels are drawn against it" {
+  tab = open_kitchen(furnished(Room { shape: :right_l }, right: [unit(:dishwasher, 24, 40)]))
+  expect on_floor(tab, ".end-panel") == ["x 120-144, y 39-40", "x 120-144, y 64-65"]
+}

@@ -108,6 +108,9 @@ view Trim(survey: Survey, side: Side) {
       <Upright class="toe-kick" across={filler.x} up={Extent(0, toe_kick)}/>
     }
   }
+  for i, panel in survey.panels if panel.side == side key i {
+    <Upright class="end-panel" across={panel.x} up={panel.block().z}/>
+  }
 
   // A countertop that comes round the corner is seen end on.
   room = survey.kitchen.room

@@ -1,6 +1,7 @@
 // Opens each door and drawer in turn, with the rest shut, to see what it runs into.
 import ./catalog { Tier, base_height }
 import ./countertops { Countertop }
+import ./end_panels
 import ./end_walls
 import ./fillers
 import ./fronts
@@ -12,13 +13,13 @@ import ./space { Block, Extent }
 import ./sweep
 
 // What can be hit: another cabinet or appliance, or a wall of the room. A filler or a countertop
-// counts as part of the nearest piece.
+// counts as part of the nearest piece, and a panel as part of its dishwasher.
 pub type Target = cabinet(Spot) | wall
 
 // Some door or drawer of `mover` hits some part of `target`.
 pub data Collision { mover: Spot, target: Target }
 
-pub type Part = handle | front | side | countertop | filler
+pub type Part = handle | front | side | countertop | filler | panel
 
 type Solid { owner: Target, part: Part, block: Block }
 
@@ -136,10 +137,15 @@ fn parts_of(piece: Piece) -> List<(Part, Block)> {
   parts
 }
 
-// Returns the fillers, and the countertop that's over no cabinet, in the room's frame.
+// Returns the fillers, the panels, and the countertop that's over no cabinet, in the room's frame.
 fn trim(kitchen: Kitchen, all: [Piece]) -> List<Solid> {
   var found = fillers.of(kitchen)
     .map(it => attached(kitchen.room, all, it.side, it.tier, :filler, it.strip()))
+  for panel in end_panels.of(kitchen) {
+    block = panel.block().in_room(kitchen.room, panel.side)
+    found.push(Solid { owner: :cabinet(panel.dishwasher), part: :panel, block })
+  }
+
   for top in countertops.of(kitchen) {
     for x in bridges(top, all) {
       found.push(attached(kitchen.room, all, top.side, :base, :countertop, Block {
@@ -152,7 +158,7 @@ fn trim(kitchen: Kitchen, all: [Piece]) -> List<Solid> {
   found
 }
 
-// Returns where a countertop crosses a filler or a closed corner.
+// Returns where a countertop crosses a filler, a panel or a closed corner.
 fn bridges(top: Countertop, all: [Piece]) -> List<Extent> {
   var found = List<Extent>(), edge = top.x.from
   for piece in all {

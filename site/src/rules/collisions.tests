@@ -111,3 +111,18 @@ test "a door hits the countertop over a filler in the right corner too" {
   ])
   expect described(kitchen) == ["U1584R hits DB18"]
 }
+
+test "a door's handle hits a dishwasher's panel, which counts as the dishwasher" {
+  // The handle ends up 41⅜ inches from the left wall, and the panel starts ¾ before its dishwasher.
+  (at, expected) = each((42, "DW24"), (43, ""))
+  kitchen = furnished(
+    Room { shape: :left_l },
+    left: [unit(:door_base, 18, 66, hinge: :right)],
+    back: [unit(:dishwasher, 24, at)],
+  )
+  targets = hits(kitchen).filter(hit => hit.part == :panel).map(hit => hit.collision.target)
+  expect targets
+      .map(it => if it is :cabinet(spot) { code_at(kitchen, spot) } else { "wall" })
+      .join(" ")
+    == expected
+}

@@ -2,11 +2,12 @@
 // only a second opinion can show what that misses.
 //
 // The model stands everything in one frame, moves each front a little at a time, and tries it
-// against all that's in the room. It takes the sizes of fronts, fillers and countertops from the
-// real code, and uses none of the check's frames, sweeps or placing of pieces.
+// against all that's in the room. It takes the sizes of fronts, fillers, panels and countertops
+// from the real code, and uses none of the check's frames, sweeps or placing of pieces.
 import ./catalog { Hand, Product, Tier, depth_of, heights_of }
 import ./collisions { Hit }
 import ./countertops
+import ./end_panels
 import ./fillers
 import ./fronts { Front }
 import ./helpers { crowded }
@@ -117,7 +118,7 @@ fn corner_of(measured: Room, side: Side, end: Hand) -> Hand? {
   if side == :left or next == :left { Hand.left } else { Hand.right }
 }
 
-type Thing = piece(Spot) | wall | countertop | filler
+type Thing = piece(Spot) | wall | countertop | filler | panel
 
 // Returns all that a door on one wall could hit, each with the wall that it's measured from.
 fn things(design: Kitchen, own_wall: Side) -> List<(Thing, Side, Block)> {
@@ -135,6 +136,11 @@ fn things(design: Kitchen, own_wall: Side) -> List<(Thing, Side, Block)> {
   for it in fillers.of(design) {
     strip = Block { x: it.x, y: Extent(it.tier.depth - 6, it.tier.depth), z: it.z }
     found.push((:filler, it.side, strip))
+  }
+
+  for it in end_panels.of(design) {
+    board = Block { x: it.x, y: Extent(0, 24 * inch), z: Extent(0, 34 * inch + 4) }
+    found.push((:panel, it.side, board))
   }
 
   (thick, z) = (4 * inch + 4, Extent(0, 8 * foot))
@@ -213,6 +219,7 @@ fn meeting_of(hit: Hit) -> Meeting {
   thing: Thing = match (hit.part, hit.collision.target) {
     (:countertop, _) => :countertop
     (:filler, _) => :filler
+    (:panel, _) => :panel
     (_, :cabinet(spot)) => :piece(spot)
     (_, :wall) => :wall
   }

@@ -1,6 +1,7 @@
 // All that the drawings need to know about a kitchen, worked out once.
 import ./collisions { Collision, Hit, Part }
 import ./countertops { Countertop }
+import ./end_panels { EndPanel }
 import ./fillers { Filler }
 import ./kitchen { Kitchen, Spot }
 import ./pieces { Piece }
@@ -26,6 +27,7 @@ pub data Survey {
   kitchen: Kitchen,
   pieces: List<Piece>,
   fillers: List<Filler>,
+  panels: List<EndPanel>,
   countertops: List<Countertop>,
   jams: List<Jam> = [],
 }
@@ -35,6 +37,7 @@ pub fn Survey.new(kitchen: Kitchen) -> Survey {
     kitchen,
     pieces: pieces.of(kitchen),
     fillers: fillers.of(kitchen),
+    panels: end_panels.of(kitchen),
     countertops: countertops.of(kitchen),
   }
 

@@ -20,6 +20,10 @@ pub fn faces(survey: Survey, doors: Doors, eye: Vector) -> List<Face> {
     all.push(Solid(scene.still(piece.side, parts.of_body(piece))))
   }
 
+  for panel in survey.panels {
+    all.push(Solid(scene.still(panel.side, [Part { paint: :finish, block: panel.block() }])))
+  }
+
   for top in survey.countertops {
     slab = Part { paint: :stone, block: top.slab() }
     all.push(Solid(scene.still(top.side, [slab])))

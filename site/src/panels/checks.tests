@@ -1,5 +1,6 @@
 import test_tabs { BrowserTab, css, open_tab }
 import ../helpers { dimensions, enter, open_kitchen }
+import ../rules/helpers as rules_helpers { after_dishwasher }
 import ../rules/inches { inch }
 import ../rules/room { Room, Wall }
 import ../rules/samples { doorway, furnished, unit, window }
@@ -150,4 +151,16 @@ test "a countertop has a warning if it cuts into a range" {
   tab.press_in("1 RG30, Range", "enter")
   enter(tab, "From the left end", "52 1/2")
   expect tab.count(css(".caution")) == 0
+}
+
+test "a dishwasher has a warning while there's no room for its panel" {
+  warning = "Dishwasher #2 has no room for its right panel."
+  tab = open_kitchen(after_dishwasher([unit(:range, 30, 66)]))
+  tab.press_in("3 RG30, Range", "enter")
+  enter(tab, "From the left end", "63 3/4")
+  expect tab.count(css(".caution")) == 0 and dimensions(tab) == "3 36 24 ¾ 30 50¼"
+  enter(tab, "From the left end", "63 5/8")
+  expect tab.texts(css(".caution")) == [warning] and dimensions(tab) == "3 36 24 ⅝ 30 50⅜"
+  tab.click("Order list")
+  expect tab.texts(css(".unresolved")) == ["Before you order: {warning}"]
 }

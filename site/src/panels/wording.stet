@@ -147,6 +147,8 @@ pub fn caution(survey: Survey, warning: Warning) -> Text {
     :over_range(cabinet) => "{name(survey, cabinet)} hangs over the burners."
     :off_plumbing(sink) => "{name(survey, sink)} isn't over the plumbing."
     :off_center(hood) => "{name(survey, hood)} isn't centered over a range."
+    :no_panel(dishwasher, hand) =>
+      "{name(survey, dishwasher)} has no room for its {hand.name} panel."
     :countertop_covers(top, _, opening) =>
       "The {top.name} wall's countertop covers part of a {opening.kind.name}."
     :countertop_cuts(top, spot) =>

@@ -1,5 +1,5 @@
 import ../rules/collisions
-import ../rules/helpers { appliance_run, crowded }
+import ../rules/helpers { along_wall, appliance_run, crowded }
 import ../rules/inches { inch }
 import ../rules/pieces { Piece }
 import ../rules/proposals
@@ -173,4 +173,15 @@ test "a narrower cabinet names the appliances that close up behind it" {
     `Wider filler: Slide refrigerator #1 over, for a filler of 2¾". It also moves dishwasher #2.`,
     `Narrower cabinet: Change drawer base #3 from 21" to 18", which leaves a filler of 3". It also moves refrigerator #1 and dishwasher #2.`,
   ]
+}
+
+test "a wider filler isn't offered if it leaves no room for a panel" {
+  units = [unit(:door_base, 18, 0), unit(:drawer_base, 18, 18), unit(:dishwasher, 24, 36)]
+  others: List<Text> = [
+    `Narrower cabinet: Change door base #1 from 18" to 15", which leaves a filler of 3".`,
+    "Other hinge: Hinge door base #1 on its other side.",
+  ]
+  wider = `Wider filler: Slide door base #1 over, for a filler of 1¾". It also moves dishwasher #3.`
+  expect offers(along_wall("62½", units, open_ends: [:right])) == [Text(wider)] + others
+  expect offers(along_wall("62", units, open_ends: [:right])) == others
 }

@@ -29,6 +29,38 @@ pub fn of(kitchen: Kitchen) -> List<EndPanel> {
   found
 }
 
+// Returns each side of a dishwasher that needs a panel, and has no room for one.
+pub fn missing(kitchen: Kitchen) -> List<(Spot, Hand)> {
+  var found = List<(Spot, Hand)>()
+  for side in walls_with_dishwashers(kitchen) {
+    row = spans.along(kitchen, side, :base)
+    for position, span in row {
+      :unit(index, product) = span.content else continue
+      if product.kind != :dishwasher { continue }
+      for hand in Hand.all {
+        is_held_up = match spans.beside(row, position, hand) {
+          some(neighbor) => holds_up_a_top(neighbor)
+          none => kitchen.room.ends_at_wall(side, hand)
+        }
+
+        if not is_held_up {
+          found.push((:in_row(Slot { side, tier: :base, index }), hand))
+        }
+      }
+    }
+  }
+
+  found
+}
+
+fn holds_up_a_top(neighbor: Span) -> Bool {
+  match neighbor.content {
+    :unit(_, product) => product.kind.group != :appliance or product.kind == :dishwasher
+    :corner(_) | :panel(_) => true
+    :filler | :open | :blocked(_) => false
+  }
+}
+
 // The search for fixes looks at many kitchens, so no other wall is measured off for this.
 fn walls_with_dishwashers(kitchen: Kitchen) -> List<Side> {
   kitchen.room.shape.sides.filter(

@@ -1,4 +1,4 @@
-import ./helpers { crowded }
+import ./helpers { crowded, dishwasher_run }
 import ./inches { figure }
 import ./pieces { Piece }
 import ./room { Room, Wall }
@@ -64,7 +64,7 @@ fn walk(kitchen: Kitchen, on_wall: [Piece], side: Side, tier: Tier) -> List<Exte
 }
 
 test "the fillers are those that a walk along the wall finds" (seed: u32) {
-  kitchen = crowded(seed)
+  kitchen = each(crowded(seed), dishwasher_run(seed))
   for side in Side.all {
     on_wall = pieces.of(kitchen).filter(it => it.side == side)
     for tier in Tier.all {

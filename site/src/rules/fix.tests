@@ -1,3 +1,4 @@
+import ./helpers { unit_at }
 import ./inches { inch }
 import ./room { Opening, Room, Wall }
 import ./samples { doorway, furnished, unit }
@@ -114,4 +115,12 @@ test "a fix can't push a piece into an end wall, or further in" {
   }
 
   expect (Fix.checked(collision, before, after) is not none) == is_allowed
+}
+
+test "a fix can't take a panel's room, but can narrow a gap that had none" {
+  (range_at, is_allowed) = each(("45¼", true), ("45⅛", false), ("44¾", false), ("44⅝", true))
+  range = unit_at(:range, 24, range_at)
+  before = [unit(:door_base, 18, 0), unit(:dishwasher, 24, 20), range]
+  after = [unit(:door_base, 18, 2), unit_at(:dishwasher, 24, "20½"), range]
+  expect is_fix(before, after) == is_allowed
 }

@@ -65,6 +65,35 @@ pub fn appliance_run(seed: u32) -> Kitchen {
   furnished(measured, back: units)
 }
 
+// Returns a room whose base rows are half dishwashers, with gaps of about a panel's width, or of
+// about the widest filler's.
+pub fn dishwasher_run(seed: u32) -> Kitchen {
+  var rng = random.new(seed)
+  var measured = any_room(edit rng)
+  for side in Side.all {
+    measured.wall(side).resize(measured.wall(side).length + 72 * inch)
+  }
+
+  var kitchen = Kitchen(measured)
+  for side in Side.all {
+    bounds = kitchen.room.bounds(side, :base)
+    var units = List<Unit>(), edge: Int = bounds.from
+    loop {
+      kind = pick(edit rng, [Kind.range, :range, :fridge, :door_base, :pantry])
+      product = (if rng.chance(0.5) { Kind.dishwasher } else { kind }).product(24)
+      at = edge + pick(edit rng, [0, 0, 5, 5, 6, 7, 12, 71, 72])
+      edge = at + 24 * inch
+      if edge > bounds.to { break }
+      units.push(Unit { product, at })
+    }
+
+    filled = Row.pack(bounds, units) else panic("only what fits was added")
+    kitchen = kitchen.with_row(side, :base, filled)
+  }
+
+  kitchen
+}
+
 // A kitchen with just one wall, whose `length` is as a person would type it.
 pub fn along_wall(length: Str, units: [Unit], open_ends: [Hand] = []) -> Kitchen {
   back = Wall { length: inches.read(length) else panic("it's a length"), open_ends }

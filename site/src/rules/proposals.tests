@@ -1,4 +1,4 @@
-import ./helpers { crowded, unit_at }
+import ./helpers { crowded, dishwasher_run, unit_at }
 import ./inches { figure, inch }
 import ./room { Room, Wall }
 import ./samples { furnished, unit }
@@ -94,7 +94,7 @@ fn sinks(kitchen: Kitchen) -> List<pieces.Piece> {
 }
 
 test "no fix is lost for being wrongly described" (seed: u32, pick: u8) {
-  kitchen = crowded(seed)
+  kitchen = each(crowded(seed), dishwasher_run(seed))
   found = collisions.find(kitchen)
   if found.is_empty() { return }
   collision = found[Int(pick) % found.size]

@@ -10,7 +10,7 @@ import ./countertops
 import ./end_panels
 import ./fillers
 import ./fronts { Front }
-import ./helpers { crowded }
+import ./helpers { crowded, dishwasher_run }
 import ./inches { foot, inch }
 import ./kitchen { Kitchen, Slot, Spot }
 import ./room { Room, Side }
@@ -254,7 +254,7 @@ fn disagreements(design: Kitchen) -> List<(Text, Spot, Meeting)> {
 }
 
 test "the door check agrees with the model" (seed: u32) {
-  expect disagreements(crowded(seed)) == []
+  expect disagreements(each(crowded(seed), dishwasher_run(seed))) == []
 }
 
 test "the door check agrees with the model on the samples" {

@@ -262,6 +262,12 @@ fn Surroundings.needs_panel(self, near: Int, far: Int, content: Content) -> Bool
   @dishwashers.has(near) and (content == :open or (content == :filler and @freestanding.has(far)))
 }
 
+// Returns what's on one side of a span, directly or across a filler. That's none at the wall's end.
+pub fn beside(row: [Span], position: Size, hand: Hand) -> Span? {
+  next = try row.get(position + hand.sign())
+  if next.content == :filler { row.get(position + 2 * hand.sign()) } else { next }
+}
+
 // Returns each open gap and filler as it was before its panels were taken from it, since a panel
 // never stops a piece.
 pub fn free_space(row: [Span]) -> List<Extent> {

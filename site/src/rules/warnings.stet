@@ -1,5 +1,7 @@
 // What's wrong with a kitchen even while its doors are shut.
+import ./catalog { Hand }
 import ./countertops
+import ./end_panels
 import ./end_walls
 import ./hoods
 import ./inches { inch }
@@ -26,6 +28,7 @@ pub type Warning =
   | off_plumbing(sink: Spot)
   | over_range(cabinet: Spot)
   | off_center(hood: Spot)
+  | no_panel(dishwasher: Spot, hand: Hand)
   | countertop_covers(top: Side, wall: Side, opening: Opening)
   | countertop_cuts(top: Side, spot: Spot)
 
@@ -86,7 +89,7 @@ fn hood_warning_size(kitchen: Kitchen, spot: Spot) -> Int? {
 }
 
 // Returns all the other warnings. A size is the length that's covered, or the area of floor that
-// two things share. A sink is just on its plumbing or off it.
+// two things share. A sink is just on its plumbing or off it, and a panel just fits or doesn't.
 fn misfits(kitchen: Kitchen) -> Map<Warning, Int> {
   claim every hood: Spot { not result.has(:off_center(hood)) }
 
@@ -113,6 +116,7 @@ fn misfits(kitchen: Kitchen) -> Map<Warning, Int> {
     if overhang > 0 { found[:over_range(piece.spot)] = overhang }
   }
 
+  for (spot, hand) in end_panels.missing(kitchen) { found[:no_panel(spot, hand)] = 1 }
   for top in countertops.of(kitchen) {
     slab = top.slab().in_room(kitchen.room, top.side)
     for (wall, opening, length) in covered_openings(kitchen.room, slab) {

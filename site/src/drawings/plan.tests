@@ -67,7 +67,8 @@ test "every end wall is drawn whole, at the length that's measured, with its mar
   }
 }
 
-test "a dishwasher's panels are drawn against it" {
+test "a dishwasher's panels are drawn against it, and its top overhangs them" {
   tab = open_kitchen(furnished(Room { shape: :right_l }, right: [unit(:dishwasher, 24, 40)]))
   expect on_floor(tab, ".end-panel") == ["x 120-144, y 39-40", "x 120-144, y 64-65"]
+  expect on_floor(tab, ".counter") == ["x 118-144, y 38-66"]
 }

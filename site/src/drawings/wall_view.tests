@@ -14,8 +14,9 @@ test "the window, the drain and the filler are drawn where they were measured" {
   expect tab.attribute(test_tabs.css("#drawing .drain"), "cx") == "{68 * inch}"
 }
 
-test "a panel is drawn from the floor to the countertop" {
+test "a panel is drawn from the floor to the countertop, which overhangs it" {
   tab = open_kitchen(after_dishwasher([]))
   tab.click("Back wall")
   expect measured(tab, ".end-panel", ".plaster", 144) == ["x 63-64, y 61-96"]
+  expect measured(tab, ".counter", ".plaster", 144) == ["x 0-65, y 60-61"]
 }

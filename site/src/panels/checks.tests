@@ -130,7 +130,7 @@ test "a corner's countertop has a warning while it crosses a doorway, and keeps 
   expect tab.texts(css(".caution")) == List<Text>.filled(count, warning)
   tab.click("Order list")
   expect tab.texts(css(".unresolved")) == List.filled(count, "Before you order: {warning}")
-  expect tab.is_visible(`51 × 25½"`)
+  expect tab.is_visible(`52 × 25½"`)
 }
 
 test "a countertop has a warning if it's higher than a sill" {
@@ -163,4 +163,17 @@ test "a dishwasher has a warning while there's no room for its panel" {
   expect tab.texts(css(".caution")) == [warning] and dimensions(tab) == "3 36 24 ⅝ 30 50⅜"
   tab.click("Order list")
   expect tab.texts(css(".unresolved")) == ["Before you order: {warning}"]
+}
+
+test "a pantry's door hits a countertop's overhang" {
+  tab = open_kitchen(
+    furnished(Room { shape: :left_l }, left: [unit(:pantry, 18, 66, hinge: :right)], back: [
+      unit(:door_base, 24, 43),
+    ])
+  )
+  expect headlines(tab) == ["Pantry #1 hits door base #2"]
+  expect tab.has_text(css(".finding .detail"), "the countertop.")
+  tab.press_in("2 B24, Door base", "enter")
+  enter(tab, "From the left end", "44")
+  expect headlines(tab) == []
 }

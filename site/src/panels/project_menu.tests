@@ -105,7 +105,7 @@ const older_kitchen = [
   `{"bounds":{"from":0,"to":864},"units":[]}],"style":{"handle":"bar","finish":"sage"}}`,
 ]
 
-test "an older kitchen opens with the pieces, the collisions and the order that it had" {
+test "an older kitchen opens with the pieces and the collisions that it had, and orders them" {
   tab = open_tab("/")
   tab.store(:local, "kitchen", older_kitchen.join(""))
   tab.reload()
@@ -114,5 +114,5 @@ test "an older kitchen opens with the pieces, the collisions and the order that 
     == ["Dishwasher #1 hits the wall", "Refrigerator #3 hits the wall"]
   tab.click("Order list")
   expect tab.texts(css("tbody td:nth-child(2)")) == ["SB36", "CT", "DW24", "REF36", "HD30"]
-  expect tab.is_visible(`Back wall, 33" to 93"`)
+  expect tab.is_visible(`Back wall, 31¼" to 94"`)
 }

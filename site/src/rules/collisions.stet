@@ -158,7 +158,7 @@ fn trim(kitchen: Kitchen, all: [Piece]) -> List<Solid> {
   found
 }
 
-// Returns where a countertop crosses a filler, a panel or a closed corner.
+// Returns where a countertop crosses a filler, a panel or a closed corner, or overhangs a gap.
 fn bridges(top: Countertop, all: [Piece]) -> List<Extent> {
   var found = List<Extent>(), edge = top.x.from
   for piece in all {

@@ -1,11 +1,15 @@
 // The straight lengths of countertop. At a corner, the back wall's length runs through to the side
 // wall, and the side wall's stops at its front edge, so that the corner is only bought once.
 import ./catalog { Hand, base_height, counter_depth, counter_height }
+import ./inches { inch }
 import ./kitchen { Kitchen }
 import ./room { Side }
 import ./space { Block, Extent }
 import ./spans { Span }
 
+const overhang = inch
+
+// `x` includes any overhang at its ends.
 pub data Countertop { side: Side, x: Extent, sinks: Size }
 
 pub fn Countertop.slab(self) -> Block {
@@ -35,13 +39,38 @@ fn is_covered_from_back(kitchen: Kitchen, corner: Hand) -> Bool {
 }
 
 fn along(kitchen: Kitchen, side: Side) -> List<Countertop> {
-  covered_runs(spans.along(kitchen, side, :base))
-    .filter(run => needs_top(kitchen, run))
-    .map(run => Countertop {
-      side,
-      x: Extent(run[0].from, run[run.size - 1].to),
-      sinks: run.count(span => span.content is :unit(_, product) and product.kind == :sink_base),
-    })
+  row = spans.along(kitchen, side, :base)
+  covered_runs(row).filter(run => needs_top(kitchen, run)).map(run => Countertop {
+    side,
+    x: with_overhangs(run[0], run[run.size - 1], row),
+    sinks: run.count(span => span.content is :unit(_, product) and product.kind == :sink_base),
+  })
+}
+
+// A top goes on into an open gap at either end. It leaves a corner's top its place, and one that
+// ends by bridging a gap has its overhang already.
+fn with_overhangs(first: Span, last: Span, row: [Span]) -> Extent {
+  clear = between_corner_tops(row)
+  var x = Extent(first.from, last.to)
+  for gap in row {
+    if gap.content != :open { continue }
+    if gap.to == first.from and first.content is not :open | :blocked(_) {
+      x.from = max(first.from - overhang, max(gap.from, clear.from))
+    } else if gap.from == last.to and last.content is not :open | :blocked(_) {
+      x.to = min(last.to + overhang, min(gap.to, clear.to))
+    }
+  }
+
+  x
+}
+
+// Returns the part of a wall that the next walls' tops don't reach.
+fn between_corner_tops(row: [Span]) -> Extent {
+  (first, last) = (row[0], row[row.size - 1])
+  Extent(
+    if first.content is :corner(_) { counter_depth } else { 0 },
+    if last.content is :corner(_) { last.to - counter_depth } else { last.to },
+  )
 }
 
 // Splits a row at each range, tall unit and open gap.
@@ -62,9 +91,8 @@ fn covered_runs(row: [Span]) -> List<List<Span>> {
 
 // A corner's top overhangs its cabinet, so it bridges a gap that's narrower than that.
 fn is_under_overhang(gap: Span, row: [Span]) -> Bool {
-  (first, last) = (row[0], row[row.size - 1])
-  (first.content is :corner(_) and gap.to <= counter_depth)
-    or (last.content is :corner(_) and gap.from >= last.to - counter_depth)
+  clear = between_corner_tops(row)
+  gap.to <= clear.from or gap.from >= clear.to
 }
 
 // A filler by itself gets no top, and nor does a closed corner that nothing has been joined to.

@@ -84,3 +84,11 @@ test "a hood's warning grows with its distance from the nearest range on its own
   expect sizes.get(:off_center(first_on_back(:upper))) == size
   expect sizes.get(:off_center(:in_row(Slot { side: :left, tier: :upper, index: 0 }))) == 1
 }
+
+test "an overhang can cover a low window" {
+  (at, size) = each<(Int, Int?)>((24, inch), (25, none))
+  low = Opening { ..window(at, 30), sill: 35 * inch }
+  room = Room { shape: :one_wall, back: Wall { length: 144 * inch, openings: [low] } }
+  sizes = measure(furnished(room, back: [unit(:drawer_base, 24, 0)]))
+  expect sizes.get(:countertop_covers(:back, :back, low)) == size
+}

@@ -20,4 +20,6 @@ fn spread_of(paint: solids.Paint) -> (F64?, F64?) {
   (along.min(), along.max())
 }
 
-test "a dishwasher's panels are painted" { expect spread_of(:finish) == (39.25, 64.75) }
+test "a dishwasher's panels are painted, and so are its top's overhangs" {
+  expect spread_of(:finish) == (39.25, 64.75) and spread_of(:stone) == (38.25, 65.75)
+}

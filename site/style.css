@@ -15,6 +15,7 @@
   --filler: #f2b338;
   --filler-ink: #96600a;
   --end-panel: #7a5230;
+  --seam: #7b3fb0;
   --jam: #d23b2a;
   --water: #2f80b8;
   --steel: #ccd1d4;

@@ -30,6 +30,7 @@
   .top { fill: color-mix(in srgb, var(--paint) 42%, white); stroke: var(--ink) }
   .top.tall { fill: color-mix(in srgb, var(--paint) 72%, white) }
   .top.steel { fill: #e2e5e7 }
+  .seam { fill: none; stroke: var(--seam); stroke-width: 3.5; stroke-dasharray: 7 4 }
   .basin { fill: #f4f8fa; stroke: #6f777c }
   .burner { fill: #c3c8cb; stroke: #6f777c }
   .pull { fill: none; stroke: var(--ink); stroke-width: 4; stroke-linejoin: round; vector-effect: none }

@@ -2,6 +2,7 @@
 import ../rules/catalog { Hand, Tier, counter_depth }
 import ../rules/pieces { Piece }
 import ../rules/room { Room, has_corner, wall_thickness }
+import ../rules/seams
 import ../rules/space { Extent }
 import ../rules/spans
 import ../rules/survey { Survey, letter }
@@ -44,6 +45,7 @@ pub view Plan(
         />
       </g>
     }
+    if tier == :base { <Seams survey={survey}/> }
     for side in room.shape.sides {
       <OnWall room={room} side={side}>
         <Chain
@@ -98,6 +100,18 @@ view Layer(box: Frame, survey: Survey, tier: Tier, doors: Doors) {
       for index, front in piece.fronts key index {
         (opening, is_jammed) = doors.pose(survey, piece, index)
         <FrontFromAbove front={front} opening={opening} is_jammed={is_jammed}/>
+      }
+    </OnWall>
+  }
+}
+
+view Seams(survey: Survey) {
+  for i, top in survey.countertops key i {
+    <OnWall room={survey.kitchen.room} side={top.side}>
+      for index, length in seams.lengths(survey.kitchen, top) if index > 0 key index {
+        <path class="seam" d="M {length.x.from} 0 V {counter_depth}">
+          <title>"Countertop seam"</title>
+        </path>
       }
     </OnWall>
   }

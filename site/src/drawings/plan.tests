@@ -1,4 +1,4 @@
-import test_tabs { BoundingBox, BrowserTab, css, wait }
+import test_tabs { BoundingBox, BrowserTab, css, open_tab, wait }
 import ../helpers { measured, open_kitchen }
 import ../rules/inches { inch }
 import ../rules/kitchen { Kitchen }
@@ -71,4 +71,11 @@ test "a dishwasher's panels are drawn against it, and its top overhangs them" {
   tab = open_kitchen(furnished(Room { shape: :right_l }, right: [unit(:dishwasher, 24, 40)]))
   expect on_floor(tab, ".end-panel") == ["x 120-144, y 39-40", "x 120-144, y 64-65"]
   expect on_floor(tab, ".counter") == ["x 118-144, y 38-66"]
+}
+
+test "a seam is marked on the base plan, and not on the upper one" {
+  tab = open_tab("/")
+  expect tab.attribute(css("#drawing .seam"), "d") == "M {108 * inch} 0 V {25 * inch + 4}"
+  tab.click("Upper row")
+  expect tab.count(css("#drawing .seam")) == 0
 }

@@ -42,13 +42,14 @@ test "the order list has every piece of the first sample once" {
   ]
   expect rows(tab, 3) == [
     `1 | CT | Countertop | 31½ × 25½" | Left wall, 56" to 87½"`,
-    `1 | CT | Countertop, 1 sink cutout | 152 × 25½" | Back wall, 0" to 152"`,
+    `1 | CT | Countertop, 1 sink cutout | 108 × 25½" | Back wall, 0" to 108"`,
+    `1 | CT | Countertop | 44 × 25½" | Back wall, 108" to 152"`,
     `1 | CT | Countertop | 21½ × 25½" | Right wall, 25½" to 47"`,
     `1 | CT | Countertop | 27 × 25½" | Right wall, 77" to 104"`,
   ]
   expect rows(tab, 4).map(row => row.split('|').list()[1].trim())
     == ["REF36", "DW24", "RG30", "HD30"]
-  expect tab.texts(css(".total")) == ["15", "5", `4 · 232" · 41.1 sq ft`, "4"]
+  expect tab.texts(css(".total")) == ["15", "5", `5 · 232" · 41.1 sq ft`, "4"]
   expect tab.has_text(css(".unresolved"), "Wall cabinet #19 hits the wall.")
   expect tab.count(css("figure")) == 5
 }
@@ -59,7 +60,7 @@ test "the spreadsheet follows a change to the kitchen" {
   tab.click("Order list")
   tab.click("Download CSV")
   text = tab.downloads()[0].text()
-  expect text.lines().size == 1 + 13 + 5 + 5 + 4
+  expect text.lines().size == 1 + 13 + 5 + 6 + 4
   expect text.contains(`"Cabinets","BWB15","Trash pull-out","2","15 × 34½ × 24""","#1, #5"`)
 }
 

@@ -6,6 +6,7 @@ import ../rules/countertops { Countertop }
 import ../rules/fillers { Filler }
 import ../rules/inches { figure, foot, show }
 import ../rules/order { Line }
+import ../rules/seams
 import ../rules/survey { Survey }
 
 pub data Entry { code: Text, item: Text, quantity: Int = 1, size: Text, place: Text }
@@ -39,7 +40,7 @@ pub fn of(survey: Survey) -> List<Schedule> {
 
   // There's one of each strip, and one of each length of countertop.
   claim result[1].entries.size == survey.fillers.size
-    and result[2].entries.size == survey.countertops.size
+    and result[2].entries.size == countertop_lengths(survey).size
   claim every entry in result[1].entries + result[2].entries { entry.quantity == 1 }
 
   lines = order.lines(survey.kitchen)
@@ -55,7 +56,7 @@ pub fn of(survey: Survey) -> List<Schedule> {
     Schedule {
       title: "Countertops",
       size_heading: "Length × depth",
-      entries: survey.countertops.map(countertop_entry),
+      entries: countertop_lengths(survey).map(countertop_entry),
       totals: countertop_totals(survey),
     },
     Schedule {
@@ -108,14 +109,20 @@ fn filler_entry(filler: Filler) -> Entry {
   }
 }
 
+fn countertop_lengths(survey: Survey) -> List<Countertop> {
+  survey.countertops.flat_map(top => seams.lengths(survey.kitchen, top))
+}
+
 fn countertop_entry(top: Countertop) -> Entry {
+  var item = "Countertop"
+  if top.sinks > 0 {
+    item.add(", {top.sinks.with_noun("sink cutout", "sink cutouts")}")
+  }
+
+  if top.x.size() > seams.longest_length { item.add(", needs a seam") }
   Entry {
     code: "CT",
-    item: if top.sinks == 0 {
-      "Countertop"
-    } else {
-      "Countertop, {top.sinks.with_noun("sink cutout", "sink cutouts")}"
-    },
+    item,
     size: "{figure(top.x.size())} × {show(counter_depth)}",
     place: "{top.side.label}, {show(top.x.from)} to {show(top.x.to)}",
   }

@@ -1,6 +1,7 @@
 import ../rules/catalog { Hand, Tier }
-import ../rules/helpers { crowded }
+import ../rules/helpers { along_wall, crowded }
 import ../rules/kitchen { Kitchen }
+import ../rules/samples { unit }
 import ../rules/tally
 
 fn entries_of(design: Kitchen, title: Str) -> List<Entry> {
@@ -57,10 +58,21 @@ test "the strips that are ordered come to each row's total of fillers" (seed: u3
   }
 }
 
-test "each countertop is ordered at its length" (seed: u32) {
+test "each length of countertop is ordered at its size" (seed: u32) {
   design = crowded(seed)
   expect entries_of(design, "Countertops").map(width_of)
-    == countertops.of(design).map(top => top.x.size())
+    == countertops.of(design).flat_map(top => seams.lengths(design, top)).map(it => it.x.size())
+}
+
+test "a top's line says so if it needs a seam and has none" {
+  (length, last, expected) = each(("132", 42, ", needs a seam"), ("120", 30, ""))
+  design = along_wall(length, [
+    unit(:sink_base, 42, 3),
+    unit(:sink_base, 42, 45),
+    unit(:sink_base, last, 87),
+  ])
+  expect entries_of(design, "Countertops").map(it => "{it.item}: {it.size}")
+    == ["Countertop, 3 sink cutouts{expected}: {length} × 25½\""]
 }
 
 // The page's tables use the place as a row's key.

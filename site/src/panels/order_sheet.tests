@@ -1,7 +1,7 @@
 import csv
 import test_tabs { BrowserTab, css, open_tab }
 import ../helpers { open_kitchen }
-import ../rules/helpers as rules_helpers { crowded }
+import ../rules/helpers as rules_helpers { after_dishwasher, crowded }
 import ../rules/kitchen { Kitchen }
 import ../rules/room { Room, Wall }
 import ../rules/samples { furnished, unit }
@@ -41,17 +41,36 @@ test "the order list has every piece of the first sample once" {
     `1 | F3 | 3" filler strip | 2 × 30" | Right wall, upper row, at 24"`,
   ]
   expect rows(tab, 3) == [
+    `1 | SK | Finished skin | 12 × 24" | #11 left`,
+    `1 | SK | Finished skin | 12 × 24" | #11 right`,
+    `1 | SK | Finished skin | 30 × 12" | #12 left`,
+    `1 | SK | Finished skin | 30 × 12" | #14 right`,
+    `1 | SK | Finished skin | 30 × 12" | #15 left`,
+    `1 | SK | Finished skin | 30 × 12" | #17 right`,
+    `1 | SK | Finished skin | 30 × 12" | #19 left`,
+  ]
+  expect rows(tab, 4) == [
     `1 | CT | Countertop | 31½ × 25½" | Left wall, 56" to 87½"`,
     `1 | CT | Countertop, 1 sink cutout | 108 × 25½" | Back wall, 0" to 108"`,
     `1 | CT | Countertop | 44 × 25½" | Back wall, 108" to 152"`,
     `1 | CT | Countertop | 21½ × 25½" | Right wall, 25½" to 47"`,
     `1 | CT | Countertop | 27 × 25½" | Right wall, 77" to 104"`,
   ]
-  expect rows(tab, 4).map(row => row.split('|').list()[1].trim())
+  expect rows(tab, 5).map(row => row.split('|').list()[1].trim())
     == ["REF36", "DW24", "RG30", "HD30"]
-  expect tab.texts(css(".total")) == ["15", "5", `5 · 232" · 41.1 sq ft`, "4"]
+  expect tab.texts(css(".total")) == ["15", "5", "7", `5 · 232" · 41.1 sq ft`, "4"]
   expect tab.has_text(css(".unresolved"), "Wall cabinet #19 hits the wall.")
   expect tab.count(css("figure")) == 5
+}
+
+test "a dishwasher's panel is listed before the skins" {
+  tab = open_kitchen(after_dishwasher([unit(:door_base, 24, 72)]))
+  tab.click("Order list")
+  expect rows(tab, 3) == [
+    `1 | DWP | ¾" dishwasher panel | 34½ × 24" | #2 right`,
+    `1 | SK | Finished skin | 34½ × 24" | #3 left`,
+    `1 | SK | Finished skin | 34½ × 24" | #3 right`,
+  ]
 }
 
 test "the spreadsheet follows a change to the kitchen" {
@@ -60,7 +79,7 @@ test "the spreadsheet follows a change to the kitchen" {
   tab.click("Order list")
   tab.click("Download CSV")
   text = tab.downloads()[0].text()
-  expect text.lines().size == 1 + 13 + 5 + 6 + 4
+  expect text.lines().size == 1 + 13 + 5 + 8 + 6 + 4
   expect text.contains(`"Cabinets","BWB15","Trash pull-out","2","15 × 34½ × 24""","#1, #5"`)
 }
 
@@ -69,7 +88,7 @@ test "a long list isn't cut short, and an empty one says so" {
   tab = open_kitchen(furnished(room, back: List.filled_by(40, i => unit(:wall, 9, 2 + 11 * i))))
   tab.click("Order list")
   expect rows(tab, 2).size == 40
-  expect rows(tab, 4) == [] and tab.is_visible("There are none in this kitchen.")
+  expect rows(tab, 5) == [] and tab.is_visible("There are none in this kitchen.")
   expect tab.count(css(".unresolved")) == 0
 }
 
@@ -106,7 +125,7 @@ test "the page and the download have the same rows, and every piece" {
   tab.click("Download CSV")
   sheet = csv.rows(tab.downloads()[0].text(), ',')
   expect sheet[1..].map(row => [row[3], row[1], row[2], row[4], row[5]].join(" | "))
-    == [1, 2, 3, 4].flat_map(table => rows(tab, table))
+    == [1, 2, 3, 4, 5].flat_map(table => rows(tab, table))
   pieces = sheet.filter(row => row[0] is "Cabinets" | "Appliances")
   expect pieces.sum(row => row[3].to_int() else panic("it's a quantity")) == design.placed().size
 }

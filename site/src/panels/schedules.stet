@@ -1,12 +1,15 @@
 // The tables of the order sheet, as text. The page and the spreadsheet are both made from these.
 import csv
 import fields
-import ../rules/catalog { counter_depth, depth_of, heights_of }
+import ../rules/catalog { Hand, counter_depth, depth_of, heights_of }
 import ../rules/countertops { Countertop }
+import ../rules/end_panels { EndPanel }
 import ../rules/fillers { Filler }
 import ../rules/inches { figure, foot, show }
+import ../rules/kitchen { Spot }
 import ../rules/order { Line }
 import ../rules/seams
+import ../rules/skins { Skin }
 import ../rules/survey { Survey }
 
 pub data Entry { code: Text, item: Text, quantity: Int = 1, size: Text, place: Text }
@@ -26,22 +29,25 @@ pub fn of(survey: Survey) -> List<Schedule> {
   spec appliance_lines =
     order.lines(survey.kitchen).filter(line => line.product.kind.group == :appliance)
   claim result.map(schedule => schedule.title)
-    == ["Cabinets", "Fillers", "Countertops", "Appliances"]
+    == ["Cabinets", "Fillers", "Panels and skins", "Countertops", "Appliances"]
 
   // Each line of the order is one row, in one of two tables.
   claim lists(result[0].entries, cabinet_lines)
-  claim lists(result[3].entries, appliance_lines)
+  claim lists(result[4].entries, appliance_lines)
 
   // So nobody orders more pieces than they've placed, or fewer.
-  claim (result[0].entries + result[3].entries).sum(entry => entry.quantity)
+  claim (result[0].entries + result[4].entries).sum(entry => entry.quantity)
       == survey.kitchen.placed().size by {
-    quantities_add_up(result[0].entries, result[3].entries, order.lines(survey.kitchen))
+    quantities_add_up(result[0].entries, result[4].entries, order.lines(survey.kitchen))
   }
 
-  // There's one of each strip, and one of each length of countertop.
+  // There's one of each strip, panel, skin and length of countertop.
   claim result[1].entries.size == survey.fillers.size
-    and result[2].entries.size == countertop_lengths(survey).size
-  claim every entry in result[1].entries + result[2].entries { entry.quantity == 1 }
+    and result[2].entries.size == survey.panels.size + skins.of(survey.kitchen).size
+    and result[3].entries.size == countertop_lengths(survey).size
+  claim every entry in result[1].entries + result[2].entries + result[3].entries {
+    entry.quantity == 1
+  }
 
   lines = order.lines(survey.kitchen)
   cabinets = lines.filter(line => line.product.kind.group != :appliance)
@@ -52,6 +58,12 @@ pub fn of(survey: Survey) -> List<Schedule> {
       title: "Fillers",
       size_heading: "Cut to W × H",
       entries: survey.fillers.map(filler_entry),
+    },
+    Schedule {
+      title: "Panels and skins",
+      size_heading: "H × D",
+      entries: survey.panels.map(panel => panel_entry(survey, panel))
+        + skins.of(survey.kitchen).map(skin => skin_entry(survey, skin)),
     },
     Schedule {
       title: "Countertops",
@@ -107,6 +119,30 @@ fn filler_entry(filler: Filler) -> Entry {
     size: "{figure(filler.x.size())} × {show(filler.z.size())}",
     place: "{filler.side.label}, {filler.tier.name} row, at {show(filler.x.from)}",
   }
+}
+
+fn panel_entry(survey: Survey, panel: EndPanel) -> Entry {
+  block = panel.block()
+  Entry {
+    code: "DWP",
+    item: "{show(block.x.size())} dishwasher panel",
+    size: "{figure(block.z.size())} × {show(block.y.size())}",
+    place: side_of(survey, panel.dishwasher, panel.hand),
+  }
+}
+
+fn skin_entry(survey: Survey, skin: Skin) -> Entry {
+  Entry {
+    code: "SK",
+    item: "Finished skin",
+    size: "{figure(skin.z.size())} × {show(skin.depth)}",
+    place: side_of(survey, skin.cabinet, skin.hand),
+  }
+}
+
+fn side_of(survey: Survey, spot: Spot, hand: Hand) -> Text {
+  piece = survey.piece(spot) else panic("only a placed piece has sides")
+  "#{piece.number} {hand.name}"
 }
 
 fn countertop_lengths(survey: Survey) -> List<Countertop> {

@@ -64,7 +64,7 @@ view Entries(schedule: Schedule) {
     column("quantity", "Qty", sortable: false, width: 64),
     column("code", "Code", width: 130, cell_class: "wrap"),
     column("item", "Item", width: 270, cell_class: "wrap"),
-    column("size", schedule.size_heading, sortable: false, width: 160),
+    column("size", schedule.size_heading, sortable: false, width: 160, cell_class: "wrap"),
     column("place", "Where", sortable: false, cell_class: "wrap"),
   ]
 

@@ -50,15 +50,19 @@ test "the order list has every piece of the first sample once" {
     `1 | SK | Finished skin | 30 × 12" | #19 left`,
   ]
   expect rows(tab, 4) == [
+    `1 | TK96 | 96 × 4½" toe kick board | 63", 27" | Back wall, 21" to 84"; Right wall, 77" to 104"`,
+    `1 | TK96 | 96 × 4½" toe kick board | 36", 26", 23" | Left wall, 56" to 92"; Right wall, 21" to 47"; Back wall, 108" to 131"`,
+  ]
+  expect rows(tab, 5) == [
     `1 | CT | Countertop | 31½ × 25½" | Left wall, 56" to 87½"`,
     `1 | CT | Countertop, 1 sink cutout | 108 × 25½" | Back wall, 0" to 108"`,
     `1 | CT | Countertop | 44 × 25½" | Back wall, 108" to 152"`,
     `1 | CT | Countertop | 21½ × 25½" | Right wall, 25½" to 47"`,
     `1 | CT | Countertop | 27 × 25½" | Right wall, 77" to 104"`,
   ]
-  expect rows(tab, 5).map(row => row.split('|').list()[1].trim())
+  expect rows(tab, 6).map(row => row.split('|').list()[1].trim())
     == ["REF36", "DW24", "RG30", "HD30"]
-  expect tab.texts(css(".total")) == ["15", "5", "7", `5 · 232" · 41.1 sq ft`, "4"]
+  expect tab.texts(css(".total")) == ["15", "5", "7", "2", `5 · 232" · 41.1 sq ft`, "4"]
   expect tab.has_text(css(".unresolved"), "Wall cabinet #19 hits the wall.")
   expect tab.count(css("figure")) == 5
 }
@@ -79,7 +83,7 @@ test "the spreadsheet follows a change to the kitchen" {
   tab.click("Order list")
   tab.click("Download CSV")
   text = tab.downloads()[0].text()
-  expect text.lines().size == 1 + 13 + 5 + 8 + 6 + 4
+  expect text.lines().size == 1 + 13 + 5 + 8 + 3 + 6 + 4
   expect text.contains(`"Cabinets","BWB15","Trash pull-out","2","15 × 34½ × 24""","#1, #5"`)
 }
 
@@ -88,7 +92,7 @@ test "a long list isn't cut short, and an empty one says so" {
   tab = open_kitchen(furnished(room, back: List.filled_by(40, i => unit(:wall, 9, 2 + 11 * i))))
   tab.click("Order list")
   expect rows(tab, 2).size == 40
-  expect rows(tab, 5) == [] and tab.is_visible("There are none in this kitchen.")
+  expect rows(tab, 6) == [] and tab.is_visible("There are none in this kitchen.")
   expect tab.count(css(".unresolved")) == 0
 }
 
@@ -125,7 +129,7 @@ test "the page and the download have the same rows, and every piece" {
   tab.click("Download CSV")
   sheet = csv.rows(tab.downloads()[0].text(), ',')
   expect sheet[1..].map(row => [row[3], row[1], row[2], row[4], row[5]].join(" | "))
-    == [1, 2, 3, 4, 5].flat_map(table => rows(tab, table))
+    == [1, 2, 3, 4, 5, 6].flat_map(table => rows(tab, table))
   pieces = sheet.filter(row => row[0] is "Cabinets" | "Appliances")
   expect pieces.sum(row => row[3].to_int() else panic("it's a quantity")) == design.placed().size
 }

@@ -5,12 +5,16 @@ import ../rules/catalog { Hand, counter_depth, depth_of, heights_of }
 import ../rules/countertops { Countertop }
 import ../rules/end_panels { EndPanel }
 import ../rules/fillers { Filler }
+import ../rules/fronts { toe_kick }
 import ../rules/inches { figure, foot, show }
 import ../rules/kitchen { Spot }
 import ../rules/order { Line }
+import ../rules/room { Side }
 import ../rules/seams
 import ../rules/skins { Skin }
+import ../rules/space { Extent }
 import ../rules/survey { Survey }
+import ../rules/toe_kicks { Board }
 
 pub data Entry { code: Text, item: Text, quantity: Int = 1, size: Text, place: Text }
 
@@ -29,23 +33,27 @@ pub fn of(survey: Survey) -> List<Schedule> {
   spec appliance_lines =
     order.lines(survey.kitchen).filter(line => line.product.kind.group == :appliance)
   claim result.map(schedule => schedule.title)
-    == ["Cabinets", "Fillers", "Panels and skins", "Countertops", "Appliances"]
+    == ["Cabinets", "Fillers", "Panels and skins", "Toe kick", "Countertops", "Appliances"]
 
   // Each line of the order is one row, in one of two tables.
   claim lists(result[0].entries, cabinet_lines)
-  claim lists(result[4].entries, appliance_lines)
+  claim lists(result[5].entries, appliance_lines)
 
   // So nobody orders more pieces than they've placed, or fewer.
-  claim (result[0].entries + result[4].entries).sum(entry => entry.quantity)
+  claim (result[0].entries + result[5].entries).sum(entry => entry.quantity)
       == survey.kitchen.placed().size by {
-    quantities_add_up(result[0].entries, result[4].entries, order.lines(survey.kitchen))
+    quantities_add_up(result[0].entries, result[5].entries, order.lines(survey.kitchen))
   }
 
-  // There's one of each strip, panel, skin and length of countertop.
+  // There's one of each strip, panel, skin, board and length of countertop.
   claim result[1].entries.size == survey.fillers.size
     and result[2].entries.size == survey.panels.size + skins.of(survey.kitchen).size
-    and result[3].entries.size == countertop_lengths(survey).size
-  claim every entry in result[1].entries + result[2].entries + result[3].entries {
+    and result[3].entries.size == toe_kicks.boards(survey.kitchen).size
+    and result[4].entries.size == countertop_lengths(survey).size
+  claim every entry in result[1].entries
+      + result[2].entries
+      + result[3].entries
+      + result[4].entries {
     entry.quantity == 1
   }
 
@@ -64,6 +72,11 @@ pub fn of(survey: Survey) -> List<Schedule> {
       size_heading: "H × D",
       entries: survey.panels.map(panel => panel_entry(survey, panel))
         + skins.of(survey.kitchen).map(skin => skin_entry(survey, skin)),
+    },
+    Schedule {
+      title: "Toe kick",
+      size_heading: "Cuts",
+      entries: toe_kicks.boards(survey.kitchen).map(board_entry),
     },
     Schedule {
       title: "Countertops",
@@ -145,6 +158,18 @@ fn side_of(survey: Survey, spot: Spot, hand: Hand) -> Text {
   "#{piece.number} {hand.name}"
 }
 
+// The places are in the same order as the cuts.
+fn board_entry(board: Board) -> Entry {
+  Entry {
+    code: "TK{figure(toe_kicks.board_length)}",
+    item: "{figure(toe_kicks.board_length)} × {show(toe_kick)} toe kick board",
+    size: board.cuts.map(cut => show(cut.x.size())).join(", "),
+    place: board.cuts.map(cut => place_along(cut.side, cut.x)).join("; "),
+  }
+}
+
+fn place_along(side: Side, x: Extent) -> Text { "{side.label}, {show(x.from)} to {show(x.to)}" }
+
 fn countertop_lengths(survey: Survey) -> List<Countertop> {
   survey.countertops.flat_map(top => seams.lengths(survey.kitchen, top))
 }
@@ -160,7 +185,7 @@ fn countertop_entry(top: Countertop) -> Entry {
     code: "CT",
     item,
     size: "{figure(top.x.size())} × {show(counter_depth)}",
-    place: "{top.side.label}, {show(top.x.from)} to {show(top.x.to)}",
+    place: place_along(top.side, top.x),
   }
 }
 

@@ -38,7 +38,7 @@ pub view OrderSheet(survey: Survey) {
       </section>
     }
     <p class="muted">
-      "Sizes are typical ones, so check them against your own appliances and handles. Toe kicks, end panels and countertop overhangs at open ends aren't included."
+      "Sizes are typical ones, so check them against your own appliances and handles. Countertop lengths include their overhangs, and any seams are dashed in purple on the plan of the base row. Appliances bring their own handles, and refrigerator panels aren't included."
     </p>
     <Drawings survey={survey}/>
   </main>

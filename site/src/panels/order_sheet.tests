@@ -54,15 +54,19 @@ test "the order list has every piece of the first sample once" {
     `1 | TK96 | 96 × 4½" toe kick board | 36", 26", 23" | Left wall, 56" to 92"; Right wall, 21" to 47"; Back wall, 108" to 131"`,
   ]
   expect rows(tab, 5) == [
+    `30 | H-BAR | Bar pulls | 6 × 1½" | 2 on #2, 2 on #3, 1 on #4, 2 on #5, 3 on #7, 3 on #8, `
+      + "3 on #10, 2 on #11, 2 on #12, 2 on #13, 1 on #14, 2 on #15, 2 on #16, 1 on #17, 2 on #19",
+  ]
+  expect rows(tab, 6) == [
     `1 | CT | Countertop | 31½ × 25½" | Left wall, 56" to 87½"`,
     `1 | CT | Countertop, 1 sink cutout | 108 × 25½" | Back wall, 0" to 108"`,
     `1 | CT | Countertop | 44 × 25½" | Back wall, 108" to 152"`,
     `1 | CT | Countertop | 21½ × 25½" | Right wall, 25½" to 47"`,
     `1 | CT | Countertop | 27 × 25½" | Right wall, 77" to 104"`,
   ]
-  expect rows(tab, 6).map(row => row.split('|').list()[1].trim())
+  expect rows(tab, 7).map(row => row.split('|').list()[1].trim())
     == ["REF36", "DW24", "RG30", "HD30"]
-  expect tab.texts(css(".total")) == ["15", "5", "7", "2", `5 · 232" · 41.1 sq ft`, "4"]
+  expect tab.texts(css(".total")) == ["15", "5", "7", "2", "30", `5 · 232" · 41.1 sq ft`, "4"]
   expect tab.has_text(css(".unresolved"), "Wall cabinet #19 hits the wall.")
   expect tab.count(css("figure")) == 5
 }
@@ -77,13 +81,31 @@ test "a dishwasher's panel is listed before the skins" {
   ]
 }
 
+test "the handles that are ordered are the chosen ones, and as many as are drawn on cabinets" {
+  tab = open_tab("/")
+  tab.click("Style")
+  tab.click("Knobs")
+  tab.click("Order list")
+  expect rows(tab, 5)[0].starts_with(`30 | H-KNOB | Knobs | 1¼ × 1" |`)
+  expect tab.count(css("figure .wall-view .front:not(.steel) .handle")) == 30
+}
+
+test "the installer's tables come after the fillers, and the footnote says what's left out" {
+  tab = open_tab("/")
+  tab.click("Order list")
+  expect tab.texts(css(".order-sheet > section h3"))[1..5]
+    == ["Fillers 5", "Panels and skins 7", "Toe kick 2", "Handles 30"]
+  expect tab.texts(css(".order-sheet > p.muted"))[0]
+    .ends_with("Appliances bring their own handles, and refrigerator panels aren't included.")
+}
+
 test "the spreadsheet follows a change to the kitchen" {
   tab = open_tab("/")
   tab.click("Add Trash pull-out")
   tab.click("Order list")
   tab.click("Download CSV")
   text = tab.downloads()[0].text()
-  expect text.lines().size == 1 + 13 + 5 + 8 + 3 + 6 + 4
+  expect text.lines().size == 1 + 13 + 5 + 8 + 3 + 1 + 6 + 4
   expect text.contains(`"Cabinets","BWB15","Trash pull-out","2","15 × 34½ × 24""","#1, #5"`)
 }
 
@@ -92,7 +114,7 @@ test "a long list isn't cut short, and an empty one says so" {
   tab = open_kitchen(furnished(room, back: List.filled_by(40, i => unit(:wall, 9, 2 + 11 * i))))
   tab.click("Order list")
   expect rows(tab, 2).size == 40
-  expect rows(tab, 6) == [] and tab.is_visible("There are none in this kitchen.")
+  expect rows(tab, 7) == [] and tab.is_visible("There are none in this kitchen.")
   expect tab.count(css(".unresolved")) == 0
 }
 
@@ -129,7 +151,7 @@ test "the page and the download have the same rows, and every piece" {
   tab.click("Download CSV")
   sheet = csv.rows(tab.downloads()[0].text(), ',')
   expect sheet[1..].map(row => [row[3], row[1], row[2], row[4], row[5]].join(" | "))
-    == [1, 2, 3, 4, 5, 6].flat_map(table => rows(tab, table))
+    == [1, 2, 3, 4, 5, 6, 7].flat_map(table => rows(tab, table))
   pieces = sheet.filter(row => row[0] is "Cabinets" | "Appliances")
   expect pieces.sum(row => row[3].to_int() else panic("it's a quantity")) == design.placed().size
 }

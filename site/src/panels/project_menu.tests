@@ -114,6 +114,6 @@ test "an older kitchen opens with the pieces and the collisions that it had, and
     == ["Dishwasher #1 hits the wall", "Refrigerator #3 hits the wall"]
   tab.click("Order list")
   expect tab.texts(css("tbody td:nth-child(2)"))
-    == ["SB36", "DWP", "SK", "TK96", "CT", "DW24", "REF36", "HD30"]
+    == ["SB36", "DWP", "SK", "TK96", "H-BAR", "CT", "DW24", "REF36", "HD30"]
   expect tab.is_visible(`Back wall, 31¼" to 94"`)
 }

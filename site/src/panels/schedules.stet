@@ -32,28 +32,29 @@ pub fn of(survey: Survey) -> List<Schedule> {
     order.lines(survey.kitchen).filter(line => line.product.kind.group != :appliance)
   spec appliance_lines =
     order.lines(survey.kitchen).filter(line => line.product.kind.group == :appliance)
-  claim result.map(schedule => schedule.title)
-    == ["Cabinets", "Fillers", "Panels and skins", "Toe kick", "Countertops", "Appliances"]
+  claim result.map(schedule => schedule.title) == [
+    "Cabinets", "Fillers", "Panels and skins", "Toe kick", "Handles", "Countertops", "Appliances",
+  ]
 
   // Each line of the order is one row, in one of two tables.
   claim lists(result[0].entries, cabinet_lines)
-  claim lists(result[5].entries, appliance_lines)
+  claim lists(result[6].entries, appliance_lines)
 
   // So nobody orders more pieces than they've placed, or fewer.
-  claim (result[0].entries + result[5].entries).sum(entry => entry.quantity)
+  claim (result[0].entries + result[6].entries).sum(entry => entry.quantity)
       == survey.kitchen.placed().size by {
-    quantities_add_up(result[0].entries, result[5].entries, order.lines(survey.kitchen))
+    quantities_add_up(result[0].entries, result[6].entries, order.lines(survey.kitchen))
   }
 
   // There's one of each strip, panel, skin, board and length of countertop.
   claim result[1].entries.size == survey.fillers.size
     and result[2].entries.size == survey.panels.size + skins.of(survey.kitchen).size
     and result[3].entries.size == toe_kicks.boards(survey.kitchen).size
-    and result[4].entries.size == countertop_lengths(survey).size
+    and result[5].entries.size == countertop_lengths(survey).size
   claim every entry in result[1].entries
       + result[2].entries
       + result[3].entries
-      + result[4].entries {
+      + result[5].entries {
     entry.quantity == 1
   }
 
@@ -78,6 +79,7 @@ pub fn of(survey: Survey) -> List<Schedule> {
       size_heading: "Cuts",
       entries: toe_kicks.boards(survey.kitchen).map(board_entry),
     },
+    Schedule { title: "Handles", size_heading: "Length × reach", entries: handle_entries(survey) },
     Schedule {
       title: "Countertops",
       size_heading: "Length × depth",
@@ -169,6 +171,21 @@ fn board_entry(board: Board) -> Entry {
 }
 
 fn place_along(side: Side, x: Extent) -> Text { "{side.label}, {show(x.from)} to {show(x.to)}" }
+
+// They're all of one style, so there's one line at most.
+fn handle_entries(survey: Survey) -> List<Entry> {
+  (style, counts) = (survey.kitchen.style.handle, order.handles(survey.pieces))
+  if counts.size == 0 { return [] }
+  [
+    Entry {
+      code: "H-{style.name.upper_ascii()}",
+      item: style.label,
+      quantity: counts.values().sum(),
+      size: "{figure(style.length)} × {show(style.reach)}",
+      place: counts.map((number, count) => "{count} on #{number}").join(", "),
+    },
+  ]
+}
 
 fn countertop_lengths(survey: Survey) -> List<Countertop> {
   survey.countertops.flat_map(top => seams.lengths(survey.kitchen, top))

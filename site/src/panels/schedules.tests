@@ -1,7 +1,8 @@
 import ../rules/catalog { Hand, Tier }
-import ../rules/helpers { along_wall, crowded }
+import ../rules/helpers { after_dishwasher, along_wall, crowded }
 import ../rules/kitchen { Kitchen }
-import ../rules/samples { unit }
+import ../rules/room { Corners, Room }
+import ../rules/samples { furnished, unit }
 import ../rules/tally
 
 fn entries_of(design: Kitchen, title: Str) -> List<Entry> {
@@ -73,6 +74,17 @@ test "a top's line says so if it needs a seam and has none" {
   ])
   expect entries_of(design, "Countertops").map(it => "{it.item}: {it.size}")
     == ["Countertop, 3 sink cutouts{expected}: {length} × 25½\""]
+}
+
+test "each door and drawer of a cabinet has a handle, and an appliance's isn't ordered" {
+  (design, expected) = each<(Kitchen, List<Int>)>(
+    (after_dishwasher([]), [2]),
+    (along_wall("144", [unit(:pantry, 24, 3), unit(:door_base, 24, 27), unit(:wall, 24, 30)]), [9]),
+    (furnished(Room { shape: :left_l, left_corner: Corners { base: :susan } }), [2]),
+    (furnished(Room { shape: :left_l, left_corner: Corners { base: :blind } }), [1]),
+    (along_wall("144", [unit(:fridge, 36, 3)]), []),
+  )
+  expect entries_of(design, "Handles").map(it => it.quantity) == expected
 }
 
 // The page's tables use the place as a row's key.

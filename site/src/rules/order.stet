@@ -1,6 +1,7 @@
 // The order list.
 import ./catalog { Product }
 import ./kitchen { Kitchen }
+import ./pieces { Piece }
 
 // `numbers` are the cabinets' numbers on the drawings, so there's one of them for each to order.
 pub data Line { product: Product, numbers: List<Int> }
@@ -58,4 +59,15 @@ pub spec fn is_same_item(a: Product, b: Product) -> Bool {
 
 fn is_alike(a: Product, b: Product) -> Bool {
   a.kind == b.kind and a.width == b.width and (a.hinge == b.hinge or not a.is_handed())
+}
+
+// Returns how many handles each cabinet takes, by its number. Appliances bring their own.
+pub fn handles(all: [Piece]) -> Map<Int, Int> {
+  var found = Map<Int, Int>()
+  for piece in all {
+    if piece.product.kind.group == :appliance { continue }
+    found.get_or_insert(piece.number, 0) += piece.fronts.count(front => front.handle is not none)
+  }
+
+  found
 }

@@ -29,8 +29,16 @@ pub fn boards(kitchen: Kitchen) -> List<Board> {
     }
   }
 
+  cuts = cuts_of(stretches(kitchen)).sorted_by(cut => -cut.x.size())
   var found = List<Board>()
-  for cut in cuts_of(stretches(kitchen)).sorted_by(cut => -cut.x.size()) {
+  for done, cut in cuts {
+    invariant every side: Side {
+      every at: Int {
+        found.sum(board => times_covered(board.cuts, side, at))
+          == times_covered(cuts[..done], side, at)
+      }
+    }
+
     match found.find_where(board => board.has_room_for(cut)) {
       some(index) => found[index].cuts.push(cut)
       none => found.push(Board { cuts: [cut] })
@@ -58,9 +66,24 @@ fn cuts_of(all: [Kick]) -> List<Kick> {
   }
 
   var found = List<Kick>()
-  for stretch in all {
+  for done, stretch in all {
+    invariant every side: Side {
+      every at: Int {
+        times_covered(found, side, at) == times_covered(all[..done], side, at)
+      }
+    }
+
     var from = stretch.x.from
     while from < stretch.x.to {
+      invariant stretch.x.from <= from <= max(stretch.x.from, stretch.x.to)
+      invariant every side: Side {
+        every at: Int {
+          times_covered(found, side, at)
+            == times_covered(all[..done], side, at)
+              + if stretch.side == side and stretch.x.from <= at < from { 1 } else { 0 }
+        }
+      }
+
       to = min(from + board_length, stretch.x.to)
       found.push(Kick { side: stretch.side, x: Extent(from, to) })
       from = to

@@ -109,3 +109,10 @@ test "away from a corner, each top has its inch of an open gap, or else all of t
     }
   }
 }
+
+test "a top overhangs toward an empty corner too" {
+  kitchen = furnished(Room { shape: :left_l }, left: [unit(:pantry, 18, 66, hinge: :right)], back: [
+    unit(:door_base, 24, 43),
+  ])
+  expect described(kitchen) == ["back 42 to 68"]
+}

@@ -1,4 +1,4 @@
-import ./helpers { crowded, dishwasher_run, unit_at }
+import ./helpers { along_wall, crowded, dishwasher_run, unit_at }
 import ./inches { figure, inch }
 import ./room { Room, Wall }
 import ./samples { furnished, unit }
@@ -158,4 +158,12 @@ test "a dishwasher can slide away from a corner, and its new panel isn't counted
       .first_where(it => kitchen.product(it.mover)?.kind == :dishwasher)
     else panic("it hits the refrigerator")
   expect find(kitchen, collision).map(described) == [expected]
+}
+
+test "a fix can bring a panel and its top right to an open end" {
+  units = [unit(:door_base, 18, 0), unit(:drawer_base, 18, 18), unit(:dishwasher, 24, 36)]
+  kitchen = along_wall("62½", units, open_ends: [:right])
+  after = Survey(find(kitchen, collisions.find(kitchen)[0])[0].fix.after)
+  expect after.panels.map(it => figure(it.x.to)) == ["62½"]
+  expect after.countertops.map(it => figure(it.x.to)) == ["62½"]
 }

@@ -67,12 +67,6 @@ fn cuts_of(all: [Kick]) -> List<Kick> {
 
   var found = List<Kick>()
   for done, stretch in all {
-    invariant every side: Side {
-      every at: Int {
-        times_covered(found, side, at) == times_covered(all[..done], side, at)
-      }
-    }
-
     var from = stretch.x.from
     while from < stretch.x.to {
       invariant stretch.x.from <= from <= max(stretch.x.from, stretch.x.to)

@@ -2,7 +2,7 @@
 .order-sheet > * { margin: 0 0 1.75rem }
 h2 { margin: 0; font: 700 2rem var(--font-heading) }
 h3 { margin: 0 0 0.5rem; font: 700 1.25rem var(--font-heading); break-after: avoid }
-hgroup p { margin: 0 }
+hgroup p, section > p { margin: 0 }
 .total { margin-inline-start: 0.375rem; color: var(--muted-foreground); font: 1rem var(--font-sans) }
 .unresolved { padding: 0.75rem 1rem; border-left: 4px solid var(--jam); background: #fcefec }
 figure { break-inside: avoid }

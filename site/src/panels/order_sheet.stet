@@ -34,7 +34,11 @@ pub view OrderSheet(survey: Survey) {
           "{schedule.title} "
           <span class="total">{schedule.summary()}</span>
         </h3>
-        <Entries schedule={schedule}/>
+        if schedule.entries.is_empty() {
+          <p class="muted">"There are none in this kitchen."</p>
+        } else {
+          <Entries schedule={schedule}/>
+        }
       </section>
     }
     <p class="muted">
@@ -69,7 +73,7 @@ view Entries(schedule: Schedule) {
   ]
 
   // It's all on one page, so that it all gets printed.
-  live query = Query { sort: @sort, page_size: max(1, schedule.entries.size) }
+  live query = Query { sort: @sort, page_size: schedule.entries.size }
   live table = data_table.table(
     schedule.entries,
     entry => entry.place,
@@ -78,7 +82,7 @@ view Entries(schedule: Schedule) {
     on.query: @sort = value.sort,
   )
 
-  <data_table.Table table={@table} label={schedule.title} empty="There are none in this kitchen."/>
+  <data_table.Table table={@table} label={schedule.title}/>
 }
 
 view Drawings(survey: Survey) {

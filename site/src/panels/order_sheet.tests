@@ -1,7 +1,7 @@
 import csv
 import test_tabs { BrowserTab, css, open_tab }
 import ../helpers { open_kitchen }
-import ../rules/helpers as rules_helpers { after_dishwasher, crowded }
+import ../rules/helpers as rules_helpers { after_dishwasher, along_wall, crowded }
 import ../rules/kitchen { Kitchen }
 import ../rules/room { Room, Wall }
 import ../rules/samples { furnished, unit }
@@ -116,6 +116,15 @@ test "a long list isn't cut short, and an empty one says so" {
   expect rows(tab, 2).size == 40
   expect rows(tab, 7) == [] and tab.is_visible("There are none in this kitchen.")
   expect tab.count(css(".unresolved")) == 0
+}
+
+test "an empty table is one plain line under its title" {
+  tab = open_kitchen(along_wall("480", []))
+  tab.resize(390, 800)
+  tab.click("Order list")
+  expect tab.texts(css(".order-sheet > section > :not(h3)"))
+    == List<Text>.filled(7, "There are none in this kitchen.")
+  expect tab.bounding_boxes(css(".order-sheet > section")).all(box => box.height < 64.0)
 }
 
 test "the printout has its headings and drawings, and no buttons" {

@@ -23,6 +23,6 @@ figure :global(.zoomable-buttons) { position: static; width: fit-content; margin
 
 @media print {
   .order-sheet { padding-inline: 0.75rem }
-  button, figure :global(div:has(> button)) { display: none }
+  button, .segmented, figure :global(div:has(> button)) { display: none }
   figure :global(.drawing) { max-height: 3.9in }
 }

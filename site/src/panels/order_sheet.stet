@@ -6,13 +6,14 @@ import extra/zoomable { Zoomable }
 import ../drawings/plan { Plan }
 import ../drawings/wall_view { WallView }
 import ../rules/catalog { Tier }
+import ../rules/ruler { Ruler }
 import ../rules/survey { Survey }
 import ./schedules { Schedule }
 import ./sums { Sum }
 import ./wording
 
-pub view OrderSheet(survey: Survey) {
-  live tables = schedules.of(survey)
+pub view OrderSheet(survey: Survey, ruler: Ruler, on.choose: Ruler) {
+  live tables = schedules.of(survey, ruler)
 
   style = survey.kitchen.style
 
@@ -22,9 +23,14 @@ pub view OrderSheet(survey: Survey) {
         <h2>"Order list"</h2>
         <p class="muted">"{style.finish.label} finish, with {style.handle.label.lower_ascii()}"</p>
       </hgroup>
-      <button class="end" on.click={download(@tables)}>
-        <Icon name={icons.download}/>"Download CSV"
-      </button>
+      <div class="segmented end" role="group" aria-label="Units">
+        for choice in Ruler.all {
+          <button aria-pressed={choice == ruler} on.click={on.choose(choice)}>
+            {choice.label}
+          </button>
+        }
+      </div>
+      <button on.click={download(@tables)}><Icon name={icons.download}/>"Download CSV"</button>
       <button class="primary" on.click={Window.print()}><Icon name={icons.printer}/>"Print"</button>
     </header>
     <Unresolved survey={survey}/>

@@ -1,9 +1,11 @@
 import csv
-import test_tabs { BrowserTab, css, open_tab }
-import ../helpers { open_kitchen }
+import test_tabs { BrowserTab, css, open_tab, role }
+import ../helpers { enter, open_kitchen, sums }
 import ../rules/helpers as rules_helpers { after_dishwasher, along_wall, crowded }
+import ../rules/inches { inch }
 import ../rules/kitchen { Kitchen }
-import ../rules/room { Room, Wall }
+import ../rules/room { Corners, Room, Wall }
+import ../rules/ruler { Ruler }
 import ../rules/samples { furnished, unit }
 
 with test_tabs
@@ -130,13 +132,14 @@ test "an empty table is one plain line under its title" {
 test "the printout has its headings and drawings, and no buttons" {
   tab = open_tab("/")
   tab.click("Order list")
-  expect tab.is_visible("Download CSV")
+  expect tab.is_visible("Download CSV") and tab.is_visible(role(:group, "Units"))
   tab.resize(720, 1000)
   tab.set_printing(true)
   expect tab.texts(css(".order-sheet > section:first-of-type th"))
     == ["Qty", "Code", "Item", "W × H × D", "Where"]
   expect tab.count(css("figure .drawing")) == 5
   expect not tab.is_visible("Download CSV") and not tab.overflows_horizontally(css("html"))
+  expect not tab.is_visible(role(:group, "Units"))
 }
 
 // Three of the longest walls, with a filler between each two of the narrowest cabinets.
@@ -157,6 +160,7 @@ test "the page and the download have the same rows, and every piece" {
   design = each(crowded(1), crowded(2), crowded(3), largest())
   tab = open_kitchen(design)
   tab.click("Order list")
+  tab.click(each(Ruler.inches, Ruler.millimeters).label)
   tab.click("Download CSV")
   sheet = csv.rows(tab.downloads()[0].text(), ',')
   expect sheet[1..].map(row => [row[3], row[1], row[2], row[4], row[5]].join(" | "))
@@ -194,4 +198,136 @@ test "no zoom button is over any drawing's frame, at any width or zoom" {
     expect (buttons.size, frames.size) == (15, 5)
     expect not frames.any(frame => buttons.any(button => button.overlaps(frame)))
   }
+}
+
+fn in_millimeters(design: Kitchen) -> BrowserTab {
+  tab = open_kitchen(design)
+  tab.click("Order list")
+  tab.click("Millimeters")
+  tab
+}
+
+fn sink_and_dishwasher() -> Kitchen {
+  along_wall("125", [unit(:sink_base, 30, 5), unit(:dishwasher, 24, 35)])
+}
+
+fn spreadsheet(tab: BrowserTab) -> Text {
+  tab.click("Download CSV")
+  (tab.downloads().last() else panic("it was just downloaded")).text()
+}
+
+test "a wall of cabinets is ordered in millimeters" {
+  tab = in_millimeters(along_wall("120", [
+    unit(:drawer_base, 30, 0), unit(:sink_base, 30, 30),
+    unit(:drawer_base, 30, 60), unit(:drawer_base, 30, 90),
+  ]))
+  expect rows(tab, 1)[0] == "3 | DB30 | Drawer base | 762 × 876 × 610 mm | #1, #3, #4"
+  expect rows(tab, 4) == [
+    `1 | TK96 | 96 × 4½" toe kick board | 2438 mm | Back wall, 0 mm to 2438 mm`,
+    `1 | TK96 | 96 × 4½" toe kick board | 610 mm | Back wall, 2438 mm to 3048 mm`,
+  ]
+  expect rows(tab, 5)[0].starts_with("11 | H-BAR | Bar pulls | 152 × 38 mm |")
+  expect rows(tab, 6)
+    == ["1 | CT | Countertop, 1 sink cutout | 3048 × 648 mm | Back wall, 0 mm to 3048 mm"]
+  expect tab.texts(css(".total"))[5] == "1 · 3048 mm · 1.97 m²"
+}
+
+test "a filler and a panel are cut in millimeters, and still sold in inches" {
+  tab = in_millimeters(sink_and_dishwasher())
+  expect rows(tab, 2) == [`1 | F6 | 6" filler strip | 127 × 762 mm | Back wall, base row, at 0 mm`]
+  expect rows(tab, 3) == [`1 | DWP | ¾" dishwasher panel | 876 × 610 mm | #2 right`]
+  expect rows(tab, 6)
+    == ["1 | CT | Countertop, 1 sink cutout | 1543 × 648 mm | Back wall, 0 mm to 1543 mm"]
+  expect tab.texts(css(".total"))[5] == "1 · 1543 mm · 1.00 m²"
+  expect csv.rows(spreadsheet(tab), ',')[1..]
+      .map(row => [row[3], row[1], row[2], row[4], row[5]].join(" | "))
+    == [1, 2, 3, 4, 5, 6, 7].flat_map(table => rows(tab, table))
+}
+
+test "a lazy Susan's toe kick and tops are given in millimeters on both of its walls" {
+  tab = in_millimeters(furnished(Room {
+    shape: :left_l,
+    left: Wall { length: 110 * inch },
+    back: Wall { length: 145 * inch },
+    left_corner: Corners { base: :susan },
+  }))
+
+  expect rows(tab, 4) == [
+    `1 | TK96 | 96 × 4½" toe kick board | 381 mm, 381 mm | `
+      + "Left wall, 1880 mm to 2261 mm; Back wall, 533 mm to 914 mm",
+  ]
+  expect rows(tab, 6) == [
+    "1 | CT | Countertop | 292 × 648 mm | Left wall, 1854 mm to 2146 mm",
+    "1 | CT | Countertop | 940 × 648 mm | Back wall, 0 mm to 940 mm",
+  ]
+  expect tab.texts(css(".total"))[5] == "2 · 1232 mm · 0.80 m²"
+}
+
+test "the longest wall, left empty, has only titles and totals in millimeters" {
+  tab = in_millimeters(along_wall("480", []))
+  expect tab.texts(css(".order-sheet > section > *"))
+    == [
+      "Cabinets 0", "Fillers 0", "Panels and skins 0", "Toe kick 0", "Handles 0",
+      "Countertops 0 · 0 mm · 0.00 m²", "Appliances 0",
+    ].flat_map(title => [Text(title), "There are none in this kitchen."])
+}
+
+test "the units are remembered, but aren't saved with the kitchen or undone" {
+  tab = open_kitchen(along_wall("125", [unit(:sink_base, 30, 5)]))
+  tab.click("Add Dishwasher")
+  enter(tab, "From the left end", "35")
+  tab.click("Kitchen")
+  tab.click("Save to a file")
+  tab.click("Order list")
+  expect rows(tab, 7) == [`1 | DW24 | Dishwasher | 24 × 34½ × 24" | #2`]
+  tab.click("Millimeters")
+  expect rows(tab, 7) == ["1 | DW24 | Dishwasher | 610 × 876 × 610 mm | #2"]
+  tab.click("Design")
+  expect tab.texts(css("#drawing .overall")) == [`Back wall 125"`]
+  expect not tab.screen().contains(" mm")
+  tab.click("Kitchen")
+  tab.click("Save to a file")
+  expect tab.downloads()[1] == tab.downloads()[0]
+  tab.click("Order list")
+  tab.click("Undo")
+  expect rows(tab, 7) == []
+  sink: List<Text> = ["1 | SB30 | Sink base | 762 × 876 × 610 mm | #1"]
+  expect rows(tab, 1) == sink
+  tab.reload()
+  tab.click("Order list")
+  expect rows(tab, 1) == sink and tab.attribute("Millimeters", "aria-pressed") == "true"
+}
+
+test "back in inches, the totals and the spreadsheet are as they were before there was a choice" {
+  tab = in_millimeters(sink_and_dishwasher())
+  tab.click("Inches")
+  expect sums(tab)[1] == `30 cabinets + 24 appliances + 5 fillers + ¾ panels + 65¼ open = 125"`
+  _ = spreadsheet(tab)
+  lines = [
+    "\u{feff}List,Code,Item,Quantity,Size,Where",
+    `"Cabinets","SB30","Sink base","1","30 × 34½ × 24""","#1"`,
+    `Fillers,F6,"6"" filler strip",1,"5 × 30""","Back wall, base row, at 0"""`,
+    `"Panels and skins","DWP","¾"" dishwasher panel","1","34½ × 24""","#2 right"`,
+    `Toe kick,TK96,"96 × 4½"" toe kick board",1,"35""","Back wall, 0"" to 35"""`,
+    `Handles,H-BAR,Bar pulls,2,"6 × 1½""",2 on #1`,
+    `Countertops,CT,"Countertop, 1 sink cutout",1,"60¾ × 25½""","Back wall, 0"" to 60¾"""`,
+    `"Appliances","DW24","Dishwasher","1","24 × 34½ × 24""","#2"`,
+  ]
+  expect tab.downloads()[0].body.utf8() == "{lines.join("\r\n")}\r\n"
+}
+
+test "the units change no collision or warning" {
+  tab = open_kitchen(crowded(each(1, 2, 3)))
+  tab.click("Order list")
+  troubles = tab.texts(css(".unresolved"))
+  tab.click("Millimeters")
+  expect troubles.size == 1 and tab.texts(css(".unresolved")) == troubles
+}
+
+test "units that can't be read are taken to be inches" {
+  tab = open_kitchen(sink_and_dishwasher())
+  tab.store(:local, "units", `"cubits"`)
+  tab.reload()
+  tab.click("Order list")
+  expect tab.attribute("Inches", "aria-pressed") == "true"
 }

@@ -6,10 +6,11 @@ import ../rules/countertops { Countertop }
 import ../rules/end_panels { EndPanel }
 import ../rules/fillers { Filler }
 import ../rules/fronts { toe_kick }
-import ../rules/inches { figure, foot, show }
+import ../rules/inches { figure, show }
 import ../rules/kitchen { Spot }
 import ../rules/order { Line }
 import ../rules/room { Side }
+import ../rules/ruler { Ruler }
 import ../rules/seams
 import ../rules/skins { Skin }
 import ../rules/space { Extent }
@@ -27,7 +28,8 @@ pub data Schedule {
   totals: List<Text> = [],
 }
 
-pub fn of(survey: Survey) -> List<Schedule> {
+// The ruler is for sizes and places. Codes and items stay in inches, since a dealer sells by those.
+pub fn of(survey: Survey, ruler: Ruler) -> List<Schedule> {
   spec cabinet_lines =
     order.lines(survey.kitchen).filter(line => line.product.kind.group != :appliance)
   spec appliance_lines =
@@ -62,34 +64,42 @@ pub fn of(survey: Survey) -> List<Schedule> {
   cabinets = lines.filter(line => line.product.kind.group != :appliance)
   appliances = lines.filter(line => line.product.kind.group == :appliance)
   [
-    Schedule { title: "Cabinets", size_heading: "W × H × D", entries: cabinets.map(product_entry) },
+    Schedule {
+      title: "Cabinets",
+      size_heading: "W × H × D",
+      entries: cabinets.map(line => product_entry(line, ruler)),
+    },
     Schedule {
       title: "Fillers",
       size_heading: "Cut to W × H",
-      entries: survey.fillers.map(filler_entry),
+      entries: survey.fillers.map(filler => filler_entry(filler, ruler)),
     },
     Schedule {
       title: "Panels and skins",
       size_heading: "H × D",
-      entries: survey.panels.map(panel => panel_entry(survey, panel))
-        + skins.of(survey.kitchen).map(skin => skin_entry(survey, skin)),
+      entries: survey.panels.map(panel => panel_entry(survey, panel, ruler))
+        + skins.of(survey.kitchen).map(skin => skin_entry(survey, skin, ruler)),
     },
     Schedule {
       title: "Toe kick",
       size_heading: "Cuts",
-      entries: toe_kicks.boards(survey.kitchen).map(board_entry),
+      entries: toe_kicks.boards(survey.kitchen).map(board => board_entry(board, ruler)),
     },
-    Schedule { title: "Handles", size_heading: "Length × reach", entries: handle_entries(survey) },
+    Schedule {
+      title: "Handles",
+      size_heading: "Length × reach",
+      entries: handle_entries(survey, ruler),
+    },
     Schedule {
       title: "Countertops",
       size_heading: "Length × depth",
-      entries: countertop_lengths(survey).map(countertop_entry),
-      totals: countertop_totals(survey),
+      entries: countertop_lengths(survey).map(top => countertop_entry(top, ruler)),
+      totals: countertop_totals(survey, ruler),
     },
     Schedule {
       title: "Appliances",
       size_heading: "W × H × D",
-      entries: appliances.map(product_entry),
+      entries: appliances.map(line => product_entry(line, ruler)),
     },
   ]
 }
@@ -114,7 +124,7 @@ proof fn quantities_match(entries: [Entry], lines: [Line]) {
   claim entries.sum(entry => entry.quantity) == lines.sum(line => line.numbers.size)
 }
 
-fn product_entry(line: Line) -> Entry {
+fn product_entry(line: Line, ruler: Ruler) -> Entry {
   product = line.product
   (bottom, top) = heights_of(product.kind)
   hinge = if product.has_one_door() { ", hinged {product.hinge.name}" } else { "" }
@@ -122,35 +132,35 @@ fn product_entry(line: Line) -> Entry {
     code: product.code(),
     item: "{product.kind.label}{hinge}",
     quantity: line.numbers.size,
-    size: "{figure(product.width)} × {figure(top - bottom)} × {show(depth_of(product.kind))}",
+    size: "{ruler.figure(product.width)} × {ruler.figure(top - bottom)} × {ruler.show(depth_of(product.kind))}",
     place: line.numbers.map(number => "#{number}").join(", "),
   }
 }
 
-fn filler_entry(filler: Filler) -> Entry {
+fn filler_entry(filler: Filler, ruler: Ruler) -> Entry {
   Entry {
     code: "F{figure(filler.stock_width())}",
     item: "{show(filler.stock_width())} filler strip",
-    size: "{figure(filler.x.size())} × {show(filler.z.size())}",
-    place: "{filler.side.label}, {filler.tier.name} row, at {show(filler.x.from)}",
+    size: "{ruler.figure(filler.x.size())} × {ruler.show(filler.z.size())}",
+    place: "{filler.side.label}, {filler.tier.name} row, at {ruler.show(filler.x.from)}",
   }
 }
 
-fn panel_entry(survey: Survey, panel: EndPanel) -> Entry {
+fn panel_entry(survey: Survey, panel: EndPanel, ruler: Ruler) -> Entry {
   block = panel.block()
   Entry {
     code: "DWP",
     item: "{show(block.x.size())} dishwasher panel",
-    size: "{figure(block.z.size())} × {show(block.y.size())}",
+    size: "{ruler.figure(block.z.size())} × {ruler.show(block.y.size())}",
     place: side_of(survey, panel.dishwasher, panel.hand),
   }
 }
 
-fn skin_entry(survey: Survey, skin: Skin) -> Entry {
+fn skin_entry(survey: Survey, skin: Skin, ruler: Ruler) -> Entry {
   Entry {
     code: "SK",
     item: "Finished skin",
-    size: "{figure(skin.z.size())} × {show(skin.depth)}",
+    size: "{ruler.figure(skin.z.size())} × {ruler.show(skin.depth)}",
     place: side_of(survey, skin.cabinet, skin.hand),
   }
 }
@@ -161,19 +171,21 @@ fn side_of(survey: Survey, spot: Spot, hand: Hand) -> Text {
 }
 
 // The places are in the same order as the cuts.
-fn board_entry(board: Board) -> Entry {
+fn board_entry(board: Board, ruler: Ruler) -> Entry {
   Entry {
     code: "TK{figure(toe_kicks.board_length)}",
     item: "{figure(toe_kicks.board_length)} × {show(toe_kick)} toe kick board",
-    size: board.cuts.map(cut => show(cut.x.size())).join(", "),
-    place: board.cuts.map(cut => place_along(cut.side, cut.x)).join("; "),
+    size: board.cuts.map(cut => ruler.show(cut.x.size())).join(", "),
+    place: board.cuts.map(cut => place_along(cut.side, cut.x, ruler)).join("; "),
   }
 }
 
-fn place_along(side: Side, x: Extent) -> Text { "{side.label}, {show(x.from)} to {show(x.to)}" }
+fn place_along(side: Side, x: Extent, ruler: Ruler) -> Text {
+  "{side.label}, {ruler.show(x.from)} to {ruler.show(x.to)}"
+}
 
 // They're all of one style, so there's one line at most.
-fn handle_entries(survey: Survey) -> List<Entry> {
+fn handle_entries(survey: Survey, ruler: Ruler) -> List<Entry> {
   (style, counts) = (survey.kitchen.style.handle, order.handles(survey.pieces))
   if counts.size == 0 { return [] }
   [
@@ -181,7 +193,7 @@ fn handle_entries(survey: Survey) -> List<Entry> {
       code: "H-{style.name.upper_ascii()}",
       item: style.label,
       quantity: counts.values().sum(),
-      size: "{figure(style.length)} × {show(style.reach)}",
+      size: "{ruler.figure(style.length)} × {ruler.show(style.reach)}",
       place: counts.map((number, count) => "{count} on #{number}").join(", "),
     },
   ]
@@ -191,7 +203,7 @@ fn countertop_lengths(survey: Survey) -> List<Countertop> {
   survey.countertops.flat_map(top => seams.lengths(survey.kitchen, top))
 }
 
-fn countertop_entry(top: Countertop) -> Entry {
+fn countertop_entry(top: Countertop, ruler: Ruler) -> Entry {
   var item = "Countertop"
   if top.sinks > 0 {
     item.add(", {top.sinks.with_noun("sink cutout", "sink cutouts")}")
@@ -201,8 +213,8 @@ fn countertop_entry(top: Countertop) -> Entry {
   Entry {
     code: "CT",
     item,
-    size: "{figure(top.x.size())} × {show(counter_depth)}",
-    place: place_along(top.side, top.x),
+    size: "{ruler.figure(top.x.size())} × {ruler.show(counter_depth)}",
+    place: place_along(top.side, top.x, ruler),
   }
 }
 
@@ -211,9 +223,9 @@ pub fn Schedule.summary(self) -> Text {
 }
 
 // Countertops are priced by their length or by their area.
-fn countertop_totals(survey: Survey) -> List<Text> {
+fn countertop_totals(survey: Survey, ruler: Ruler) -> List<Text> {
   length = survey.countertops.sum(top => top.x.size())
-  [show(length), "{(F64(length * counter_depth) / F64(foot * foot)).to_fixed(1)} sq ft"]
+  [ruler.show(length), ruler.show_area(length * counter_depth)]
 }
 
 // Returns a row of headings, and then a row for each entry of each table.

@@ -1,12 +1,12 @@
 import ../rules/catalog { Hand, Tier }
-import ../rules/helpers { after_dishwasher, along_wall, crowded }
+import ../rules/helpers { after_dishwasher, along_wall, crowded, dishwasher_run }
 import ../rules/kitchen { Kitchen }
 import ../rules/room { Corners, Room }
 import ../rules/samples { furnished, unit }
 import ../rules/tally
 
 fn entries_of(design: Kitchen, title: Str) -> List<Entry> {
-  of(Survey(design)).filter(it => it.title == title).flat_map(it => it.entries)
+  of(Survey(design), :inches).filter(it => it.title == title).flat_map(it => it.entries)
 }
 
 // Reads the first length of a size such as 21 × 34½ × 24".
@@ -88,14 +88,17 @@ test "each door and drawer of a cabinet has a handle, and an appliance's isn't o
 }
 
 // The page's tables use the place as a row's key.
-test "no two rows of a table have the same place" (seed: u32) {
-  for schedule in of(Survey(crowded(seed))) {
+test "no two rows of a table have the same place" (seed: u32, ruler: Ruler) {
+  for schedule in of(Survey(crowded(seed)), ruler) {
     expect Set.of(schedule.entries.map(it => it.place)).size == schedule.entries.size
   }
 }
 
-test "the spreadsheet has just what the tables have, under the right headings" (seed: u32) {
-  tables = of(Survey(crowded(seed)))
+test "the spreadsheet has just what the tables have, under the right headings" (
+  seed: u32,
+  ruler: Ruler,
+) {
+  tables = of(Survey(crowded(seed)), ruler)
   text = to_csv(tables)
   var sheet = csv.named_reader(text, ',')
   for schedule in tables {
@@ -108,4 +111,45 @@ test "the spreadsheet has just what the tables have, under the right headings" (
   }
 
   expect not sheet.next()
+}
+
+// Returns each number in a size or a place, and the words and marks that are round them.
+fn taken_apart(text: Str, read: fn(Str) -> Int?) -> (List<Int>, List<Text>) {
+  var lengths = List<Int>(), others = List<Text>()
+  spaced = text.replace("\"", " mm").replace(",", " ,").replace(";", " ;")
+  for word in spaced.words() {
+    match read(word) {
+      some(length) => lengths.push(length)
+      none => others.push(word)
+    }
+  }
+
+  (lengths, others)
+}
+
+fn is_converted(in_inches: Str, in_millimeters: Str) -> Bool {
+  (eighths, words) = taken_apart(in_inches, inches.read)
+  (millimeters, same_words) = taken_apart(in_millimeters, word => word.to_int())
+  words == same_words
+    and not in_millimeters.has('"')
+    and eighths.size == millimeters.size
+    and every i in 0..eighths.size { (80 * millimeters[i] - 254 * eighths[i]).abs() < 80 }
+}
+
+test "millimeters change only the lengths in sizes and places, each by less than one" (seed: u32) {
+  survey = Survey(each(crowded(seed), dishwasher_run(seed)))
+  (before, after) = (of(survey, :inches), of(survey, :millimeters))
+  for table, schedule in before {
+    expect after[table].entries.size == schedule.entries.size
+    for i, was in schedule.entries {
+      now = after[table].entries[i]
+      expect (now.code, now.item, now.quantity) == (was.code, was.item, was.quantity)
+      expect is_converted(was.size, now.size)
+      expect if was.place.has('#') {
+        now.place == was.place
+      } else {
+        is_converted(was.place, now.place)
+      }
+    }
+  }
 }

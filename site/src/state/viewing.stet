@@ -1,7 +1,9 @@
 // Which drawing is on the stage.
+import storage
 import ../drawings/frame { Lettering }
 import ../rules/catalog { Tier }
 import ../rules/room { Side }
+import ../rules/ruler { Ruler }
 import ./design
 
 pub type View = plan | wall(Side) | perspective
@@ -16,6 +18,10 @@ pub var turn = 0
 
 // The order sheet takes the place of the whole workspace.
 pub var is_ordering = false
+
+// The order sheet's units are kept apart from the kitchen, so they're in no file and can't be undone.
+live stored_units = storage.slot("units", Ruler.inches)
+pub live units = @stored_units.value
 
 pub var shows_help = false
 
@@ -44,6 +50,8 @@ pub fn reveal_row(side: Side, wanted: Tier) {
 }
 
 pub fn set_ordering(is_wanted: Bool) { @is_ordering = is_wanted }
+
+pub fn set_units(wanted: Ruler) { @stored_units.set(wanted) }
 
 pub fn set_help(is_wanted: Bool) { @shows_help = is_wanted }
 

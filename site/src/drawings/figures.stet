@@ -1,15 +1,14 @@
 // Lays out the figures of a chain of dimensions, so that none covers another.
-import ../rules/inches
-import ../rules/spans { Span }
+import ../rules/dimensions { Dimension }
 
 pub data Figure { text: Text, middle: Int, size: Int, is_below: Bool = false }
 
 // A figure that's too wide for its span goes below the line, unless the last one there is in the
 // way. Any that are still too close together shrink.
-pub fn along(spans: [Span], text_size: Int) -> List<Figure> {
+pub fn along(row: [Dimension], text_size: Int) -> List<Figure> {
   var found = List<Figure>()
-  for span in spans {
-    text = inches.figure(span.width())
+  for dimension in row {
+    (span, text) = (dimension.span, dimension.width.figure())
     var figure = Figure { text, middle: (span.from + span.to) / 2, size: text_size }
     figure.is_below = span.width() < text.char_count() * text_size * 3 / 4
       and figure.size_after(found, is_below: true) >= figure.size_after(found, is_below: false)

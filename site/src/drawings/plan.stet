@@ -1,10 +1,11 @@
 // The floor plan. It shows one tier in full, and the other faintly.
 import ../rules/catalog { Hand, Tier, counter_depth }
+import ../rules/dimensions
 import ../rules/pieces { Piece }
 import ../rules/room { Room, has_corner, wall_thickness }
+import ../rules/ruler { Ruler }
 import ../rules/seams
 import ../rules/space { Extent }
-import ../rules/spans
 import ../rules/survey { Survey, letter }
 import ./doors { Doors }
 import ./frame { Frame, Lettering }
@@ -17,6 +18,7 @@ pub view Plan(
   tier: Tier,
   doors: Doors = Doors {},
   lettering: Lettering = :normal,
+  ruler: Ruler = :inches,
   children: view(),
 ) {
   room = survey.kitchen.room
@@ -41,6 +43,7 @@ pub view Plan(
           box={box}
           survey={survey}
           tier={layer}
+          ruler={ruler}
           doors={if layer == tier { doors } else { Doors {} }}
         />
       </g>
@@ -49,13 +52,14 @@ pub view Plan(
     for side in room.shape.sides {
       <OnWall room={room} side={side}>
         <Chain
-          spans={spans.along(survey.kitchen, side, tier)}
+          row={dimensions.along(survey.kitchen, side, tier, ruler)}
           y={-wall_thickness - box.text_size * 3 / 2}
           text_size={box.text_size}
         />
         <Overall
           room={room}
           side={side}
+          ruler={ruler}
           y={-wall_thickness - box.text_size * 13 / 4}
           text_size={box.text_size}
         />
@@ -66,12 +70,12 @@ pub view Plan(
   </svg>
 }
 
-view Layer(box: Frame, survey: Survey, tier: Tier, doors: Doors) {
+view Layer(box: Frame, survey: Survey, tier: Tier, ruler: Ruler, doors: Doors) {
   room = survey.kitchen.room
 
   for side in room.shape.sides {
     <OnWall room={room} side={side}>
-      <Gaps spans={spans.along(survey.kitchen, side, tier)} down={Extent(0, tier.depth)} box={box}/>
+      <Gaps row={dimensions.along(survey.kitchen, side, tier, ruler)} down={Extent(0, tier.depth)} box={box}/>
     </OnWall>
   }
   for hand in Hand.all if has_corner(room.shape, hand) and room.corner(hand, tier) == :closed {

@@ -1,9 +1,10 @@
 // The marks that the drawings share.
 import ../rules/catalog { narrowest }
-import ../rules/inches
+import ../rules/dimensions { Dimension }
 import ../rules/room { Room, Side }
+import ../rules/ruler { Reading, Ruler }
 import ../rules/space { Extent }
-import ../rules/spans { Span, free_space }
+import ../rules/spans { free_space }
 import ./figures
 import ./frame { Frame }
 
@@ -25,10 +26,10 @@ pub view OnWall(room: Room, side: Side, children: view()) {
 }
 
 // A chain of dimensions, with one for each span of a row.
-pub view Chain(spans: [Span], y: Int, text_size: Int) {
+pub view Chain(row: [Dimension], y: Int, text_size: Int) {
   <g class="chain">
-    for i, figure in figures.along(spans, text_size) key i {
-      span = spans[i]
+    for i, figure in figures.along(row, text_size) key i {
+      span = row[i].span
       <g class.of-filler={span.content == :filler}>
         <Ticks across={Extent(span.from, span.to)} y={y} size={text_size / 4}/>
         <text
@@ -43,12 +44,12 @@ pub view Chain(spans: [Span], y: Int, text_size: Int) {
   </g>
 }
 
-pub view Overall(room: Room, side: Side, y: Int, text_size: Int) {
+pub view Overall(room: Room, side: Side, ruler: Ruler, y: Int, text_size: Int) {
   length = room.wall(side).length
 
   <g class="overall">
     <Ticks across={Extent(0, length)} y={y} size={text_size / 4}/>
-    <text x={length / 2} y={y - text_size * 4 / 5}>"{side.label} {inches.show(length)}"</text>
+    <text x={length / 2} y={y - text_size * 4 / 5}>"{side.label} {ruler.show(length)}"</text>
   </g>
 }
 
@@ -65,13 +66,13 @@ pub view Upright(across: Extent, up: Extent, ...rect) {
 }
 
 // Marks each open gap in a row that a cabinet would fit.
-pub view Gaps(spans: [Span], down: Extent, box: Frame) {
-  roomy = free_space(spans).filter(space => space.size() >= narrowest)
+pub view Gaps(row: [Dimension], down: Extent, box: Frame) {
+  roomy = free_space(row.map(it => it.span)).filter(space => space.size() >= narrowest)
 
-  for i, span in spans if span.content == :open key i {
-    across = Extent(span.from, span.to)
+  for i, gap in row if gap.span.content == :open key i {
+    across = Extent(gap.span.from, gap.span.to)
     if not roomy.any(space => space.overlaps(across)) { continue }
-    (label, size) = gap_label(box, span.width())
+    (label, size) = gap_label(box, gap.width)
     <g class="gap">
       <Area across={across.inset(6)} down={down.inset(6)} rx="8"/>
       <text x={across.middle()} y={down.middle()} font-size={size}>{label}</text>
@@ -79,10 +80,10 @@ pub view Gaps(spans: [Span], down: Extent, box: Frame) {
   }
 }
 
-fn gap_label(box: Frame, width: Int) -> (Text, Int) {
-  (length, size) = (inches.show(width), min(box.text_size, width / 6))
+fn gap_label(box: Frame, width: Reading) -> (Text, Int) {
+  (length, size) = (width.show(), min(box.text_size, width.length / 6))
   if box.shortens(size) {
-    (length, box.size_to_fit(length, width))
+    (length, box.size_to_fit(length, width.length))
   } else {
     ("{length} open", size)
   }

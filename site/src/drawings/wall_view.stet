@@ -1,11 +1,12 @@
 // One wall, as you see it from the middle of the room.
 import ../rules/catalog { Hand, Tier }
+import ../rules/dimensions
 import ../rules/fronts { toe_kick }
 import ../rules/inches { inch }
 import ../rules/pieces { Piece }
 import ../rules/room { Opening, Room, Side, ceiling, wall_thickness }
+import ../rules/ruler { Ruler }
 import ../rules/space { Extent }
-import ../rules/spans
 import ../rules/survey { Survey }
 import ./doors { Doors }
 import ./frame { Frame, Lettering }
@@ -17,6 +18,7 @@ pub view WallView(
   side: Side,
   doors: Doors = Doors {},
   lettering: Lettering = :normal,
+  ruler: Ruler = :inches,
   children: view(),
 ) {
   room = survey.kitchen.room
@@ -33,7 +35,7 @@ pub view WallView(
     <BareWall room={room} side={side}/>
     for tier in Tier.all {
       <Gaps
-        spans={spans.along(survey.kitchen, side, tier)}
+        row={dimensions.along(survey.kitchen, side, tier, ruler)}
         down={Extent(-tier.top, -tier.bottom)}
         box={box}
       />
@@ -54,18 +56,19 @@ pub view WallView(
       <circle class="drain" cx={drain} cy={-14 * inch} r="12"/>
     }
     <Chain
-      spans={spans.along(survey.kitchen, side, :upper)}
+      row={dimensions.along(survey.kitchen, side, :upper, ruler)}
       y={-ceiling - box.text_size * 3 / 2}
       text_size={box.text_size}
     />
     <Chain
-      spans={spans.along(survey.kitchen, side, :base)}
+      row={dimensions.along(survey.kitchen, side, :base, ruler)}
       y={box.text_size * 2}
       text_size={box.text_size}
     />
     <Overall
       room={room}
       side={side}
+      ruler={ruler}
       y={-ceiling - box.text_size * 13 / 4}
       text_size={box.text_size}
     />

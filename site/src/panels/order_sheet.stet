@@ -50,7 +50,7 @@ pub view OrderSheet(survey: Survey, ruler: Ruler, on.choose: Ruler) {
     <p class="muted">
       "Sizes are typical ones, so check them against your own appliances and handles. Countertop lengths include their overhangs, and any seams are dashed in purple on the plan of the base row. Appliances bring their own handles, and refrigerator panels aren't included."
     </p>
-    <Drawings survey={survey}/>
+    <Drawings survey={survey} ruler={ruler}/>
   </main>
 }
 
@@ -91,20 +91,22 @@ view Entries(schedule: Schedule) {
   <data_table.Table table={@table} label={schedule.title}/>
 }
 
-view Drawings(survey: Survey) {
+view Drawings(survey: Survey, ruler: Ruler) {
   for tier in Tier.all {
     <figure>
       <h3>"Plan of the {tier.name} row"</h3>
-      <Zoomable label="Plan of the {tier.name} row"><Plan survey={survey} tier={tier}/></Zoomable>
+      <Zoomable label="Plan of the {tier.name} row">
+        <Plan survey={survey} tier={tier} ruler={ruler}/>
+      </Zoomable>
     </figure>
   }
   for side in survey.kitchen.room.shape.sides {
     <figure>
       <h3>{side.label}</h3>
-      <Zoomable label={side.label}><WallView survey={survey} side={side}/></Zoomable>
+      <Zoomable label={side.label}><WallView survey={survey} side={side} ruler={ruler}/></Zoomable>
       <dl class="sums">
         for tier in Tier.all.reversed() {
-          <Sum kitchen={survey.kitchen} side={side} tier={tier} label={tier.label}/>
+          <Sum kitchen={survey.kitchen} side={side} tier={tier} label={tier.label} ruler={ruler}/>
         }
       </dl>
     </figure>

@@ -207,6 +207,11 @@ fn in_millimeters(design: Kitchen) -> BrowserTab {
   tab
 }
 
+// The first two drawings are the plans of the base and the upper row, and then come the walls.
+fn drawn(tab: BrowserTab, drawing: Int, selector: Str) -> List<Text> {
+  tab.texts(css("figure:nth-of-type({drawing}) {selector}"))
+}
+
 fn sink_and_dishwasher() -> Kitchen {
   along_wall("125", [unit(:sink_base, 30, 5), unit(:dishwasher, 24, 35)])
 }
@@ -230,6 +235,10 @@ test "a wall of cabinets is ordered in millimeters" {
   expect rows(tab, 6)
     == ["1 | CT | Countertop, 1 sink cutout | 3048 × 648 mm | Back wall, 0 mm to 3048 mm"]
   expect tab.texts(css(".total"))[5] == "1 · 3048 mm · 1.97 m²"
+  expect tab.texts(css(".overall")) == List<Text>.filled(3, "Back wall 3048 mm")
+  expect drawn(tab, 1, ".chain text") == ["762", "762", "762", "762"]
+  expect drawn(tab, 1, ".tag-code") == ["DB30", "SB30", "DB30", "DB30"]
+  expect sums(tab) == ["3048 open = 3048 mm", "3048 cabinets = 3048 mm"]
 }
 
 test "a filler and a panel are cut in millimeters, and still sold in inches" {
@@ -239,6 +248,12 @@ test "a filler and a panel are cut in millimeters, and still sold in inches" {
   expect rows(tab, 6)
     == ["1 | CT | Countertop, 1 sink cutout | 1543 × 648 mm | Back wall, 0 mm to 1543 mm"]
   expect tab.texts(css(".total"))[5] == "1 · 1543 mm · 1.00 m²"
+  expect drawn(tab, 1, ".chain text") == ["127", "762", "610", "19", "1657"]
+  expect drawn(tab, 3, ".chain text") == ["3175", "127", "762", "610", "19", "1657"]
+  expect drawn(tab, 1, ".layer-base .gap") == ["1657 mm open"]
+  expect drawn(tab, 3, ".gap") == ["1657 mm open", "3175 mm open"]
+  expect sums(tab)[1]
+    == "762 cabinets + 610 appliances + 127 fillers + 19 panels + 1657 open = 3175 mm"
   expect csv.rows(spreadsheet(tab), ',')[1..]
       .map(row => [row[3], row[1], row[2], row[4], row[5]].join(" | "))
     == [1, 2, 3, 4, 5, 6, 7].flat_map(table => rows(tab, table))
@@ -261,15 +276,27 @@ test "a lazy Susan's toe kick and tops are given in millimeters on both of its w
     "1 | CT | Countertop | 940 × 648 mm | Back wall, 0 mm to 940 mm",
   ]
   expect tab.texts(css(".total"))[5] == "2 · 1232 mm · 0.80 m²"
+  expect drawn(tab, 1, ".chain text") == ["1880", "914", "914", "2769"]
 }
 
 test "the longest wall, left empty, has only titles and totals in millimeters" {
   tab = in_millimeters(along_wall("480", []))
+  expect tab.texts(css(".overall")) == List<Text>.filled(3, "Back wall 12192 mm")
+  expect sums(tab) == List<Text>.filled(2, "12192 open = 12192 mm")
   expect tab.texts(css(".order-sheet > section > *"))
     == [
       "Cabinets 0", "Fillers 0", "Panels and skins 0", "Toe kick 0", "Handles 0",
       "Countertops 0 · 0 mm · 0.00 m²", "Appliances 0",
     ].flat_map(title => [Text(title), "There are none in this kitchen."])
+}
+
+test "the drawings and the totals show the figures that add up, and not each one's nearest" {
+  tab = in_millimeters(along_wall("120", [unit(:door_base, 24, 0), unit(:door_base, 24, 24)]))
+  expect drawn(tab, 1, ".chain text") == ["610", "610", "1828"]
+  expect drawn(tab, 1, ".layer-base .gap") == ["1828 mm open"]
+  expect drawn(tab, 3, ":is(.gap, .chain) text")
+    == ["1828 mm open", "3048 mm open", "3048", "610", "610", "1828"]
+  expect sums(tab)[1] == "1220 cabinets + 1828 open = 3048 mm"
 }
 
 test "the units are remembered, but aren't saved with the kitchen or undone" {

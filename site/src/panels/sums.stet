@@ -1,22 +1,22 @@
 // Shows that each row adds up to its wall.
 import ../rules/catalog { Tier }
-import ../rules/inches
+import ../rules/dimensions
 import ../rules/kitchen { Kitchen }
 import ../rules/room { Side }
-import ../rules/tally
+import ../rules/ruler { Ruler }
 
-pub view Sum(kitchen: Kitchen, side: Side, tier: Tier, label: Str) {
+pub view Sum(kitchen: Kitchen, side: Side, tier: Tier, label: Str, ruler: Ruler = :inches) {
   <div class="sum">
     <dt>{label}</dt>
     <dd>
-      for i, share in tally.of(kitchen, side, tier) {
+      for i, total in dimensions.totals(kitchen, side, tier, ruler) {
         if i > 0 { " + " }
-        <span class="use-{share.use.name}">
-          <b>{inches.figure(share.length)}</b>" {share.use.label}"
+        <span class="use-{total.use.name}">
+          <b>{total.length.figure()}</b>" {total.use.label}"
         </span>
       }
       " = "
-      <b>{inches.show(kitchen.room.wall(side).length)}</b>
+      <b>{ruler.show(kitchen.room.wall(side).length)}</b>
     </dd>
   </div>
 }

@@ -18,9 +18,13 @@ pub fn Filler.strip(self) -> Block {
 pub fn Filler.stock_width(self) -> Int {
   claim if @x.size() < catalog.narrowest { result >= @x.size() }
 
-  if @x.size() <= 3 * inch {
+  stock_for(@x.size())
+}
+
+pub fn stock_for(width: Int) -> Int {
+  if width <= 3 * inch {
     3 * inch
-  } else if @x.size() <= 6 * inch {
+  } else if width <= 6 * inch {
     6 * inch
   } else {
     12 * inch

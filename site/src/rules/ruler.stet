@@ -29,6 +29,21 @@ pub fn Ruler.read(self, length: Int) -> Reading {
   Reading { ruler: self, length, marks: (length * ticks_per_eighth + @step / 2).floor_div(@step) }
 }
 
+// Takes a number of marks that's been worked out from other readings.
+pub fn Ruler.reading(self, length: Int, marks: Int) -> Reading {
+  proved require (marks * @step - length * ticks_per_eighth).abs() < @step
+
+  Reading { ruler: self, length, marks }
+}
+
+// Returns how many ticks too long it is, which is negative if it's too short.
+pub fn Reading.error(self) -> Int { @marks * @ruler.step - @length * ticks_per_eighth }
+
+// Rounds it the other way, unless it's exact.
+pub fn Reading.turned(self) -> Reading {
+  Reading { ..self, marks: @marks - @error().clamp(-1, 1) }
+}
+
 // Writes it as a drawing has it, such as 30½ or 775.
 pub fn Reading.figure(self) -> Text {
   if @ruler == :inches { inches.figure(@marks) } else { "{@marks}" }

@@ -56,7 +56,7 @@ spec fn total(shares: [Share], use: Use) -> Int {
 }
 
 // A window, a doorway or the top of a pantry is an open gap as far as its row is concerned.
-fn use_of(span: Span) -> Use {
+pub fn use_of(span: Span) -> Use {
   match span.content {
     :unit(_, product) => if product.kind.group == :appliance { :appliances } else { :cabinets }
     :corner(_) => :corners

@@ -1,19 +1,19 @@
 // The tables of the order sheet, as text. The page and the spreadsheet are both made from these.
 import csv
 import fields
-import ../rules/catalog { Hand, counter_depth, depth_of, heights_of }
-import ../rules/countertops { Countertop }
+import ../rules/catalog { Hand, Tier, counter_depth, depth_of, heights_of }
+import ../rules/cuts { Cut, Length }
+import ../rules/dimensions
 import ../rules/end_panels { EndPanel }
 import ../rules/fillers { Filler }
 import ../rules/fronts { toe_kick }
 import ../rules/inches { figure, show }
-import ../rules/kitchen { Spot }
+import ../rules/kitchen { Kitchen, Spot }
 import ../rules/order { Line }
 import ../rules/room { Side }
-import ../rules/ruler { Ruler }
+import ../rules/ruler { Reading, Ruler }
 import ../rules/seams
 import ../rules/skins { Skin }
-import ../rules/space { Extent }
 import ../rules/survey { Survey }
 import ../rules/toe_kicks { Board }
 
@@ -52,7 +52,8 @@ pub fn of(survey: Survey, ruler: Ruler) -> List<Schedule> {
   claim result[1].entries.size == survey.fillers.size
     and result[2].entries.size == survey.panels.size + skins.of(survey.kitchen).size
     and result[3].entries.size == toe_kicks.boards(survey.kitchen).size
-    and result[5].entries.size == countertop_lengths(survey).size
+    and result[5].entries.size
+      == survey.countertops.flat_map(top => seams.lengths(survey.kitchen, top)).size
   claim every entry in result[1].entries
       + result[2].entries
       + result[3].entries
@@ -63,6 +64,8 @@ pub fn of(survey: Survey, ruler: Ruler) -> List<Schedule> {
   lines = order.lines(survey.kitchen)
   cabinets = lines.filter(line => line.product.kind.group != :appliance)
   appliances = lines.filter(line => line.product.kind.group == :appliance)
+  widths = widths_drawn(survey.kitchen, ruler)
+  (lengths, total) = cuts.of_tops(survey.kitchen, survey.countertops, ruler)
   [
     Schedule {
       title: "Cabinets",
@@ -72,7 +75,7 @@ pub fn of(survey: Survey, ruler: Ruler) -> List<Schedule> {
     Schedule {
       title: "Fillers",
       size_heading: "Cut to W × H",
-      entries: survey.fillers.map(filler => filler_entry(filler, ruler)),
+      entries: survey.fillers.map(filler => filler_entry(filler, widths, ruler)),
     },
     Schedule {
       title: "Panels and skins",
@@ -93,8 +96,9 @@ pub fn of(survey: Survey, ruler: Ruler) -> List<Schedule> {
     Schedule {
       title: "Countertops",
       size_heading: "Length × depth",
-      entries: countertop_lengths(survey).map(top => countertop_entry(top, ruler)),
-      totals: countertop_totals(survey, ruler),
+      entries: lengths.map(length => countertop_entry(length, ruler)),
+      // Countertops are priced by their length or by their area.
+      totals: [total.show(), ruler.show_area(total.length * counter_depth)],
     },
     Schedule {
       title: "Appliances",
@@ -137,11 +141,29 @@ fn product_entry(line: Line, ruler: Ruler) -> Entry {
   }
 }
 
-fn filler_entry(filler: Filler, ruler: Ruler) -> Entry {
+// The figures on the drawings, by their row and where along it they start.
+type Widths = Map<(Side, Tier, Int), Reading>
+
+fn widths_drawn(kitchen: Kitchen, ruler: Ruler) -> Widths {
+  var found = Widths()
+  for side in kitchen.room.shape.sides {
+    for tier in Tier.all {
+      for it in dimensions.along(kitchen, side, tier, ruler) {
+        found[(side, tier, it.span.from)] = it.width
+      }
+    }
+  }
+
+  found
+}
+
+fn filler_entry(filler: Filler, widths: Widths, ruler: Ruler) -> Entry {
+  width = widths.get((filler.side, filler.tier, filler.x.from))
+    else panic("every filler is in its row's dimensions")
   Entry {
     code: "F{figure(filler.stock_width())}",
     item: "{show(filler.stock_width())} filler strip",
-    size: "{ruler.figure(filler.x.size())} × {ruler.show(filler.z.size())}",
+    size: "{width.figure()} × {ruler.show(filler.z.size())}",
     place: "{filler.side.label}, {filler.tier.name} row, at {ruler.show(filler.x.from)}",
   }
 }
@@ -172,17 +194,16 @@ fn side_of(survey: Survey, spot: Spot, hand: Hand) -> Text {
 
 // The places are in the same order as the cuts.
 fn board_entry(board: Board, ruler: Ruler) -> Entry {
+  all = cuts.of_board(board, ruler)
   Entry {
     code: "TK{figure(toe_kicks.board_length)}",
     item: "{figure(toe_kicks.board_length)} × {show(toe_kick)} toe kick board",
-    size: board.cuts.map(cut => ruler.show(cut.x.size())).join(", "),
-    place: board.cuts.map(cut => place_along(cut.side, cut.x, ruler)).join("; "),
+    size: all.map(cut => cut.length.show()).join(", "),
+    place: all.map(place_of).join("; "),
   }
 }
 
-fn place_along(side: Side, x: Extent, ruler: Ruler) -> Text {
-  "{side.label}, {ruler.show(x.from)} to {ruler.show(x.to)}"
-}
+fn place_of(cut: Cut) -> Text { "{cut.side.label}, {cut.from.show()} to {cut.to.show()}" }
 
 // They're all of one style, so there's one line at most.
 fn handle_entries(survey: Survey, ruler: Ruler) -> List<Entry> {
@@ -199,11 +220,8 @@ fn handle_entries(survey: Survey, ruler: Ruler) -> List<Entry> {
   ]
 }
 
-fn countertop_lengths(survey: Survey) -> List<Countertop> {
-  survey.countertops.flat_map(top => seams.lengths(survey.kitchen, top))
-}
-
-fn countertop_entry(top: Countertop, ruler: Ruler) -> Entry {
+fn countertop_entry(length: Length, ruler: Ruler) -> Entry {
+  (top, cut) = (length.top, length.cut)
   var item = "Countertop"
   if top.sinks > 0 {
     item.add(", {top.sinks.with_noun("sink cutout", "sink cutouts")}")
@@ -213,19 +231,13 @@ fn countertop_entry(top: Countertop, ruler: Ruler) -> Entry {
   Entry {
     code: "CT",
     item,
-    size: "{ruler.figure(top.x.size())} × {ruler.show(counter_depth)}",
-    place: place_along(top.side, top.x, ruler),
+    size: "{cut.length.figure()} × {ruler.show(counter_depth)}",
+    place: place_of(cut),
   }
 }
 
 pub fn Schedule.summary(self) -> Text {
   (["{@entries.sum(entry => entry.quantity)}"] + @totals).join(" · ")
-}
-
-// Countertops are priced by their length or by their area.
-fn countertop_totals(survey: Survey, ruler: Ruler) -> List<Text> {
-  length = survey.countertops.sum(top => top.x.size())
-  [ruler.show(length), ruler.show_area(length * counter_depth)]
 }
 
 // Returns a row of headings, and then a row for each entry of each table.

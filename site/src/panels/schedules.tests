@@ -1,4 +1,5 @@
 import ../rules/catalog { Hand, Tier }
+import ../rules/countertops
 import ../rules/helpers { after_dishwasher, along_wall, crowded, dishwasher_run }
 import ../rules/kitchen { Kitchen }
 import ../rules/room { Corners, Room }
@@ -151,5 +152,34 @@ test "millimeters change only the lengths in sizes and places, each by less than
         is_converted(was.place, now.place)
       }
     }
+  }
+}
+
+fn millimeters_in(text: Str) -> List<Int> { taken_apart(text, word => word.to_int()).0 }
+
+test "in millimeters, each strip is cut to its figure on the drawings" (seed: u32) {
+  design = each(crowded(seed), dishwasher_run(seed))
+  strips = of(Survey(design), :millimeters)[1].entries
+  for side in design.room.shape.sides {
+    for tier in Tier.all {
+      drawn = dimensions.along(design, side, tier, :millimeters)
+      in_row = strips.filter(it => it.place.starts_with("{side.label}, {tier.name} row"))
+      expect in_row.map(it => millimeters_in(it.size)[0])
+        == drawn.filter(it => it.span.content == :filler).map(it => it.width.marks)
+    }
+  }
+}
+
+test "in millimeters, tops reach between their places and add up, and cuts fit" (seed: u32) {
+  tables = of(Survey(each(crowded(seed), dishwasher_run(seed))), :millimeters)
+  for top in tables[5].entries {
+    ends = millimeters_in(top.place)
+    expect millimeters_in(top.size) == [ends[1] - ends[0], 648]
+  }
+
+  expect tables[5].totals[0] == "{tables[5].entries.sum(top => millimeters_in(top.size)[0])} mm"
+  for board in tables[3].entries {
+    lengths = millimeters_in(board.size)
+    expect 1000 * lengths.sum() + 3175 * (lengths.size - 1) <= 2_438_400
   }
 }

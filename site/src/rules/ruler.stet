@@ -26,7 +26,16 @@ pub fn Ruler.read(self, length: Int) -> Reading {
   claim result.ruler == self and result.length == length
   claim if self == :millimeters { -40 <= 80 * result.marks - 254 * length <= 40 }
 
-  Reading { ruler: self, length, marks: (length * ticks_per_eighth + @step / 2).floor_div(@step) }
+  @read_ahead(length, @halfway())
+}
+
+pub fn Ruler.halfway(self) -> Int { @step / 2 }
+
+// Rounds up if the next mark is at most `lead` ticks away, and otherwise down.
+pub fn Ruler.read_ahead(self, length: Int, lead: Int) -> Reading {
+  proved require 0 <= lead < @step
+
+  Reading { ruler: self, length, marks: (length * ticks_per_eighth + lead).floor_div(@step) }
 }
 
 // Takes a number of marks that's been worked out from other readings.

@@ -52,9 +52,12 @@ spec fn times_covered(kicks: [Kick], side: Side, at: Int) -> Int {
   kicks.count(kick => kick.side == side and kick.x.from <= at < kick.x.to)
 }
 
-fn Board.has_room_for(self, next: Kick) -> Bool {
-  @cuts.sum(cut => cut.x.size()) + @cuts.size * saw_cut + next.x.size() <= board_length
+// Returns how much is left after its last cut.
+pub fn Board.spare(self) -> Int {
+  board_length - @cuts.sum(cut => cut.x.size()) - (@cuts.size - 1) * saw_cut
 }
+
+fn Board.has_room_for(self, next: Kick) -> Bool { saw_cut + next.x.size() <= @spare() }
 
 // A stretch that's longer than a board is whole boards, and then a remainder.
 fn cuts_of(all: [Kick]) -> List<Kick> {

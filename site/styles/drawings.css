@@ -4,8 +4,11 @@
 
 .drawing {
   text { fill: var(--ink); text-anchor: middle; dominant-baseline: central; pointer-events: none }
+  tspan { dominant-baseline: central }
   .line, .ticks { fill: none; stroke: var(--pencil) }
   .hidden-line { fill: none; stroke: var(--pencil); stroke-dasharray: 4 3; stroke-width: 0.75 }
+  .leader { stroke: var(--pencil); stroke-width: 0.5 }
+  .leader ~ g text { stroke: white; stroke-width: 3; stroke-linejoin: round; paint-order: stroke }
   .overall text, .tag-number { font-weight: 700 }
   .of-filler text { fill: var(--filler-ink); font-weight: 700 }
   .of-filler .ticks { stroke: var(--filler-ink); stroke-width: 1.5 }

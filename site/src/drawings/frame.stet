@@ -21,6 +21,10 @@ pub fn Frame.size_to_fit(self, number: Str, width: Int) -> Int {
   min(@text_size, width * 4 / (3 * number.char_count()))
 }
 
+pub fn Frame.grown(self, left: Int = 0, top: Int = 0, right: Int = 0, bottom: Int = 0) -> Frame {
+  Frame { ..self, x: @x - left, y: @y - top, width: @width + left + right, height: @height + top + bottom }
+}
+
 // Returns how far the floor is drawn out from the back wall.
 pub fn floor_depth(room: Room) -> Int {
   room.shape.sides
@@ -44,9 +48,9 @@ pub fn plan_extents(room: Room) -> (Extent, Extent) {
   (across, down)
 }
 
-pub fn of_plan(room: Room, lettering: Lettering) -> Frame {
+pub fn of_plan(room: Room, lettering: Lettering, larger_by: Int = 0) -> Frame {
   (across, down) = plan_extents(room)
-  text_size = max(10 * foot, max(across.size(), down.size() * 5 / 4)) / lettering.per_plan
+  text_size = max(10 * foot, max(across.size(), down.size() * 5 / 4)) / lettering.per_plan + larger_by
   margin = 5 * inch + 5 * text_size
   Frame {
     x: across.from - margin,

@@ -1,13 +1,14 @@
 // The floor plan. It shows one tier in full, and the other faintly.
 import ../rules/catalog { Hand, Tier, counter_depth }
-import ../rules/dimensions
+import ../rules/dimensions { Dimension }
 import ../rules/pieces { Piece }
-import ../rules/room { Room, has_corner, wall_thickness }
+import ../rules/room { Room, Side, has_corner, wall_thickness }
 import ../rules/ruler { Ruler }
 import ../rules/seams
 import ../rules/space { Extent }
 import ../rules/survey { Survey, letter }
 import ./doors { Doors }
+import ./figures
 import ./frame { Frame, Lettering }
 import ./plan_piece { FrontFromAbove, Top }
 import ./plan_room { EmptyRoom }
@@ -22,7 +23,9 @@ pub view Plan(
   children: view(),
 ) {
   room = survey.kitchen.room
-  box = frame.of_plan(room, lettering)
+  rows = Map.of(room.shape.sides, side => (side, dimensions.along(survey.kitchen, side, tier, ruler)))
+  usual = frame.of_plan(room, lettering)
+  box = framed(room, usual, rows)
 
   <svg
     class="drawing plan"
@@ -30,6 +33,7 @@ pub view Plan(
     aria-label="Floor plan"
     viewBox="{box.x} {box.y} {box.width} {box.height}"
     font-size={box.text_size}
+    style.--growth={F64(box.height) / F64(usual.height)}
   >
     <EmptyRoom room={room}/>
     for i, top in survey.countertops key i {
@@ -49,10 +53,10 @@ pub view Plan(
       </g>
     }
     if tier == :base { <Seams survey={survey}/> }
-    for side in room.shape.sides {
+    for side, row in rows {
       <OnWall room={room} side={side}>
         <Chain
-          row={dimensions.along(survey.kitchen, side, tier, ruler)}
+          row={row}
           y={-wall_thickness - box.text_size * 3 / 2}
           text_size={box.text_size}
         />
@@ -60,7 +64,7 @@ pub view Plan(
           room={room}
           side={side}
           ruler={ruler}
-          y={-wall_thickness - box.text_size * 13 / 4}
+          y={-wall_thickness - box.text_size * 13 / 4 - figures.headroom(row, box.text_size)}
           text_size={box.text_size}
         />
       </OnWall>
@@ -68,6 +72,22 @@ pub view Plan(
     <Markers survey={survey} tier={tier} size={box.text_size}/>
     children()
   </svg>
+}
+
+// A wider frame is drawn smaller, so its text grows to make up for that. Larger text can need yet
+// more lines, though. If half as much again isn't enough, it would only crowd the room out.
+fn framed(room: Room, usual: Frame, rows: Map<Side, List<Dimension>>) -> Frame {
+  for larger_by in 0..=usual.text_size / 2 {
+    box = with_headroom(frame.of_plan(room, usual.lettering, larger_by: larger_by), rows)
+    if box.text_size * usual.width >= usual.text_size * box.width { return box }
+  }
+
+  with_headroom(usual, rows)
+}
+
+fn with_headroom(box: Frame, rows: Map<Side, List<Dimension>>) -> Frame {
+  more = [Side.left, :back, :right].map(side => figures.headroom(rows.get(side) else [], box.text_size))
+  box.grown(left: more[0], top: more[1], right: more[2])
 }
 
 view Layer(box: Frame, survey: Survey, tier: Tier, ruler: Ruler, doors: Doors) {

@@ -27,14 +27,20 @@ pub view OnWall(room: Room, side: Side, children: view()) {
 
 // A chain of dimensions, with one for each span of a row.
 pub view Chain(row: [Dimension], y: Int, text_size: Int) {
+  all = figures.along(row, text_size)
+
   <g class="chain">
-    for i, figure in figures.along(row, text_size) key i {
+    // A figure that's further off has a line to its span, which passes behind the others.
+    for i, figure in all if figure.line > 0 key i {
+      <path class="leader" d="M {figure.middle} {y} v {text_size / 2 - figure.rise(text_size)}"/>
+    }
+    for i, figure in all key i {
       span = row[i].span
       <g class.of-filler={span.content == :filler}>
         <Ticks across={Extent(span.from, span.to)} y={y} size={text_size / 4}/>
         <text
           x={figure.middle}
-          y={y + (if figure.is_below { 1 } else { -1 }) * text_size * 4 / 5}
+          y={y - figure.rise(text_size)}
           font-size={figure.size}
         >
           {figure.text}
@@ -72,19 +78,27 @@ pub view Gaps(row: [Dimension], down: Extent, box: Frame) {
   for i, gap in row if gap.span.content == :open key i {
     across = Extent(gap.span.from, gap.span.to)
     if not roomy.any(space => space.overlaps(across)) { continue }
-    (label, size) = gap_label(box, gap.width)
     <g class="gap">
       <Area across={across.inset(6)} down={down.inset(6)} rx="8"/>
-      <text x={across.middle()} y={down.middle()} font-size={size}>{label}</text>
+      <GapLabel box={box} width={gap.width} x={across.middle()} down={down}/>
     </g>
   }
 }
 
-fn gap_label(box: Frame, width: Reading) -> (Text, Int) {
-  (length, size) = (width.show(), min(box.text_size, width.length / 6))
+// A label in millimeters is longer, so it takes two lines where one would have to be smaller.
+view GapLabel(box: Frame, width: Reading, x: Int, down: Extent) {
+  (length, is_metric) = (width.show(), width.ruler == :millimeters)
+  size = min(box.text_size, width.length / if is_metric { 5 } else { 6 })
+
   if box.shortens(size) {
-    (length, box.size_to_fit(length, width.length))
+    <text x={x} y={down.middle()} font-size={box.size_to_fit(length, width.length)}>{length}</text>
+  } else if is_metric and width.length < 8 * size {
+    // If the row is too shallow for both, they run out over the floor and not over the wall.
+    top = max(down.from + size * 3 / 5, down.middle() - size / 2)
+    <text y={top} font-size={size}>
+      <tspan x={x}>"{length} "</tspan><tspan x={x} dy={size}>"open"</tspan>
+    </text>
   } else {
-    ("{length} open", size)
+    <text x={x} y={down.middle()} font-size={size}>"{length} open"</text>
   }
 }

@@ -9,6 +9,7 @@ import ../rules/ruler { Ruler }
 import ../rules/space { Extent }
 import ../rules/survey { Survey }
 import ./doors { Doors }
+import ./figures
 import ./frame { Frame, Lettering }
 import ./shapes { Chain, Gaps, Overall, Upright }
 import ./wall_piece { Carcass, FrontFace }
@@ -22,7 +23,11 @@ pub view WallView(
   children: view(),
 ) {
   room = survey.kitchen.room
-  box = frame.of_wall(room, side, lettering)
+  usual = frame.of_wall(room, side, lettering)
+  upper = dimensions.along(survey.kitchen, side, :upper, ruler)
+  base = dimensions.along(survey.kitchen, side, :base, ruler)
+  (top, bottom) = (figures.headroom(upper, usual.text_size), figures.headroom(base, usual.text_size))
+  box = usual.grown(top: top, bottom: bottom)
 
   <svg
     class="drawing wall-view"
@@ -31,11 +36,12 @@ pub view WallView(
     aria-label="{side.label} view"
     viewBox="{box.x} {box.y} {box.width} {box.height}"
     font-size={box.text_size}
+    style.--growth={F64(box.height) / F64(usual.height)}
   >
     <BareWall room={room} side={side}/>
     for tier in Tier.all {
       <Gaps
-        row={dimensions.along(survey.kitchen, side, tier, ruler)}
+        row={if tier == :base { base } else { upper }}
         down={Extent(-tier.top, -tier.bottom)}
         box={box}
       />
@@ -56,20 +62,20 @@ pub view WallView(
       <circle class="drain" cx={drain} cy={-14 * inch} r="12"/>
     }
     <Chain
-      row={dimensions.along(survey.kitchen, side, :upper, ruler)}
+      row={upper}
       y={-ceiling - box.text_size * 3 / 2}
       text_size={box.text_size}
     />
     <Chain
-      row={dimensions.along(survey.kitchen, side, :base, ruler)}
-      y={box.text_size * 2}
+      row={base}
+      y={box.text_size * 2 + bottom}
       text_size={box.text_size}
     />
     <Overall
       room={room}
       side={side}
       ruler={ruler}
-      y={-ceiling - box.text_size * 13 / 4}
+      y={-ceiling - box.text_size * 13 / 4 - top}
       text_size={box.text_size}
     />
     children()

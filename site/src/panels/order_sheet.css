@@ -6,7 +6,9 @@ hgroup p, section > p { margin: 0 }
 .total { margin-inline-start: 0.375rem; color: var(--muted-foreground); font: 1rem var(--font-sans) }
 .unresolved { padding: 0.75rem 1rem; border-left: 4px solid var(--jam); background: #fcefec }
 figure { break-inside: avoid }
-figure :global(.drawing) { width: 100%; height: auto; max-height: 36rem }
+
+/* A drawing that has grown for more lines of figures may be taller, so that they stay as large. */
+figure :global(.drawing) { width: 100%; height: auto; max-height: calc(36rem * var(--growth)) }
 
 /* The buttons go under the drawing, where they can't cover a figure. */
 figure :global(.zoomable-buttons) { position: static; width: fit-content; margin: 0.25rem 0 0.25rem auto }
@@ -24,5 +26,5 @@ figure :global(.zoomable-buttons) { position: static; width: fit-content; margin
 @media print {
   .order-sheet { padding-inline: 0.75rem }
   button, .segmented, figure :global(div:has(> button)) { display: none }
-  figure :global(.drawing) { max-height: 3.9in }
+  figure :global(.drawing) { max-height: calc(3.9in * var(--growth)) }
 }

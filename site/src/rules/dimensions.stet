@@ -91,12 +91,12 @@ fn next_to_turn(dimensions: [Dimension], uses: [Use]) -> Int {
     else panic("a total is out only if one of its figures is")
 }
 
-// What's made to a size should read the same here as in the tables, and a strip can't be widened.
+// What's made to a size should read the same wherever it's given, and a strip can't be widened.
 fn firmness(span: Span) -> Int {
   match span.content {
-    :open | :blocked(_) | :corner(_) => 0
+    :open | :blocked(_) => 0
     :filler if span.width() < fillers.stock_for(span.width()) => 1
-    :unit(_, _) | :panel(_) => 2
+    :unit(_, _) | :corner(_) | :panel(_) => 2
     :filler => 3
   }
 }

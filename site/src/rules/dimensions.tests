@@ -1,5 +1,6 @@
 import ./helpers { along_wall, crowded, dishwasher_run }
-import ./samples { unit }
+import ./room { Corners, Room, Wall }
+import ./samples { furnished, unit }
 
 fn figures(kitchen: Kitchen) -> Text {
   along(kitchen, :back, :base, :millimeters).map(it => it.width.figure()).join(" ")
@@ -32,6 +33,16 @@ test "a filler gives way before a cabinet does, unless it's a whole strip" {
     == "26 914 914"
   expect figures(along_wall("69", [unit(:door_base, 36, 3), unit(:door_base, 30, 39)]))
     == "76 915 762"
+}
+
+test "a filler gives way before a corner cabinet does" {
+  room = Room {
+    shape: :left_l,
+    back: Wall { length: 73 * 8 },
+    left_corner: Corners { base: :susan },
+  }
+
+  expect figures(furnished(room, back: [unit(:door_base, 36, 36)])) == "914 914 26"
 }
 
 // These are in eightieths of a millimeter.

@@ -23,15 +23,19 @@ pub view OrderSheet(survey: Survey, ruler: Ruler, on.choose: Ruler) {
         <h2>"Order list"</h2>
         <p class="muted">"{style.finish.label} finish, with {style.handle.label.lower_ascii()}"</p>
       </hgroup>
-      <div class="segmented end" role="group" aria-label="Units">
-        for choice in Ruler.all {
-          <button aria-pressed={choice == ruler} on.click={on.choose(choice)}>
-            {choice.label}
-          </button>
-        }
+      <div class="row end">
+        <div class="segmented" role="group" aria-label="Units">
+          for choice in Ruler.all {
+            <button aria-pressed={choice == ruler} on.click={on.choose(choice)}>
+              {choice.label}
+            </button>
+          }
+        </div>
+        <button on.click={download(@tables)}><Icon name={icons.download}/>"Download CSV"</button>
+        <button class="primary" on.click={Window.print()}>
+          <Icon name={icons.printer}/>"Print"
+        </button>
       </div>
-      <button on.click={download(@tables)}><Icon name={icons.download}/>"Download CSV"</button>
-      <button class="primary" on.click={Window.print()}><Icon name={icons.printer}/>"Print"</button>
     </header>
     <Unresolved survey={survey}/>
     for schedule in @tables {
@@ -43,13 +47,18 @@ pub view OrderSheet(survey: Survey, ruler: Ruler, on.choose: Ruler) {
         if schedule.entries.is_empty() {
           <p class="muted">"There are none in this kitchen."</p>
         } else {
-          <Entries schedule={schedule}/>
+          <Entries schedule={schedule} ruler={ruler}/>
         }
       </section>
     }
     <p class="muted">
       "Sizes are typical ones, so check them against your own appliances and handles. Countertop lengths include their overhangs, and any seams are dashed in purple on the plan of the base row. Appliances bring their own handles, and refrigerator panels aren't included."
     </p>
+    if ruler == :millimeters {
+      <p class="muted">
+        "Each figure is within a millimeter of the true length. They're rounded so that each wall adds up, so the same size can differ by one. Codes and items are in inches, as they're sold."
+      </p>
+    }
     <Drawings survey={survey} ruler={ruler}/>
   </main>
 }
@@ -68,13 +77,16 @@ view Unresolved(survey: Survey) {
   }
 }
 
-view Entries(schedule: Schedule) {
+view Entries(schedule: Schedule, ruler: Ruler) {
   var sort = ""
+
+  // A size in millimeters is longer, so its column takes a little from the item's.
+  live shift = if ruler == :millimeters { 20 } else { 0 }
   live columns = [
     column("quantity", "Qty", sortable: false, width: 64),
     column("code", "Code", width: 130, cell_class: "wrap"),
-    column("item", "Item", width: 270, cell_class: "wrap"),
-    column("size", schedule.size_heading, sortable: false, width: 160, cell_class: "wrap"),
+    column("item", "Item", width: 270 - @shift, cell_class: "wrap"),
+    column("size", schedule.size_heading, sortable: false, width: 160 + @shift, cell_class: "wrap"),
     column("place", "Where", sortable: false, cell_class: "wrap"),
   ]
 

@@ -435,3 +435,18 @@ test "a narrow gap's label is no smaller in millimeters" {
   expect tab.texts(css(label)) == ["508 mm open"]
   expect numbers_in(tab, label, "font-size")[0] >= in_inches
 }
+
+test "a sheet in millimeters fits a phone and a page, and says how it's rounded" {
+  tab = open_tab("/")
+  tab.click("Order list")
+  expect not tab.screen().contains("within a millimeter")
+  tab.click("Millimeters")
+  tab.resize(390, 800)
+  (units, download) = (tab.bounding_box(role(:group, "Units")), tab.bounding_box("Download CSV"))
+  expect download.y < units.y + units.height and not tab.overflows_horizontally(css("html"))
+  tab.resize(720, 1000)
+  tab.set_printing(true)
+  expect tab.is_visible("914 × 1778 × 737 mm") and tab.is_visible("Back wall, 0 mm to 2743 mm")
+  expect tab.screen().contains("within a millimeter")
+    and not tab.overflows_horizontally(css("html"))
+}

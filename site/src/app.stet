@@ -20,7 +20,15 @@ view Page() {
     on.keydown={commands.press(event, commands.on_page)}
   >
     <Masthead/>
-    if viewing.is_ordering { <OrderSheet survey={design.surveyed} ruler={viewing.units} on.choose={viewing.set_units(value)}/> } else { <Workspace/> }
+    if viewing.is_ordering {
+      <OrderSheet
+        survey={design.surveyed}
+        ruler={viewing.units}
+        on.choose={viewing.set_units(value)}
+      />
+    } else {
+      <Workspace/>
+    }
     if viewing.shows_help { <Help on.close={viewing.set_help(false)}/> }
     <Carried/>
     <dialog.ConfirmDialog/>

@@ -47,7 +47,11 @@ fn Figure.clear_line(self, earlier: [Figure]) -> Int {
 
 // Returns how far it is above the chain.
 pub fn Figure.rise(self, text_size: Int) -> Int {
-  if @line == below { -text_size * 4 / 5 } else { text_size * 4 / 5 + @line * line_height(text_size) }
+  if @line == below {
+    -text_size * 4 / 5
+  } else {
+    text_size * 4 / 5 + @line * line_height(text_size)
+  }
 }
 
 fn line_height(text_size: Int) -> Int { text_size * 5 / 4 }

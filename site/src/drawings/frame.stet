@@ -22,7 +22,13 @@ pub fn Frame.size_to_fit(self, number: Str, width: Int) -> Int {
 }
 
 pub fn Frame.grown(self, left: Int = 0, top: Int = 0, right: Int = 0, bottom: Int = 0) -> Frame {
-  Frame { ..self, x: @x - left, y: @y - top, width: @width + left + right, height: @height + top + bottom }
+  Frame {
+    ..self,
+    x: @x - left,
+    y: @y - top,
+    width: @width + left + right,
+    height: @height + top + bottom,
+  }
 }
 
 // Returns how far the floor is drawn out from the back wall.
@@ -50,7 +56,8 @@ pub fn plan_extents(room: Room) -> (Extent, Extent) {
 
 pub fn of_plan(room: Room, lettering: Lettering, larger_by: Int = 0) -> Frame {
   (across, down) = plan_extents(room)
-  text_size = max(10 * foot, max(across.size(), down.size() * 5 / 4)) / lettering.per_plan + larger_by
+  text_size =
+    max(10 * foot, max(across.size(), down.size() * 5 / 4)) / lettering.per_plan + larger_by
   margin = 5 * inch + 5 * text_size
   Frame {
     x: across.from - margin,

@@ -23,7 +23,8 @@ pub view Plan(
   children: view(),
 ) {
   room = survey.kitchen.room
-  rows = Map.of(room.shape.sides, side => (side, dimensions.along(survey.kitchen, side, tier, ruler)))
+  rows =
+    Map.of(room.shape.sides, side => (side, dimensions.along(survey.kitchen, side, tier, ruler)))
   usual = frame.of_plan(room, lettering)
   box = framed(room, usual, rows)
 
@@ -55,11 +56,7 @@ pub view Plan(
     if tier == :base { <Seams survey={survey}/> }
     for side, row in rows {
       <OnWall room={room} side={side}>
-        <Chain
-          row={row}
-          y={-wall_thickness - box.text_size * 3 / 2}
-          text_size={box.text_size}
-        />
+        <Chain row={row} y={-wall_thickness - box.text_size * 3 / 2} text_size={box.text_size}/>
         <Overall
           room={room}
           side={side}
@@ -86,7 +83,8 @@ fn framed(room: Room, usual: Frame, rows: Map<Side, List<Dimension>>) -> Frame {
 }
 
 fn with_headroom(box: Frame, rows: Map<Side, List<Dimension>>) -> Frame {
-  more = [Side.left, :back, :right].map(side => figures.headroom(rows.get(side) else [], box.text_size))
+  more =
+    [Side.left, :back, :right].map(side => figures.headroom(rows.get(side) else [], box.text_size))
   box.grown(left: more[0], top: more[1], right: more[2])
 }
 
@@ -95,7 +93,11 @@ view Layer(box: Frame, survey: Survey, tier: Tier, ruler: Ruler, doors: Doors) {
 
   for side in room.shape.sides {
     <OnWall room={room} side={side}>
-      <Gaps row={dimensions.along(survey.kitchen, side, tier, ruler)} down={Extent(0, tier.depth)} box={box}/>
+      <Gaps
+        row={dimensions.along(survey.kitchen, side, tier, ruler)}
+        down={Extent(0, tier.depth)}
+        box={box}
+      />
     </OnWall>
   }
   for hand in Hand.all if has_corner(room.shape, hand) and room.corner(hand, tier) == :closed {

@@ -38,11 +38,7 @@ pub view Chain(row: [Dimension], y: Int, text_size: Int) {
       span = row[i].span
       <g class.of-filler={span.content == :filler}>
         <Ticks across={Extent(span.from, span.to)} y={y} size={text_size / 4}/>
-        <text
-          x={figure.middle}
-          y={y - figure.rise(text_size)}
-          font-size={figure.size}
-        >
+        <text x={figure.middle} y={y - figure.rise(text_size)} font-size={figure.size}>
           {figure.text}
         </text>
       </g>

@@ -26,7 +26,8 @@ pub view WallView(
   usual = frame.of_wall(room, side, lettering)
   upper = dimensions.along(survey.kitchen, side, :upper, ruler)
   base = dimensions.along(survey.kitchen, side, :base, ruler)
-  (top, bottom) = (figures.headroom(upper, usual.text_size), figures.headroom(base, usual.text_size))
+  (top, bottom) =
+    (figures.headroom(upper, usual.text_size), figures.headroom(base, usual.text_size))
   box = usual.grown(top: top, bottom: bottom)
 
   <svg
@@ -61,16 +62,8 @@ pub view WallView(
     if room.wall(side).plumbing is some(drain) {
       <circle class="drain" cx={drain} cy={-14 * inch} r="12"/>
     }
-    <Chain
-      row={upper}
-      y={-ceiling - box.text_size * 3 / 2}
-      text_size={box.text_size}
-    />
-    <Chain
-      row={base}
-      y={box.text_size * 2 + bottom}
-      text_size={box.text_size}
-    />
+    <Chain row={upper} y={-ceiling - box.text_size * 3 / 2} text_size={box.text_size}/>
+    <Chain row={base} y={box.text_size * 2 + bottom} text_size={box.text_size}/>
     <Overall
       room={room}
       side={side}

@@ -49,9 +49,7 @@ pub fn Ruler.reading(self, length: Int, marks: Int) -> Reading {
 pub fn Reading.error(self) -> Int { @marks * @ruler.step - @length * ticks_per_eighth }
 
 // Rounds it the other way, unless it's exact.
-pub fn Reading.turned(self) -> Reading {
-  Reading { ..self, marks: @marks - @error().clamp(-1, 1) }
-}
+pub fn Reading.turned(self) -> Reading { Reading { ..self, marks: @marks - @error().clamp(-1, 1) } }
 
 // Writes it as a drawing has it, such as 30½ or 775.
 pub fn Reading.figure(self) -> Text {

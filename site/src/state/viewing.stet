@@ -19,7 +19,8 @@ pub var turn = 0
 // The order sheet takes the place of the whole workspace.
 pub var is_ordering = false
 
-// The order sheet's units are kept apart from the kitchen, so they're in no file and can't be undone.
+// The order sheet's units are kept apart from the kitchen, so they're in no file and can't be
+// undone.
 live stored_units = storage.slot("units", Ruler.inches)
 pub live units = @stored_units.value
 

@@ -22,13 +22,7 @@ pub fn Filler.stock_width(self) -> Int {
 }
 
 pub fn stock_for(width: Int) -> Int {
-  if width <= 3 * inch {
-    3 * inch
-  } else if width <= 6 * inch {
-    6 * inch
-  } else {
-    12 * inch
-  }
+  if width <= 3 * inch { 3 * inch } else if width <= 6 * inch { 6 * inch } else { 12 * inch }
 }
 
 pub fn of(kitchen: Kitchen) -> List<Filler> {

@@ -27,6 +27,11 @@ pub fn of(kitchen: Kitchen, side: Side, tier: Tier) -> List<Share> {
   claim total(result, :fillers) == spans.along(kitchen, side, tier).sum(span => span.filler_width())
   claim total(result, :panels) == spans.along(kitchen, side, tier).sum(span => span.panel_width())
   claim every share in result { share.length > 0 }
+  claim every use: Use {
+    total(result, use) == width_of(spans.along(kitchen, side, tier), use)
+  }
+
+  claim every share in result { share.length == total(result, share.use) }
   claim every use: Use { result.count(share => share.use == use) <= 1 }
 
   var shares = List<Share>()
@@ -39,6 +44,7 @@ pub fn of(kitchen: Kitchen, side: Side, tier: Tier) -> List<Share> {
     invariant total(shares, :fillers) == all[..index].sum(it => it.filler_width())
     invariant total(shares, :panels) == all[..index].sum(it => it.panel_width())
     invariant every share in shares { share.length > 0 }
+    invariant every use: Use { total(shares, use) == width_of(all[..index], use) }
     invariant every use: Use { shares.count(share => share.use == use) <= 1 }
 
     match shares.find_where(share => share.use == use_of(span)) {
@@ -48,11 +54,26 @@ pub fn of(kitchen: Kitchen, side: Side, tier: Tier) -> List<Share> {
   }
 
   shares.sort_by(share => Int(share.use))
+  prove every i in 0..shares.size { shares[i].length == total(shares, shares[i].use) } by {
+    is_whole_total(shares, i)
+  }
+
   shares
 }
 
-spec fn total(shares: [Share], use: Use) -> Int {
+pub spec fn width_of(all: [Span], use: Use) -> Int {
+  all.sum(span => if use_of(span) == use { span.width() } else { 0 })
+}
+
+pub spec fn total(shares: [Share], use: Use) -> Int {
   shares.sum(share => if share.use == use { share.length } else { 0 })
+}
+
+proof fn is_whole_total(shares: [Share], i: Int) {
+  require 0 <= i < shares.size and shares.count(share => share.use == shares[i].use) <= 1
+  claim shares[i].length == total(shares, shares[i].use)
+
+  if i > 0 { is_whole_total(shares[1..], i - 1) }
 }
 
 // A window, a doorway or the top of a pantry is an open gap as far as its row is concerned.

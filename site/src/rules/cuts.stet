@@ -143,6 +143,7 @@ fn lead_giving(x: Extent, whole: Reading) -> Int {
     if apart == whole.marks { leads.push(lead) }
   }
 
+  // So the panic can't be reached.
   prove not leads.is_empty()
   leads.min_by(it => (it - ruler.halfway()).abs()) else panic("some lead gives each rounding")
 }

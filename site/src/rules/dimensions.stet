@@ -72,8 +72,6 @@ pub fn totals(kitchen: Kitchen, side: Side, tier: Tier, ruler: Ruler) -> List<To
   shares.map(share => {
     marks = all.sum(it => if use_of(it.span) == share.use { it.width.marks } else { 0 })
     prove marks == marks_of(all, share.use)
-    prove share.length == tally.total(shares, share.use)
-    prove marks * ruler.step - share.length * ticks_per_eighth == ticks_over(all, share.use)
     Total { use: share.use, length: ruler.reading(share.length, marks) }
   })
 }
@@ -104,6 +102,8 @@ fn next_to_turn(dimensions: [Dimension], uses: [Use]) -> Int {
   proved require any use in uses { ticks_over(dimensions, use) != 0 }
 
   candidates = uses.flat_map(use => putting_out(dimensions, use))
+
+  // So the panic can't be reached.
   prove not candidates.is_empty()
   candidates.min_by(at => (firmness(dimensions[at].span), -dimensions[at].width.error().abs()))
     else panic("a total is out only if one of its figures is")
@@ -188,8 +188,6 @@ proof fn unlisted_is_zero(shares: [Share], dimensions: [Dimension], use: Use, ru
     < marks_of(dimensions, use) * ruler.step - tally.total(shares, use) * ticks_per_eighth
     < ruler.step
   claim marks_if_listed(shares, dimensions, use) == marks_of(dimensions, use)
-
-  prove if shares.count(share => share.use == use) == 0 { tally.total(shares, use) == 0 }
 }
 
 spec fn marks_if_listed(shares: [Share], dimensions: [Dimension], use: Use) -> Int {
@@ -209,12 +207,10 @@ proof fn some_total_leans(dimensions: [Dimension], all: [Span], ruler: Ruler, wa
   uses_cover(dimensions)
   widths_cover(all)
   prove ticks_over(dimensions, :cabinets)
-        + ticks_over(dimensions, :appliances)
-        + ticks_over(dimensions, :corners)
-        + ticks_over(dimensions, :fillers)
-        + ticks_over(dimensions, :panels)
-        + ticks_over(dimensions, :open)
-      == marks * ruler.step - wall.length * ticks_per_eighth by {
-    cases ruler
-  }
+      + ticks_over(dimensions, :appliances)
+      + ticks_over(dimensions, :corners)
+      + ticks_over(dimensions, :fillers)
+      + ticks_over(dimensions, :panels)
+      + ticks_over(dimensions, :open)
+    == marks * ruler.step - wall.length * ticks_per_eighth
 }

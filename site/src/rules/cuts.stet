@@ -34,15 +34,15 @@ pub fn of_board(board: Board, ruler: Ruler) -> List<Cut> {
     <= 96 * 8 * ticks_per_eighth
 
   var found = board.cuts.map(kick => between_ends(kick.side, kick.x, ruler, ruler.halfway()))
-  rein_in(edit found, 1, board.spare() * ticks_per_eighth)
+  rein_in(edit found, 1, board.spare() * ticks_per_eighth, _ => true)
   proof error_is_difference(found, ruler)
   prove found.sum(cut => cut.length.length) == board.cuts.sum(kick => kick.x.size())
   found
 }
 
 // Rounds lengths the other way until, in all, they're at most `slack` ticks too long. With a `sign`
-// of -1, that's too short.
-fn rein_in(edit cuts: List<Cut>, sign: Int, slack: Int) {
+// of -1, that's too short. Those that are free go first, and then those that are furthest out.
+fn rein_in(edit cuts: List<Cut>, sign: Int, slack: Int, is_free: fn(Cut) -> Bool) {
   proved require (sign == 1 or sign == -1) and slack >= 0
   claim sign * error_of(cuts) <= slack
   claim cuts.size == old cuts.size and every i, was in old cuts { is_same_cut(cuts[i], was) }
@@ -53,8 +53,11 @@ fn rein_in(edit cuts: List<Cut>, sign: Int, slack: Int) {
 
   while sign * error_of(cuts) > slack {
     prove any cut in cuts { sign * cut.length.error() > 0 }
-    worst = List.filled_by(cuts.size, i => i).max_by(i => sign * cuts[i].length.error())
-      else panic("there's no error without a cut")
+    worst = List.filled_by(cuts.size, i => i).max_by(i => {
+      over = sign * cuts[i].length.error()
+      (over > 0 and is_free(cuts[i]), over)
+    }) else panic("there's no error without a cut")
+
     cuts[worst].length = cuts[worst].length.turned()
   }
 }
@@ -93,7 +96,14 @@ pub fn of_tops(kitchen: Kitchen, tops: [Countertop], ruler: Ruler) -> (List<Leng
   claim result.1.marks == result.0.sum(it => it.cut.length.marks)
 
   var wholes = tops.map(top => between_ends(top.side, top.x, ruler, ruler.halfway()))
-  rein_in(edit wholes, if error_of(wholes) < 0 { -1 } else { 1 }, ruler.step - 1)
+
+  // A top that reaches the end of its wall should be given as ending there.
+  rein_in(
+    edit wholes,
+    if error_of(wholes) < 0 { -1 } else { 1 },
+    ruler.step - 1,
+    cut => cut.to.length < kitchen.room.wall(cut.side).length,
+  )
   var found = List<Length>()
   for i, top in tops {
     invariant found.map(it => it.top) == tops[..i].flat_map(it => seams.lengths(kitchen, it))
@@ -127,7 +137,8 @@ fn of_top(kitchen: Kitchen, top: Countertop, whole: Reading) -> List<Length> {
   found
 }
 
-// Returns the way of rounding, nearest to the usual one, that puts two ends `whole` apart.
+// Returns a way of rounding that puts two ends `whole` apart. It moves the right one only if it
+// must, since that may be the wall's end.
 fn lead_giving(x: Extent, whole: Reading) -> Int {
   proved require whole.length == x.to - x.from
   claim is_lead_giving(result, x, whole)
@@ -145,7 +156,8 @@ fn lead_giving(x: Extent, whole: Reading) -> Int {
 
   // So the panic can't be reached.
   prove not leads.is_empty()
-  leads.min_by(it => (it - ruler.halfway()).abs()) else panic("some lead gives each rounding")
+  leads.min_by(it => (ruler.read_ahead(x.to, it) != ruler.read(x.to), (it - ruler.halfway()).abs()))
+    else panic("some lead gives each rounding")
 }
 
 spec fn is_lead_giving(lead: Int, x: Extent, whole: Reading) -> Bool {

@@ -1,5 +1,6 @@
 import ./helpers { along_wall, crowded, dishwasher_run }
-import ./samples { unit }
+import ./room { Room, Wall }
+import ./samples { furnished, unit }
 
 fn described(cut: Cut) -> Text {
   "{cut.length.figure()} from {cut.from.figure()} to {cut.to.figure()}"
@@ -23,6 +24,14 @@ test "a top's places give way if the total would be a millimeter out" {
   // With its overhangs, each is 584.2 long, and the nearest places would make both 585.
   kitchen = along_wall("144", [unit(:door_base, 21, 12), unit(:door_base, 21, 52)])
   expect tops_of(kitchen) == "584 from 280 to 864, 585 from 1295 to 1880: 1169"
+}
+
+test "a top that reaches the end of its wall gives way last, and then at its other end" {
+  one_free = along_wall("74", [unit(:door_base, 18, 0), unit(:door_base, 21, 52)])
+  expect tops_of(one_free) == "482 from 0 to 482, 585 from 1295 to 1880: 1067"
+  (wall, run) = (Wall { length: 74 * 8 }, [unit(:door_base, 21, 52)])
+  galley = furnished(Room { shape: :galley, left: wall, right: wall }, left: run, right: run)
+  expect tops_of(galley) == "584 from 1296 to 1880, 585 from 1295 to 1880: 1169"
 }
 
 test "a whole board isn't rounded up past its own length" {

@@ -24,7 +24,7 @@ All of this was done on the built page, in Chromium. Positions are inches from a
 2. **Is the joint between two walls' tops a seam?** It's always 25½" from the corner, and "no seam at or over a sink base" doesn't cover it. In bug 1's kitchen and its mirror image, it's ¼" over the sink base with no warning, and it can be 1½" over.
 3. **May a filler be cut wider than its strip?** On a wall of 129", with DB30 at 3, 33, 63 and 93, the sheet says to cut 153 mm from a 6" strip, which is 152.4. README.md allows it. It happened in 8 of 300 generated kitchens.
 4. **Should the figures that are rounded the other way be spread along a wall?** Ten DB24 on a wall of 240" read 609 four times and then 610 six times. Someone who adds those up marks the fourth joint at 2436 mm, where it's really at 2438.4.
-5. **Are smaller figures on a phone acceptable in a very large room?** The ticket asks for them to stay as easy to read. In a U of 480" walls, 390 pixels wide, the plans' figures in millimeters were 7% smaller with 24" cabinets and 4½" fillers, and 21% smaller with 9" cabinets and 1" fillers. They didn't shrink in the generated kitchens, whose walls were up to 260".
+5. **Are smaller figures on a phone acceptable in a very large room?** The ticket asks for them to stay as easy to read. In a U of 480" walls, 390 pixels wide, the plans' figures in millimeters were 7% smaller with 24" cabinets and 4½" fillers, and 21% smaller with 9" cabinets and 1" fillers. None shrank by over 3% in the generated kitchens, whose walls were up to 260".
 6. **Should a filler beside a range get a top?** On a wall of 98", with DB30 at 0, SB30 at 30 and RG30 at 60, there's an 8" filler between the range and the wall. No top is ordered for it, and README.md doesn't say so.
 
 ### Tried, with nothing else found

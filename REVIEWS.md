@@ -34,3 +34,46 @@ All of this was done on the built page, in Chromium. Positions are inches from a
 - 2,700 random drags, additions, measurements, fixes and undos, with reloads. Each of 242 fixes cleared its collision, brought no other, and left the sinks alone.
 - Odd ways to type a length, leaving a field half typed, two tabs, full storage, an empty file, one cut short, opening one twice and undoing that, and printing to a PDF.
 - The largest room, full of 9" cabinets, takes 2 seconds an edit. With 100 to 200 collisions, an edit takes 15 to 25. Ordinary kitchens took at most 1½.
+
+## 2027-01-08, at 3963313
+
+A second look, at what the review above didn't try. The code hasn't changed since, so its two bugs still stand. All of this was on the built page, in Chromium, but for the count of missed fixes. These three bugs are all smaller than those two.
+
+### Bugs
+
+**1. A tall filler can wall over a narrow window, with no warning.**
+
+- *Input:* Kitchen, Start with an empty room, One wall. Add a window, make it 8" wide, and put it at 0. Under Cabinets, click Pantry, which lands at 8.
+- *Right answer:* the gap stays open, since README.md says that one beside a window does. At the least there should be a warning, as there is for a cabinet or a top that covers a window.
+- *What it did:* it ordered a filler of 8 × 79½", which hides the whole window on the wall view. There's no warning in the door check or on the sheet. The window has to fit in a gap of under 9", and the page takes them down to 6".
+
+**2. The door check gives a 9" base cabinet a shorter handle than the one that's ordered.**
+
+- *Input:* a Left L with a left wall of 120", and Chunky bars. Put a DB24 at 69½ on the left wall, and a B9 at 44½ on the back.
+- *Right answer:* a collision. The sheet orders bars of 7 × 2" for the B9, so the one on its drawer starts at 45½, and the DB24's top drawer comes out to 45¾. A B12 at 43 has its bar in just that place, and gets "It slides 20¾" of 21", into the handle."
+- *What it did:* "No collisions", and "Every door and drawer opens all the way." It's out by only ¼".
+
+**3. A field goes on giving a limit that's no longer true.**
+
+- *Input:* in an empty room, add a window to the back wall. To enter one that's 24" wide at 114, fill in the fields in order: 114 under From left, Tab, 24 under Width, Tab.
+- *Right answer:* once the width is 24, From left can be up to 120, so its message should go, or say that.
+- *What it did:* From left went back to 54, and still said "Use 0" to 108"." That tells you that the window can't go where it is, though typing 114 again is accepted.
+
+### For the owner to decide
+
+1. **Should Ctrl+Z in a length field undo the measurement?** On the opening sample, type 125 for the back wall and press Enter. The page says "Took out 2 pieces that no longer fit. You can undo this." Ctrl+Z then puts 152 back in the field, but not the pieces. Tab leaves a wall of 152" with no dishwasher or DB18. Pressing the Undo button twice brings them back.
+2. **Should a sliver be ordered as a countertop of its own?** In a Left L with a left wall of 120", put a DB24 at 40 and an RG30 at 64 on the left wall, and a B24 at 30 on the back. The sheet lists a "Countertop" of ½ × 25½", between the range and the back wall's top. A 3" filler there gives one of 1½".
+3. **Should the page ask about an end wall that a door might reach?** In a Right L with a back wall of 60" and a right wall of 120", put a REF33, hinged right, at 60 on the right wall. It says that every door opens all the way. Measure the wall at the back wall's left end as 120", and the door stops at 61°. README.md gives the 34" that's assumed, but the door check doesn't mention it.
+4. **Should the page say that Undo keeps only 200 steps?** "Replace your kitchen?" says that Undo can bring it back while the page stays open. Each press of an arrow key is a step, and after 200 of them the replaced kitchen couldn't be got back. README.md doesn't give the limit either.
+5. **Should a gap between two appliances be a filler?** On a wall of 120", with an RG30 at 24 and a REF36 at 60, the sheet orders a filler of 6 × 31½" and 6" of toe kick between them, with no cabinet to fix either to.
+6. **May the selected piece's panel cover the catalog on a phone?** At 390 by 844, tapping a cabinet adds it and opens its panel over the catalog, so a second tap lands on the panel.
+
+### Tried, with nothing else found
+
+- Dragging by touch, from the catalog and between walls, with a cancel, a swipe and a hold with no drag. Escape, Delete, Undo, an arrow, a swap and Help in the middle of a drag with the mouse.
+- Dropping at windows and doorways, under wall cabinets and on full rows. Shortcuts with a dialog or the menu open, and after the focused button has gone.
+- 17 files: with a byte-order mark, in UTF-16, doubled, nested, 20 MB of noise, and edited to have overlaps, a missing row, wrong bounds or odd numbers. Each was opened or refused as it should be. Choosing Keep it, opening the same file again, and undoing that.
+- Going Back to the page, and waking a frozen tab, after another tab had changed the kitchen. Both showed the change.
+- Sorting every table, and then changing the units. Printing the tables of 56 cabinets on A4, and the sample from a phone.
+- About 30 kitchens made by hand, with appliances, windows and doorways at corners and end walls.
+- Missed fixes, in a test that isn't committed. Of 1,058 collisions in 250 crowded kitchens, 711 had no proposal. For 29 of those, sliding one of the two pieces by under 9" passed the checks in `fix`. README.md says that the search can miss one.

@@ -1,7 +1,9 @@
 import csv
 import test_tabs { BrowserTab, css, open_tab, role }
 import ../helpers { enter, open_kitchen, sums }
-import ../rules/helpers as rules_helpers { after_dishwasher, along_wall, crowded, dishwasher_run }
+import ../rules/helpers as rules_helpers {
+  after_dishwasher, along_wall, crowded, dishwasher_run, unit_at,
+}
 import ../rules/inches { inch }
 import ../rules/kitchen { Kitchen }
 import ../rules/room { Corners, Room, Wall }
@@ -449,4 +451,24 @@ test "a sheet in millimeters fits a phone and a page, and says how it's rounded"
   expect tab.is_visible("914 × 1778 × 737 mm") and tab.is_visible("Back wall, 0 mm to 2743 mm")
   expect tab.screen().contains("within a millimeter")
     and not tab.overflows_horizontally(css("html"))
+}
+
+test "a sink by the right corner has its cutout, on the sheet and in the download" {
+  (at, size, end) = each(("25¼", "33¾", "59¼"), ("24", "32½", "58"))
+  var design = furnished(Room { shape: :right_l }, back: [unit(:door_base, 18, 99)], right: [
+    unit_at(:sink_base, 33, at),
+  ])
+  design.style.handle = :edge
+  tab = open_kitchen(design)
+  tab.click("Order list")
+  expect rows(tab, 6) == [
+    `1 | CT | Countertop | 46 × 25½" | Back wall, 98" to 144"`,
+    "1 | CT | Countertop, 1 sink cutout | {size} × 25½\" | Right wall, 25½\" to {end}\"",
+  ]
+  for ruler in Ruler.all {
+    tab.click(ruler.label)
+    tops = csv.rows(spreadsheet(tab), ',').filter(row => row[0] == "Countertops")
+    expect tops.map(row => row[2]) == ["Countertop", "Countertop, 1 sink cutout"]
+    expect tops.map(row => [row[3], row[1], row[2], row[4], row[5]].join(" | ")) == rows(tab, 6)
+  }
 }

@@ -1,8 +1,9 @@
 import ../rules/catalog { Hand, Tier }
 import ../rules/countertops
 import ../rules/helpers { after_dishwasher, along_wall, crowded, dishwasher_run }
+import ../rules/inches { inch }
 import ../rules/kitchen { Kitchen }
-import ../rules/room { Corners, Room }
+import ../rules/room { Corners, Room, Wall }
 import ../rules/samples { furnished, unit }
 import ../rules/tally
 
@@ -75,6 +76,22 @@ test "a top's line says so if it needs a seam and has none" {
   ])
   expect entries_of(design, "Countertops").map(it => "{it.item}: {it.size}")
     == ["Countertop, 3 sink cutouts{expected}: {length} × 25½\""]
+}
+
+test "a top that's split has a corner sink's cutout in its first length" {
+  design = furnished(
+    Room { shape: :right_l, right: Wall { length: 159 * inch } },
+    back: [unit(:door_base, 18, 99)],
+    right: [
+      unit(:sink_base, 33, 24), unit(:drawer_base, 36, 57), unit(:drawer_base, 36, 93),
+      unit(:drawer_base, 30, 129),
+    ],
+  )
+  expect entries_of(design, "Countertops").map(it => "{it.item}: {it.place}") == [
+    `Countertop: Back wall, 98" to 144"`,
+    `Countertop, 1 sink cutout: Right wall, 25½" to 93"`,
+    `Countertop: Right wall, 93" to 159"`,
+  ]
 }
 
 test "each door and drawer of a cabinet has a handle, and an appliance's isn't ordered" {

@@ -1,6 +1,6 @@
 import ../rules/catalog { Hand, Tier }
 import ../rules/countertops
-import ../rules/helpers { after_dishwasher, along_wall, crowded, dishwasher_run }
+import ../rules/helpers { after_dishwasher, along_wall, crowded, dishwasher_run, sinks_at_ends }
 import ../rules/inches { inch }
 import ../rules/kitchen { Kitchen }
 import ../rules/room { Corners, Room, Wall }
@@ -92,6 +92,24 @@ test "a top that's split has a corner sink's cutout in its first length" {
     `Countertop, 1 sink cutout: Right wall, 25½" to 93"`,
     `Countertop: Right wall, 93" to 159"`,
   ]
+}
+
+// Goes by the lines' words alone, as the shop would.
+test "each sink base has one cutout, in the length that's over its middle" (seed: u32) {
+  design = each(crowded(seed), sinks_at_ends(seed))
+  tops = entries_of(design, "Countertops")
+  var cutouts = tops.map(_ => 0)
+  for sink in Survey(design).pieces.filter(it => it.product.kind == :sink_base) {
+    over = List.filled_by(tops.size, i => i).filter(i => {
+      ends = taken_apart(tops[i].place, inches.read).0
+      tops[i].place.starts_with(sink.side.label) and ends[0] <= sink.body.x.middle() <= ends[1]
+    })
+
+    expect over.size == 1
+    cutouts[over[0]] += 1
+  }
+
+  expect tops.map(it => taken_apart(it.item, word => word.to_int()).0.sum()) == cutouts
 }
 
 test "each door and drawer of a cabinet has a handle, and an appliance's isn't ordered" {

@@ -94,6 +94,31 @@ pub fn dishwasher_run(seed: u32) -> Kitchen {
   kitchen
 }
 
+// Returns a crowded kitchen with longer walls, whose base rows each have a sink base at or near one
+// end. At a corner, that's where one wall's top stops against the other's.
+pub fn sinks_at_ends(seed: u32) -> Kitchen {
+  var rng = random.new(seed), kitchen = crowded(seed), measured = copy kitchen.room
+  for side in Side.all {
+    measured.wall(side).resize(measured.wall(side).length + 48 * inch)
+  }
+
+  kitchen = kitchen.with_room(measured)
+  for side in Side.all {
+    row = kitchen.row(side, :base)
+    product = Kind.sink_base.product(pick(edit rng, Kind.sink_base.sizes))
+    gap = rng.below(2 * inch)
+    wishes = if rng.chance(0.5) {
+      [Unit { product, at: row.bounds.from + gap }] + row.units
+    } else {
+      row.units + [Unit { product, at: max(0, row.bounds.to - gap - product.width) }]
+    }
+
+    kitchen = kitchen.with_row(side, :base, Row.pack(row.bounds, wishes) else continue)
+  }
+
+  kitchen
+}
+
 // A kitchen with just one wall, whose `length` is as a person would type it.
 pub fn along_wall(length: Str, units: [Unit], open_ends: [Hand] = []) -> Kitchen {
   back = Wall { length: inches.read(length) else panic("it's a length"), open_ends }

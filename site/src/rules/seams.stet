@@ -26,6 +26,10 @@ pub fn lengths(kitchen: Kitchen, top: Countertop) -> List<Countertop> {
     }
   }
 
+  // A sink base whose middle is under the top has one cutout, in the length that's over its middle.
+  claim every length in result { length.sinks == sinks_under(kitchen, length) }
+  claim result.sum(length => length.sinks) == sinks_under(kitchen, top)
+
   sinks = kitchen.row(top.side, :base).units.filter(unit => unit.product.kind == :sink_base)
   places = cabinet_edges(kitchen, top)
     .filter(at => top.x.from < at < top.x.to and not sinks.any(sink => sink.at <= at <= sink.end()))
@@ -39,6 +43,11 @@ pub fn lengths(kitchen: Kitchen, top: Countertop) -> List<Countertop> {
 
   found.push(part_of(top, Extent(from, top.x.to), sinks))
   found
+}
+
+spec fn sinks_under(kitchen: Kitchen, top: Countertop) -> Int {
+  kitchen.row(top.side, :base).units
+    .count(unit => unit.product.kind == :sink_base and top.x.from <= unit.middle() < top.x.to)
 }
 
 fn part_of(top: Countertop, x: Extent, sinks: [Unit]) -> Countertop {

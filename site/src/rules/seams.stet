@@ -27,8 +27,12 @@ pub fn lengths(kitchen: Kitchen, top: Countertop) -> List<Countertop> {
   }
 
   // A sink base whose middle is under the top has one cutout, in the length that's over its middle.
-  claim every length in result { length.sinks == sinks_under(kitchen, length) }
-  claim result.sum(length => length.sinks) == sinks_under(kitchen, top)
+  spec bases = kitchen.row(top.side, :base).units.filter(unit => unit.product.kind == :sink_base)
+  claim every length in result {
+    length.sinks == middles_between(bases, length.x.from, length.x.to)
+  }
+
+  claim result.sum(length => length.sinks) == middles_between(bases, top.x.from, top.x.to)
 
   sinks = kitchen.row(top.side, :base).units.filter(unit => unit.product.kind == :sink_base)
   places = cabinet_edges(kitchen, top)
@@ -36,22 +40,39 @@ pub fn lengths(kitchen: Kitchen, top: Countertop) -> List<Countertop> {
   chosen = best_split(top.x, places)
   var found = List<Countertop>(), from = top.x.from
   for at in places {
+    invariant every length in found {
+      length.sinks == middles_between(bases, length.x.from, length.x.to)
+    }
+
+    invariant found.sum(length => length.sinks) == middles_between(bases, top.x.from, from)
+
     if at <= from or not chosen.has(at) { continue }
+    proof middles_add_up(bases, top.x.from, from, at)
     found.push(part_of(top, Extent(from, at), sinks))
     from = at
   }
 
+  proof middles_add_up(bases, top.x.from, from, top.x.to)
   found.push(part_of(top, Extent(from, top.x.to), sinks))
   found
 }
 
-spec fn sinks_under(kitchen: Kitchen, top: Countertop) -> Int {
-  kitchen.row(top.side, :base).units
-    .count(unit => unit.product.kind == :sink_base and top.x.from <= unit.middle() < top.x.to)
+spec fn middles_between(units: [Unit], from: Int, to: Int) -> Int {
+  units.count(unit => from <= unit.middle() < to)
 }
 
+proof fn middles_add_up(units: [Unit], from: Int, seam: Int, to: Int) {
+  claim if from == seam or from <= seam <= to {
+    middles_between(units, from, seam) + middles_between(units, seam, to)
+      == middles_between(units, from, to)
+  }
+
+  if units.size > 0 { middles_add_up(units[1..], from, seam, to) }
+}
+
+// By a corner, the edge of a sink base can be under the other wall's top.
 fn part_of(top: Countertop, x: Extent, sinks: [Unit]) -> Countertop {
-  Countertop { side: top.side, x, sinks: sinks.count(sink => x.from <= sink.at < x.to) }
+  Countertop { side: top.side, x, sinks: sinks.count(sink => x.from <= sink.middle() < x.to) }
 }
 
 // These are from left to right, and an edge that two cabinets share comes twice.

@@ -2,7 +2,7 @@ import test_tabs { BrowserTab, css, open_tab }
 import ../helpers { dimensions, enter, open_kitchen }
 import ../rules/helpers as rules_helpers { after_dishwasher }
 import ../rules/inches { inch }
-import ../rules/room { Room, Wall }
+import ../rules/room { Corners, Room, Wall }
 import ../rules/samples { doorway, furnished, unit, window }
 
 with test_tabs
@@ -176,4 +176,51 @@ test "a pantry's door hits a countertop's overhang" {
   tab.press_in("2 B24, Door base", "enter")
   enter(tab, "From the left end", "44")
   expect headlines(tab) == []
+}
+
+fn too_short(row: Str) -> Text {
+  "The back wall is too short for the corner cabinets in the {row} row, so they aren't ordered."
+}
+
+// Holds both the door check and the order sheet to these warnings, and goes back to the design.
+fn expect_order(tab: BrowserTab, codes: [Text], cautions: [Text]) {
+  expect tab.texts(css(".caution")) == cautions
+  tab.click("Order list")
+  expect tab.texts(css(".order-sheet > section:first-of-type td:nth-child(2)")) == codes
+  expect tab.texts(css(".unresolved")).join("")
+    == if cautions.is_empty() { "" } else { "Before you order: {cautions.join(" ")}" }
+  tab.click("Design")
+}
+
+test "corner cabinets have a warning from when they're left out until they fit" {
+  tab = open_kitchen(furnished(Room {
+    shape: :u,
+    back: Wall { length: 84 * inch },
+    left_corner: Corners { base: :blind },
+    right_corner: Corners { base: :susan },
+  }))
+
+  expect_order(tab, ["BBC45L", "LS36"], [])
+  tab.press_in(css(".grip[id][aria-label='2 LS36, Base lazy Susan']"), "enter")
+  tab.type("Base row, right corner", "Blind cabinet")
+  expect_order(tab, [], [too_short("base")])
+  tab.reload()
+  expect_order(tab, [], [too_short("base")])
+  tab.click("Measure")
+  enter(tab, "Back wall length", "89 7/8")
+  expect_order(tab, [], [too_short("base")])
+  tab.click("Measure")
+  enter(tab, "Back wall length", "90")
+  expect_order(tab, ["BBC45L", "BBC45R"], [])
+}
+
+test "each row's corner cabinets have their own warning, while the room has those corners" {
+  blind = Corners { base: :blind, upper: :blind }
+  tab = open_kitchen(furnished(Room { shape: :u, left_corner: blind, right_corner: blind }))
+  tab.click("Measure")
+  enter(tab, "Back wall length", "58")
+  expect_order(tab, [], [too_short("base"), too_short("upper")])
+  tab.click("Measure")
+  tab.click("Left L")
+  expect_order(tab, ["BBC45L", "WBC30L"], [])
 }

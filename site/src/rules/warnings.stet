@@ -1,5 +1,5 @@
 // What's wrong with a kitchen even while its doors are shut.
-import ./catalog { Hand }
+import ./catalog { Hand, Tier }
 import ./countertops
 import ./end_panels
 import ./end_walls
@@ -7,7 +7,7 @@ import ./hoods
 import ./inches { inch }
 import ./kitchen { Kitchen, Spot }
 import ./pieces { Piece }
-import ./room { Opening, OpeningKind, Room, Side }
+import ./room { Opening, OpeningKind, Room, Side, has_corner }
 import ./space { Block, Extent }
 
 // The drain has to come up inside the sink base, with this much room for its trap.
@@ -22,6 +22,7 @@ const hood_margin = inch
 // A countertop is long enough to slide off one opening and onto another, so each opening that it
 // covers is a warning of its own.
 pub type Warning =
+  | corners_left_out(Tier)
   | covers(spot: Spot, opening: OpeningKind)
   | overlaps(first: Spot, second: Spot)
   | in_wall(spot: Spot)
@@ -63,6 +64,13 @@ pub fn measure(kitchen: Kitchen) -> Map<Warning, Int> {
     result.get(:off_center(spot)) == hood_warning_size(kitchen, spot)
   }
 
+  // A row has this warning just when one of its corner cabinets was chosen and isn't there, and it
+  // never grows.
+  claim every tier: Tier {
+    result.get(:corners_left_out(tier))
+      == if is_any_corner_missing(kitchen, tier) { some(1) } else { none }
+  }
+
   all = kitchen.placed()
   var found = misfits(kitchen)
   for index, placed in all {
@@ -79,6 +87,15 @@ pub fn measure(kitchen: Kitchen) -> Map<Warning, Int> {
   }
 
   found
+}
+
+spec fn is_any_corner_missing(kitchen: Kitchen, tier: Tier) -> Bool {
+  any hand: Hand {
+    has_corner(kitchen.room.shape, hand)
+      and kitchen.room.chosen_corner(hand, tier) != :closed
+      and kitchen.product(:in_corner(hand, tier))?.kind
+        != room.corner_kind(kitchen.room.chosen_corner(hand, tier), tier)
+  }
 }
 
 // Where there's no range, one place is as bad as another.

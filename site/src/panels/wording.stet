@@ -141,7 +141,6 @@ pub fn cautions(survey: Survey) -> List<Text> {
 
 pub fn caution(survey: Survey, warning: Warning) -> Text {
   match warning {
-    :corners_left_out(tier) => "The back wall is too short for the corner cabinets in the {tier.name} row, so they aren't ordered."
     :covers(spot, opening) => "{name(survey, spot)} covers part of a {opening.name}."
     :overlaps(first, second) => "{name(survey, first)} overlaps {lower_name(survey, second)}."
     :in_wall(spot) => "{name(survey, spot)} runs into the wall."
@@ -154,5 +153,6 @@ pub fn caution(survey: Survey, warning: Warning) -> Text {
       "The {top.name} wall's countertop covers part of a {opening.kind.name}."
     :countertop_cuts(top, spot) =>
       "The {top.name} wall's countertop runs into {lower_name(survey, spot)}."
+    :corners_left_out(tier) => "The back wall is too short for the corner cabinets in the {tier.name} row, so they aren't ordered."
   }
 }

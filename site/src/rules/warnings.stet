@@ -22,7 +22,6 @@ const hood_margin = inch
 // A countertop is long enough to slide off one opening and onto another, so each opening that it
 // covers is a warning of its own.
 pub type Warning =
-  | corners_left_out(Tier)
   | covers(spot: Spot, opening: OpeningKind)
   | overlaps(first: Spot, second: Spot)
   | in_wall(spot: Spot)
@@ -32,6 +31,7 @@ pub type Warning =
   | no_panel(dishwasher: Spot, hand: Hand)
   | countertop_covers(top: Side, wall: Side, opening: Opening)
   | countertop_cuts(top: Side, spot: Spot)
+  | corners_left_out(Tier)
 
 pub fn find(kitchen: Kitchen) -> List<Warning> { measure(kitchen).keys() }
 
@@ -106,9 +106,14 @@ fn hood_warning_size(kitchen: Kitchen, spot: Spot) -> Int? {
 }
 
 // Returns all the other warnings. A size is the length that's covered, or the area of floor that
-// two things share. A sink is just on its plumbing or off it, and a panel just fits or doesn't.
+// two things share. A sink is just on its plumbing or off it, and a panel or a row's corner
+// cabinets just fit or don't.
 fn misfits(kitchen: Kitchen) -> Map<Warning, Int> {
   claim every hood: Spot { not result.has(:off_center(hood)) }
+  claim every tier: Tier {
+    result.get(:corners_left_out(tier))
+      == if kitchen.room.corners_fit(tier) { none } else { some(1) }
+  }
 
   all = pieces.of(kitchen)
   bodies = all.map(piece => piece.body.in_room(kitchen.room, piece.side))
@@ -145,6 +150,11 @@ fn misfits(kitchen: Kitchen) -> Map<Warning, Int> {
       area = slab.area_shared_with(body)
       found.get_or_insert(:countertop_cuts(top.side, all[index].spot), 0) += area
     }
+  }
+
+  prove every tier: Tier { not found.has(:corners_left_out(tier)) }
+  for tier in Tier.all {
+    if not kitchen.room.corners_fit(tier) { found[:corners_left_out(tier)] = 1 }
   }
 
   found

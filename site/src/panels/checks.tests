@@ -1,6 +1,6 @@
 import test_tabs { BrowserTab, css, open_tab }
 import ../helpers { dimensions, enter, open_kitchen }
-import ../rules/helpers as rules_helpers { after_dishwasher }
+import ../rules/helpers as rules_helpers { after_dishwasher, unit_at }
 import ../rules/inches { inch }
 import ../rules/room { Corners, Room, Wall }
 import ../rules/samples { doorway, furnished, unit, window }
@@ -223,4 +223,21 @@ test "each row's corner cabinets have their own warning, while the room has thos
   tab.click("Measure")
   tab.click("Left L")
   expect_order(tab, ["BBC45L", "WBC30L"], [])
+}
+
+test "a drawer hits the whole of a chunky bar on a 9-inch cabinet" {
+  var design = furnished(
+    Room { shape: :left_l, left: Wall { length: 120 * inch } },
+    left: [unit_at(:drawer_base, 24, "69½")],
+    back: [unit_at(:door_base, 9, "44½")],
+  )
+  design.style.handle = :chunky
+  tab = open_kitchen(design)
+  expect headlines(tab) == ["Drawer base #1 hits door base #2"]
+  expect tab.texts(css(".finding .detail")) == [`It slides 20¾" of 21", into the handle.`]
+  tab.click("Back wall")
+  expect tab.count(css("#drawing .handle[width='{7 * inch}']")) == 1
+  tab.press_in("2 B9L, Door base", "enter")
+  enter(tab, "From the left end", "44 3/4")
+  expect tab.is_visible("No collisions")
 }

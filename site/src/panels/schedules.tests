@@ -1,9 +1,9 @@
-import ../rules/catalog { Hand, Tier }
+import ../rules/catalog { Hand, Kind, Tier }
 import ../rules/countertops
 import ../rules/helpers { after_dishwasher, along_wall, crowded, dishwasher_run, sinks_at_ends }
 import ../rules/inches { inch }
-import ../rules/kitchen { Kitchen }
-import ../rules/room { Corners, Room, Wall }
+import ../rules/kitchen { Handle, Kitchen }
+import ../rules/room { Corner, Corners, Room, Wall }
 import ../rules/samples { furnished, unit }
 import ../rules/tally
 
@@ -121,6 +121,24 @@ test "each door and drawer of a cabinet has a handle, and an appliance's isn't o
     (along_wall("144", [unit(:fridge, 36, 3)]), []),
   )
   expect entries_of(design, "Handles").map(it => it.quantity) == expected
+}
+
+test "each handle in the catalog is of the size that's ordered, and is within its front" {
+  corners = [Corner.susan, Corner.blind].map(it => Corners { base: it, upper: it })
+  var designs = Kind.all
+      .filter(kind => kind.group is not :appliance | :corner)
+      .flat_map(kind => kind.sizes.map(size => along_wall("144", [unit(kind, size, 30)])))
+    + corners.map(it => furnished(Room { shape: :u, left_corner: it, right_corner: it }))
+  style = each(Handle.all)
+  for edit design in designs { design.style.handle = style }
+  for design in designs {
+    ordered = taken_apart(entries_of(design, "Handles")[0].size, inches.read).0
+    for front in Survey(design).pieces.flat_map(it => it.fronts) {
+      handle = front.handle else continue
+      expect [max(handle.x.size(), handle.z.size()), handle.y.size()] == ordered
+      expect handle.x.without(front.panel.x) == [] and handle.z.without(front.panel.z) == []
+    }
+  }
 }
 
 // The page's tables use the place as a row's key.

@@ -63,6 +63,15 @@ pub fn of(product: Product, body: Block, handle: Handle) -> List<Front> {
     every front in result { front.motion == :fixed }
   }
 
+  // A cabinet's handles are of the size that's ordered, whichever way up they are.
+  claim if product.kind.group != :appliance {
+    every front in result {
+      if front.handle is some(it) {
+        max(it.x.size(), it.z.size()) == handle.length and it.y.size() == handle.reach
+      }
+    }
+  }
+
   face = face_of(product, body, handle)
   (x, top) = (body.x, body.z.to)
   under_counter = Extent(top - top_drawer, top)

@@ -144,8 +144,9 @@ fn Face.handle(self, x: Extent, z: Extent) -> Block {
   Block { x, y: Extent(surface, surface + @handle_reach), z }
 }
 
-// A narrow front takes a shorter handle.
+// A narrow appliance comes with a shorter handle, but a cabinet's is the one that's ordered.
 fn Face.handle_length_within(self, room: Extent) -> Int {
+  if @material != :steel { return @handle_length }
   min(@handle_length, room.size() - 2 * handle_inset)
 }
 

@@ -4,9 +4,10 @@ import ../helpers { enter, open_kitchen, sums }
 import ../rules/helpers as rules_helpers {
   after_dishwasher, along_wall, crowded, dishwasher_run, unit_at,
 }
+import ../rules/catalog { Kind }
 import ../rules/inches { inch }
 import ../rules/kitchen { Kitchen }
-import ../rules/room { Corners, Room, Wall }
+import ../rules/room { Corners, Opening, Room, Wall }
 import ../rules/ruler { Ruler }
 import ../rules/samples { furnished, unit }
 
@@ -471,4 +472,45 @@ test "a sink by the right corner has its cutout, on the sheet and in the downloa
     expect tops.map(row => row[2]) == ["Countertop", "Countertop, 1 sink cutout"]
     expect tops.map(row => [row[3], row[1], row[2], row[4], row[5]].join(" | ")) == rows(tab, 6)
   }
+}
+
+// Opens the sheet for a wall with a window in its first 8 inches, and a piece right after that.
+fn beside_window(kind: Kind, sill: Int = 42, top: Int = 82) -> BrowserTab {
+  window = Opening { ..samples.window(0, 8), sill: sill * inch, top: top * inch }
+  room = Room { shape: :one_wall, back: Wall { length: 144 * inch, openings: [window] } }
+  tab = open_kitchen(furnished(room, back: [unit(kind, kind.usual, 8)]))
+  tab.click("Order list")
+  tab
+}
+
+test "the gap beside a pantry stays open if a filler would hide a window" {
+  tab = beside_window(:pantry)
+  expect rows(tab, 2) == [] and tab.count(css(".wall-view .filler")) == 0
+  expect tab.count(css(".wall-view .casing")) == 1
+  expect sums(tab)[1] == `18 cabinets + 126 open = 144"`
+  expect rows(tab, 3) == [
+    `1 | SK | Finished skin | 84 × 24" | #1 left`,
+    `1 | SK | Finished skin | 84 × 24" | #1 right`,
+  ]
+  expect rows(tab, 4) == [`1 | TK96 | 96 × 4½" toe kick board | 18" | Back wall, 8" to 26"`]
+}
+
+test "the gap beside a refrigerator stays open if a filler would hide a window" {
+  tab = beside_window(:fridge)
+  expect rows(tab, 2) == [] and rows(tab, 4) == []
+  expect sums(tab)[1] == `36 appliances + 108 open = 144"`
+}
+
+test "a filler that's wholly below a window is still made" {
+  tab = beside_window(:drawer_base)
+  expect rows(tab, 2) == [`1 | F12 | 12" filler strip | 8 × 30" | Back wall, base row, at 0"`]
+  expect rows(tab, 6) == [`1 | CT | Countertop | 33 × 25½" | Back wall, 0" to 33"`]
+}
+
+test "a pantry's filler is still made under a window that starts at its top" {
+  tab = beside_window(:pantry, sill: 84, top: 94)
+  expect rows(tab, 2) == [`1 | F12 | 12" filler strip | 8 × 79½" | Back wall, base row, at 0"`]
+  expect tab.count(css(".wall-view .filler")) == 1
+  expect rows(tab, 3) == [`1 | SK | Finished skin | 84 × 24" | #1 right`]
+  expect rows(tab, 4) == [`1 | TK96 | 96 × 4½" toe kick board | 26" | Back wall, 0" to 26"`]
 }

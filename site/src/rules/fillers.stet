@@ -33,7 +33,19 @@ pub fn of(kitchen: Kitchen) -> List<Filler> {
     }
   }
 
+  // No strip stands in front of any part of a window or a doorway on its wall.
+  claim every filler in result { hides_nothing(kitchen, filler) }
+
   Tier.all.flat_map(tier => kitchen.room.shape.sides.flat_map(side => in_row(kitchen, side, tier)))
+}
+
+spec fn hides_nothing(kitchen: Kitchen, filler: Filler) -> Bool {
+  every it in kitchen.room.wall(filler.side).openings {
+    filler.x.to <= it.at
+      or it.end() <= filler.x.from
+      or filler.z.to <= it.sill
+      or it.top <= filler.z.from
+  }
 }
 
 fn in_row(kitchen: Kitchen, side: Side, tier: Tier) -> List<Filler> {

@@ -1,4 +1,4 @@
-import ./helpers { crowded, dishwasher_run }
+import ./helpers { crowded, dishwasher_run, windows_at_fillers }
 import ./inches { figure }
 import ./pieces { Piece }
 import ./room { Room, Wall }
@@ -33,7 +33,7 @@ fn cell(kitchen: Kitchen, on_wall: [Piece], side: Side, tier: Tier, at: Int) -> 
   }
 
   is_opening =
-    wall.openings.any(it => it.at <= at < it.end() and (it.kind == :doorway or tier == :upper))
+    wall.openings.any(it => it.at <= at < it.end() and it.sill < tier.top and tier.bottom < it.top)
   if is_opening or here.any(it => it.tier() == tier) { :other } else { :free }
 }
 
@@ -48,6 +48,21 @@ fn less_panel(gap: Extent, in_row: [Piece]) -> Extent {
   }
 }
 
+// A strip goes up as far as both of its sides do, and a wall goes all the way.
+fn hides_window(wall: Wall, in_row: [Piece], tier: Tier, gap: Extent) -> Bool {
+  tops = [gap.from - 1, gap.to]
+    .filter(at => 0 <= at < wall.length)
+    .map(
+      at => in_row.first_where(it => it.body.x.from <= at < it.body.x.to)?.body.z.to else tier.top
+    )
+  wall.openings.any(
+    it => it.at < gap.to
+      and gap.from < it.end()
+      and tier.bottom < it.top
+      and tops.all(top => it.sill < top)
+  )
+}
+
 fn walk(kitchen: Kitchen, on_wall: [Piece], side: Side, tier: Tier) -> List<Extent> {
   var gaps = List<Extent>(), last = Cell.other, from = -1
   for at in -1..=kitchen.room.wall(side).length {
@@ -60,11 +75,12 @@ fn walk(kitchen: Kitchen, on_wall: [Piece], side: Side, tier: Tier) -> List<Exte
     (last, from) = (next, at + 1)
   }
 
-  gaps
+  in_row = on_wall.filter(it => it.tier() == tier)
+  gaps.filter(gap => not hides_window(kitchen.room.wall(side), in_row, tier, gap))
 }
 
 test "the fillers are those that a walk along the wall finds" (seed: u32) {
-  kitchen = each(crowded(seed), dishwasher_run(seed))
+  kitchen = each(crowded(seed), dishwasher_run(seed), windows_at_fillers(seed))
   for side in Side.all {
     on_wall = pieces.of(kitchen).filter(it => it.side == side)
     for tier in Tier.all {

@@ -1,6 +1,7 @@
 // What the tests of the rules share.
 import random { Rng }
 import ./catalog { Hand, Kind, Tier }
+import ./fillers
 import ./inches { inch }
 import ./kitchen { Handle, Kitchen }
 import ./room { Corner, Opening, OpeningKind, Room, Shape, Side, Wall, shortest_wall }
@@ -117,6 +118,44 @@ pub fn sinks_at_ends(seed: u32) -> Kitchen {
   }
 
   kitchen
+}
+
+// Returns a room whose base rows are mostly tall pieces, with a window at or beside some of their
+// fillers. Each sill or top is at or near a height where some filler starts or stops.
+pub fn windows_at_fillers(seed: u32) -> Kitchen {
+  var rng = random.new(seed), kitchen = Kitchen(any_room(edit rng))
+  for side in Side.all {
+    bounds = kitchen.room.bounds(side, :base)
+    var units = List<Unit>(), edge: Int = bounds.from
+    loop {
+      kind = pick(edit rng, [Kind.pantry, :pantry, :fridge, :range, :dishwasher, :door_base])
+      unit = Unit { product: kind.product(24), at: edge + rng.below(10 * inch) }
+      edge = unit.end()
+      if edge > bounds.to { break }
+      units.push(unit)
+    }
+
+    base = Row.pack(bounds, units) else panic("only what fits was added")
+    upper = any_row(edit rng, kitchen.room.bounds(side, :upper), :upper)
+    kitchen = kitchen.with_row(side, :base, base).with_row(side, :upper, upper)
+  }
+
+  var measured = copy kitchen.room
+  for filler in fillers.of(kitchen) {
+    if rng.chance(0.3) { continue }
+    edit wall = measured.wall(filler.side)
+    at = pick(edit rng, [filler.x.from, filler.x.from - 6 * inch, filler.x.to]) + rng.below(3) - 1
+    sill = pick(edit rng, [28, 35, 36, 42, 48, 70, 84]) * inch + rng.below(3) - 1
+    wall.openings.push(Opening {
+      kind: :window,
+      at: at.clamp(0, wall.length - 6 * inch),
+      width: 6 * inch,
+      sill,
+      top: sill + 6 * inch,
+    })
+  }
+
+  kitchen.with_room(measured)
 }
 
 // A kitchen with just one wall, whose `length` is as a person would type it.

@@ -1,4 +1,6 @@
-import ./helpers { after_dishwasher, along_wall, crowded, dishwasher_run, unit_at }
+import ./helpers {
+  after_dishwasher, along_wall, crowded, dishwasher_run, unit_at, windows_at_fillers,
+}
 import ./inches { figure, inch }
 import ./room { Corner, Corners, Room }
 import ./row { Unit }
@@ -114,7 +116,7 @@ fn walk(kitchen: Kitchen) -> List<Skin> {
 }
 
 test "the skins are those that a walk round the cabinets finds" (seed: u32) {
-  kitchen = each(crowded(seed), dishwasher_run(seed))
+  kitchen = each(crowded(seed), dishwasher_run(seed), windows_at_fillers(seed))
   spots = kitchen.placed().map(it => it.spot)
   expect of(kitchen)
     == walk(kitchen).sorted_by(it => (spots.find(it.cabinet) else -1, Int(it.hand)))

@@ -1,4 +1,4 @@
-import ./helpers { after_dishwasher, along_wall, crowded, dishwasher_run }
+import ./helpers { after_dishwasher, along_wall, crowded, dishwasher_run, windows_at_fillers }
 import ./inches { figure }
 import ./room { Corners, Room }
 import ./samples { furnished, unit }
@@ -72,7 +72,7 @@ fn walk(kitchen: Kitchen, side: Side) -> List<Bool> {
 }
 
 test "each eighth that a walk finds is cut once, and no other" (seed: u32) {
-  kitchen = each(crowded(seed), dishwasher_run(seed))
+  kitchen = each(crowded(seed), dishwasher_run(seed), windows_at_fillers(seed))
   cuts = boards(kitchen).flat_map(board => board.cuts)
   for side in kitchen.room.shape.sides {
     for at, has_kick in walk(kitchen, side) {

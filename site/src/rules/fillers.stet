@@ -1,11 +1,11 @@
 // The strips to cut, and the stock that each is cut from.
-import ./catalog { Tier, heights_of }
-import ./fronts { door_thickness, toe_kick }
+import ./catalog { Tier }
+import ./fronts { door_thickness }
 import ./inches { inch }
 import ./kitchen { Kitchen }
 import ./room { Side }
 import ./space { Block, Extent }
-import ./spans { Span }
+import ./spans
 
 // `x` is along the wall, and `z` is up it.
 pub data Filler { side: Side, tier: Tier, x: Extent, z: Extent }
@@ -55,27 +55,15 @@ fn in_row(kitchen: Kitchen, side: Side, tier: Tier) -> List<Filler> {
       .filter(span => span.content == :filler)
       .map(span => (span.from, span.to))
   claim every filler in result { filler.side == side and filler.tier == tier }
+  claim every filler in result { hides_nothing(kitchen, filler) }
 
-  all = spans.along(kitchen, side, tier)
   var found = List<Filler>()
-  for index, span in all {
+  for span in spans.along(kitchen, side, tier) {
     if span.content != :filler { continue }
-    z = height_between([all.get(index - 1), all.get(index + 1)].filter_map(it => it), tier)
-    found.push(Filler { side, tier, x: Extent(span.from, span.to), z })
+    x = Extent(span.from, span.to)
+    z = spans.filler_height(kitchen.room.wall(side), kitchen.row(side, tier), tier, x)
+    found.push(Filler { side, tier, x, z })
   }
 
   found
-}
-
-// A filler is as tall as the shorter of its neighbors, and stops above the toe kick.
-fn height_between(neighbors: [Span], tier: Tier) -> Extent {
-  heights = neighbors.map(span => if span.content is :unit(_, product) {
-    heights_of(product.kind)
-  } else {
-    (tier.bottom, tier.top)
-  })
-
-  bottom = heights.map(it => it.0).max() else panic("a filler is fixed to something")
-  top = heights.map(it => it.1).min() else panic("a filler is fixed to something")
-  Extent(max(bottom, toe_kick), top)
 }

@@ -1,9 +1,10 @@
 // Accounts for every eighth of an inch of a wall. Fillers, panels and gaps aren't stored anywhere:
 // they're in what's left over between the things that are.
-import ./catalog { Hand, Product, Tier, narrowest, panel_thickness }
+import ./catalog { Hand, Product, Tier, heights_of, narrowest, panel_thickness }
+import ./fronts { toe_kick }
 import ./kitchen { Kitchen }
 import ./obstacles { Cause, Obstacle }
-import ./room { Side }
+import ./room { Side, Wall, ceiling }
 import ./row { Row, Unit }
 import ./space { Extent }
 
@@ -40,6 +41,11 @@ pub fn along(kitchen: Kitchen, side: Side, tier: Tier) -> List<Span> {
   claim result.sum(span => span.corner_width())
     == kitchen.room.wall(side).length - kitchen.row(side, tier).bounds.length()
 
+  // No filler hides a window.
+  claim every span in result {
+    hides_nothing(span, kitchen.room.wall(side), kitchen.row(side, tier), tier)
+  }
+
   row = kitchen.row(side, tier)
   around = surroundings(kitchen, side, tier)
   var tape = Tape {}
@@ -47,6 +53,7 @@ pub fn along(kitchen: Kitchen, side: Side, tier: Tier) -> List<Span> {
   for index, unit in row.units {
     invariant tape.end == if index == 0 { row.bounds.from } else { row.units[index - 1].end() }
     invariant every span in tape.spans { is_really_there(span, row) }
+    invariant tape.hides_nothing(around)
     invariant tape.spans.sum(span => span.cabinet_width()) == cabinets_width(row.units[..index])
     invariant tape.spans.sum(span => span.appliance_width()) == appliances_width(row.units[..index])
     invariant tape.spans.sum(span => span.corner_width()) == row.bounds.from
@@ -89,6 +96,12 @@ spec fn is_really_there(span: Span, row: Row) -> Bool {
       row.units.get(index) is some(unit) and unit.product == product and unit.at == span.from
     :corner(_) => span.to <= row.bounds.from or row.bounds.to <= span.from
     else => row.bounds.from <= span.from and span.to <= row.bounds.to
+  }
+}
+
+spec fn hides_nothing(span: Span, wall: Wall, row: Row, tier: Tier) -> Bool {
+  if span.content == :filler {
+    not is_over_opening(wall, row, tier, Extent(span.from, span.to))
   }
 }
 
@@ -153,12 +166,18 @@ spec fn Tape.has_only_gaps_after(self, earlier: Tape) -> Bool {
     }
 }
 
+spec fn Tape.hides_nothing(self, around: Surroundings) -> Bool {
+  every span in @spans { hides_nothing(span, around.wall, around.row, around.tier) }
+}
+
 // Measures off the space up to `to`, in a piece for each thing that's there.
 fn Tape.add_leftover(edit self, to: Int, around: Surroundings) {
   claim @end == max(old @end, to) and @has_only_gaps_after(old self)
+  claim if old @hides_nothing(around) { @hides_nothing(around) }
 
   while @end < to {
     invariant @end <= max(old @end, to) and @has_only_gaps_after(old self)
+    invariant if old @hides_nothing(around) { @hides_nothing(around) }
 
     (next, content) = around.next_span(@end, to)
     @add_gap(next, content, around)
@@ -170,6 +189,7 @@ fn Tape.add_gap(edit self, to: Int, content: Content, around: Surroundings) {
   proved require content is :filler | :open | :blocked(_)
   proved require is_honest(Span { from: @end, to, content })
   claim @end == to and @has_only_gaps_after(old self)
+  claim if old @hides_nothing(around) { @hides_nothing(around) }
 
   from = @end
   if around.needs_panel(from, to, content) and to - from >= panel_thickness {
@@ -178,7 +198,15 @@ fn Tape.add_gap(edit self, to: Int, content: Content, around: Surroundings) {
 
   ends_in_panel = around.needs_panel(to, from, content) and to - @end >= panel_thickness
   rest_ends = if ends_in_panel { to - panel_thickness } else { to }
-  if @end < rest_ends { @add(rest_ends, content) }
+
+  // A tall filler can reach a window that's above its row. One beside a dishwasher can't, so the
+  // panels stand either way.
+  stays_open = content == :filler
+    and is_over_opening(around.wall, around.row, around.tier, Extent(@end, rest_ends))
+  if @end < rest_ends {
+    @add(rest_ends, if stays_open { :open } else { content })
+  }
+
   if ends_in_panel { @add(to, :panel(:left)) }
 }
 
@@ -187,6 +215,9 @@ fn Tape.add_gap(edit self, to: Int, content: Content, around: Surroundings) {
 // `high_anchors` are the anchors that are wholly above a refrigerator's height. The sides of
 // `dishwashers` need holding up, which those of `freestanding` appliances can't do.
 type Surroundings {
+  wall: read Wall,
+  row: read Row,
+  tier: Tier,
   obstacles: List<Obstacle>,
   anchors: List<Int> = [],
   high_anchors: List<Int> = [],
@@ -197,7 +228,13 @@ type Surroundings {
 
 fn surroundings(kitchen: Kitchen, side: Side, tier: Tier) -> Surroundings {
   row = kitchen.row(side, tier)
-  var around = Surroundings { obstacles: obstacles.in_row(kitchen, side, tier) }
+  var around = Surroundings {
+    wall: kitchen.room.wall(side),
+    row,
+    tier,
+    obstacles: obstacles.in_row(kitchen, side, tier),
+  }
+
   for unit in row.units {
     if unit.product.kind != :hood { around.anchors.extend([unit.at, unit.end()]) }
     if unit.product.kind == :over_fridge { around.high_anchors.extend([unit.at, unit.end()]) }
@@ -260,6 +297,28 @@ fn Surroundings.is_closed_at(self, edge: Int) -> Bool {
 // would be fixed to whatever is at its `far` end.
 fn Surroundings.needs_panel(self, near: Int, far: Int, content: Content) -> Bool {
   @dishwashers.has(near) and (content == :open or (content == :filler and @freestanding.has(far)))
+}
+
+fn is_over_opening(wall: Wall, row: Row, tier: Tier, filler: Extent) -> Bool {
+  wall.openings.any(
+    it => filler.overlaps(Extent(it.at, it.end()))
+      and filler_height(wall, row, tier, filler).overlaps(Extent(it.sill, it.top))
+  )
+}
+
+// A filler is as tall as the shorter of its neighbors, and stops above the toe kick.
+pub fn filler_height(wall: Wall, row: Row, tier: Tier, x: Extent) -> Extent {
+  (left, right) = (heights_at(wall, row, tier, x.from), heights_at(wall, row, tier, x.to))
+  Extent(max(max(left.0, right.0), toe_kick), min(left.1, right.1))
+}
+
+// Returns the bottom and the top of what a filler meets at one of its edges.
+fn heights_at(wall: Wall, row: Row, tier: Tier, edge: Int) -> (Int, Int) {
+  if row.units.first_where(unit => unit.at == edge or unit.end() == edge) is some(unit) {
+    return heights_of(unit.product.kind)
+  }
+
+  if edge == 0 or edge == wall.length { (0, ceiling) } else { (tier.bottom, tier.top) }
 }
 
 // Returns what's on one side of a span, directly or across a filler. That's none at the wall's end.

@@ -1,5 +1,5 @@
 import csv
-import test_tabs { BrowserTab, css, open_tab, role }
+import test_tabs { BrowserTab, css, open_tab, role, wait }
 import ../helpers { enter, open_kitchen, sums }
 import ../rules/helpers as rules_helpers {
   after_dishwasher, along_wall, crowded, dishwasher_run, unit_at,
@@ -513,4 +513,50 @@ test "a pantry's filler is still made under a window that starts at its top" {
   expect tab.count(css(".wall-view .filler")) == 1
   expect rows(tab, 3) == [`1 | SK | Finished skin | 84 × 24" | #1 right`]
   expect rows(tab, 4) == [`1 | TK96 | 96 × 4½" toe kick board | 26" | Back wall, 0" to 26"`]
+}
+
+// Returns where each drawing and each of its figures would be on paper, from its frame's corner.
+fn as_printed(tab: BrowserTab) -> List<Text> {
+  tab.set_printing(true)
+  var found = List<Text>()
+  for i, frame in tab.bounding_boxes(css("figure .zoomable-frame")) {
+    for box in tab.bounding_boxes(
+      css("figure:nth-of-type({i + 1}) :is(.drawing, .chain text, .overall text)")
+    ) {
+      (x, y) = (box.x - frame.x, box.y - frame.y)
+      expect x > -0.5 and x + box.width < frame.width + 0.5
+      expect y > -0.5 and y + box.height < frame.height + 0.5
+      found.push([x, y, box.width, box.height].map(it => it.to_fixed(1)).join(" "))
+    }
+  }
+
+  tab.set_printing(false)
+  found
+}
+
+// Returns how many times wider than its frame a drawing is on the screen.
+fn zoom_of(tab: BrowserTab, figure: Str) -> F64 {
+  wait(1s)
+  (
+    tab.bounding_box(css("{figure} .drawing")).width
+      / tab.bounding_box(css("{figure} .zoomable-frame")).width
+  ).round()
+}
+
+test "drawings that are zoomed and dragged print whole, and stay zoomed on the screen" {
+  tab = open_tab("/")
+  tab.resize(1200, 900)
+  tab.click("Order list")
+  whole = as_printed(tab)
+  (plan, wall) = ("figure:nth-of-type(1)", "figure:nth-of-type(4)")
+  for figure in [plan, wall, wall] { tab.click(css("{figure} [aria-label='Zoom in']")) }
+  wait(1s)
+  middle = tab.bounding_box(css("{wall} .drawing")).x
+  tab.point_at(css("{wall} .zoomable-frame"), 600.0, 200.0)
+  tab.pointer_down()
+  tab.point_at(css("{wall} .zoomable-frame"), 200.0, 200.0)
+  tab.pointer_up()
+  expect tab.bounding_box(css("{wall} .drawing")).x < middle - 300.0
+  expect whole.size > 50 and as_printed(tab) == whole
+  expect (zoom_of(tab, plan), zoom_of(tab, wall)) == (2.0, 4.0)
 }

@@ -560,3 +560,35 @@ test "drawings that are zoomed and dragged print whole, and stay zoomed on the s
   expect whole.size > 50 and as_printed(tab) == whole
   expect (zoom_of(tab, plan), zoom_of(tab, wall)) == (2.0, 4.0)
 }
+
+type Gesture = button | keys | double_click
+
+test "every drawing prints as it does unzoomed, however it was zoomed and on any screen" {
+  set_time_limit(120s)
+  (gesture, width, ruler) = each<(Gesture, Int, Ruler)>(
+    (:button, 390, :millimeters),
+    (:keys, 720, :inches),
+    (:double_click, 1440, :millimeters),
+  )
+  tab = open_tab("/")
+  tab.resize(width, 900)
+  tab.click("Order list")
+  tab.click(ruler.label)
+  whole = as_printed(tab)
+  for number in 1..=tab.count(css("figure")) {
+    figure = "figure:nth-of-type({number})"
+    frame = css("{figure} .zoomable-frame")
+    match gesture {
+      :button => tab.click(css("{figure} [aria-label='Zoom in']"))
+      :keys => for key in ["+", "+", "+", "right", "down"] { tab.press_in(frame, key) }
+      :double_click => {
+        tab.point_at(frame, 40.0, 40.0)
+        tab.double_click(frame)
+      }
+    }
+
+    // It doesn't wait for the zoom to finish gliding.
+    expect as_printed(tab) == whole
+    expect zoom_of(tab, figure) > 1.0
+  }
+}

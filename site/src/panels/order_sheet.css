@@ -27,4 +27,7 @@ figure :global(.zoomable-buttons) { position: static; width: fit-content; margin
   .order-sheet { padding-inline: 0.75rem }
   button, .segmented, figure :global(div:has(> button)) { display: none }
   figure :global(.drawing) { max-height: calc(3.9in * var(--growth)) }
+
+  /* Zooming is for the screen. It's set on the element itself, and may still be gliding. */
+  figure :global(.zoomable-picture) { scale: none !important; translate: none !important; transition: none !important }
 }

@@ -176,9 +176,6 @@ fn Tape.add_leftover(edit self, to: Int, around: Surroundings) {
   claim if old @hides_nothing(around) { @hides_nothing(around) }
 
   while @end < to {
-    invariant @end <= max(old @end, to) and @has_only_gaps_after(old self)
-    invariant if old @hides_nothing(around) { @hides_nothing(around) }
-
     (next, content) = around.next_span(@end, to)
     @add_gap(next, content, around)
   }

@@ -1,4 +1,4 @@
-import ./helpers { unit_at }
+import ./helpers { along_wall, unit_at }
 import ./inches { inch }
 import ./room { Opening, Room, Wall }
 import ./samples { doorway, furnished, unit }
@@ -8,15 +8,9 @@ const hinged_at_wall = Collision {
   target: :wall,
 }
 
-fn along_one_wall(units: [row.Unit]) -> Kitchen {
-  furnished(
-    Room { shape: :one_wall, back: Wall { length: 100 * inch, openings: [doorway(70, 30)] } },
-    back: units,
-  )
-}
-
 fn is_fix(before: [row.Unit], after: [row.Unit]) -> Bool {
-  Fix.checked(hinged_at_wall, along_one_wall(before), along_one_wall(after)) is not none
+  kitchens = [before, after].map(units => along_wall("100", units, openings: [doorway(70, 30)]))
+  Fix.checked(hinged_at_wall, kitchens[0], kitchens[1]) is not none
 }
 
 test "a fix has to clear its collision" {
@@ -77,7 +71,7 @@ test "a fix can't trade its collision for another, or name one that isn't there"
 }
 
 test "a fix can't take the wall away, or change the handles" {
-  before = along_one_wall([unit(:door_base, 18, 1)])
+  before = along_wall("100", [unit(:door_base, 18, 1)], openings: [doorway(70, 30)])
   var open_ended = copy before.room, with_knobs = copy before
   open_ended.back.set_open(:left, true)
   with_knobs.style.handle = :knob
@@ -96,9 +90,8 @@ test "a fix can move a hood that has no range, or bring one nearer, but not take
 test "a fix can slide a countertop off a window, but not further over it or onto another" {
   (windows, is_allowed) = each<(List<Int>, Bool)>(([0], true), ([17], false), ([0, 19], false))
   openings = windows.map(at => Opening { ..samples.window(at, 12), sill: 35 * inch })
-  measured = Room { shape: :one_wall, back: Wall { length: 100 * inch, openings } }
-  before = furnished(measured, back: [unit(:door_base, 18, 0)])
-  after = furnished(measured, back: [unit(:door_base, 18, 2)])
+  before = along_wall("100", [unit(:door_base, 18, 0)], openings: openings)
+  after = along_wall("100", [unit(:door_base, 18, 2)], openings: openings)
   expect (Fix.checked(hinged_at_wall, before, after) is not none) == is_allowed
 }
 

@@ -77,18 +77,12 @@ pub fn dishwasher_run(seed: u32) -> Kitchen {
 
   var kitchen = Kitchen(measured)
   for side in Side.all {
-    bounds = kitchen.room.bounds(side, :base)
-    var units = List<Unit>(), edge: Int = bounds.from
-    loop {
-      kind = pick(edit rng, [Kind.range, :range, :fridge, :door_base, :pantry])
-      product = (if rng.chance(0.5) { Kind.dishwasher } else { kind }).product(24)
-      at = edge + pick(edit rng, [0, 0, 5, 5, 6, 7, 12, 71, 72])
-      edge = at + 24 * inch
-      if edge > bounds.to { break }
-      units.push(Unit { product, at })
-    }
+    filled = filled_row(kitchen.room.bounds(side, :base), () => {
+      other = pick(edit rng, [Kind.range, :range, :fridge, :door_base, :pantry])
+      kind = if rng.chance(0.5) { Kind.dishwasher } else { other }
+      (kind, pick(edit rng, [0, 0, 5, 5, 6, 7, 12, 71, 72]))
+    })
 
-    filled = Row.pack(bounds, units) else panic("only what fits was added")
     kitchen = kitchen.with_row(side, :base, filled)
   }
 
@@ -125,17 +119,11 @@ pub fn sinks_at_ends(seed: u32) -> Kitchen {
 pub fn windows_at_fillers(seed: u32) -> Kitchen {
   var rng = random.new(seed), kitchen = Kitchen(any_room(edit rng))
   for side in Side.all {
-    bounds = kitchen.room.bounds(side, :base)
-    var units = List<Unit>(), edge: Int = bounds.from
-    loop {
+    base = filled_row(kitchen.room.bounds(side, :base), () => {
       kind = pick(edit rng, [Kind.pantry, :pantry, :fridge, :range, :dishwasher, :door_base])
-      unit = Unit { product: kind.product(24), at: edge + rng.below(10 * inch) }
-      edge = unit.end()
-      if edge > bounds.to { break }
-      units.push(unit)
-    }
+      (kind, rng.below(10 * inch))
+    })
 
-    base = Row.pack(bounds, units) else panic("only what fits was added")
     upper = any_row(edit rng, kitchen.room.bounds(side, :upper), :upper)
     kitchen = kitchen.with_row(side, :base, base).with_row(side, :upper, upper)
   }
@@ -159,8 +147,13 @@ pub fn windows_at_fillers(seed: u32) -> Kitchen {
 }
 
 // A kitchen with just one wall, whose `length` is as a person would type it.
-pub fn along_wall(length: Str, units: [Unit], open_ends: [Hand] = []) -> Kitchen {
-  back = Wall { length: inches.read(length) else panic("it's a length"), open_ends }
+pub fn along_wall(
+  length: Str,
+  units: [Unit],
+  open_ends: [Hand] = [],
+  openings: [Opening] = [],
+) -> Kitchen {
+  back = Wall { length: inches.read(length) else panic("it's a length"), open_ends, openings }
   furnished(Room { shape: :one_wall, back }, back: units)
 }
 
@@ -193,6 +186,20 @@ fn any_room(edit rng: Rng) -> Room {
   }
 
   measured
+}
+
+// Fills a row from the left with pieces of 24 inches. `next` gives a kind, and the gap before it.
+fn filled_row(bounds: Stretch, next: fn() -> (Kind, Int)) -> Row {
+  var units = List<Unit>(), edge: Int = bounds.from
+  loop {
+    (kind, gap) = next()
+    unit = Unit { product: kind.product(24), at: edge + gap }
+    edge = unit.end()
+    if edge > bounds.to { break }
+    units.push(unit)
+  }
+
+  Row.pack(bounds, units) else panic("only what fits was added")
 }
 
 fn any_row(edit rng: Rng, bounds: Stretch, tier: Tier) -> Row {

@@ -20,24 +20,20 @@ fn remedies(kitchen: Kitchen) -> List<Text> {
   collisions.find(kitchen).map(collision => find(kitchen, collision).map(described).join(", or "))
 }
 
-fn one_wall(length: Int, units: [Unit]) -> Kitchen {
-  furnished(Room { shape: :one_wall, back: Wall { length: length * inch } }, back: units)
-}
-
 test "a door that hits a wall has all three remedies" {
   // The handle needs 1⅜ inches, which rounds up to 1½, and then there's ¼ to spare.
-  expect remedies(one_wall(60, [unit(:door_base, 18, 0)]))
+  expect remedies(along_wall("60", [unit(:door_base, 18, 0)]))
     == ["1¾ beside B18L, or B15L and 3, or B18R"]
 }
 
 test "a cabinet that's against the sink has to get narrower" {
-  kitchen = one_wall(90, [unit(:door_base, 18, 0), unit(:sink_base, 30, 18)])
+  kitchen = along_wall("90", [unit(:door_base, 18, 0), unit(:sink_base, 30, 18)])
   expect remedies(kitchen) == ["B15L and 3, or B18R"]
 }
 
 test "an appliance borrows its filler from the cabinet behind it" {
   kitchen =
-    one_wall(90, [unit(:sink_base, 30, 3), unit(:drawer_base, 21, 33), unit(:fridge, 36, 54)])
+    along_wall("90", [unit(:sink_base, 30, 3), unit(:drawer_base, 21, 33), unit(:fridge, 36, 54)])
   expect remedies(kitchen) == ["DB18 and 3"]
   after = find(kitchen, collisions.find(kitchen)[0])[0].fix.after
   expect after.row(:back, :base).units
@@ -45,19 +41,19 @@ test "an appliance borrows its filler from the cabinet behind it" {
 }
 
 test "a cabinet beyond an open gap isn't narrowed for nothing" {
-  expect remedies(one_wall(120, [unit(:fridge, 36, 0), unit(:door_base, 24, 60)]))
+  expect remedies(along_wall("120", [unit(:fridge, 36, 0), unit(:door_base, 24, 60)]))
     == ["2¾ beside REF36"]
 }
 
 test "the cabinet over a refrigerator moves with it" {
-  kitchen = one_wall(90, [unit(:fridge, 36, 0), unit(:over_fridge, 36, 0)])
+  kitchen = along_wall("90", [unit(:fridge, 36, 0), unit(:over_fridge, 36, 0)])
   fix = find(kitchen, collisions.find(kitchen)[0])[0].fix
   expect fix.after.row(:back, :upper).units[0].at == 22
   expect fix.others_cleared() == 1
 }
 
 test "there's no remedy if only moving the sink would do" {
-  expect remedies(one_wall(60, [unit(:sink_base, 30, 0)])) == [""]
+  expect remedies(along_wall("60", [unit(:sink_base, 30, 0)])) == [""]
 }
 
 test "each sample can be cleared by taking the first proposal again and again" {
@@ -122,13 +118,12 @@ test "a wider filler is no fix if its countertop stays in the way" {
 
 test "a filler isn't paid for with more of a doorway" {
   (doorway_at, expected) = each((39, "2¾ beside REF36"), (35, ""))
-  back = Wall { length: 144 * inch, openings: [samples.doorway(doorway_at, 36)] }
-  expect remedies(furnished(Room { shape: :one_wall, back }, back: [unit(:fridge, 36, 0)]))
-    == [expected]
+  kitchen = along_wall("144", [unit(:fridge, 36, 0)], openings: [samples.doorway(doorway_at, 36)])
+  expect remedies(kitchen) == [expected]
 }
 
 test "one door isn't freed by pushing another harder against its wall" {
-  kitchen = one_wall(62, [
+  kitchen = along_wall("62", [
     unit(:door_base, 18, 1),
     unit(:dishwasher, 24, 19),
     unit(:door_base, 18, 43, hinge: :right),
@@ -144,7 +139,7 @@ test "a door isn't freed from the wall to hit what only its drawer hit before" {
 }
 
 test "a cabinet over a refrigerator can have a filler of its own" {
-  kitchen = one_wall(90, [unit(:fridge, 30, 0, hinge: :right), unit(:over_fridge, 30, 0)])
+  kitchen = along_wall("90", [unit(:fridge, 30, 0, hinge: :right), unit(:over_fridge, 30, 0)])
   expect remedies(kitchen) == ["1¾ beside WR3012, or WR2412 and 6"]
 }
 

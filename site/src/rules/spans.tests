@@ -1,7 +1,6 @@
 import ./helpers { after_dishwasher, along_wall, unit_at }
-import ./inches { figure, inch }
-import ./room { Room, Wall }
-import ./samples { doorway, furnished, unit, window }
+import ./inches { figure }
+import ./samples { doorway, unit, window }
 import ./row
 
 fn described(kitchen: Kitchen, side: Side, tier: Tier) -> Text {
@@ -17,24 +16,19 @@ fn described(kitchen: Kitchen, side: Side, tier: Tier) -> Text {
     .join(", ")
 }
 
-fn one_wall(wall: Wall, units: [row.Unit]) -> Kitchen {
-  furnished(Room { shape: :one_wall, back: wall }, back: units)
-}
-
 test "an empty wall is one open gap" {
-  expect described(one_wall(Wall { length: 803 }, []), :back, :base) == "open 100⅜"
+  expect described(along_wall("100⅜", []), :back, :base) == "open 100⅜"
 }
 
 test "a gap is a filler until a cabinet would fit it" {
-  kitchen =
-    one_wall(Wall { length: 65 * inch - 1 }, [unit(:door_base, 18, 2), unit(:door_base, 27, 29)])
+  kitchen = along_wall("64⅞", [unit(:door_base, 18, 2), unit(:door_base, 27, 29)])
   expect described(kitchen, :back, :base) == "filler 2, B18L, open 9, B27, filler 8⅞"
 }
 
 test "there's no filler at an open end, or beside a doorway" {
-  wall = Wall { length: 60 * inch, open_ends: [:left], openings: [doorway(23, 36)] }
-  expect described(one_wall(wall, [unit(:door_base, 18, 2)]), :back, :base)
-    == "open 2, B18L, open 3, Doorway 36, open 1"
+  kitchen =
+    along_wall("60", [unit(:door_base, 18, 2)], open_ends: [:left], openings: [doorway(23, 36)])
+  expect described(kitchen, :back, :base) == "open 2, B18L, open 3, Doorway 36, open 1"
 }
 
 test "the upper row makes way for a window, and the base row doesn't" {
@@ -48,19 +42,19 @@ test "the upper row makes way for a window, and the base row doesn't" {
 }
 
 test "a filler can't be fixed to a hood" {
-  kitchen = one_wall(Wall { length: 60 * inch }, [unit(:wall, 21, 0), unit(:hood, 30, 23)])
+  kitchen = along_wall("60", [unit(:wall, 21, 0), unit(:hood, 30, 23)])
   expect described(kitchen, :back, :upper) == "W2130L, open 2, HD30, open 7"
 }
 
 test "the strip between a pantry and a wall is only counted in the base row" {
-  kitchen = one_wall(Wall { length: 60 * inch }, [unit(:pantry, 18, 3)])
+  kitchen = along_wall("60", [unit(:pantry, 18, 3)])
   expect described(kitchen, :back, :base) == "filler 3, U1884L, open 39"
   expect described(kitchen, :back, :upper) == "open 3, Pantry 18, open 39"
 }
 
 test "windows that overlap, or run off the wall, aren't counted twice" {
-  wall = Wall { length: 60 * inch, openings: [window(30, 50), window(10, 30)] }
-  expect described(one_wall(wall, []), :back, :upper) == "open 10, Window 20, Window 10, Window 20"
+  kitchen = along_wall("60", [], openings: [window(30, 50), window(10, 30)])
+  expect described(kitchen, :back, :upper) == "open 10, Window 20, Window 10, Window 20"
 }
 
 test "a panel takes its width from the gap or the filler, and the rest stays as it was" {

@@ -1,6 +1,6 @@
 // What the page tests share.
 import json
-import test_tabs { BrowserTab, css, open_tab }
+import test_tabs { BoundingBox, BrowserTab, css, open_tab }
 import ./rules/kitchen { Kitchen }
 
 pub fn sums(tab: BrowserTab) -> List<Text> { tab.texts(css(".sum dd")) }
@@ -21,6 +21,13 @@ pub fn open_kitchen(kitchen: Kitchen) -> BrowserTab {
   tab = open_tab("/")
   tab.store(:local, "kitchen", json.encode(kitchen))
   tab
+}
+
+pub fn is_inside(box: BoundingBox, whole: BoundingBox) -> Bool {
+  whole.x <= box.x
+    and box.x + box.width <= whole.x + whole.width
+    and whole.y <= box.y
+    and box.y + box.height <= whole.y + whole.height
 }
 
 // Measures shapes on the screen, to the nearest inch, against one that's `width` inches wide. A

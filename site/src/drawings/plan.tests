@@ -1,5 +1,5 @@
 import test_tabs { BoundingBox, BrowserTab, css, open_tab, wait }
-import ../helpers { measured, open_kitchen }
+import ../helpers { is_inside, measured, open_kitchen }
 import ../rules/inches { inch }
 import ../rules/kitchen { Kitchen }
 import ../rules/room { EndLength, Shape, Side, Wall }
@@ -61,10 +61,7 @@ test "every end wall is drawn whole, at the length that's measured, with its mar
   expect tab.count(css("#drawing .masonry[height='{solid}']")) == ends
   expect tab.count(css("#drawing .unmeasured")) == if length is none { ends } else { 0 }
   whole = tab.bounding_box(css("#drawing > svg"))
-  for box in tab.bounding_boxes(css("#drawing .masonry")) {
-    expect whole.x <= box.x and box.x + box.width <= whole.x + whole.width
-    expect whole.y <= box.y and box.y + box.height <= whole.y + whole.height
-  }
+  for box in tab.bounding_boxes(css("#drawing .masonry")) { expect is_inside(box, whole) }
 }
 
 test "a dishwasher's panels are drawn against it, and its top overhangs them" {

@@ -4,6 +4,7 @@ import ../rules/helpers as rules_helpers { after_dishwasher, unit_at }
 import ../rules/inches { inch }
 import ../rules/room { Corners, Room, Wall }
 import ../rules/samples { doorway, furnished, unit, window }
+import ./order_helpers { codes }
 
 with test_tabs
 
@@ -183,10 +184,10 @@ fn too_short(row: Str) -> Text {
 }
 
 // Holds both the door check and the order sheet to these warnings, and goes back to the design.
-fn expect_order(tab: BrowserTab, codes: [Text], cautions: [Text]) {
+fn expect_order(tab: BrowserTab, cabinets: [Text], cautions: [Text]) {
   expect tab.texts(css(".caution")) == cautions
   tab.click("Order list")
-  expect tab.texts(css(".order-sheet > section:first-of-type td:nth-child(2)")) == codes
+  expect codes(tab, "Cabinets") == cabinets
   expect tab.texts(css(".unresolved")).join("")
     == if cautions.is_empty() { "" } else { "Before you order: {cautions.join(" ")}" }
   tab.click("Design")

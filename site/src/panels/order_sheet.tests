@@ -1,6 +1,5 @@
-import csv
 import test_tabs { BrowserTab, css, open_tab, role, wait }
-import ../helpers { enter, open_kitchen, sums }
+import ../helpers { enter, is_inside, open_kitchen, sums }
 import ../rules/helpers as rules_helpers {
   after_dishwasher, along_wall, crowded, dishwasher_run, unit_at,
 }
@@ -10,20 +9,16 @@ import ../rules/kitchen { Kitchen }
 import ../rules/room { Corners, Opening, Room, Wall }
 import ../rules/ruler { Ruler }
 import ../rules/samples { furnished, unit }
+import ./order_helpers {
+  all_rows, codes, download_rows, in_millimeters, open_order, rows, section, total,
+}
 
 with test_tabs
-
-fn rows(tab: BrowserTab, table: Int) -> List<Text> {
-  cells = tab.texts(css(".order-sheet > section:nth-of-type({table}) tbody td"))
-  var found = List<Text>()
-  for row in cells.chunks(5) { found.push(row.join(" | ")) }
-  found
-}
 
 test "the order list has every piece of the first sample once" {
   tab = open_tab("/")
   tab.click("Order list")
-  expect rows(tab, 1) == [
+  expect rows(tab, "Cabinets") == [
     `1 | B21R | Door base, hinged right | 21 × 34½ × 24" | #2`,
     `1 | LS36 | Base lazy Susan | 36 × 34½ × 24" | #3`,
     `1 | BWB15 | Trash pull-out | 15 × 34½ × 24" | #4`,
@@ -38,14 +33,14 @@ test "the order list has every piece of the first sample once" {
     `1 | WG3630 | Glass door cabinet | 36 × 30 × 12" | #15`,
     `1 | W2730 | Wall cabinet | 27 × 30 × 12" | #19`,
   ]
-  expect rows(tab, 2) == [
+  expect rows(tab, "Fillers") == [
     `1 | F3 | 3" filler strip | 2 × 30" | Back wall, base row, at 126"`,
     `1 | F3 | 3" filler strip | 2 × 30" | Right wall, base row, at 24"`,
     `1 | F3 | 3" filler strip | 3 × 30" | Right wall, base row, at 101"`,
     `1 | F3 | 3" filler strip | 3 × 12" | Left wall, upper row, at 56"`,
     `1 | F3 | 3" filler strip | 2 × 30" | Right wall, upper row, at 24"`,
   ]
-  expect rows(tab, 3) == [
+  expect rows(tab, "Panels and skins") == [
     `1 | SK | Finished skin | 12 × 24" | #11 left`,
     `1 | SK | Finished skin | 12 × 24" | #11 right`,
     `1 | SK | Finished skin | 30 × 12" | #12 left`,
@@ -54,32 +49,30 @@ test "the order list has every piece of the first sample once" {
     `1 | SK | Finished skin | 30 × 12" | #17 right`,
     `1 | SK | Finished skin | 30 × 12" | #19 left`,
   ]
-  expect rows(tab, 4) == [
+  expect rows(tab, "Toe kick") == [
     `1 | TK96 | 96 × 4½" toe kick board | 63", 27" | Back wall, 21" to 84"; Right wall, 77" to 104"`,
     `1 | TK96 | 96 × 4½" toe kick board | 36", 26", 23" | Left wall, 56" to 92"; Right wall, 21" to 47"; Back wall, 108" to 131"`,
   ]
-  expect rows(tab, 5) == [
+  expect rows(tab, "Handles") == [
     `30 | H-BAR | Bar pulls | 6 × 1½" | 2 on #2, 2 on #3, 1 on #4, 2 on #5, 3 on #7, 3 on #8, `
       + "3 on #10, 2 on #11, 2 on #12, 2 on #13, 1 on #14, 2 on #15, 2 on #16, 1 on #17, 2 on #19",
   ]
-  expect rows(tab, 6) == [
+  expect rows(tab, "Countertops") == [
     `1 | CT | Countertop | 31½ × 25½" | Left wall, 56" to 87½"`,
     `1 | CT | Countertop, 1 sink cutout | 108 × 25½" | Back wall, 0" to 108"`,
     `1 | CT | Countertop | 44 × 25½" | Back wall, 108" to 152"`,
     `1 | CT | Countertop | 21½ × 25½" | Right wall, 25½" to 47"`,
     `1 | CT | Countertop | 27 × 25½" | Right wall, 77" to 104"`,
   ]
-  expect rows(tab, 7).map(row => row.split('|').list()[1].trim())
-    == ["REF36", "DW24", "RG30", "HD30"]
+  expect codes(tab, "Appliances") == ["REF36", "DW24", "RG30", "HD30"]
   expect tab.texts(css(".total")) == ["15", "5", "7", "2", "30", `5 · 232" · 41.1 sq ft`, "4"]
   expect tab.has_text(css(".unresolved"), "Wall cabinet #19 hits the wall.")
   expect tab.count(css("figure")) == 5
 }
 
 test "a dishwasher's panel is listed before the skins" {
-  tab = open_kitchen(after_dishwasher([unit(:door_base, 24, 72)]))
-  tab.click("Order list")
-  expect rows(tab, 3) == [
+  tab = open_order(after_dishwasher([unit(:door_base, 24, 72)]))
+  expect rows(tab, "Panels and skins") == [
     `1 | DWP | ¾" dishwasher panel | 34½ × 24" | #2 right`,
     `1 | SK | Finished skin | 34½ × 24" | #3 left`,
     `1 | SK | Finished skin | 34½ × 24" | #3 right`,
@@ -91,7 +84,7 @@ test "the handles that are ordered are the chosen ones, and as many as are drawn
   tab.click("Style")
   tab.click("Knobs")
   tab.click("Order list")
-  expect rows(tab, 5)[0].starts_with(`30 | H-KNOB | Knobs | 1¼ × 1" |`)
+  expect rows(tab, "Handles")[0].starts_with(`30 | H-KNOB | Knobs | 1¼ × 1" |`)
   expect tab.count(css("figure .wall-view .front:not(.steel) .handle")) == 30
 }
 
@@ -115,11 +108,9 @@ test "the spreadsheet follows a change to the kitchen" {
 }
 
 test "a long list isn't cut short, and an empty one says so" {
-  room = Room { shape: :one_wall, back: Wall { length: 3840 } }
-  tab = open_kitchen(furnished(room, back: List.filled_by(40, i => unit(:wall, 9, 2 + 11 * i))))
-  tab.click("Order list")
-  expect rows(tab, 2).size == 40
-  expect rows(tab, 7) == [] and tab.is_visible("There are none in this kitchen.")
+  tab = open_order(along_wall("480", List.filled_by(40, i => unit(:wall, 9, 2 + 11 * i))))
+  expect rows(tab, "Fillers").size == 40
+  expect rows(tab, "Appliances") == [] and tab.is_visible("There are none in this kitchen.")
   expect tab.count(css(".unresolved")) == 0
 }
 
@@ -138,7 +129,7 @@ test "the printout has its headings and drawings, and no buttons" {
   expect tab.is_visible("Download CSV") and tab.is_visible(role(:group, "Units"))
   tab.resize(720, 1000)
   tab.set_printing(true)
-  expect tab.texts(css(".order-sheet > section:first-of-type th"))
+  expect tab.texts(css("{section(tab, "Cabinets")} th"))
     == ["Qty", "Code", "Item", "W × H × D", "Where"]
   expect tab.count(css("figure .drawing")) == 5
   expect not tab.is_visible("Download CSV") and not tab.overflows_horizontally(css("html"))
@@ -161,15 +152,13 @@ fn largest() -> Kitchen {
 test "the page and the download have the same rows, and every piece" {
   set_time_limit(120s)
   design = each(crowded(1), crowded(2), crowded(3), largest())
-  tab = open_kitchen(design)
-  tab.click("Order list")
+  tab = open_order(design)
   tab.click(each(Ruler.inches, Ruler.millimeters).label)
-  tab.click("Download CSV")
-  sheet = csv.rows(tab.downloads()[0].text(), ',')
-  expect sheet[1..].map(row => [row[3], row[1], row[2], row[4], row[5]].join(" | "))
-    == [1, 2, 3, 4, 5, 6, 7].flat_map(table => rows(tab, table))
-  pieces = sheet.filter(row => row[0] is "Cabinets" | "Appliances")
-  expect pieces.sum(row => row[3].to_int() else panic("it's a quantity")) == design.placed().size
+  sheet = download_rows(tab)
+  expect sheet.map(row => row.as_shown()) == all_rows(tab)
+  pieces = sheet.filter(row => row.list is "Cabinets" | "Appliances")
+  expect pieces.sum(row => row.quantity.to_int() else panic("it's a quantity"))
+    == design.placed().size
 }
 
 test "the download is marked as UTF-8" {
@@ -203,13 +192,6 @@ test "no zoom button is over any drawing's frame, at any width or zoom" {
   }
 }
 
-fn in_millimeters(design: Kitchen) -> BrowserTab {
-  tab = open_kitchen(design)
-  tab.click("Order list")
-  tab.click("Millimeters")
-  tab
-}
-
 // The first two drawings are the plans of the base and the upper row, and then come the walls.
 fn drawn(tab: BrowserTab, drawing: Int, selector: Str) -> List<Text> {
   tab.texts(css("figure:nth-of-type({drawing}) {selector}"))
@@ -219,25 +201,20 @@ fn sink_and_dishwasher() -> Kitchen {
   along_wall("125", [unit(:sink_base, 30, 5), unit(:dishwasher, 24, 35)])
 }
 
-fn spreadsheet(tab: BrowserTab) -> Text {
-  tab.click("Download CSV")
-  (tab.downloads().last() else panic("it was just downloaded")).text()
-}
-
 test "a wall of cabinets is ordered in millimeters" {
   tab = in_millimeters(along_wall("120", [
     unit(:drawer_base, 30, 0), unit(:sink_base, 30, 30),
     unit(:drawer_base, 30, 60), unit(:drawer_base, 30, 90),
   ]))
-  expect rows(tab, 1)[0] == "3 | DB30 | Drawer base | 762 × 876 × 610 mm | #1, #3, #4"
-  expect rows(tab, 4) == [
+  expect rows(tab, "Cabinets")[0] == "3 | DB30 | Drawer base | 762 × 876 × 610 mm | #1, #3, #4"
+  expect rows(tab, "Toe kick") == [
     `1 | TK96 | 96 × 4½" toe kick board | 2438 mm | Back wall, 0 mm to 2438 mm`,
     `1 | TK96 | 96 × 4½" toe kick board | 610 mm | Back wall, 2438 mm to 3048 mm`,
   ]
-  expect rows(tab, 5)[0].starts_with("11 | H-BAR | Bar pulls | 152 × 38 mm |")
-  expect rows(tab, 6)
+  expect rows(tab, "Handles")[0].starts_with("11 | H-BAR | Bar pulls | 152 × 38 mm |")
+  expect rows(tab, "Countertops")
     == ["1 | CT | Countertop, 1 sink cutout | 3048 × 648 mm | Back wall, 0 mm to 3048 mm"]
-  expect tab.texts(css(".total"))[5] == "1 · 3048 mm · 1.97 m²"
+  expect total(tab, "Countertops") == "1 · 3048 mm · 1.97 m²"
   expect tab.texts(css(".overall")) == List<Text>.filled(3, "Back wall 3048 mm")
   expect drawn(tab, 1, ".chain text") == ["762", "762", "762", "762"]
   expect drawn(tab, 1, ".tag-code") == ["DB30", "SB30", "DB30", "DB30"]
@@ -246,20 +223,20 @@ test "a wall of cabinets is ordered in millimeters" {
 
 test "a filler and a panel are cut in millimeters, and still sold in inches" {
   tab = in_millimeters(sink_and_dishwasher())
-  expect rows(tab, 2) == [`1 | F6 | 6" filler strip | 127 × 762 mm | Back wall, base row, at 0 mm`]
-  expect rows(tab, 3) == [`1 | DWP | ¾" dishwasher panel | 876 × 610 mm | #2 right`]
-  expect rows(tab, 6)
+  expect rows(tab, "Fillers")
+    == [`1 | F6 | 6" filler strip | 127 × 762 mm | Back wall, base row, at 0 mm`]
+  expect rows(tab, "Panels and skins")
+    == [`1 | DWP | ¾" dishwasher panel | 876 × 610 mm | #2 right`]
+  expect rows(tab, "Countertops")
     == ["1 | CT | Countertop, 1 sink cutout | 1543 × 648 mm | Back wall, 0 mm to 1543 mm"]
-  expect tab.texts(css(".total"))[5] == "1 · 1543 mm · 1.00 m²"
+  expect total(tab, "Countertops") == "1 · 1543 mm · 1.00 m²"
   expect drawn(tab, 1, ".chain text") == ["127", "762", "610", "19", "1657"]
   expect drawn(tab, 3, ".chain text") == ["3175", "127", "762", "610", "19", "1657"]
   expect drawn(tab, 1, ".layer-base .gap") == ["1657 mm open"]
   expect drawn(tab, 3, ".gap") == ["1657 mm open", "3175 mm open"]
   expect sums(tab)[1]
     == "762 cabinets + 610 appliances + 127 fillers + 19 panels + 1657 open = 3175 mm"
-  expect csv.rows(spreadsheet(tab), ',')[1..]
-      .map(row => [row[3], row[1], row[2], row[4], row[5]].join(" | "))
-    == [1, 2, 3, 4, 5, 6, 7].flat_map(table => rows(tab, table))
+  expect download_rows(tab).map(row => row.as_shown()) == all_rows(tab)
 }
 
 test "a lazy Susan's toe kick and tops are given in millimeters on both of its walls" {
@@ -270,15 +247,15 @@ test "a lazy Susan's toe kick and tops are given in millimeters on both of its w
     left_corner: Corners { base: :susan },
   }))
 
-  expect rows(tab, 4) == [
+  expect rows(tab, "Toe kick") == [
     `1 | TK96 | 96 × 4½" toe kick board | 381 mm, 381 mm | `
       + "Left wall, 1880 mm to 2261 mm; Back wall, 533 mm to 914 mm",
   ]
-  expect rows(tab, 6) == [
+  expect rows(tab, "Countertops") == [
     "1 | CT | Countertop | 292 × 648 mm | Left wall, 1854 mm to 2146 mm",
     "1 | CT | Countertop | 940 × 648 mm | Back wall, 0 mm to 940 mm",
   ]
-  expect tab.texts(css(".total"))[5] == "2 · 1232 mm · 0.80 m²"
+  expect total(tab, "Countertops") == "2 · 1232 mm · 0.80 m²"
   expect drawn(tab, 1, ".chain text") == ["1880", "914", "914", "2769"]
 }
 
@@ -309,9 +286,9 @@ test "the units are remembered, but aren't saved with the kitchen or undone" {
   tab.click("Kitchen")
   tab.click("Save to a file")
   tab.click("Order list")
-  expect rows(tab, 7) == [`1 | DW24 | Dishwasher | 24 × 34½ × 24" | #2`]
+  expect rows(tab, "Appliances") == [`1 | DW24 | Dishwasher | 24 × 34½ × 24" | #2`]
   tab.click("Millimeters")
-  expect rows(tab, 7) == ["1 | DW24 | Dishwasher | 610 × 876 × 610 mm | #2"]
+  expect rows(tab, "Appliances") == ["1 | DW24 | Dishwasher | 610 × 876 × 610 mm | #2"]
   tab.click("Design")
   expect tab.texts(css("#drawing .overall")) == [`Back wall 125"`]
   expect not tab.screen().contains(" mm")
@@ -320,19 +297,19 @@ test "the units are remembered, but aren't saved with the kitchen or undone" {
   expect tab.downloads()[1] == tab.downloads()[0]
   tab.click("Order list")
   tab.click("Undo")
-  expect rows(tab, 7) == []
+  expect rows(tab, "Appliances") == []
   sink: List<Text> = ["1 | SB30 | Sink base | 762 × 876 × 610 mm | #1"]
-  expect rows(tab, 1) == sink
+  expect rows(tab, "Cabinets") == sink
   tab.reload()
   tab.click("Order list")
-  expect rows(tab, 1) == sink and tab.attribute("Millimeters", "aria-pressed") == "true"
+  expect rows(tab, "Cabinets") == sink and tab.attribute("Millimeters", "aria-pressed") == "true"
 }
 
-test "back in inches, the totals and the spreadsheet are as they were before there was a choice" {
+test "choosing Inches again puts the totals and the whole spreadsheet back in inches" {
   tab = in_millimeters(sink_and_dishwasher())
   tab.click("Inches")
   expect sums(tab)[1] == `30 cabinets + 24 appliances + 5 fillers + ¾ panels + 65¼ open = 125"`
-  _ = spreadsheet(tab)
+  tab.click("Download CSV")
   lines = [
     "\u{feff}List,Code,Item,Quantity,Size,Where",
     `"Cabinets","SB30","Sink base","1","30 × 34½ × 24""","#1"`,
@@ -347,8 +324,7 @@ test "back in inches, the totals and the spreadsheet are as they were before the
 }
 
 test "the units change no collision or warning" {
-  tab = open_kitchen(crowded(each(1, 2, 3)))
-  tab.click("Order list")
+  tab = open_order(crowded(each(1, 2, 3)))
   troubles = tab.texts(css(".unresolved"))
   tab.click("Millimeters")
   expect troubles.size == 1 and tab.texts(css(".unresolved")) == troubles
@@ -394,8 +370,7 @@ test "figures are as large in millimeters, and none covers another or is cut off
   set_time_limit(300s)
   design = each(samples.family_u(), crowded(1), dishwasher_run(1), narrow_runs(), largest())
   width = each(390, 1440)
-  tab = open_kitchen(design)
-  tab.click("Order list")
+  tab = open_order(design)
   tab.resize(width, 900)
   drawings = List.filled_by(tab.count(css("figure")), i => "figure:nth-of-type({i + 1}) .drawing")
   in_inches = drawings.map(svg => font_pixels(tab, svg))
@@ -411,8 +386,7 @@ test "figures are as large in millimeters, and none covers another or is cut off
     all = tab.bounding_boxes(css("{svg} :is(.chain, .overall, .gap) text:not(.faint *)"))
     for box in all {
       expect all.count(other => other.overlaps(box)) == 1
-      expect whole.x <= box.x and box.x + box.width <= whole.x + whole.width
-      expect whole.y <= box.y and box.y + box.height <= whole.y + whole.height
+      expect is_inside(box, whole)
     }
   }
 }
@@ -445,8 +419,8 @@ test "a sheet in millimeters fits a phone and a page, and says how it's rounded"
   expect not tab.screen().contains("within a millimeter")
   tab.click("Millimeters")
   tab.resize(390, 800)
-  (units, download) = (tab.bounding_box(role(:group, "Units")), tab.bounding_box("Download CSV"))
-  expect download.y < units.y + units.height and not tab.overflows_horizontally(css("html"))
+  (units, button) = (tab.bounding_box(role(:group, "Units")), tab.bounding_box("Download CSV"))
+  expect button.y < units.y + units.height and not tab.overflows_horizontally(css("html"))
   tab.resize(720, 1000)
   tab.set_printing(true)
   expect tab.is_visible("914 × 1778 × 737 mm") and tab.is_visible("Back wall, 0 mm to 2743 mm")
@@ -460,59 +434,59 @@ test "a sink by the right corner has its cutout, on the sheet and in the downloa
     unit_at(:sink_base, 33, at),
   ])
   design.style.handle = :edge
-  tab = open_kitchen(design)
-  tab.click("Order list")
-  expect rows(tab, 6) == [
+  tab = open_order(design)
+  expect rows(tab, "Countertops") == [
     `1 | CT | Countertop | 46 × 25½" | Back wall, 98" to 144"`,
     "1 | CT | Countertop, 1 sink cutout | {size} × 25½\" | Right wall, 25½\" to {end}\"",
   ]
   for ruler in Ruler.all {
     tab.click(ruler.label)
-    tops = csv.rows(spreadsheet(tab), ',').filter(row => row[0] == "Countertops")
-    expect tops.map(row => row[2]) == ["Countertop", "Countertop, 1 sink cutout"]
-    expect tops.map(row => [row[3], row[1], row[2], row[4], row[5]].join(" | ")) == rows(tab, 6)
+    tops = download_rows(tab).filter(row => row.list == "Countertops")
+    expect tops.map(row => row.item) == ["Countertop", "Countertop, 1 sink cutout"]
+    expect tops.map(row => row.as_shown()) == rows(tab, "Countertops")
   }
 }
 
 // Opens the sheet for a wall with a window in its first 8 inches, and a piece right after that.
 fn beside_window(kind: Kind, sill: Int = 42, top: Int = 82) -> BrowserTab {
   window = Opening { ..samples.window(0, 8), sill: sill * inch, top: top * inch }
-  room = Room { shape: :one_wall, back: Wall { length: 144 * inch, openings: [window] } }
-  tab = open_kitchen(furnished(room, back: [unit(kind, kind.usual, 8)]))
-  tab.click("Order list")
-  tab
+  open_order(along_wall("144", [unit(kind, kind.usual, 8)], openings: [window]))
 }
 
 test "the gap beside a pantry stays open if a filler would hide a window" {
   tab = beside_window(:pantry)
-  expect rows(tab, 2) == [] and tab.count(css(".wall-view .filler")) == 0
+  expect rows(tab, "Fillers") == [] and tab.count(css(".wall-view .filler")) == 0
   expect tab.count(css(".wall-view .casing")) == 1
   expect sums(tab)[1] == `18 cabinets + 126 open = 144"`
-  expect rows(tab, 3) == [
+  expect rows(tab, "Panels and skins") == [
     `1 | SK | Finished skin | 84 × 24" | #1 left`,
     `1 | SK | Finished skin | 84 × 24" | #1 right`,
   ]
-  expect rows(tab, 4) == [`1 | TK96 | 96 × 4½" toe kick board | 18" | Back wall, 8" to 26"`]
+  expect rows(tab, "Toe kick")
+    == [`1 | TK96 | 96 × 4½" toe kick board | 18" | Back wall, 8" to 26"`]
 }
 
 test "the gap beside a refrigerator stays open if a filler would hide a window" {
   tab = beside_window(:fridge)
-  expect rows(tab, 2) == [] and rows(tab, 4) == []
+  expect rows(tab, "Fillers") == [] and rows(tab, "Toe kick") == []
   expect sums(tab)[1] == `36 appliances + 108 open = 144"`
 }
 
 test "a filler that's wholly below a window is still made" {
   tab = beside_window(:drawer_base)
-  expect rows(tab, 2) == [`1 | F12 | 12" filler strip | 8 × 30" | Back wall, base row, at 0"`]
-  expect rows(tab, 6) == [`1 | CT | Countertop | 33 × 25½" | Back wall, 0" to 33"`]
+  expect rows(tab, "Fillers")
+    == [`1 | F12 | 12" filler strip | 8 × 30" | Back wall, base row, at 0"`]
+  expect rows(tab, "Countertops") == [`1 | CT | Countertop | 33 × 25½" | Back wall, 0" to 33"`]
 }
 
 test "a pantry's filler is still made under a window that starts at its top" {
   tab = beside_window(:pantry, sill: 84, top: 94)
-  expect rows(tab, 2) == [`1 | F12 | 12" filler strip | 8 × 79½" | Back wall, base row, at 0"`]
+  expect rows(tab, "Fillers")
+    == [`1 | F12 | 12" filler strip | 8 × 79½" | Back wall, base row, at 0"`]
   expect tab.count(css(".wall-view .filler")) == 1
-  expect rows(tab, 3) == [`1 | SK | Finished skin | 84 × 24" | #1 right`]
-  expect rows(tab, 4) == [`1 | TK96 | 96 × 4½" toe kick board | 26" | Back wall, 0" to 26"`]
+  expect rows(tab, "Panels and skins") == [`1 | SK | Finished skin | 84 × 24" | #1 right`]
+  expect rows(tab, "Toe kick")
+    == [`1 | TK96 | 96 × 4½" toe kick board | 26" | Back wall, 0" to 26"`]
 }
 
 // Returns where each drawing and each of its figures would be on paper, from its frame's corner.

@@ -1,5 +1,5 @@
 import test_tabs { BoundingBox, BrowserTab, css, open_tab, role }
-import ../helpers { base_codes, open_kitchen }
+import ../helpers { base_codes, is_inside, open_kitchen }
 import ../rules/helpers as rules_helpers { crowded }
 import ../rules/inches { foot }
 import ../rules/room { Room, Wall }
@@ -60,8 +60,7 @@ test "on a phone, no figure covers another or is cut off" {
     all = boxes(tab, ":is(.chain, .overall, .gap) text") + boxes(tab, ".tag")
     for box in all {
       expect all.count(other => other.overlaps(box)) == 1
-      expect whole.x <= box.x and box.x + box.width <= whole.x + whole.width
-      expect whole.y <= box.y and box.y + box.height <= whole.y + whole.height
+      expect is_inside(box, whole)
     }
   })
 }

@@ -2,7 +2,27 @@
 import csv
 import test_tabs { BrowserTab, css }
 import ../helpers { open_kitchen }
+import ../rules/helpers as rules_helpers { along_wall }
 import ../rules/kitchen { Kitchen }
+import ../rules/room { Room, Wall }
+import ../rules/samples { furnished, unit }
+
+pub fn sink_and_dishwasher() -> Kitchen {
+  along_wall("125", [unit(:sink_base, 30, 5), unit(:dishwasher, 24, 35)])
+}
+
+// Three of the longest walls, with a filler between each two of the narrowest cabinets.
+pub fn largest() -> Kitchen {
+  wall = Wall { length: 3840 }
+  units = List.filled_by(42, i => unit(:door_base, 9, 30 + 10 * i))
+    + List.filled_by(44, i => unit(:wall, 9, 20 + 10 * i))
+  furnished(
+    Room { shape: :u, left: wall, back: wall, right: wall },
+    left: units,
+    back: units,
+    right: units,
+  )
+}
 
 pub fn open_order(design: Kitchen) -> BrowserTab {
   tab = open_kitchen(design)
@@ -39,6 +59,11 @@ pub fn codes(tab: BrowserTab, title: Str) -> List<Text> {
 
 pub fn total(tab: BrowserTab, title: Str) -> Text {
   tab.texts(css("{section(tab, title)} .total")).join("")
+}
+
+// The first two drawings are the plans of the base and the upper row, and then come the walls.
+pub fn drawn(tab: BrowserTab, drawing: Int, selector: Str) -> List<Text> {
+  tab.texts(css("figure:nth-of-type({drawing}) {selector}"))
 }
 
 // A row of the spreadsheet.

@@ -50,6 +50,13 @@ test "a panel is in the dimensions and the totals, and its gap is marked if a ca
   expect tight.texts(css("#drawing .layer-base .gap")) == [`8¼" open`, `48" open`]
 }
 
+test "a gap that a cabinet would fit is marked" {
+  tab = open_tab("/")
+  expect tab.texts(css("#drawing .layer-base .gap")) == [`20" open`]
+  tab.click("Left wall")
+  expect tab.texts(css("#drawing .gap")) == [`20" open`, `20" open`]
+}
+
 test "each screen fits a phone" {
   tab = open_tab("/")
   tab.resize(360, 740)
@@ -57,13 +64,6 @@ test "each screen fits a phone" {
     tab.click(control)
     expect not tab.overflows_horizontally(css("html"))
   }
-}
-
-test "a gap that a cabinet would fit is marked" {
-  tab = open_tab("/")
-  expect tab.texts(css("#drawing .layer-base .gap")) == [`20" open`]
-  tab.click("Left wall")
-  expect tab.texts(css("#drawing .gap")) == [`20" open`, `20" open`]
 }
 
 test "random clicks and keys break nothing" {

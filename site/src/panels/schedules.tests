@@ -6,6 +6,7 @@ import ../rules/kitchen { Handle, Kitchen }
 import ../rules/room { Corner, Corners, Room, Wall }
 import ../rules/samples { furnished, unit }
 import ../rules/tally
+import ./wording
 
 fn entries_of(design: Kitchen, title: Str) -> List<Entry> {
   of(Survey(design), :inches).filter(it => it.title == title).flat_map(it => it.entries)
@@ -46,6 +47,27 @@ test "each number on the drawings is in one row, which describes that piece" (se
 
 fn numbers_of(entry: Entry) -> List<Text> {
   entry.place.split(',').list().map(it => Text(it.trim()))
+}
+
+test "each corner cabinet that's chosen is on the order, or else its row is warned of" (seed: u32) {
+  survey = Survey(crowded(seed))
+  measured = survey.kitchen.room
+  hands: List<Hand> = match measured.shape {
+    :left_l => [:left]
+    :right_l => [:right]
+    :u => [:left, :right]
+    :one_wall | :galley => []
+  }
+
+  entries = entries_of(survey.kitchen, "Cabinets")
+  for (tier, codes) in [(Tier.base, ["LS", "BBC"]), (Tier.upper, ["WLS", "WBC"])] {
+    chosen = hands.count(hand => measured.chosen_corner(hand, tier) != :closed)
+    ordered =
+      entries.filter(it => codes.any(code => it.code.starts_with(code))).sum(it => it.quantity)
+    warned =
+      wording.cautions(survey).count(it => it.contains("corner cabinets in the {tier.name} row"))
+    expect warned == if ordered == chosen { 0 } else { 1 }
+  }
 }
 
 test "the strips that are ordered come to each row's total of fillers" (seed: u32) {

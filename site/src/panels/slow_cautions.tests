@@ -1,7 +1,7 @@
 // A slow model of what can't be fitted. It counts eighths of an inch across the floor, uses none of
 // the real check's frames or boxes, and goes by the sentences that a person reads.
 import random
-import ../rules/catalog { Hand, Tier }
+import ../rules/catalog { Hand }
 import ../rules/helpers { crowded }
 import ../rules/inches { inch }
 import ../rules/kitchen { Kitchen }
@@ -10,7 +10,6 @@ import ../rules/room { Opening, Room, Side }
 import ../rules/samples
 import ../rules/survey { Survey }
 import ../rules/warnings
-import ./schedules
 import ./wording
 
 // The eighths of the floor that something stands over, east of the left wall and south of the back.
@@ -138,25 +137,4 @@ fn of_end_walls(survey: Survey) -> Map<Text, Int> {
 test "the end walls' warnings and their sizes agree with the model" (seed: u32) {
   survey = Survey(crowded(seed))
   expect reported(survey, "the wall.") == of_end_walls(survey)
-}
-
-test "each corner cabinet that's chosen is on the order, or else its row is warned of" (seed: u32) {
-  survey = Survey(crowded(seed))
-  measured = survey.kitchen.room
-  hands: List<Hand> = match measured.shape {
-    :left_l => [:left]
-    :right_l => [:right]
-    :u => [:left, :right]
-    :one_wall | :galley => []
-  }
-
-  entries = schedules.of(survey, :inches)[0].entries
-  for (tier, codes) in [(Tier.base, ["LS", "BBC"]), (Tier.upper, ["WLS", "WBC"])] {
-    chosen = hands.count(hand => measured.chosen_corner(hand, tier) != :closed)
-    ordered =
-      entries.filter(it => codes.any(code => it.code.starts_with(code))).sum(it => it.quantity)
-    warned =
-      wording.cautions(survey).count(it => it.contains("corner cabinets in the {tier.name} row"))
-    expect warned == if ordered == chosen { 0 } else { 1 }
-  }
 }

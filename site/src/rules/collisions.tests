@@ -82,6 +82,13 @@ test "a door hits the countertop over a filler" {
   expect hits(kitchen).map(hit => hit.part) == [:countertop]
 }
 
+test "a door hits the countertop over a filler in the right corner too" {
+  kitchen = furnished(Room { shape: :right_l }, back: [unit(:drawer_base, 18, 94)], right: [
+    unit(:pantry, 15, 24, hinge: :right),
+  ])
+  expect described(kitchen) == ["U1584R hits DB18"]
+}
+
 test "a handle hits the next wall's filler" {
   room = Room { shape: :left_l }
   kitchen = furnished(room, left: [Unit { ..unit(:wall, 30, 0), at: 57 * inch + 2 }], back: [
@@ -91,25 +98,6 @@ test "a handle hits the next wall's filler" {
       .filter(hit => code_at(kitchen, hit.collision.mover) == "W930L")
       .map(hit => hit.part)
     == [:filler]
-}
-
-test "the page, the fixes and the search all see the same collisions" (seed: u32) {
-  kitchen = crowded(seed)
-  found = find(kitchen)
-  expect Survey(kitchen).first_contacts().map(jam => jam.collision) == found
-  spots = kitchen.placed().map(it => it.spot)
-  mover = spots.get(Int(seed) % max(1, spots.size)) else return
-  for target in spots.map(spot => Target.cabinet(spot)) + [Target.wall] {
-    collision = Collision { mover, target }
-    expect collision.happens_in(kitchen) == found.has(collision)
-  }
-}
-
-test "a door hits the countertop over a filler in the right corner too" {
-  kitchen = furnished(Room { shape: :right_l }, back: [unit(:drawer_base, 18, 94)], right: [
-    unit(:pantry, 15, 24, hinge: :right),
-  ])
-  expect described(kitchen) == ["U1584R hits DB18"]
 }
 
 test "a door's handle hits a dishwasher's panel, which counts as the dishwasher" {
@@ -125,4 +113,16 @@ test "a door's handle hits a dishwasher's panel, which counts as the dishwasher"
       .map(it => if it is :cabinet(spot) { code_at(kitchen, spot) } else { "wall" })
       .join(" ")
     == expected
+}
+
+test "the page, the fixes and the search all see the same collisions" (seed: u32) {
+  kitchen = crowded(seed)
+  found = find(kitchen)
+  expect Survey(kitchen).first_contacts().map(jam => jam.collision) == found
+  spots = kitchen.placed().map(it => it.spot)
+  mover = spots.get(Int(seed) % max(1, spots.size)) else return
+  for target in spots.map(spot => Target.cabinet(spot)) + [Target.wall] {
+    collision = Collision { mover, target }
+    expect collision.happens_in(kitchen) == found.has(collision)
+  }
 }

@@ -61,6 +61,13 @@ test "a top doesn't overhang a pantry, and a lazy Susan's overhangs on both wall
     == ["left 71 to 82½", "back 0 to 37"]
 }
 
+test "a top overhangs toward an empty corner too" {
+  kitchen = furnished(Room { shape: :left_l }, left: [unit(:pantry, 18, 66, hinge: :right)], back: [
+    unit(:door_base, 24, 43),
+  ])
+  expect described(kitchen) == ["back 42 to 68"]
+}
+
 test "an overhang stops at the wall's open end, or at a doorway" {
   (at, expected) = each(("0", "back 0 to 61¾"), ("1¼", "back 0 to 62½"), ("1¾", "back 0 to 62½"))
   units = [unit_at(:door_base, 18, at), unit(:drawer_base, 18, 18), unit(:dishwasher, 24, 36)]
@@ -108,11 +115,4 @@ test "away from a corner, each top has its inch of an open gap, or else all of t
       expect if has_more { covered == inch } else { covered <= inch }
     }
   }
-}
-
-test "a top overhangs toward an empty corner too" {
-  kitchen = furnished(Room { shape: :left_l }, left: [unit(:pantry, 18, 66, hinge: :right)], back: [
-    unit(:door_base, 24, 43),
-  ])
-  expect described(kitchen) == ["back 42 to 68"]
 }

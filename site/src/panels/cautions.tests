@@ -5,7 +5,7 @@ import ../rules/helpers as rules_helpers { after_dishwasher }
 import ../rules/inches { inch }
 import ../rules/room { Corners, Room, Wall }
 import ../rules/samples { doorway, furnished, unit, window }
-import ./order_helpers { codes }
+import ./order_helpers { codes, download_rows }
 
 with test_tabs
 
@@ -125,4 +125,27 @@ test "each row's corner cabinets have their own warning, while the room has thos
   tab.click("Measure")
   tab.click("Left L")
   expect_order(tab, ["BBC45L", "WBC30L"], [])
+}
+
+test "warnings of several kinds keep their order, and are printed but not downloaded" {
+  blind = Corners { base: :blind }
+  tab = open_kitchen(
+    furnished(
+      Room { shape: :u, back: Wall { length: 84 * inch }, left_corner: blind, right_corner: blind },
+      left: [unit(:hood, 30, 10)],
+      right: [unit(:dishwasher, 24, 48), unit(:range, 30, 72), unit(:wall, 30, 72)],
+    )
+  )
+  cautions: List<Text> = [
+    "Wall cabinet #4 hangs over the burners.",
+    "Dishwasher #1 has no room for its right panel.",
+    too_short("base"),
+    "Range hood #3 isn't centered over a range.",
+  ]
+  expect_order(tab, ["W3030"], cautions)
+  tab.click("Order list")
+  expect download_rows(tab).size == 11
+  expect not cautions.any(it => tab.downloads()[0].text().contains(it))
+  tab.set_printing(true)
+  expect tab.is_visible("Before you order: {cautions.join(" ")}")
 }

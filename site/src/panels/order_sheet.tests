@@ -2,10 +2,11 @@
 import test_tabs { css, open_tab }
 import ../helpers { open_kitchen }
 import ../rules/helpers as rules_helpers { after_dishwasher, along_wall, unit_at }
+import ../rules/inches { inch }
 import ../rules/room { Room, Wall }
 import ../rules/ruler { Ruler }
 import ../rules/samples { furnished, unit }
-import ./order_helpers { codes, download_rows, open_order, rows }
+import ./order_helpers { codes, download_rows, open_order, rows, section }
 
 with test_tabs
 
@@ -107,6 +108,63 @@ test "a sink by the right corner has its cutout, on the sheet and in the downloa
     tops = download_rows(tab).filter(row => row.list == "Countertops")
     expect tops.map(row => row.item) == ["Countertop", "Countertop, 1 sink cutout"]
     expect tops.map(row => row.as_shown()) == rows(tab, "Countertops")
+  }
+}
+
+test "a sink on each side wall of a U has its cutout in that wall's top" {
+  var design = furnished(
+    Room { shape: :u },
+    left: [unit(:sink_base, 33, 51)],
+    back: [unit(:drawer_base, 24, 27), unit(:drawer_base, 24, 93)],
+    right: [unit(:sink_base, 33, 24)],
+  )
+  design.style.handle = :edge
+  expect rows(open_order(design), "Countertops") == [
+    `1 | CT | Countertop, 1 sink cutout | 32½ × 25½" | Left wall, 50" to 82½"`,
+    `1 | CT | Countertop | 52 × 25½" | Back wall, 0" to 52"`,
+    `1 | CT | Countertop | 52 × 25½" | Back wall, 92" to 144"`,
+    `1 | CT | Countertop, 1 sink cutout | 32½ × 25½" | Right wall, 25½" to 58"`,
+  ]
+}
+
+test "a filler between a range and a wall has toe kick, but no top" {
+  tab = open_order(along_wall("98", [
+    unit(:drawer_base, 30, 0), unit(:sink_base, 30, 30), unit(:range, 30, 60),
+  ]))
+  expect rows(tab, "Fillers")
+    == [`1 | F12 | 12" filler strip | 8 × 31½" | Back wall, base row, at 90"`]
+  expect rows(tab, "Countertops")
+    == [`1 | CT | Countertop, 1 sink cutout | 60 × 25½" | Back wall, 0" to 60"`]
+  expect rows(tab, "Toe kick") == [
+    `1 | TK96 | 96 × 4½" toe kick board | 60", 8" | Back wall, 0" to 60"; Back wall, 90" to 98"`,
+  ]
+}
+
+test "a sliver of top between a range and a corner is listed by itself" {
+  tab = open_order(
+    furnished(
+      Room { shape: :left_l, left: Wall { length: 120 * inch } },
+      left: [unit(:drawer_base, 24, 40), unit(:range, 30, 64)],
+      back: [unit(:door_base, 24, 30)],
+    )
+  )
+  expect rows(tab, "Countertops") == [
+    `1 | CT | Countertop | 25 × 25½" | Left wall, 39" to 64"`,
+    `1 | CT | Countertop | ½ × 25½" | Left wall, 94" to 94½"`,
+    `1 | CT | Countertop | 55 × 25½" | Back wall, 0" to 55"`,
+  ]
+}
+
+test "a sorted table stays so in millimeters, and the download keeps its own order" {
+  tab = open_tab("/")
+  for control in ["Style", "Oak", "Knobs", "Order list"] { tab.click(control) }
+  expect tab.is_visible("Oak finish, with knobs")
+  tab.click(css("{section(tab, "Cabinets")} th button", text: "Code"))
+  for units in ["Inches", "Millimeters"] {
+    tab.click(units)
+    expect codes(tab, "Cabinets").join(" ")
+      == "B21R B24 BWB15 DB18 DB21 LS36 SB33 W2130L W2730 W3030 WG3630 WLS24 WR3612"
+    expect download_rows(tab)[..3].map(row => row.code) == ["B21R", "LS36", "BWB15"]
   }
 }
 

@@ -51,3 +51,38 @@ test "a pantry's filler is still made under a window that starts at its top" {
   expect rows(tab, "Toe kick")
     == [`1 | TK96 | 96 × 4½" toe kick board | 26" | Back wall, 0" to 26"`]
 }
+
+test "an over-fridge cabinet has its filler above a window that keeps the refrigerator's gap open" {
+  window = Opening { ..samples.window(0, 8), top: 54 * inch }
+  tab = open_order(along_wall("144", [unit(:fridge, 36, 8), unit(:over_fridge, 36, 8)], openings: [
+    window,
+  ]))
+  expect rows(tab, "Fillers")
+    == [`1 | F12 | 12" filler strip | 8 × 12" | Back wall, upper row, at 0"`]
+  expect sums(tab)[1] == `36 appliances + 108 open = 144"`
+  expect rows(tab, "Panels and skins") == [`1 | SK | Finished skin | 12 × 24" | #2 right`]
+}
+
+fn dishwasher_at_window(sill: Int) -> BrowserTab {
+  window = Opening { ..samples.window(63, 30), sill: sill * inch }
+  open_order(along_wall("144", [unit(:sink_base, 36, 3), unit(:dishwasher, 24, 39)], openings: [
+    window,
+  ]))
+}
+
+test "a dishwasher's panel stands under a window" {
+  tab = dishwasher_at_window(42)
+  expect rows(tab, "Panels and skins") == [`1 | DWP | ¾" dishwasher panel | 34½ × 24" | #2 right`]
+  expect rows(tab, "Countertops")
+    == [`1 | CT | Countertop, 1 sink cutout | 64¾ × 25½" | Back wall, 0" to 64¾"`]
+  expect tab.count(css(".unresolved")) == 0
+}
+
+test "a low window leaves a dishwasher no room for its panel, and stops its top" {
+  tab = dishwasher_at_window(30)
+  expect rows(tab, "Panels and skins") == []
+  expect rows(tab, "Countertops")
+    == [`1 | CT | Countertop, 1 sink cutout | 63 × 25½" | Back wall, 0" to 63"`]
+  expect tab.texts(css(".unresolved"))
+    == ["Before you order: Dishwasher #2 has no room for its right panel."]
+}

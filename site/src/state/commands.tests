@@ -17,6 +17,27 @@ test "a cabinet can be picked, pushed, swapped and removed by the keyboard" {
   expect base_codes(tab).starts_with("B21R REF36")
 }
 
+test "Undo keeps the last 200 steps" {
+  set_time_limit(180s)
+  tab = open_tab("/")
+  for control in [
+    "Kitchen",
+    "Start with an empty room",
+    "One wall",
+    "Cabinets",
+    "Add Drawer base",
+  ] {
+    tab.click(control)
+  }
+
+  expect dimensions(tab) == "24 120"
+  tab.focus("1 DB24, Drawer base")
+  for _ in 0..201 { tab.press("shift+right") }
+  expect dimensions(tab) == "25⅛ 24 94⅞"
+  for _ in 0..200 { tab.click("Undo") }
+  expect tab.is_disabled("Undo") and dimensions(tab) == "⅛ 24 119⅞"
+}
+
 test "keys that are meant for a field or the tabs leave the selected cabinet alone" {
   tab = open_tab("/")
   tab.press_in("2 B21R, Door base", "enter")

@@ -40,11 +40,7 @@ view WallFromAbove(room: Room, side: Side) {
     }
   }
   for i, opening in wall.openings key i {
-    <Area
-      class="opening-{opening.kind.name}"
-      across={Extent(opening.at, opening.end())}
-      down={thickness}
-    />
+    <Area class="opening-{opening.kind.name}" across={opening.x()} down={thickness}/>
     if opening.kind == :window {
       <path class="line" d="M {opening.at} {thickness.middle()} h {opening.width}"/>
     }

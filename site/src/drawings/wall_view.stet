@@ -11,6 +11,7 @@ import ../rules/survey { Survey }
 import ./doors { Doors }
 import ./figures
 import ./frame { Frame, Lettering }
+import ./panes
 import ./shapes { Chain, Gaps, Overall, Upright }
 import ./wall_piece { Carcass, FrontFace }
 
@@ -92,14 +93,9 @@ view BareWall(room: Room, side: Side) {
 }
 
 view OpeningFace(opening: Opening) {
-  (x, z) = (Extent(opening.at, opening.end()), Extent(opening.sill, opening.top))
-
-  <Upright class="casing" across={x} up={z}/>
-  if opening.kind == :window {
-    <Upright class="opening-window" across={x.inset(20)} up={Extent(z.from + 20, z.middle() - 4)}/>
-    <Upright class="opening-window" across={x.inset(20)} up={Extent(z.middle() + 4, z.to - 20)}/>
-  } else {
-    <Upright class="opening-doorway" across={x.inset(20)} up={Extent(0, z.to - 20)}/>
+  <Upright class="casing" across={opening.x()} up={opening.z()}/>
+  for i, pane in panes.of(opening) key i {
+    <Upright class="opening-{opening.kind.name}" across={pane.x} up={pane.z}/>
   }
 }
 

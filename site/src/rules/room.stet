@@ -3,6 +3,7 @@ import json { Json }
 import ./catalog { Hand, Kind, Product, Tier }
 import ./inches { foot, inch }
 import ./row { Position, Stretch, longest_wall }
+import ./space { Extent }
 
 pub table Side | label: Str {
   left         | "Left wall"
@@ -40,6 +41,11 @@ pub table OpeningKind | label: Str {
 pub data Opening { kind: OpeningKind, at: Position, width: Position, sill: Height, top: Height }
 
 pub fn Opening.end(self) -> Int { @at + @width }
+
+// Like a block's, an opening's `x` is along its wall, and its `z` is up from the floor.
+pub fn Opening.x(self) -> Extent { Extent(@at, @end()) }
+
+pub fn Opening.z(self) -> Extent { Extent(@sill, @top) }
 
 // `plumbing` is the middle of the sink's drain. An end that isn't a corner meets another wall,
 // unless it's among `open_ends`. `left_end` and `right_end` are the lengths of those other walls,

@@ -298,8 +298,7 @@ fn Surroundings.needs_panel(self, near: Int, far: Int, content: Content) -> Bool
 
 fn is_over_opening(wall: Wall, row: Row, tier: Tier, filler: Extent) -> Bool {
   wall.openings.any(
-    it => filler.overlaps(Extent(it.at, it.end()))
-      and filler_height(wall, row, tier, filler).overlaps(Extent(it.sill, it.top))
+    it => filler.overlaps(it.x()) and filler_height(wall, row, tier, filler).overlaps(it.z())
   )
 }
 

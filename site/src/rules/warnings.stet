@@ -8,7 +8,7 @@ import ./inches { inch }
 import ./kitchen { Kitchen, Spot }
 import ./pieces { Piece }
 import ./room { Opening, OpeningKind, Room, Side, has_corner }
-import ./space { Block, Extent }
+import ./space { Block }
 
 // The drain has to come up inside the sink base, with this much room for its trap.
 const drain_margin = 3 * inch
@@ -166,12 +166,8 @@ fn covered_openings(room: Room, block: Block) -> List<(Side, Opening, Int)> {
   room.shape.sides.flat_map(side => {
     body = block.on_wall(room, side)
     room.wall(side).openings
-      .filter(
-        it => body.y.from <= 0
-          and body.x.overlaps(Extent(it.at, it.end()))
-          and body.z.overlaps(Extent(it.sill, it.top))
-      )
-      .map(it => (side, it, body.x.shared_with(Extent(it.at, it.end()))))
+      .filter(it => body.y.from <= 0 and body.x.overlaps(it.x()) and body.z.overlaps(it.z()))
+      .map(it => (side, it, body.x.shared_with(it.x())))
   })
 }
 

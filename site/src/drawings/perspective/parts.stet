@@ -7,6 +7,7 @@ import ../../rules/inches { inch }
 import ../../rules/pieces { Piece }
 import ../../rules/room { Wall, ceiling }
 import ../../rules/space { Block, Extent }
+import ../panes
 import ./solids { Paint }
 
 pub data Part { paint: Paint, block: Block }
@@ -21,14 +22,9 @@ pub fn film(surface: Int) -> Extent { Extent(surface - 1, surface) }
 pub fn of_wall(wall: Wall) -> List<Part> {
   var parts: List<Part> = [part(:wall, Extent(0, wall.length), film(0), Extent(0, ceiling))]
   for opening in wall.openings {
-    (x, z) = (Extent(opening.at, opening.end()), Extent(opening.sill, opening.top))
-    parts.push(part(:casing, x, film(0), z))
-    if opening.kind == :doorway {
-      parts.push(part(:seam, x.inset(20), film(0), Extent(0, z.to - 20)))
-    } else {
-      parts.push(part(:glass, x.inset(20), film(0), Extent(z.from + 20, z.middle() - 4)))
-      parts.push(part(:glass, x.inset(20), film(0), Extent(z.middle() + 4, z.to - 20)))
-    }
+    parts.push(part(:casing, opening.x(), film(0), opening.z()))
+    paint: Paint = if opening.kind == :window { :glass } else { :seam }
+    for pane in panes.of(opening) { parts.push(part(paint, pane.x, film(0), pane.z)) }
   }
 
   parts

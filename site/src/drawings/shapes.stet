@@ -36,7 +36,7 @@ pub view Chain(row: [Dimension], y: Int, text_size: Int) {
     }
     for i, figure in all key i {
       span = row[i].span
-      <g class.of-filler={span.content == :filler}>
+      <g class.of-filler={span.content is :filler(_)}>
         <Ticks across={Extent(span.from, span.to)} y={y} size={text_size / 4}/>
         <text x={figure.middle} y={y - figure.rise(text_size)} font-size={figure.size}>
           {figure.text}

@@ -240,7 +240,7 @@ test "in millimeters, each strip is cut to its figure on the drawings" (seed: u3
       drawn = dimensions.along(design, side, tier, :millimeters)
       in_row = strips.filter(it => it.place.starts_with("{side.label}, {tier.name} row"))
       expect in_row.map(it => millimeters_in(it.size)[0])
-        == drawn.filter(it => it.span.content == :filler).map(it => it.width.marks)
+        == drawn.filter(it => it.span.content is :filler(_)).map(it => it.width.marks)
     }
   }
 }

@@ -71,7 +71,7 @@ fn change(survey: Survey, proposal: Proposal) -> (Text, Text) {
   (before, after) = (proposal.fix.before, proposal.fix.after)
   match proposal.remedy {
     :wider_filler(slot, gap) => (
-      if gap.content == :filler { "Wider filler" } else { "Wider gap" },
+      if gap.content is :filler(_) { "Wider filler" } else { "Wider gap" },
       "Slide {lower_name(survey, :in_row(slot))} over, for {space(gap)}.",
     )
     :narrower_cabinet(slot, gap) => (
@@ -127,7 +127,7 @@ fn hoods_off_center(survey: Survey, fix: Fix) -> Text {
 }
 
 fn space(gap: Span) -> Text {
-  "a {if gap.content == :filler { "filler" } else { "gap" }} of {inches.show(gap.width())}"
+  "a {if gap.content is :filler(_) { "filler" } else { "gap" }} of {inches.show(gap.width())}"
 }
 
 fn width(kitchen: Kitchen, slot: Slot) -> Text {

@@ -79,7 +79,7 @@ fn covered_runs(row: [Span]) -> List<List<Span>> {
   for span in row {
     is_covered = match span.content {
       :unit(_, product) => product.kind.has_countertop()
-      :corner(_) | :filler | :panel(_) => true
+      :corner(_) | :filler(_) | :panel(_) => true
       :open | :blocked(_) => is_under_overhang(span, row)
     }
 
@@ -99,8 +99,8 @@ fn is_under_overhang(gap: Span, row: [Span]) -> Bool {
 fn needs_top(kitchen: Kitchen, run: [Span]) -> Bool {
   run.any(span => match span.content {
     :unit(_, _) => true
-    :corner(hand) =>
-      run.any(it => it.content == :filler) or kitchen.room.corner_product(hand, :base) is not none
+    :corner(hand) => run.any(it => it.content is :filler(_))
+      or kitchen.room.corner_product(hand, :base) is not none
     else => false
   })
 }

@@ -129,9 +129,9 @@ fn putting_out(dimensions: [Dimension], use: Use) -> List<Int> {
 fn firmness(span: Span) -> Int {
   match span.content {
     :open | :blocked(_) => 0
-    :filler if span.width() < fillers.stock_for(span.width()) => 1
+    :filler(_) if span.width() < fillers.stock_for(span.width()) => 1
     :unit(_, _) | :corner(_) | :panel(_) => 2
-    :filler => 3
+    :filler(_) => 3
   }
 }
 

@@ -1,9 +1,10 @@
 // The panels that hold up the countertop beside dishwashers.
 import ./catalog { Hand, Tier, base_height }
+import ./gaps { Surroundings }
 import ./kitchen { Kitchen, Slot, Spot }
 import ./room { Side }
 import ./space { Block, Extent }
-import ./spans { Span }
+import ./spans
 
 // It's on one `hand` of a `dishwasher`, and `x` is along that one's wall.
 pub data EndPanel { dishwasher: Spot, hand: Hand, side: Side, x: Extent }
@@ -33,17 +34,14 @@ pub fn of(kitchen: Kitchen) -> List<EndPanel> {
 pub fn missing(kitchen: Kitchen) -> List<(Spot, Hand)> {
   var found = List<(Spot, Hand)>()
   for side in walls_with_dishwashers(kitchen) {
-    row = spans.along(kitchen, side, :base)
+    (row, around) = (spans.along(kitchen, side, :base), Surroundings(kitchen, side, :base))
     for position, span in row {
       :unit(index, product) = span.content else continue
       if product.kind != :dishwasher { continue }
       for hand in Hand.all {
-        is_held_up = match spans.beside(row, position, hand) {
-          some(neighbor) => holds_up_a_top(neighbor)
-          none => kitchen.room.ends_at_wall(side, hand)
-        }
-
-        if not is_held_up {
+        edge = if hand == :left { span.from } else { span.to }
+        next = row.get(position + hand.sign())
+        if next?.content != :panel(hand) and around.needs_panel(edge, hand, next) {
           found.push((:in_row(Slot { side, tier: :base, index }), hand))
         }
       }
@@ -51,14 +49,6 @@ pub fn missing(kitchen: Kitchen) -> List<(Spot, Hand)> {
   }
 
   found
-}
-
-fn holds_up_a_top(neighbor: Span) -> Bool {
-  match neighbor.content {
-    :unit(_, product) => product.kind.group != :appliance or product.kind == :dishwasher
-    :corner(_) | :panel(_) => true
-    :filler | :open | :blocked(_) => false
-  }
 }
 
 // The search for fixes looks at many kitchens, so no other wall is measured off for this.

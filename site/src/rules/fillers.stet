@@ -52,17 +52,15 @@ fn in_row(kitchen: Kitchen, side: Side, tier: Tier) -> List<Filler> {
   // There's one strip for each filler in the row's dimensions, cut to its width.
   claim result.map(filler => (filler.x.from, filler.x.to))
     == spans.along(kitchen, side, tier)
-      .filter(span => span.content == :filler)
+      .filter(span => span.content is :filler(_))
       .map(span => (span.from, span.to))
   claim every filler in result { filler.side == side and filler.tier == tier }
   claim every filler in result { hides_nothing(kitchen, filler) }
 
   var found = List<Filler>()
   for span in spans.along(kitchen, side, tier) {
-    if span.content != :filler { continue }
-    x = Extent(span.from, span.to)
-    z = spans.filler_height(kitchen.room.wall(side), kitchen.row(side, tier), tier, x)
-    found.push(Filler { side, tier, x, z })
+    :filler(z) = span.content else continue
+    found.push(Filler { side, tier, x: Extent(span.from, span.to), z })
   }
 
   found

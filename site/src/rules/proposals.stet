@@ -198,7 +198,7 @@ fn slid(kitchen: Kitchen, way: Retreat, distance: Int) -> Kitchen? {
 
 fn gap_left_by(after: Kitchen, way: Retreat) -> Span? {
   gap = try spans_ahead(after, way).first_where(span => span.content is not :panel(_))
-  if gap.content is :filler | :open { gap } else { none }
+  if gap.content is :filler(_) | :open { gap } else { none }
 }
 
 fn panels_ahead(kitchen: Kitchen, way: Retreat) -> Int {

@@ -49,10 +49,10 @@ pub type Proposal { pub readonly remedy: Remedy, pub readonly fix: Fix }
 
 // The gap is one of the row's dimensions afterward, and is wider than any gap that was there.
 spec fn opens_up(fix: Fix, slot: Slot, gap: Span) -> Bool {
-  gap.content is :filler | :open
+  gap.content is :filler(_) | :open
     and spans.along(fix.after, slot.side, slot.tier).has(gap)
     and every was in spans.along(fix.before, slot.side, slot.tier) {
-      if was.content is :filler | :open and was.from < gap.to and gap.from < was.to {
+      if was.content is :filler(_) | :open and was.from < gap.to and gap.from < was.to {
         was.to - was.from < gap.to - gap.from
       }
     }
@@ -145,5 +145,5 @@ fn is_widened(fix: Fix, slot: Slot, gap: Span) -> Bool {
 }
 
 fn gaps(kitchen: Kitchen, slot: Slot) -> List<Span> {
-  spans.along(kitchen, slot.side, slot.tier).filter(span => span.content is :filler | :open)
+  spans.along(kitchen, slot.side, slot.tier).filter(span => span.content is :filler(_) | :open)
 }

@@ -1,7 +1,10 @@
+import ./catalog { base_height }
 import ./collisions { Collision }
+import ./fronts { toe_kick }
 import ./inches { inch }
 import ./room { Room }
 import ./samples { furnished, unit }
+import ./space { Extent }
 
 const first = Slot { side: :back, tier: :base, index: 0 }
 const second = Slot { ..first, index: 1 }
@@ -22,7 +25,7 @@ fn is_true_of(remedy: Remedy, back: [Unit], right: Unit = far) -> Bool {
 }
 
 fn filler(from: Int, to: Int) -> Span {
-  Span { from: from * inch, to: to * inch, content: :filler }
+  Span { from: from * inch, to: to * inch, content: :filler(Extent(toe_kick, base_height)) }
 }
 
 test "a wider filler is as wide as it says, and beside the piece that slid" {

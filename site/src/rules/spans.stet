@@ -1,18 +1,18 @@
 // Accounts for every eighth of an inch of a wall. Fillers, panels and gaps aren't stored anywhere:
-// they're in what's left over between the things that are.
-import ./catalog { Hand, Product, Tier, heights_of, narrowest, panel_thickness }
-import ./fronts { toe_kick }
+// they're in what's left over between the things that are, and gaps.stet says which is which.
+import ./catalog { Hand, Product, Tier, narrowest, panel_thickness }
+import ./gaps { Gap, Surroundings }
 import ./kitchen { Kitchen }
-import ./obstacles { Cause, Obstacle }
-import ./room { Side, Wall, ceiling }
+import ./obstacles { Cause }
+import ./room { Side, Wall }
 import ./row { Row, Unit }
 import ./space { Extent }
 
-// A panel is on the left or the right of its dishwasher.
+// A filler's `z` is up the wall. A panel is on the left or the right of its dishwasher.
 pub type Content =
   | unit(index: Size, product: Product)
   | corner(Hand)
-  | filler
+  | filler(z: Extent)
   | panel(Hand)
   | open
   | blocked(Cause)
@@ -42,18 +42,16 @@ pub fn along(kitchen: Kitchen, side: Side, tier: Tier) -> List<Span> {
     == kitchen.room.wall(side).length - kitchen.row(side, tier).bounds.length()
 
   // No filler hides a window.
-  claim every span in result {
-    hides_nothing(span, kitchen.room.wall(side), kitchen.row(side, tier), tier)
-  }
+  claim every span in result { hides_nothing(span, kitchen.room.wall(side)) }
 
   row = kitchen.row(side, tier)
-  around = surroundings(kitchen, side, tier)
+  around = Surroundings(kitchen, side, tier)
   var tape = Tape {}
   tape.add_corner(row.bounds.from, kitchen.room.corner_at(side, :left))
   for index, unit in row.units {
     invariant tape.end == if index == 0 { row.bounds.from } else { row.units[index - 1].end() }
     invariant every span in tape.spans { is_really_there(span, row) }
-    invariant tape.hides_nothing(around)
+    invariant tape.hides_nothing(around.wall())
     invariant tape.spans.sum(span => span.cabinet_width()) == cabinets_width(row.units[..index])
     invariant tape.spans.sum(span => span.appliance_width()) == appliances_width(row.units[..index])
     invariant tape.spans.sum(span => span.corner_width()) == row.bounds.from
@@ -83,7 +81,7 @@ spec fn is_unbroken(spans: [Span]) -> Bool {
 spec fn is_honest(span: Span) -> Bool {
   span.width() > 0 and match span.content {
     :unit(_, product) => span.width() == product.width
-    :filler => span.width() < narrowest
+    :filler(_) => span.width() < narrowest
     :panel(_) => span.width() == panel_thickness
     else => true
   }
@@ -99,9 +97,11 @@ spec fn is_really_there(span: Span, row: Row) -> Bool {
   }
 }
 
-spec fn hides_nothing(span: Span, wall: Wall, row: Row, tier: Tier) -> Bool {
-  if span.content == :filler {
-    not is_over_opening(wall, row, tier, Extent(span.from, span.to))
+pub spec fn hides_nothing(span: Span, wall: Wall) -> Bool {
+  if span.content is :filler(z) {
+    every it in wall.openings {
+      span.to <= it.at or it.end() <= span.from or z.to <= it.sill or it.top <= z.from
+    }
   }
 }
 
@@ -118,7 +118,7 @@ pub spec fn Span.corner_width(self) -> Int {
 }
 
 pub spec fn Span.filler_width(self) -> Int {
-  if @content == :filler { @to - @from } else { 0 }
+  if @content is :filler(_) { @to - @from } else { 0 }
 }
 
 pub spec fn Span.panel_width(self) -> Int {
@@ -160,167 +160,41 @@ spec fn Tape.has_only_gaps_after(self, earlier: Tape) -> Bool {
       == earlier.spans.sum(span => span.appliance_width())
     and @spans.sum(span => span.corner_width()) == earlier.spans.sum(span => span.corner_width())
     and every i in earlier.spans.size..@spans.size {
-      @spans[i].content is :filler | :panel(_) | :open | :blocked(_)
+      @spans[i].content is :filler(_) | :panel(_) | :open | :blocked(_)
         and earlier.end <= @spans[i].from
         and @spans[i].to <= @end
     }
 }
 
-spec fn Tape.hides_nothing(self, around: Surroundings) -> Bool {
-  every span in @spans { hides_nothing(span, around.wall, around.row, around.tier) }
+spec fn Tape.hides_nothing(self, wall: Wall) -> Bool {
+  every span in @spans { hides_nothing(span, wall) }
 }
 
 // Measures off the space up to `to`, in a piece for each thing that's there.
 fn Tape.add_leftover(edit self, to: Int, around: Surroundings) {
   claim @end == max(old @end, to) and @has_only_gaps_after(old self)
-  claim if old @hides_nothing(around) { @hides_nothing(around) }
+  claim if old @hides_nothing(around.wall()) { @hides_nothing(around.wall()) }
 
-  while @end < to {
-    (next, content) = around.next_span(@end, to)
-    @add_gap(next, content, around)
-  }
+  while @end < to { @add_gap(around.next_gap(@end, to)) }
 }
 
-// What a gap's panels leave of it stays open or a filler, however narrow that is.
-fn Tape.add_gap(edit self, to: Int, content: Content, around: Surroundings) {
-  proved require content is :filler | :open | :blocked(_)
-  proved require is_honest(Span { from: @end, to, content })
-  claim @end == to and @has_only_gaps_after(old self)
-  claim if old @hides_nothing(around) { @hides_nothing(around) }
-
-  from = @end
-  if around.needs_panel(from, to, content) and to - from >= panel_thickness {
-    @add(from + panel_thickness, :panel(:right))
+// A panel takes up whatever is between an end of the gap and the rest of it.
+fn Tape.add_gap(edit self, gap: Gap) {
+  proved require gap.x.from == @end
+  claim @end == gap.x.to and @has_only_gaps_after(old self)
+  claim every wall: Wall {
+    if old @hides_nothing(wall) and hides_nothing(gap.rest, wall) { @hides_nothing(wall) }
   }
 
-  ends_in_panel = around.needs_panel(to, from, content) and to - @end >= panel_thickness
-  rest_ends = if ends_in_panel { to - panel_thickness } else { to }
-
-  // A tall filler can reach a window that's above its row. One beside a dishwasher can't, so the
-  // panels stand either way.
-  stays_open = content == :filler
-    and is_over_opening(around.wall, around.row, around.tier, Extent(@end, rest_ends))
-  if @end < rest_ends {
-    @add(rest_ends, if stays_open { :open } else { content })
-  }
-
-  if ends_in_panel { @add(to, :panel(:left)) }
-}
-
-// A filler is fastened to the side of one of the row's own cabinets, which are at `anchors`. It
-// closes against another of those, a tall unit, or one of the `stops`, such as a wall.
-// `high_anchors` are the anchors that are wholly above a refrigerator's height. The sides of
-// `dishwashers` need holding up, which those of `freestanding` appliances can't do.
-type Surroundings {
-  wall: read Wall,
-  row: read Row,
-  tier: Tier,
-  obstacles: List<Obstacle>,
-  anchors: List<Int> = [],
-  high_anchors: List<Int> = [],
-  stops: List<Int> = [],
-  dishwashers: List<Int> = [],
-  freestanding: List<Int> = [],
-}
-
-fn surroundings(kitchen: Kitchen, side: Side, tier: Tier) -> Surroundings {
-  row = kitchen.row(side, tier)
-  var around = Surroundings {
-    wall: kitchen.room.wall(side),
-    row,
-    tier,
-    obstacles: obstacles.in_row(kitchen, side, tier),
-  }
-
-  for unit in row.units {
-    if unit.product.kind != :hood { around.anchors.extend([unit.at, unit.end()]) }
-    if unit.product.kind == :over_fridge { around.high_anchors.extend([unit.at, unit.end()]) }
-    if unit.product.kind == :dishwasher { around.dishwashers.extend([unit.at, unit.end()]) }
-    if unit.product.kind is :range | :fridge { around.freestanding.extend([unit.at, unit.end()]) }
-  }
-
-  for (end, at) in [(Hand.left, row.bounds.from), (Hand.right, row.bounds.to)] {
-    corner = kitchen.room.corner_at(side, end)
-    if corner is some(hand) and kitchen.room.corner_product(hand, tier) is not none {
-      around.anchors.push(at)
-    } else if corner is not none or kitchen.room.ends_at_wall(side, end) {
-      around.stops.push(at)
-    }
-  }
-
-  around
-}
-
-// Returns where the span that starts at `from` stops, and what's in it.
-fn Surroundings.next_span(self, from: Int, limit: Int) -> (Int, Content) {
-  proved require from < limit
-  claim from < result.0 <= limit and result.1 is :filler | :open | :blocked(_)
-  claim if result.1 == :filler { result.0 - from < narrowest }
-
-  // The filler beside an over-fridge cabinet passes over the refrigerator, as the cabinet does.
-  high = Surroundings { ..self, obstacles: @obstacles.filter(it => it.cause != :tall(:fridge)) }
-  far = high.next_edge(from, limit)
-  if (@high_anchors.has(from) or @high_anchors.has(far)) and high.content(from, far) == :filler {
-    return (far, :filler)
-  }
-
-  to = @next_edge(from, limit)
-  (to, @content(from, to))
-}
-
-fn Surroundings.next_edge(self, after: Int, limit: Int) -> Int {
-  edges = @obstacles.flat_map(it => [it.from, it.to])
-  edges.filter(edge => after < edge < limit).min() else limit
-}
-
-// A gap becomes a filler if it's too narrow for any cabinet, and a strip could be fixed across it.
-fn Surroundings.content(self, from: Int, to: Int) -> Content {
-  if @obstacles.first_where(it => it.from <= from < it.to) is some(obstacle) {
-    return :blocked(obstacle.cause)
-  }
-
-  is_enclosed = [from, to].all(edge => @is_closed_at(edge))
-  is_anchored = @anchors.has(from) or @anchors.has(to)
-  if to - from < narrowest and is_enclosed and is_anchored { :filler } else { :open }
-}
-
-fn Surroundings.is_closed_at(self, edge: Int) -> Bool {
-  @anchors.has(edge)
-    or @stops.has(edge)
-    or @obstacles.any(it => it.cause is :tall(_) and (it.from == edge or it.to == edge))
-}
-
-// Whether there's a dishwasher at one end of a gap, and nothing to hold up its countertop. A filler
-// would be fixed to whatever is at its `far` end.
-fn Surroundings.needs_panel(self, near: Int, far: Int, content: Content) -> Bool {
-  @dishwashers.has(near) and (content == :open or (content == :filler and @freestanding.has(far)))
-}
-
-fn is_over_opening(wall: Wall, row: Row, tier: Tier, filler: Extent) -> Bool {
-  wall.openings.any(
-    it => filler.overlaps(it.x()) and filler_height(wall, row, tier, filler).overlaps(it.z())
-  )
-}
-
-// A filler is as tall as the shorter of its neighbors, and stops above the toe kick.
-pub fn filler_height(wall: Wall, row: Row, tier: Tier, x: Extent) -> Extent {
-  (left, right) = (heights_at(wall, row, tier, x.from), heights_at(wall, row, tier, x.to))
-  Extent(max(max(left.0, right.0), toe_kick), min(left.1, right.1))
-}
-
-// Returns the bottom and the top of what a filler meets at one of its edges.
-fn heights_at(wall: Wall, row: Row, tier: Tier, edge: Int) -> (Int, Int) {
-  if row.units.first_where(unit => unit.at == edge or unit.end() == edge) is some(unit) {
-    return heights_of(unit.product.kind)
-  }
-
-  if edge == 0 or edge == wall.length { (0, ceiling) } else { (tier.bottom, tier.top) }
+  if @end < gap.rest.from { @add(gap.rest.from, :panel(:right)) }
+  if @end < gap.rest.to { @add(gap.rest.to, gap.rest.content) }
+  if @end < gap.x.to { @add(gap.x.to, :panel(:left)) }
 }
 
 // Returns what's on one side of a span, directly or across a filler. That's none at the wall's end.
 pub fn beside(row: [Span], position: Size, hand: Hand) -> Span? {
   next = try row.get(position + hand.sign())
-  if next.content == :filler { row.get(position + 2 * hand.sign()) } else { next }
+  if next.content is :filler(_) { row.get(position + 2 * hand.sign()) } else { next }
 }
 
 // Returns each open gap and filler as it was before its panels were taken from it, since a panel
@@ -328,10 +202,10 @@ pub fn beside(row: [Span], position: Size, hand: Hand) -> Span? {
 pub fn free_space(row: [Span]) -> List<Extent> {
   var found = List<Extent>()
   for index, span in row {
-    if span.content is not :open | :filler | :panel(_) { continue }
+    if span.content is not :open | :filler(_) | :panel(_) { continue }
     previous = row.get(index - 1)?.content
     if previous == :panel(:right)
-        or (span.content == :panel(:left) and previous is some(:open | :filler)) {
+        or (span.content == :panel(:left) and previous is some(:open | :filler(_))) {
       found[found.size - 1].to = span.to
     } else {
       found.push(Extent(span.from, span.to))

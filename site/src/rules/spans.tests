@@ -8,7 +8,7 @@ fn described(kitchen: Kitchen, side: Side, tier: Tier) -> Text {
     .map(span => match span.content {
       :unit(_, product) => product.code()
       :corner(_) => "corner {figure(span.width())}"
-      :filler => "filler {figure(span.width())}"
+      :filler(_) => "filler {figure(span.width())}"
       :panel(hand) => "{hand.name} panel {figure(span.width())}"
       :open => "open {figure(span.width())}"
       :blocked(cause) => "{cause.label()} {figure(span.width())}"

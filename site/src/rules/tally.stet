@@ -81,7 +81,7 @@ pub fn use_of(span: Span) -> Use {
   match span.content {
     :unit(_, product) => if product.kind.group == :appliance { :appliances } else { :cabinets }
     :corner(_) => :corners
-    :filler => :fillers
+    :filler(_) => :fillers
     :panel(_) => :panels
     :open | :blocked(_) => :open
   }

@@ -125,7 +125,7 @@ fn has_toe_kick(kitchen: Kitchen, side: Side, span: Span) -> Bool {
       :blind => side == :back
       :closed => false
     }
-    :filler => true
+    :filler(_) => true
     :panel(_) | :open | :blocked(_) => false
   }
 }

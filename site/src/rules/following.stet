@@ -27,7 +27,9 @@ pub fn with_uppers(
     slot = Slot { side, tier: :upper, index }
     wanted = Unit { ..upper, at: Position.of(middle - upper.product.width / 2) else continue }
     moved = after.replacing(slot, wanted) else continue
-    if moved.unit(slot) == wanted and warnings.fits_no_worse(after, moved) { after = moved }
+    if moved.unit(slot) == wanted and warnings.are_no_worse_except_hood_centering(after, moved) {
+      after = moved
+    }
   }
 
   after

@@ -1,6 +1,6 @@
 // What's wrong with a kitchen even while its doors are shut.
 import ./catalog { Hand, Tier }
-import ./countertops
+import ./countertops { Countertop }
 import ./end_panels
 import ./end_walls
 import ./hoods
@@ -33,8 +33,14 @@ pub type Warning =
   | countertop_cuts(top: Side, spot: Spot)
   | corners_left_out(Tier)
 
+// A warning's size is the length that's covered, the area of floor that two things share, or how
+// far a hood is off center. It's 1 for what just fits or doesn't: a sink at its plumbing, a panel,
+// or a row's corner cabinets.
+pub type Sizes = Map<Warning, Int>
+
 pub fn find(kitchen: Kitchen) -> List<Warning> { measure(kitchen).keys() }
 
+// Whether no warning of any kind is new, or has grown.
 pub fn are_no_worse(before: Kitchen, after: Kitchen) -> Bool {
   claim every warning: Warning {
     if result and measure(after).get(warning) is some(size) {
@@ -49,17 +55,15 @@ pub fn are_no_worse(before: Kitchen, after: Kitchen) -> Bool {
   has_no_growth(measure(before), measure(after))
 }
 
-// Like `are_no_worse`, but a hood may have gone further off center.
-pub fn fits_no_worse(before: Kitchen, after: Kitchen) -> Bool {
-  has_no_growth(misfits(before), misfits(after))
+pub fn are_no_worse_except_hood_centering(before: Kitchen, after: Kitchen) -> Bool {
+  has_no_growth(measure_except_hood_centering(before), measure_except_hood_centering(after))
 }
 
-fn has_no_growth(known: Map<Warning, Int>, now: Map<Warning, Int>) -> Bool {
+fn has_no_growth(known: Sizes, now: Sizes) -> Bool {
   now.all((warning, size) => known.get(warning) is some(was) and size <= was)
 }
 
-// Returns each warning with its size.
-pub fn measure(kitchen: Kitchen) -> Map<Warning, Int> {
+pub fn measure(kitchen: Kitchen) -> Sizes {
   claim every spot: Spot {
     result.get(:off_center(spot)) == hood_warning_size(kitchen, spot)
   }
@@ -72,7 +76,7 @@ pub fn measure(kitchen: Kitchen) -> Map<Warning, Int> {
   }
 
   all = kitchen.placed()
-  var found = misfits(kitchen)
+  var found = measure_except_hood_centering(kitchen)
   for index, placed in all {
     invariant every spot: Spot {
       found.get(:off_center(spot))
@@ -105,59 +109,120 @@ fn hood_warning_size(kitchen: Kitchen, spot: Spot) -> Int? {
   if distance > hood_margin { distance } else { none }
 }
 
-// Returns all the other warnings. A size is the length that's covered, or the area of floor that
-// two things share. A sink is just on its plumbing or off it, and a panel or a row's corner
-// cabinets just fit or don't.
-fn misfits(kitchen: Kitchen) -> Map<Warning, Int> {
+// The order that they're found in is the order that they're shown in.
+fn measure_except_hood_centering(kitchen: Kitchen) -> Sizes {
   claim every hood: Spot { not result.has(:off_center(hood)) }
   claim every tier: Tier {
     result.get(:corners_left_out(tier))
       == if kitchen.room.corners_fit(tier) { none } else { some(1) }
   }
 
+  layout = Layout(kitchen)
+  var found = Sizes()
+  for index, piece in layout.pieces {
+    invariant has_no_hood_or_corner(found)
+
+    layout.check_openings(index, edit found)
+    layout.check_overlaps(index, edit found)
+    layout.check_end_walls(index, edit found)
+    layout.check_plumbing(piece, edit found)
+    layout.check_burners(piece, edit found)
+  }
+
+  check_panels(kitchen, edit found)
+  for top in countertops.of(kitchen) {
+    invariant has_no_hood_or_corner(found)
+
+    layout.check_top_at_openings(top, edit found)
+    layout.check_top_at_pieces(top, edit found)
+  }
+
+  check_corners(kitchen.room, edit found)
+  found
+}
+
+// No other check may stand in for those of the hoods' centering and the corners.
+spec fn has_no_hood_or_corner(found: Sizes) -> Bool {
+  every warning: Warning {
+    if warning is :off_center(_) | :corners_left_out(_) { not found.has(warning) }
+  }
+}
+
+// `bodies` has each piece's body. Those and the end walls are in the room's frame.
+type Layout { room: read Room, pieces: List<Piece>, bodies: List<Block>, end_walls: List<Block> }
+
+fn Layout.new(kitchen: Kitchen) -> Layout {
   all = pieces.of(kitchen)
   bodies = all.map(piece => piece.body.in_room(kitchen.room, piece.side))
   ends = end_walls.of(kitchen.room).map(end => end.block.in_room(kitchen.room, end.side))
-  var found = Map<Warning, Int>()
-  for index, piece in all {
-    body = bodies[index]
-    for (_, opening, length) in covered_openings(kitchen.room, body) {
-      found.get_or_insert(:covers(piece.spot, opening.kind), 0) += length
-    }
+  Layout { room: kitchen.room, pieces: all, bodies, end_walls: ends }
+}
 
-    for earlier, other in bodies[..index] {
-      if body.overlaps(other) {
-        found[:overlaps(all[earlier].spot, piece.spot)] = body.area_shared_with(other)
-      }
-    }
+fn Layout.check_openings(self, index: Size, edit found: Sizes) {
+  claim if old has_no_hood_or_corner(found) { has_no_hood_or_corner(found) }
 
-    buried = ends.sum(end => body.area_shared_with(end))
-    if buried > 0 { found.get_or_insert(:in_wall(piece.spot), 0) += buried }
-    if is_off_plumbing(kitchen.room, piece) { found[:off_plumbing(piece.spot)] = 1 }
-    overhang = all.sum(other => length_over_burners(piece, other))
-    if overhang > 0 { found[:over_range(piece.spot)] = overhang }
+  for (_, opening, length) in covered_openings(@room, @bodies[index]) {
+    found.get_or_insert(:covers(@pieces[index].spot, opening.kind), 0) += length
   }
+}
+
+// Each pair is checked once, when its later piece is.
+fn Layout.check_overlaps(self, index: Size, edit found: Sizes) {
+  claim if old has_no_hood_or_corner(found) { has_no_hood_or_corner(found) }
+
+  body = @bodies[index]
+  for earlier, other in @bodies[..index] {
+    if body.overlaps(other) {
+      found[:overlaps(@pieces[earlier].spot, @pieces[index].spot)] = body.area_shared_with(other)
+    }
+  }
+}
+
+fn Layout.check_end_walls(self, index: Size, edit found: Sizes) {
+  buried = @end_walls.sum(end => @bodies[index].area_shared_with(end))
+  if buried > 0 {
+    found.get_or_insert(:in_wall(@pieces[index].spot), 0) += buried
+  }
+}
+
+fn Layout.check_plumbing(self, piece: Piece, edit found: Sizes) {
+  if is_off_plumbing(@room, piece) { found[:off_plumbing(piece.spot)] = 1 }
+}
+
+fn Layout.check_burners(self, piece: Piece, edit found: Sizes) {
+  overhang = @pieces.sum(other => length_over_burners(piece, other))
+  if overhang > 0 { found[:over_range(piece.spot)] = overhang }
+}
+
+fn check_panels(kitchen: Kitchen, edit found: Sizes) {
+  claim if old has_no_hood_or_corner(found) { has_no_hood_or_corner(found) }
 
   for (spot, hand) in end_panels.missing(kitchen) { found[:no_panel(spot, hand)] = 1 }
-  for top in countertops.of(kitchen) {
-    slab = top.slab().in_room(kitchen.room, top.side)
-    for (wall, opening, length) in covered_openings(kitchen.room, slab) {
-      found.get_or_insert(:countertop_covers(top.side, wall, opening), 0) += length
-    }
+}
 
-    for index, body in bodies {
-      if not slab.overlaps(body) { continue }
-      area = slab.area_shared_with(body)
-      found.get_or_insert(:countertop_cuts(top.side, all[index].spot), 0) += area
-    }
+fn Layout.check_top_at_openings(self, top: Countertop, edit found: Sizes) {
+  claim if old has_no_hood_or_corner(found) { has_no_hood_or_corner(found) }
+
+  for (wall, opening, length) in covered_openings(@room, top.slab().in_room(@room, top.side)) {
+    found.get_or_insert(:countertop_covers(top.side, wall, opening), 0) += length
   }
+}
 
-  prove every tier: Tier { not found.has(:corners_left_out(tier)) }
+fn Layout.check_top_at_pieces(self, top: Countertop, edit found: Sizes) {
+  claim if old has_no_hood_or_corner(found) { has_no_hood_or_corner(found) }
+
+  slab = top.slab().in_room(@room, top.side)
+  for index, body in @bodies {
+    if not slab.overlaps(body) { continue }
+    area = slab.area_shared_with(body)
+    found.get_or_insert(:countertop_cuts(top.side, @pieces[index].spot), 0) += area
+  }
+}
+
+fn check_corners(room: Room, edit found: Sizes) {
   for tier in Tier.all {
-    if not kitchen.room.corners_fit(tier) { found[:corners_left_out(tier)] = 1 }
+    if not room.corners_fit(tier) { found[:corners_left_out(tier)] = 1 }
   }
-
-  found
 }
 
 // Something in a corner can cover an opening with its side, so every wall is tried. `block` is in

@@ -2,7 +2,7 @@
 import csv
 import fields
 import ../rules/catalog { Hand, Tier, counter_depth, depth_of, heights_of }
-import ../rules/cuts { Cut, Length }
+import ../rules/cuts { Cut, TopCut }
 import ../rules/dimensions
 import ../rules/end_panels { EndPanel }
 import ../rules/fillers { Filler }
@@ -96,7 +96,7 @@ pub fn of(survey: Survey, ruler: Ruler) -> List<Schedule> {
     Schedule {
       title: "Countertops",
       size_heading: "Length × depth",
-      entries: lengths.map(length => countertop_entry(length, ruler)),
+      entries: lengths.map(it => countertop_entry(it, ruler)),
       // Countertops are priced by their length or by their area.
       totals: [total.show(), ruler.show_area(total.length * counter_depth)],
     },
@@ -220,14 +220,14 @@ fn handle_entries(survey: Survey, ruler: Ruler) -> List<Entry> {
   ]
 }
 
-fn countertop_entry(length: Length, ruler: Ruler) -> Entry {
-  (top, cut) = (length.top, length.cut)
+fn countertop_entry(it: TopCut, ruler: Ruler) -> Entry {
+  TopCut { length, cut } = it
   var item = "Countertop"
-  if top.sinks > 0 {
-    item.add(", {top.sinks.with_noun("sink cutout", "sink cutouts")}")
+  if length.cutouts > 0 {
+    item.add(", {length.cutouts.with_noun("sink cutout", "sink cutouts")}")
   }
 
-  if top.x.size() > seams.longest_length { item.add(", needs a seam") }
+  if length.x.size() > seams.longest_length { item.add(", needs a seam") }
   Entry {
     code: "CT",
     item,

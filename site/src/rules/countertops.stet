@@ -1,5 +1,5 @@
-// The straight lengths of countertop. At a corner, the back wall's length runs through to the side
-// wall, and the side wall's stops at its front edge, so that the corner is only bought once.
+// The straight countertops. At a corner, the back wall's top runs through to the side wall, and the
+// side wall's stops at its front edge, so that the corner is only bought once.
 import ./catalog { Hand, base_height, counter_depth, counter_height }
 import ./inches { inch }
 import ./kitchen { Kitchen }
@@ -9,8 +9,8 @@ import ./spans { Span }
 
 const overhang = inch
 
-// `x` includes any overhang at its ends.
-pub data Countertop { side: Side, x: Extent, sinks: Size }
+// One whole top, before seams.stet splits it into lengths. `x` includes any overhang at its ends.
+pub data Countertop { side: Side, x: Extent }
 
 pub fn Countertop.slab(self) -> Block {
   Block { x: @x, y: Extent(0, counter_depth), z: Extent(base_height, counter_height) }
@@ -40,11 +40,9 @@ fn is_covered_from_back(kitchen: Kitchen, corner: Hand) -> Bool {
 
 fn along(kitchen: Kitchen, side: Side) -> List<Countertop> {
   row = spans.along(kitchen, side, :base)
-  covered_runs(row).filter(run => needs_top(kitchen, run)).map(run => Countertop {
-    side,
-    x: with_overhangs(run[0], run[run.size - 1], row),
-    sinks: run.count(span => span.content is :unit(_, product) and product.kind == :sink_base),
-  })
+  covered_runs(row)
+    .filter(run => needs_top(kitchen, run))
+    .map(run => Countertop { side, x: with_overhangs(run[0], run[run.size - 1], row) })
 }
 
 // A top goes on into an open gap at either end. It leaves a corner's top its place, and one that

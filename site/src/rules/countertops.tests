@@ -3,15 +3,17 @@ import ./inches { figure, inch }
 import ./room { Corners, Room, Wall }
 import ./samples { furnished, unit }
 import ./row
+import ./seams
 
 fn described(kitchen: Kitchen) -> List<Text> {
   of(kitchen).map(top => "{top.side.name} {figure(top.x.from)} to {figure(top.x.to)}")
 }
 
 test "a range splits a countertop, and each corner is covered once" {
-  expect described(samples.family_u())
+  kitchen = samples.family_u()
+  expect described(kitchen)
     == ["left 56 to 87½", "back 0 to 152", "right 25½ to 47", "right 77 to 104"]
-  expect of(samples.family_u()).map(top => top.sinks) == [0, 1, 0, 0]
+  expect of(kitchen).map(top => seams.lengths(kitchen, top).sum(it => it.cutouts)) == [0, 1, 0, 0]
 }
 
 test "an empty corner has no countertop" { expect described(furnished(Room { shape: :u })) == [] }

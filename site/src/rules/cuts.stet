@@ -3,11 +3,11 @@ import ./countertops { Countertop }
 import ./kitchen { Kitchen }
 import ./room { Side }
 import ./ruler { Reading, Ruler, ticks_per_eighth }
-import ./seams
+import ./seams { TopLength }
 import ./space { Extent }
 import ./toe_kicks { Board }
 
-// Where something goes along a wall, and how long it is.
+// The figures for a length of countertop or of toe kick: where it goes, and how long it is.
 pub data Cut { side: Side, from: Reading, to: Reading, length: Reading }
 
 spec fn is_reading_of(cut: Cut, side: Side, x: Extent, ruler: Ruler) -> Bool {
@@ -26,17 +26,17 @@ fn between_ends(side: Side, x: Extent, ruler: Ruler, lead: Int) -> Cut {
 
 // A cut is rounded down if the board would otherwise be too short.
 pub fn of_board(board: Board, ruler: Ruler) -> List<Cut> {
-  claim result.size == board.cuts.size
-  claim every i, kick in board.cuts { is_reading_of(result[i], kick.side, kick.x, ruler) }
+  claim result.size == board.lengths.size
+  claim every i, kick in board.lengths { is_reading_of(result[i], kick.side, kick.x, ruler) }
 
   // As they're written, the cuts fit in 96 inches with an eighth between each two.
   claim result.sum(cut => cut.length.marks) * ruler.step + (result.size - 1) * ticks_per_eighth
     <= 96 * 8 * ticks_per_eighth
 
-  var found = board.cuts.map(kick => between_ends(kick.side, kick.x, ruler, ruler.halfway()))
+  var found = board.lengths.map(kick => between_ends(kick.side, kick.x, ruler, ruler.halfway()))
   rein_in(edit found, 1, board.spare() * ticks_per_eighth, _ => true)
   proof error_is_difference(found, ruler)
-  prove found.sum(cut => cut.length.length) == board.cuts.sum(kick => kick.x.size())
+  prove found.sum(cut => cut.length.length) == board.lengths.sum(kick => kick.x.size())
   found
 }
 
@@ -78,17 +78,17 @@ proof fn error_is_difference(cuts: [Cut], ruler: Ruler) {
 
 fn error_of(cuts: [Cut]) -> Int { cuts.sum(cut => cut.length.error()) }
 
-// One length of a countertop.
-pub data Length { top: Countertop, cut: Cut }
+// One length of a countertop, with its figures.
+pub data TopCut { length: TopLength, cut: Cut }
 
-spec fn is_read_by_its_ends(it: Length, ruler: Ruler) -> Bool {
-  is_reading_of(it.cut, it.top.side, it.top.x, ruler)
+spec fn is_read_by_its_ends(it: TopCut, ruler: Ruler) -> Bool {
+  is_reading_of(it.cut, it.length.side, it.length.x, ruler)
     and it.cut.length.marks == it.cut.to.marks - it.cut.from.marks
 }
 
 // Returns every top's lengths, and their total.
-pub fn of_tops(kitchen: Kitchen, tops: [Countertop], ruler: Ruler) -> (List<Length>, Reading) {
-  claim result.0.map(it => it.top) == tops.flat_map(top => seams.lengths(kitchen, top))
+pub fn of_tops(kitchen: Kitchen, tops: [Countertop], ruler: Ruler) -> (List<TopCut>, Reading) {
+  claim result.0.map(it => it.length) == tops.flat_map(top => seams.lengths(kitchen, top))
   claim every it in result.0 { is_read_by_its_ends(it, ruler) }
 
   // The total is of the tops' true lengths, and is the sum of the figures too.
@@ -104,9 +104,9 @@ pub fn of_tops(kitchen: Kitchen, tops: [Countertop], ruler: Ruler) -> (List<Leng
     ruler.step - 1,
     cut => cut.to.length < kitchen.room.wall(cut.side).length,
   )
-  var found = List<Length>()
+  var found = List<TopCut>()
   for i, top in tops {
-    invariant found.map(it => it.top) == tops[..i].flat_map(it => seams.lengths(kitchen, it))
+    invariant found.map(it => it.length) == tops[..i].flat_map(it => seams.lengths(kitchen, it))
     invariant every it in found { is_read_by_its_ends(it, ruler) }
     invariant found.sum(it => it.cut.length.marks) == wholes[..i].sum(it => it.length.marks)
 
@@ -120,9 +120,9 @@ pub fn of_tops(kitchen: Kitchen, tops: [Countertop], ruler: Ruler) -> (List<Leng
 }
 
 // All of a top's places are rounded alike, in a way that makes it come to `whole`.
-fn of_top(kitchen: Kitchen, top: Countertop, whole: Reading) -> List<Length> {
+fn of_top(kitchen: Kitchen, top: Countertop, whole: Reading) -> List<TopCut> {
   proved require whole.length == top.x.size()
-  claim result.map(it => it.top) == seams.lengths(kitchen, top)
+  claim result.map(it => it.length) == seams.lengths(kitchen, top)
   claim every it in result { is_read_by_its_ends(it, whole.ruler) }
 
   // As they're written, the lengths run without a break or an overlap, and come to the whole.
@@ -132,7 +132,7 @@ fn of_top(kitchen: Kitchen, top: Countertop, whole: Reading) -> List<Length> {
   ruler = whole.ruler
   lead = lead_giving(top.x, whole)
   found = seams.lengths(kitchen, top)
-    .map(it => Length { top: it, cut: between_ends(it.side, it.x, ruler, lead) })
+    .map(it => TopCut { length: it, cut: between_ends(it.side, it.x, ruler, lead) })
   proof lengths_reach(found)
   found
 }
@@ -179,7 +179,7 @@ proof fn can_be_read_as(x: Extent, whole: Reading) {
   claim is_lead_giving(lead_for(x, whole), x, whole)
 }
 
-proof fn lengths_reach(all: [Length]) {
+proof fn lengths_reach(all: [TopCut]) {
   require all.size > 0 and every i in 1..all.size { all[i].cut.from == all[i - 1].cut.to }
   require every it in all { it.cut.length.marks == it.cut.to.marks - it.cut.from.marks }
   claim all.sum(it => it.cut.length.marks) == all[all.size - 1].cut.to.marks - all[0].cut.from.marks

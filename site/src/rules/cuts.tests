@@ -45,7 +45,7 @@ test "a top can be rounded either way, wherever it starts" {
     for to in from + 1..=from + 40 {
       nearest = Ruler.millimeters.read(to - from)
       for whole in [nearest, nearest.turned()] {
-        top = Countertop { side: :back, x: Extent(from, to), sinks: 0 }
+        top = Countertop { side: :back, x: Extent(from, to) }
         expect of_top(kitchen, top, whole).map(it => it.cut.length) == [whole]
       }
     }
@@ -74,7 +74,8 @@ test "the tops' places are the nearest ones, unless the total would be out" (see
   expect lengths.sum(it => it.cut.to.marks - it.cut.from.marks) == total.marks
   usual = tops.sum(top => nearest(top.x.to) - nearest(top.x.from))
   expect ((80 * usual - 254 * total.length).abs() < 80) == lengths.all(
-    it => (it.cut.from.marks, it.cut.to.marks) == (nearest(it.top.x.from), nearest(it.top.x.to))
+    it => (it.cut.from.marks, it.cut.to.marks)
+      == (nearest(it.length.x.from), nearest(it.length.x.to))
   )
 }
 

@@ -2,14 +2,18 @@
 import ./countertops { Countertop }
 import ./inches { inch }
 import ./kitchen { Kitchen }
+import ./room { Side }
 import ./row { Row, Unit }
 import ./space { Extent }
 import ./spans
 
 pub const longest_length = 120 * inch
 
+// One length of a top, as it's ordered.
+pub data TopLength { side: Side, x: Extent, cutouts: Size }
+
 // Returns a top's lengths from left to right. It stays whole if no split works.
-pub fn lengths(kitchen: Kitchen, top: Countertop) -> List<Countertop> {
+pub fn lengths(kitchen: Kitchen, top: Countertop) -> List<TopLength> {
   // They cover it exactly: each starts where the last one stopped, and has some length.
   claim result.size > 0 and result[0].x.from == top.x.from and result.last()?.x.to == top.x.to
   claim every i in 1..result.size { result[i].x.from == result[i - 1].x.to }
@@ -29,22 +33,22 @@ pub fn lengths(kitchen: Kitchen, top: Countertop) -> List<Countertop> {
   // A sink base whose middle is under the top has one cutout, in the length that's over its middle.
   spec bases = kitchen.row(top.side, :base).units.filter(unit => unit.product.kind == :sink_base)
   claim every length in result {
-    length.sinks == middles_between(bases, length.x.from, length.x.to)
+    length.cutouts == middles_between(bases, length.x.from, length.x.to)
   }
 
-  claim result.sum(length => length.sinks) == middles_between(bases, top.x.from, top.x.to)
+  claim result.sum(length => length.cutouts) == middles_between(bases, top.x.from, top.x.to)
 
   sinks = kitchen.row(top.side, :base).units.filter(unit => unit.product.kind == :sink_base)
   places = cabinet_edges(kitchen, top)
     .filter(at => top.x.from < at < top.x.to and not sinks.any(sink => sink.at <= at <= sink.end()))
   chosen = best_split(top.x, places)
-  var found = List<Countertop>(), from = top.x.from
+  var found = List<TopLength>(), from = top.x.from
   for at in places {
     invariant every length in found {
-      length.sinks == middles_between(bases, length.x.from, length.x.to)
+      length.cutouts == middles_between(bases, length.x.from, length.x.to)
     }
 
-    invariant found.sum(length => length.sinks) == middles_between(bases, top.x.from, from)
+    invariant found.sum(length => length.cutouts) == middles_between(bases, top.x.from, from)
 
     if at <= from or not chosen.has(at) { continue }
     proof middles_add_up(bases, top.x.from, from, at)
@@ -71,8 +75,8 @@ proof fn middles_add_up(units: [Unit], from: Int, seam: Int, to: Int) {
 }
 
 // By a corner, the edge of a sink base can be under the other wall's top.
-fn part_of(top: Countertop, x: Extent, sinks: [Unit]) -> Countertop {
-  Countertop { side: top.side, x, sinks: sinks.count(sink => x.from <= sink.middle() < x.to) }
+fn part_of(top: Countertop, x: Extent, sinks: [Unit]) -> TopLength {
+  TopLength { side: top.side, x, cutouts: sinks.count(sink => x.from <= sink.middle() < x.to) }
 }
 
 // These are from left to right, and an edge that two cabinets share comes twice.

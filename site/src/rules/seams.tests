@@ -9,7 +9,7 @@ import ./samples { furnished, unit }
 fn described(kitchen: Kitchen) -> List<Text> {
   countertops.of(kitchen)
     .flat_map(top => lengths(kitchen, top))
-    .map(it => "{figure(it.x.size())}{" sink".repeat(it.sinks)}")
+    .map(it => "{figure(it.x.size())}{" sink".repeat(it.cutouts)}")
 }
 
 test "the sample's back top is split past its dishwasher" {
@@ -86,10 +86,12 @@ fn slowly(kitchen: Kitchen, top: Countertop) -> List<Int> {
 
 test "the split is the best of all that there are, and keeps each sink cutout" (seed: u32) {
   kitchen = long_run(seed)
+  sinks = pieces.of(kitchen).filter(it => it.product.kind == :sink_base)
   for top in countertops.of(kitchen) {
     found = lengths(kitchen, top)
     expect [top.x.from] + found.map(it => it.x.to) == slowly(kitchen, top)
-    expect found.sum(it => it.sinks) == top.sinks
+    expect found.sum(it => it.cutouts)
+      == sinks.count(it => it.side == top.side and it.body.x.overlaps(top.x))
   }
 }
 

@@ -11,64 +11,71 @@ const saw_cut = 1
 // This is how far the toe kick stands from its wall, so it's where two walls' toe kicks meet.
 const out_from_wall = 21 * inch
 
-// Some toe kick, which is either a whole stretch or one cut of it. `x` is along the wall.
-pub data Kick { side: Side, x: Extent }
+// An unbroken stretch of toe kick, which may be longer than a board. `x` is along the wall.
+data KickStretch { side: Side, x: Extent }
 
-pub type Board { pub readonly cuts: List<Kick> }
-  // Its cuts fit in 96 inches, with an eighth between each two.
-  claim @cuts.sum(cut => cut.x.to - cut.x.from) + @cuts.size - 1 <= 96 * inch
-  claim @cuts.size > 0 and every cut in @cuts { cut.x.from < cut.x.to }
+// As much of a stretch as is cut from one board.
+pub data KickLength { side: Side, x: Extent }
 
-// Takes the cuts longest first, each from the first board that has room.
+pub type Board { pub readonly lengths: List<KickLength> }
+  // Its lengths fit in 96 inches, with an eighth between each two.
+  claim @lengths.sum(length => length.x.to - length.x.from) + @lengths.size - 1 <= 96 * inch
+  claim @lengths.size > 0 and every length in @lengths { length.x.from < length.x.to }
+
+// Takes the lengths longest first, each from the first board that has room.
 pub fn boards(kitchen: Kitchen) -> List<Board> {
-  // Every eighth of each stretch is in one cut, and nothing else is cut.
+  // Every eighth of each stretch is in one length, and nothing else is cut.
   claim every side: Side {
     every at: Int {
-      result.sum(board => times_covered(board.cuts, side, at))
-        == times_covered(stretches(kitchen), side, at)
+      result.sum(board => times_covered(board.lengths, side, at))
+        == times_needed(stretches(kitchen), side, at)
     }
   }
 
-  cuts = cuts_of(stretches(kitchen)).sorted_by(cut => -cut.x.size())
+  lengths = lengths_of(stretches(kitchen)).sorted_by(length => -length.x.size())
   var found = List<Board>()
-  for done, cut in cuts {
+  for done, length in lengths {
     invariant every side: Side {
       every at: Int {
-        found.sum(board => times_covered(board.cuts, side, at))
-          == times_covered(cuts[..done], side, at)
+        found.sum(board => times_covered(board.lengths, side, at))
+          == times_covered(lengths[..done], side, at)
       }
     }
 
-    match found.find_where(board => board.has_room_for(cut)) {
-      some(index) => found[index].cuts.push(cut)
-      none => found.push(Board { cuts: [cut] })
+    match found.find_where(board => board.has_room_for(length)) {
+      some(index) => found[index].lengths.push(length)
+      none => found.push(Board { lengths: [length] })
     }
   }
 
   found
 }
 
-spec fn times_covered(kicks: [Kick], side: Side, at: Int) -> Int {
-  kicks.count(kick => kick.side == side and kick.x.from <= at < kick.x.to)
+spec fn times_needed(all: [KickStretch], side: Side, at: Int) -> Int {
+  all.count(it => it.side == side and it.x.from <= at < it.x.to)
 }
 
-// Returns how much is left after its last cut.
+spec fn times_covered(all: [KickLength], side: Side, at: Int) -> Int {
+  all.count(it => it.side == side and it.x.from <= at < it.x.to)
+}
+
+// Returns how much is left after its last length.
 pub fn Board.spare(self) -> Int {
-  board_length - @cuts.sum(cut => cut.x.size()) - (@cuts.size - 1) * saw_cut
+  board_length - @lengths.sum(length => length.x.size()) - (@lengths.size - 1) * saw_cut
 }
 
-fn Board.has_room_for(self, next: Kick) -> Bool { saw_cut + next.x.size() <= @spare() }
+fn Board.has_room_for(self, next: KickLength) -> Bool { saw_cut + next.x.size() <= @spare() }
 
 // A stretch that's longer than a board is whole boards, and then a remainder.
-fn cuts_of(all: [Kick]) -> List<Kick> {
-  claim every cut in result { 0 < cut.x.to - cut.x.from <= board_length }
+fn lengths_of(all: [KickStretch]) -> List<KickLength> {
+  claim every length in result { 0 < length.x.to - length.x.from <= board_length }
   claim every side: Side {
     every at: Int {
-      times_covered(result, side, at) == times_covered(all, side, at)
+      times_covered(result, side, at) == times_needed(all, side, at)
     }
   }
 
-  var found = List<Kick>()
+  var found = List<KickLength>()
   for done, stretch in all {
     var from = stretch.x.from
     while from < stretch.x.to {
@@ -76,13 +83,13 @@ fn cuts_of(all: [Kick]) -> List<Kick> {
       invariant every side: Side {
         every at: Int {
           times_covered(found, side, at)
-            == times_covered(all[..done], side, at)
+            == times_needed(all[..done], side, at)
               + if stretch.side == side and stretch.x.from <= at < from { 1 } else { 0 }
         }
       }
 
       to = min(from + board_length, stretch.x.to)
-      found.push(Kick { side: stretch.side, x: Extent(from, to) })
+      found.push(KickLength { side: stretch.side, x: Extent(from, to) })
       from = to
     }
   }
@@ -91,8 +98,8 @@ fn cuts_of(all: [Kick]) -> List<Kick> {
 }
 
 // These go from left to right round the room.
-fn stretches(kitchen: Kitchen) -> List<Kick> {
-  kitchen.room.shape.sides.flat_map(side => along(kitchen, side).map(x => Kick { side, x }))
+fn stretches(kitchen: Kitchen) -> List<KickStretch> {
+  kitchen.room.shape.sides.flat_map(side => along(kitchen, side).map(x => KickStretch { side, x }))
 }
 
 fn along(kitchen: Kitchen, side: Side) -> List<Extent> {

@@ -9,11 +9,12 @@ import ../rules/catalog { Tier }
 import ../rules/ruler { Ruler }
 import ../rules/survey { Survey }
 import ./schedules { Schedule }
+import ./spreadsheet
 import ./sums { Sum }
 import ./wording
 
 pub view OrderSheet(survey: Survey, ruler: Ruler, on.choose: Ruler) {
-  live tables = schedules.of(survey, ruler)
+  live tables = schedules.of(survey, ruler).in_order()
 
   style = survey.kitchen.style
 
@@ -65,7 +66,7 @@ pub view OrderSheet(survey: Survey, ruler: Ruler, on.choose: Ruler) {
 
 // Without the byte-order mark, Excel would garble each ½ and × in the sizes.
 fn download(tables: [Schedule]) {
-  Files.download(File(["\u{feff}{schedules.to_csv(tables)}"], "kitchen-order.csv"))
+  Files.download(File(["\u{feff}{spreadsheet.to_csv(tables)}"], "kitchen-order.csv"))
 }
 
 view Unresolved(survey: Survey) {

@@ -1,5 +1,4 @@
 // The tables of the order sheet, as text. The page and the spreadsheet are both made from these.
-import csv
 import fields
 import ../rules/catalog { Hand, Tier, counter_depth, depth_of, heights_of }
 import ../rules/cuts { Cut, TopCut }
@@ -28,36 +27,63 @@ pub data Schedule {
   totals: List<Text> = [],
 }
 
+pub data Schedules {
+  cabinets: Schedule,
+  fillers: Schedule,
+  panels_and_skins: Schedule,
+  toe_kick: Schedule,
+  handles: Schedule,
+  countertops: Schedule,
+  appliances: Schedule,
+}
+
+// This is their order on the sheet and in the spreadsheet.
+pub fn Schedules.in_order(self) -> List<Schedule> {
+  [@cabinets, @fillers, @panels_and_skins, @toe_kick, @handles, @countertops, @appliances]
+}
+
 // The ruler is for sizes and places. Codes and items stay in inches, since a dealer sells by those.
-pub fn of(survey: Survey, ruler: Ruler) -> List<Schedule> {
+pub fn of(survey: Survey, ruler: Ruler) -> Schedules {
   spec cabinet_lines =
     order.lines(survey.kitchen).filter(line => line.product.kind.group != :appliance)
   spec appliance_lines =
     order.lines(survey.kitchen).filter(line => line.product.kind.group == :appliance)
-  claim result.map(schedule => schedule.title) == [
-    "Cabinets", "Fillers", "Panels and skins", "Toe kick", "Handles", "Countertops", "Appliances",
+
+  // Each table is listed once, in this order, and under its own title.
+  claim result.in_order().map(schedule => (schedule.title, schedule.entries)) == [
+    ("Cabinets", result.cabinets.entries),
+    ("Fillers", result.fillers.entries),
+    ("Panels and skins", result.panels_and_skins.entries),
+    ("Toe kick", result.toe_kick.entries),
+    ("Handles", result.handles.entries),
+    ("Countertops", result.countertops.entries),
+    ("Appliances", result.appliances.entries),
   ]
 
   // Each line of the order is one row, in one of two tables.
-  claim lists(result[0].entries, cabinet_lines)
-  claim lists(result[6].entries, appliance_lines)
+  claim lists(result.cabinets.entries, cabinet_lines)
+  claim lists(result.appliances.entries, appliance_lines)
 
   // So nobody orders more pieces than they've placed, or fewer.
-  claim (result[0].entries + result[6].entries).sum(entry => entry.quantity)
+  claim (result.cabinets.entries + result.appliances.entries).sum(entry => entry.quantity)
       == survey.kitchen.placed().size by {
-    quantities_add_up(result[0].entries, result[6].entries, order.lines(survey.kitchen))
+    quantities_add_up(
+      result.cabinets.entries,
+      result.appliances.entries,
+      order.lines(survey.kitchen),
+    )
   }
 
   // There's one of each strip, panel, skin, board and length of countertop.
-  claim result[1].entries.size == survey.fillers.size
-    and result[2].entries.size == survey.panels.size + skins.of(survey.kitchen).size
-    and result[3].entries.size == toe_kicks.boards(survey.kitchen).size
-    and result[5].entries.size
+  claim result.fillers.entries.size == survey.fillers.size
+    and result.panels_and_skins.entries.size == survey.panels.size + skins.of(survey.kitchen).size
+    and result.toe_kick.entries.size == toe_kicks.boards(survey.kitchen).size
+    and result.countertops.entries.size
       == survey.countertops.flat_map(top => seams.lengths(survey.kitchen, top)).size
-  claim every entry in result[1].entries
-      + result[2].entries
-      + result[3].entries
-      + result[5].entries {
+  claim every entry in result.fillers.entries
+      + result.panels_and_skins.entries
+      + result.toe_kick.entries
+      + result.countertops.entries {
     entry.quantity == 1
   }
 
@@ -66,46 +92,46 @@ pub fn of(survey: Survey, ruler: Ruler) -> List<Schedule> {
   appliances = lines.filter(line => line.product.kind.group == :appliance)
   widths = widths_drawn(survey.kitchen, ruler)
   (lengths, total) = cuts.of_tops(survey.kitchen, survey.countertops, ruler)
-  [
-    Schedule {
+  Schedules {
+    cabinets: Schedule {
       title: "Cabinets",
       size_heading: "W × H × D",
       entries: cabinets.map(line => product_entry(line, ruler)),
     },
-    Schedule {
+    fillers: Schedule {
       title: "Fillers",
       size_heading: "Cut to W × H",
       entries: survey.fillers.map(filler => filler_entry(filler, widths, ruler)),
     },
-    Schedule {
+    panels_and_skins: Schedule {
       title: "Panels and skins",
       size_heading: "H × D",
       entries: survey.panels.map(panel => panel_entry(survey, panel, ruler))
         + skins.of(survey.kitchen).map(skin => skin_entry(survey, skin, ruler)),
     },
-    Schedule {
+    toe_kick: Schedule {
       title: "Toe kick",
       size_heading: "Cuts",
       entries: toe_kicks.boards(survey.kitchen).map(board => board_entry(board, ruler)),
     },
-    Schedule {
+    handles: Schedule {
       title: "Handles",
       size_heading: "Length × reach",
       entries: handle_entries(survey, ruler),
     },
-    Schedule {
+    countertops: Schedule {
       title: "Countertops",
       size_heading: "Length × depth",
       entries: lengths.map(it => countertop_entry(it, ruler)),
       // Countertops are priced by their length or by their area.
       totals: [total.show(), ruler.show_area(total.length * counter_depth)],
     },
-    Schedule {
+    appliances: Schedule {
       title: "Appliances",
       size_heading: "W × H × D",
       entries: appliances.map(line => product_entry(line, ruler)),
     },
-  ]
+  }
 }
 
 spec fn lists(entries: [Entry], lines: [Line]) -> Bool {
@@ -238,57 +264,4 @@ fn countertop_entry(it: TopCut, ruler: Ruler) -> Entry {
 
 pub fn Schedule.summary(self) -> Text {
   (["{@entries.sum(entry => entry.quantity)}"] + @totals).join(" · ")
-}
-
-// Returns a row of headings, and then a row for each entry of each table.
-fn spreadsheet(schedules: [Schedule]) -> List<List<Text>> {
-  claim every row in result { row.size == 6 }
-  claim spells_out(result, schedules.flat_map(schedule => schedule.entries))
-
-  var rows: List<List<Text>> = [["List", "Code", "Item", "Quantity", "Size", "Where"]]
-  for index, schedule in schedules {
-    for at, entry in schedule.entries {
-      invariant spells_out(
-        rows,
-        schedules[..index].flat_map(it => it.entries) + schedule.entries[..at],
-      )
-
-      rows.push([
-        schedule.title,
-        entry.code,
-        entry.item,
-        "{entry.quantity}",
-        entry.size,
-        entry.place,
-      ])
-    }
-  }
-
-  rows
-}
-
-spec fn spells_out(rows: [List<Text>], entries: [Entry]) -> Bool {
-  rows.size == 1 + entries.size and every i, entry in entries {
-    rows[i + 1] is [_, code, _, quantity, _, _]
-      and code == entry.code
-      and quantity == signed_decimal(entry.quantity)
-  }
-}
-
-pub fn to_csv(schedules: [Schedule]) -> Text {
-  // The text reads back as those rows, cell for cell.
-  claim csv.is_written_table(result, spreadsheet(schedules), ',', true)
-
-  rows = spreadsheet(schedules)
-  var out = csv.Writer.for_people(',')
-  for index, row in rows {
-    // What's been written so far reads back as the rows so far.
-    invariant csv.is_written_table(out.pending_text(), rows[..index], ',', true)
-
-    spec before = out.pending_text()
-    out.write_row(row)
-    proof csv.written_table_grows(out.pending_text(), before, rows, index, out)
-  }
-
-  out.take_text()
 }

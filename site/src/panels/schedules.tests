@@ -8,9 +8,7 @@ import ../rules/samples { furnished, unit }
 import ../rules/tally
 import ./wording
 
-fn entries_of(design: Kitchen, title: Str) -> List<Entry> {
-  of(Survey(design), :inches).filter(it => it.title == title).flat_map(it => it.entries)
-}
+fn tables_of(design: Kitchen) -> Schedules { of(Survey(design), :inches) }
 
 // Reads the first length of a size such as 21 × 34½ × 24".
 fn width_of(entry: Entry) -> Int {
@@ -23,18 +21,19 @@ test "ordering from the tables brings each placed piece once" (seed: u32) {
     tier => Hand.all.filter_map(hand => design.room.corner_product(hand, tier))
       + design.room.shape.sides.flat_map(side => design.row(side, tier).units.map(it => it.product))
   )
-  for (title, is_appliance) in [("Cabinets", false), ("Appliances", true)] {
+  tables = tables_of(design)
+  for (table, is_appliance) in [(tables.cabinets, false), (tables.appliances, true)] {
     wanted =
       placed.filter(it => (it.kind is :dishwasher | :range | :fridge | :hood) == is_appliance)
-    delivered = entries_of(design, title)
-      .flat_map(it => List.filled_by(it.quantity, _ => (it.code, width_of(it))))
+    delivered =
+      table.entries.flat_map(it => List.filled_by(it.quantity, _ => (it.code, width_of(it))))
     expect delivered.sorted() == wanted.map(it => (it.code(), Int(it.width))).sorted()
   }
 }
 
 test "each number on the drawings is in one row, which describes that piece" (seed: u32) {
   design = crowded(seed)
-  entries = entries_of(design, "Cabinets") + entries_of(design, "Appliances")
+  entries = tables_of(design).cabinets.entries + tables_of(design).appliances.entries
   expect entries.all(entry => numbers_of(entry).size == entry.quantity)
   for piece in Survey(design).pieces {
     rows = entries.filter(entry => numbers_of(entry).has("#{piece.number}"))
@@ -59,7 +58,7 @@ test "each corner cabinet that's chosen is on the order, or else its row is warn
     :one_wall | :galley => []
   }
 
-  entries = entries_of(survey.kitchen, "Cabinets")
+  entries = of(survey, :inches).cabinets.entries
   for (tier, codes) in [(Tier.base, ["LS", "BBC"]), (Tier.upper, ["WLS", "WBC"])] {
     chosen = hands.count(hand => measured.chosen_corner(hand, tier) != :closed)
     ordered =
@@ -72,7 +71,7 @@ test "each corner cabinet that's chosen is on the order, or else its row is warn
 
 test "the strips that are ordered come to each row's total of fillers" (seed: u32) {
   design = crowded(seed)
-  strips = entries_of(design, "Fillers")
+  strips = tables_of(design).fillers.entries
   expect strips.all(it => inches.read(it.code[1..]) is some(stock) and stock >= width_of(it))
   for side in design.room.shape.sides {
     for tier in Tier.all {
@@ -85,7 +84,7 @@ test "the strips that are ordered come to each row's total of fillers" (seed: u3
 
 test "each length of countertop is ordered at its size" (seed: u32) {
   design = crowded(seed)
-  expect entries_of(design, "Countertops").map(width_of)
+  expect tables_of(design).countertops.entries.map(width_of)
     == countertops.of(design).flat_map(top => seams.lengths(design, top)).map(it => it.x.size())
 }
 
@@ -96,7 +95,7 @@ test "a top's line says so if it needs a seam and has none" {
     unit(:sink_base, 42, 45),
     unit(:sink_base, last, 87),
   ])
-  expect entries_of(design, "Countertops").map(it => "{it.item}: {it.size}")
+  expect tables_of(design).countertops.entries.map(it => "{it.item}: {it.size}")
     == ["Countertop, 3 sink cutouts{expected}: {length} × 25½\""]
 }
 
@@ -109,7 +108,7 @@ test "a top that's split has a corner sink's cutout in its first length" {
       unit(:drawer_base, 30, 129),
     ],
   )
-  expect entries_of(design, "Countertops").map(it => "{it.item}: {it.place}") == [
+  expect tables_of(design).countertops.entries.map(it => "{it.item}: {it.place}") == [
     `Countertop: Back wall, 98" to 144"`,
     `Countertop, 1 sink cutout: Right wall, 25½" to 93"`,
     `Countertop: Right wall, 93" to 159"`,
@@ -119,7 +118,7 @@ test "a top that's split has a corner sink's cutout in its first length" {
 // Goes by the lines' words alone, as the shop would.
 test "each sink base has one cutout, in the length that's over its middle" (seed: u32) {
   design = each(crowded(seed), sinks_at_ends(seed))
-  tops = entries_of(design, "Countertops")
+  tops = tables_of(design).countertops.entries
   var cutouts = tops.map(_ => 0)
   for sink in Survey(design).pieces.filter(it => it.product.kind == :sink_base) {
     over = List.filled_by(tops.size, i => i).filter(i => {
@@ -142,7 +141,7 @@ test "each door and drawer of a cabinet has a handle, and an appliance's isn't o
     (furnished(Room { shape: :left_l, left_corner: Corners { base: :blind } }), [1]),
     (along_wall("144", [unit(:fridge, 36, 3)]), []),
   )
-  expect entries_of(design, "Handles").map(it => it.quantity) == expected
+  expect tables_of(design).handles.entries.map(it => it.quantity) == expected
 }
 
 test "each handle in the catalog is of the size that's ordered, and is within its front" {
@@ -154,7 +153,7 @@ test "each handle in the catalog is of the size that's ordered, and is within it
   style = each(Handle.all)
   for edit design in designs { design.style.handle = style }
   for design in designs {
-    ordered = taken_apart(entries_of(design, "Handles")[0].size, inches.read).0
+    ordered = taken_apart(tables_of(design).handles.entries[0].size, inches.read).0
     for front in Survey(design).pieces.flat_map(it => it.fronts) {
       handle = front.handle else continue
       expect [max(handle.x.size(), handle.z.size()), handle.y.size()] == ordered
@@ -165,28 +164,9 @@ test "each handle in the catalog is of the size that's ordered, and is within it
 
 // The page's tables use the place as a row's key.
 test "no two rows of a table have the same place" (seed: u32, ruler: Ruler) {
-  for schedule in of(Survey(crowded(seed)), ruler) {
+  for schedule in of(Survey(crowded(seed)), ruler).in_order() {
     expect Set.of(schedule.entries.map(it => it.place)).size == schedule.entries.size
   }
-}
-
-test "the spreadsheet has just what the tables have, under the right headings" (
-  seed: u32,
-  ruler: Ruler,
-) {
-  tables = of(Survey(crowded(seed)), ruler)
-  text = to_csv(tables)
-  var sheet = csv.named_reader(text, ',')
-  for schedule in tables {
-    for entry in schedule.entries {
-      expect sheet.next()
-      expect ["List", "Quantity", "Code", "Item", "Size", "Where"].map(
-        name => Text(sheet.get(name) else "missing")
-      ) == [schedule.title, "{entry.quantity}", entry.code, entry.item, entry.size, entry.place]
-    }
-  }
-
-  expect not sheet.next()
 }
 
 // Returns each number in a size or a place, and the words and marks that are round them.
@@ -214,7 +194,7 @@ fn is_converted(in_inches: Str, in_millimeters: Str) -> Bool {
 
 test "millimeters change only the lengths in sizes and places, each by less than one" (seed: u32) {
   survey = Survey(each(crowded(seed), dishwasher_run(seed)))
-  (before, after) = (of(survey, :inches), of(survey, :millimeters))
+  (before, after) = (of(survey, :inches).in_order(), of(survey, :millimeters).in_order())
   for table, schedule in before {
     expect after[table].entries.size == schedule.entries.size
     for i, was in schedule.entries {
@@ -234,7 +214,7 @@ fn millimeters_in(text: Str) -> List<Int> { taken_apart(text, word => word.to_in
 
 test "in millimeters, each strip is cut to its figure on the drawings" (seed: u32) {
   design = each(crowded(seed), dishwasher_run(seed))
-  strips = of(Survey(design), :millimeters)[1].entries
+  strips = of(Survey(design), :millimeters).fillers.entries
   for side in design.room.shape.sides {
     for tier in Tier.all {
       drawn = dimensions.along(design, side, tier, :millimeters)
@@ -247,13 +227,14 @@ test "in millimeters, each strip is cut to its figure on the drawings" (seed: u3
 
 test "in millimeters, tops reach between their places and add up, and cuts fit" (seed: u32) {
   tables = of(Survey(each(crowded(seed), dishwasher_run(seed))), :millimeters)
-  for top in tables[5].entries {
+  for top in tables.countertops.entries {
     ends = millimeters_in(top.place)
     expect millimeters_in(top.size) == [ends[1] - ends[0], 648]
   }
 
-  expect tables[5].totals[0] == "{tables[5].entries.sum(top => millimeters_in(top.size)[0])} mm"
-  for board in tables[3].entries {
+  expect tables.countertops.totals[0]
+    == "{tables.countertops.entries.sum(top => millimeters_in(top.size)[0])} mm"
+  for board in tables.toe_kick.entries {
     lengths = millimeters_in(board.size)
     expect 1000 * lengths.sum() + 3175 * (lengths.size - 1) <= 2_438_400
   }

@@ -6,6 +6,11 @@ const below = -1
 
 pub data Figure { text: Text, middle: Int, size: Int, line: Int = 0 }
 
+// A drawing can't measure its text, so it allows each character three quarters of the font's size.
+fn width_of(characters: Int, size: Int) -> Int { characters * size * 3 / 4 }
+
+pub fn size_to_fit(characters: Int, width: Int) -> Int { width * 4 / (3 * characters) }
+
 // A figure that's too wide for its span goes below the chain, unless the last one there is in the
 // way. In inches, any that are still too close together shrink. Millimeters take more digits and
 // would shrink too far, so they move to another line instead.
@@ -14,7 +19,7 @@ pub fn along(row: [Dimension], text_size: Int) -> List<Figure> {
   for dimension in row {
     (span, text) = (dimension.span, dimension.width.figure())
     var figure = Figure { text, middle: (span.from + span.to) / 2, size: text_size }
-    if span.width() < text.char_count() * text_size * 3 / 4
+    if span.width() < width_of(text.char_count(), text_size)
         and figure.size_after(found, below) >= figure.size_after(found, 0) {
       figure.line = below
     }
@@ -31,10 +36,12 @@ pub fn along(row: [Dimension], text_size: Int) -> List<Figure> {
   found
 }
 
-// Returns how large both it and the last figure on one line can be.
+// Returns how large both it and the last figure on one line can be. Half of each is between their
+// middles, so the two together have twice that distance.
 fn Figure.size_after(self, earlier: [Figure], line: Int) -> Int {
   last = earlier.last_where(it => it.line == line) else return @size
-  min(@size, (@middle - last.middle) * 8 / (3 * (@text.char_count() + last.text.char_count())))
+  characters = @text.char_count() + last.text.char_count()
+  min(@size, size_to_fit(characters, 2 * (@middle - last.middle)))
 }
 
 // Returns its own line if it has room there, or else the lowest where it has.
@@ -55,6 +62,13 @@ pub fn Figure.rise(self, text_size: Int) -> Int {
 }
 
 fn line_height(text_size: Int) -> Int { text_size * 5 / 4 }
+
+// Returns how far a chain is from its wall, which leaves room for the line of figures below it.
+pub fn chain_offset(text_size: Int) -> Int { text_size * 3 / 2 }
+
+// The wall's overall dimension is 1¾ sizes further out than the chain, which clears the first line
+// of figures above that. Any more lines add their `headroom`.
+pub fn overall_offset(text_size: Int) -> Int { text_size * 13 / 4 }
 
 // Returns the room that a chain needs for its lines of figures above the first.
 pub fn headroom(row: [Dimension], text_size: Int) -> Int {

@@ -3,6 +3,7 @@ import ../rules/end_walls
 import ../rules/inches { foot, inch }
 import ../rules/room { Room, Side, ceiling }
 import ../rules/space { Block, Extent }
+import ./figures
 
 // Each number is how many times the text's size goes into the room's width, or the wall's length.
 pub table Lettering | per_plan: Int | per_wall: Int {
@@ -18,7 +19,7 @@ pub fn Frame.shortens(self, size: Int) -> Bool { @lettering == :large and size <
 
 // Returns the size at which a bare number fits a width, clear of its neighbors.
 pub fn Frame.size_to_fit(self, number: Str, width: Int) -> Int {
-  min(@text_size, width * 4 / (3 * number.char_count()))
+  min(@text_size, figures.size_to_fit(number.char_count(), width))
 }
 
 pub fn Frame.grown(self, left: Int = 0, top: Int = 0, right: Int = 0, bottom: Int = 0) -> Frame {

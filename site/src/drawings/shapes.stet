@@ -81,14 +81,20 @@ pub view Gaps(row: [Dimension], down: Extent, box: Frame) {
   }
 }
 
+// These are the widths that a gap's label is allowed, in multiples of its font's size. They suit
+// `20" open`, `1828 mm open`, and that one's first line if it takes two.
+const inch_label_width = 6
+const metric_label_width = 8
+const metric_line_width = 5
+
 // A label in millimeters is longer, so it takes two lines where one would have to be smaller.
 view GapLabel(box: Frame, width: Reading, x: Int, down: Extent) {
   (length, is_metric) = (width.show(), width.ruler == :millimeters)
-  size = min(box.text_size, width.length / if is_metric { 5 } else { 6 })
+  size = min(box.text_size, width.length / if is_metric { metric_line_width } else { inch_label_width })
 
   if box.shortens(size) {
     <text x={x} y={down.middle()} font-size={box.size_to_fit(length, width.length)}>{length}</text>
-  } else if is_metric and width.length < 8 * size {
+  } else if is_metric and width.length < metric_label_width * size {
     // If the row is too shallow for both, they run out over the floor and not over the wall.
     top = max(down.from + size * 3 / 5, down.middle() - size / 2)
     <text y={top} font-size={size}>

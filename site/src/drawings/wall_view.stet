@@ -63,13 +63,17 @@ pub view WallView(
     if room.wall(side).plumbing is some(drain) {
       <circle class="drain" cx={drain} cy={-14 * inch} r="12"/>
     }
-    <Chain row={upper} y={-ceiling - box.text_size * 3 / 2} text_size={box.text_size}/>
+    <Chain
+      row={upper}
+      y={-ceiling - figures.chain_offset(box.text_size)}
+      text_size={box.text_size}
+    />
     <Chain row={base} y={box.text_size * 2 + bottom} text_size={box.text_size}/>
     <Overall
       room={room}
       side={side}
       ruler={ruler}
-      y={-ceiling - box.text_size * 13 / 4 - top}
+      y={-ceiling - figures.overall_offset(box.text_size) - top}
       text_size={box.text_size}
     />
     children()

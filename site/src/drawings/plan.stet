@@ -56,12 +56,20 @@ pub view Plan(
     if tier == :base { <Seams survey={survey}/> }
     for side, row in rows {
       <OnWall room={room} side={side}>
-        <Chain row={row} y={-wall_thickness - figures.chain_offset(box.text_size)} text_size={box.text_size}/>
+        <Chain
+          row={row}
+          y={-wall_thickness - figures.chain_offset(box.text_size)}
+          text_size={box.text_size}
+        />
         <Overall
           room={room}
           side={side}
           ruler={ruler}
-          y={-wall_thickness - figures.overall_offset(box.text_size) - figures.headroom(row, box.text_size)}
+          y={
+            -wall_thickness
+              - figures.overall_offset(box.text_size)
+              - figures.headroom(row, box.text_size)
+          }
           text_size={box.text_size}
         />
       </OnWall>
@@ -124,8 +132,8 @@ view Layer(box: Frame, survey: Survey, tier: Tier, ruler: Ruler, doors: Doors) {
   for i, piece in survey.pieces if piece.tier() == tier key i {
     <OnWall room={room} side={piece.side}>
       for index, front in piece.fronts key index {
-        (opening, is_jammed) = doors.pose(survey, piece, index)
-        <FrontFromAbove front={front} opening={opening} is_jammed={is_jammed}/>
+        (openness, is_jammed) = doors.pose(survey, piece, index)
+        <FrontFromAbove front={front} openness={openness} is_jammed={is_jammed}/>
       }
     </OnWall>
   }
@@ -147,7 +155,8 @@ view Seams(survey: Survey) {
 view Tag(box: Frame, room: Room, piece: Piece) {
   body = piece.body.in_room(room, piece.side)
   (number, code) = ("{piece.number}", piece.product.code())
-  size = min(box.text_size, min(figures.size_to_fit(code.size, body.x.size()), body.y.size() * 2 / 5))
+  size =
+    min(box.text_size, min(figures.size_to_fit(code.size, body.x.size()), body.y.size() * 2 / 5))
 
   <g class="tag" transform="translate({body.x.middle()} {body.y.middle()})" font-size={size}>
     if box.shortens(size) {

@@ -38,8 +38,8 @@ pub view Top(piece: Piece) {
   }
 }
 
-// `opening` runs from 0 for shut to 1 for wide open.
-pub view FrontFromAbove(front: Front, opening: F64, is_jammed: Bool) {
+// `openness` runs from 0 for shut to 1 for wide open.
+pub view FrontFromAbove(front: Front, openness: F64, is_jammed: Bool) {
   panel = front.panel
 
   <g class="front" class.jammed={is_jammed} class.steel={front.material is :steel | :oven_glass}>
@@ -55,12 +55,12 @@ pub view FrontFromAbove(front: Front, opening: F64, is_jammed: Bool) {
           class="sweep"
           d="M {pivot} {panel.y.to} H {edge} A {radius} {radius} 0 0 {if hinge == :left { 1 } else { 0 }} {pivot} {panel.y.to + radius} Z"
         />
-        <g transform="rotate({-90.0 * opening * F64(hinge.sign())} {pivot} {panel.y.to})">
+        <g transform="rotate({-90.0 * openness * F64(hinge.sign())} {pivot} {panel.y.to})">
           <Shut front={front}/>
         </g>
       }
       :slides(travel) => {
-        out = F64(travel) * opening
+        out = F64(travel) * openness
         <Area class="sweep" across={panel.x} down={Extent(panel.y.to, panel.y.to + travel)}/>
         <rect
           class="drawer-box"
@@ -72,7 +72,7 @@ pub view FrontFromAbove(front: Front, opening: F64, is_jammed: Bool) {
         <g transform="translate(0 {out})"><Shut front={front}/></g>
       }
       :drops => {
-        out = F64(panel.z.size()) * (90.0 * opening).to_radians().sin()
+        out = F64(panel.z.size()) * (90.0 * openness).to_radians().sin()
         <Area
           class="sweep"
           across={panel.x}

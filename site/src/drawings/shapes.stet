@@ -90,7 +90,8 @@ const metric_line_width = 5
 // A label in millimeters is longer, so it takes two lines where one would have to be smaller.
 view GapLabel(box: Frame, width: Reading, x: Int, down: Extent) {
   (length, is_metric) = (width.show(), width.ruler == :millimeters)
-  size = min(box.text_size, width.length / if is_metric { metric_line_width } else { inch_label_width })
+  size =
+    min(box.text_size, width.length / if is_metric { metric_line_width } else { inch_label_width })
 
   if box.shortens(size) {
     <text x={x} y={down.middle()} font-size={box.size_to_fit(length, width.length)}>{length}</text>

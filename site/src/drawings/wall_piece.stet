@@ -50,9 +50,9 @@ pub view Carcass(piece: Piece) {
   }
 }
 
-pub view FrontFace(front: Front, opening: F64 = 0.0, is_jammed: Bool = false) {
+pub view FrontFace(front: Front, openness: F64 = 0.0, is_jammed: Bool = false) {
   (x, z) = (front.panel.x, front.panel.z)
-  (origin_x, origin_z, across, up) = foreshortening(front, opening)
+  (origin_x, origin_z, across, up) = foreshortening(front, openness)
 
   <g
     class="front"
@@ -77,13 +77,13 @@ pub view FrontFace(front: Front, opening: F64 = 0.0, is_jammed: Bool = false) {
 
 // Returns the point that stays still as a front opens, and how the front is scaled about it. A door
 // narrows toward its hinge, and a drawer grows as it comes nearer.
-fn foreshortening(front: Front, opening: F64) -> (Int, Int, F64, F64) {
+fn foreshortening(front: Front, openness: F64) -> (Int, Int, F64, F64) {
   (x, z) = (front.panel.x, front.panel.z)
-  edge_on = max((90.0 * opening).to_radians().cos(), 0.06)
+  edge_on = max((90.0 * openness).to_radians().cos(), 0.06)
   match front.motion {
     :swings(hinge) => (if hinge == :left { x.from } else { x.to }, 0, edge_on, 1.0)
     :drops => (0, z.from, 1.0, edge_on)
-    :slides(_) => (x.middle(), z.to + 14 * inch, 1.0 + 0.1 * opening, 1.0 + 0.1 * opening)
+    :slides(_) => (x.middle(), z.to + 14 * inch, 1.0 + 0.1 * openness, 1.0 + 0.1 * openness)
     :fixed => (0, 0, 1.0, 1.0)
   }
 }

@@ -52,8 +52,8 @@ pub view WallView(
     for i, piece in survey.pieces if piece.side == side key i { <Carcass piece={piece}/> }
     for i, piece in survey.pieces if piece.side == side key i {
       for index, front in piece.fronts key index {
-        (opening, is_jammed) = doors.pose(survey, piece, index)
-        <FrontFace front={front} opening={opening} is_jammed={is_jammed}/>
+        (openness, is_jammed) = doors.pose(survey, piece, index)
+        <FrontFace front={front} openness={openness} is_jammed={is_jammed}/>
       }
     }
     <Corners room={room} side={side}/>

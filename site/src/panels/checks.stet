@@ -7,7 +7,7 @@ import ../rules/remedy { Proposal }
 import ../rules/survey { Jam, Survey, letter }
 import ../state/design
 import ../rules/kitchen { Spot }
-import ../state/opening
+import ../state/door_animation
 import ../state/viewing
 import ./wording
 
@@ -99,7 +99,7 @@ view FixButton(survey: Survey, proposal: Proposal) {
 fn demonstrate(mover: Spot) {
   viewing.show_tier((design.surveyed.piece(mover) else return).tier())
   if viewing.current is :wall(_) { viewing.show(:plan) }
-  opening.try_out(mover)
+  door_animation.try_out(mover)
   Window.scroll_into_view("drawing")
 }
 

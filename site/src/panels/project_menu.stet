@@ -13,7 +13,7 @@ import ../state/viewing
 import ./setup
 
 pub view ProjectMenu() {
-  var is_opening = false
+  var is_choosing_file = false
 
   <menus.Menu class="ghost" aria-label="Kitchen">
     view label() {
@@ -29,9 +29,9 @@ pub view ProjectMenu() {
     <menus.MenuItem on.click={Files.download(File([json.encode(design.kitchen)], "kitchen.json"))}>
       "Save to a file"
     </menus.MenuItem>
-    <menus.MenuItem on.click={@is_opening = true}>"Open a file…"</menus.MenuItem>
+    <menus.MenuItem on.click={@is_choosing_file = true}>"Open a file…"</menus.MenuItem>
   </menus.Menu>
-  if @is_opening { <OpenDialog on.close={@is_opening = false}/> }
+  if @is_choosing_file { <OpenDialog on.close={@is_choosing_file = false}/> }
 }
 
 action start(sample: Kitchen) {

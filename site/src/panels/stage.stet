@@ -3,7 +3,7 @@ import icons { Icon }
 import widgets/tabs
 import ../drawings/doors { Doors }
 import ../drawings/frame { Lettering }
-import ../state/opening
+import ../state/door_animation
 import ../drawings/perspective/picture { Picture }
 import ../drawings/plan { Plan }
 import ../drawings/wall_view { WallView }
@@ -49,16 +49,16 @@ pub view Stage() {
             />
           </label>
         }
-        <button class="primary end" on.click={opening.toggle()}>
-          <Icon name={if opening.are_open { icons.door_closed } else { icons.door_open }}/>
-          if opening.are_open { "Shut every door" } else { "Open every door" }
+        <button class="primary end" on.click={door_animation.toggle()}>
+          <Icon name={if door_animation.are_open { icons.door_closed } else { icons.door_open }}/>
+          if door_animation.are_open { "Shut every door" } else { "Open every door" }
         </button>
       </div>
       <div id="drawing" on.keydown={commands.press(event, commands.in_drawing)}>
         <Drawing
           shown={viewing.current}
           survey={carrying.shown}
-          doors={opening.doors}
+          doors={door_animation.doors}
           turn={viewing.turn}
           lettering={viewing.lettering}
         >

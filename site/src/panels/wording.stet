@@ -32,12 +32,12 @@ pub fn headline(survey: Survey, jam: Jam) -> Text {
 pub fn detail(jam: Jam) -> Text {
   stop = if jam.collision.target == :wall { "the wall" } else { "the {jam.part.name}" }
   if jam.motion is :slides(travel) {
-    free = (jam.opening * F64(travel)).round().to_int_clamped(0, travel)
+    free = (jam.openness * F64(travel)).round().to_int_clamped(0, travel)
     return "It slides {inches.show(free)} of {inches.show(travel)}, into {stop}."
   }
 
-  if jam.opening == 1.0 { return "Its door grazes {stop}." }
-  "It swings {(jam.opening * 90.0).to_fixed(0)}° of 90°, into {stop}."
+  if jam.openness == 1.0 { return "Its door grazes {stop}." }
+  "It swings {(jam.openness * 90.0).to_fixed(0)}° of 90°, into {stop}."
 }
 
 // Returns a proposal's title, and what it does.

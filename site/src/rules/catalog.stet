@@ -19,13 +19,7 @@ pub fn Hand.sign(self) -> Int {
   if self == :left { -1 } else { 1 }
 }
 
-pub table Group | label: Str {
-  base          | "Base cabinets"
-  appliance     | "Appliances"
-  wall          | "Wall cabinets"
-  tall          | "Tall cabinets"
-  corner        | "Corner cabinets"
-}
+pub type Group = base | appliance | wall | tall | corner
 
 pub const base_height = 34 * inch + 4
 pub const counter_height = 36 * inch

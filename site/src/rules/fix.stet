@@ -37,7 +37,7 @@ pub type Fix {
       was.collision == now.collision
         and was.front == now.front
         and was.z == now.z
-        and was.opening <= now.opening
+        and was.openness <= now.openness
     }
   }
   claim every warning, size in warnings.measure(@after) {
@@ -108,7 +108,7 @@ fn is_as_bad(was: Jam, now: Jam) -> Bool {
   was.collision == now.collision
     and was.front == now.front
     and was.z == now.z
-    and was.opening <= now.opening
+    and was.openness <= now.openness
 }
 
 fn keeps_walls(before: Kitchen, after: Kitchen) -> Bool {

@@ -34,6 +34,7 @@ pub fn Front.inset(self) -> Block? {
 
 // The plane that a product's fronts hang on, and what they're made of.
 type Face {
+  is_appliance: Bool,
   depth: Int,
   thickness: Int,
   material: Material,
@@ -105,6 +106,7 @@ fn face_of(product: Product, body: Block, handle: Handle) -> Face {
   if product.kind.group == :appliance {
     (thickness, handle_reach) = appliance_door(product.kind)
     return Face {
+      is_appliance: true,
       depth: body.y.to,
       thickness,
       material: :steel,
@@ -114,6 +116,7 @@ fn face_of(product: Product, body: Block, handle: Handle) -> Face {
   }
 
   Face {
+    is_appliance: false,
     depth: body.y.to,
     thickness: door_thickness,
     material: if product.kind == :glass_wall { :glass } else { :painted },
@@ -146,7 +149,7 @@ fn Face.handle(self, x: Extent, z: Extent) -> Block {
 
 // A narrow appliance comes with a shorter handle, but a cabinet's is the one that's ordered.
 fn Face.handle_length_within(self, room: Extent) -> Int {
-  if @material != :steel { return @handle_length }
+  if not @is_appliance { return @handle_length }
   min(@handle_length, room.size() - 2 * handle_inset)
 }
 

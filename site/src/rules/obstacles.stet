@@ -5,13 +5,6 @@ import ./room { OpeningKind, Side }
 
 pub type Cause = opening(OpeningKind) | tall(Kind)
 
-pub fn Cause.label(self) -> Text {
-  match self {
-    :opening(kind) => kind.label
-    :tall(kind) => kind.label
-  }
-}
-
 pub data Obstacle { cause: Cause, from: Int, to: Int, bottom: Int, top: Int }
 
 // Returns the windows, doorways and tall units that reach into a row's height.

@@ -11,7 +11,8 @@ fn described(kitchen: Kitchen, side: Side, tier: Tier) -> Text {
       :filler(_) => "filler {figure(span.width())}"
       :panel(hand) => "{hand.name} panel {figure(span.width())}"
       :open => "open {figure(span.width())}"
-      :blocked(cause) => "{cause.label()} {figure(span.width())}"
+      :blocked(:opening(kind)) => "{kind.label} {figure(span.width())}"
+      :blocked(:tall(kind)) => "{kind.label} {figure(span.width())}"
     })
     .join(", ")
 }

@@ -10,7 +10,7 @@ import ./inches { foot }
 import ./space { Block, Extent }
 import ./sweep
 
-// A front that can't open all the way. `opening` is how far it gets, from 0 to 1, and `at` is a
+// A front that can't open all the way. `openness` is how far it gets, from 0 to 1, and `at` is a
 // point on the plan, on the part that stops it. `front` is its index in its piece, and `z` is how
 // high it hangs.
 pub data Jam {
@@ -20,7 +20,7 @@ pub data Jam {
   motion: Motion,
   part: Part,
   at: (Int, Int),
-  opening: F64,
+  openness: F64,
 }
 
 pub data Survey {
@@ -61,7 +61,7 @@ fn Survey.measure(self, hit: Hit) -> Jam {
     part: hit.part,
     motion: front.motion,
     at: (contact.x.from, contact.y.from),
-    opening: sweep.opening_before(front, hit.block),
+    openness: sweep.openness_before(front, hit.block),
   }
 }
 
@@ -73,7 +73,7 @@ pub fn Survey.piece(self, spot: Spot) -> read Piece? {
 pub fn Survey.limit(self, spot: Spot, front: Size) -> F64? {
   @jams
     .filter(jam => jam.collision.mover == spot and jam.front == front)
-    .map(jam => jam.opening)
+    .map(jam => jam.openness)
     .min()
 }
 
@@ -82,7 +82,7 @@ pub fn Survey.first_contacts(self) -> List<Jam> {
   var worst = Map<Collision, Jam>()
   for jam in @jams {
     edit known = worst.get_or_insert(jam.collision, jam)
-    if jam.opening < known.opening { known = jam }
+    if jam.openness < known.openness { known = jam }
   }
 
   worst.values()

@@ -88,7 +88,7 @@ fn nearest(a: Extent, b: Extent) -> Int { min(max(0, max(a.from, b.from)), min(a
 fn square(n: Int) -> Int { n * n }
 
 // Returns how far a front that hits a block opens first, from 0 for shut to 1 for wide open.
-pub fn opening_before(front: Front, block: Block) -> F64 {
+pub fn openness_before(front: Front, block: Block) -> F64 {
   if front.motion is :slides(travel) {
     in_line = parts_of(front).filter(part => part.x.overlaps(block.x) and part.z.overlaps(block.z))
     free = in_line.map(part => block.y.from - part.y.to).min() else travel

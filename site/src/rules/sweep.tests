@@ -21,12 +21,12 @@ test "a door that's hinged beside a wall needs room for its handle" {
   expect hits(door, post(Extent(-50, -10), Extent(0, 900)))
   expect not hits(door, post(Extent(-50, -11), Extent(0, 900)))
   expect not hits(door, post(Extent(144, 200), Extent(0, 900)))
-  expect opening_before(door, post(Extent(-50, 0), Extent(0, 900))) == 85.0 / 90.0
+  expect openness_before(door, post(Extent(-50, 0), Extent(0, 900))) == 85.0 / 90.0
 }
 
 test "a drawer stops at whatever is in front of it" {
   drawer = fronts_of(Kind.drawer_base.product(18))[0]
-  expect opening_before(drawer, post(Extent(0, 10), Extent(240, 250))) == 0.25
+  expect openness_before(drawer, post(Extent(0, 10), Extent(240, 250))) == 0.25
   expect hits(drawer, post(Extent(70, 80), Extent(377, 400)))
   expect not hits(drawer, post(Extent(70, 80), Extent(378, 400)))
   expect not hits(drawer, Block { ..post(Extent(0, 144), Extent(200, 400)), z: Extent(0, 229) })

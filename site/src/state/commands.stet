@@ -5,14 +5,15 @@ import ../rules/inches { inch }
 import ./arranging
 import ./carrying
 import ./design
-import ./opening
+import ./door_animation
 import ./viewing
 
-pub type Order = nudge(Int) | swap(Hand) | remove | let_go | toggle_doors | undo | redo | help
+// What someone asks for by pressing a key.
+pub type Intent = nudge(Int) | swap(Hand) | remove | let_go | toggle_doors | undo | redo | help
 
 // These only work while the focus is in the drawing, since tabs, menus and sliders need the arrows
 // too.
-pub const in_drawing: List<Command<Order>> = [
+pub const in_drawing: List<Command<Intent>> = [
   Command { id: :nudge(-inch), label: "Push left an inch", keys: "left" },
   Command { id: :nudge(inch), label: "Push right an inch", keys: "right" },
   Command { id: :nudge(-1), label: "Push left an eighth", keys: "shift+left" },
@@ -21,7 +22,7 @@ pub const in_drawing: List<Command<Order>> = [
   Command { id: :swap(:right), label: "Swap with the right neighbor", keys: "]" },
 ]
 
-const anywhere: List<Command<Order>> = [
+const anywhere: List<Command<Intent>> = [
   Command { id: :remove, label: "Remove the selected piece", keys: "delete" },
   Command { id: :let_go, label: "Cancel a drag, or deselect", keys: "escape" },
   Command { id: :toggle_doors, label: "Open or shut every door", keys: "o" },
@@ -33,13 +34,13 @@ const anywhere: List<Command<Order>> = [
 pub const listed = in_drawing + anywhere
 
 // The key that a Mac labels Delete is Backspace.
-pub const on_page = anywhere + [Command { id: Order.remove, label: "Remove", keys: "backspace" }]
+pub const on_page = anywhere + [Command { id: Intent.remove, label: "Remove", keys: "backspace" }]
 
 var listener = shortcuts.Listener()
 
-pub fn press(event: KeyEvent, commands: [Command<Order>]) {
-  order = @listener.press(event, commands) else return
-  match order {
+pub fn press(event: KeyEvent, commands: [Command<Intent>]) {
+  intent = @listener.press(event, commands) else return
+  match intent {
     :nudge(distance) => arranging.nudge(distance)
     :swap(toward) => {
       arranging.swap(toward)
@@ -47,7 +48,7 @@ pub fn press(event: KeyEvent, commands: [Command<Order>]) {
     }
     :remove => if not viewing.is_ordering { arranging.remove() }
     :let_go => if carrying.load is none { design.select(none) } else { carrying.cancel() }
-    :toggle_doors => opening.toggle()
+    :toggle_doors => door_animation.toggle()
     :undo => design.step_back()
     :redo => design.step_forward()
     :help => viewing.set_help(true)

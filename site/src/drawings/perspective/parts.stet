@@ -97,12 +97,12 @@ pub fn of_filler(filler: Filler) -> List<Part> {
 }
 
 // These are where they'd be with the front shut. A drawer has as much of its box as will show.
-pub fn of_front(front: Front, opening: F64, is_jammed: Bool) -> List<Part> {
+pub fn of_front(front: Front, openness: F64, is_jammed: Bool) -> List<Part> {
   Block { x, y, z } = front.panel
   is_steel = front.material is :steel | :oven_glass
   var parts = List<Part>()
-  if front.motion is :slides(travel) and opening > 0.05 {
-    out = Extent(y.from - (F64(travel) * opening).to_int_clamped(0, travel), y.from)
+  if front.motion is :slides(travel) and openness > 0.05 {
+    out = Extent(y.from - (F64(travel) * openness).to_int_clamped(0, travel), y.from)
     parts.push(part(if is_steel { :liner } else { :maple }, x.inset(6), out, z.inset(8)))
     parts.push(
       part(if is_steel { :steel } else { :hollow }, x.inset(11), out.inset(2), film(z.to - 8))

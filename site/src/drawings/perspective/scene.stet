@@ -33,8 +33,8 @@ pub fn faces(survey: Survey, doors: Doors, eye: Vector) -> List<Face> {
     fittings = parts.on_top_of(piece)
     if not fittings.is_empty() { all.push(Solid(scene.still(piece.side, fittings))) }
     for index, front in piece.fronts {
-      (opening, is_jammed) = doors.pose(survey, piece, index)
-      all.push(Solid(scene.moving(piece.side, front, opening, is_jammed)))
+      (openness, is_jammed) = doors.pose(survey, piece, index)
+      all.push(Solid(scene.moving(piece.side, front, openness, is_jammed)))
     }
   }
 
@@ -67,12 +67,12 @@ fn Scene.still(self, side: Side, all: [Part]) -> List<Face> {
   )
 }
 
-fn Scene.moving(self, side: Side, front: Front, opening: F64, is_jammed: Bool) -> List<Face> {
-  var all = parts.of_front(front, opening, is_jammed)
-  panel = Cuboid(front.panel).corners.map(point => opened(front, opening, point))
+fn Scene.moving(self, side: Side, front: Front, openness: F64, is_jammed: Bool) -> List<Face> {
+  var all = parts.of_front(front, openness, is_jammed)
+  panel = Cuboid(front.panel).corners.map(point => opened(front, openness, point))
   if not @faces_eye(side, panel[0], panel[2]) { all.reverse() }
   all.flat_map(it => {
-    corners = Cuboid(it.block).corners.map(point => @in_room(side, opened(front, opening, point)))
+    corners = Cuboid(it.block).corners.map(point => @in_room(side, opened(front, openness, point)))
     Cuboid { corners }.faces_seen(@eye, it.paint)
   })
 }
@@ -92,12 +92,12 @@ fn Scene.in_room(self, side: Side, point: Vector) -> Vector {
 }
 
 // Returns where a point of a front has gone once that's partly open.
-fn opened(front: Front, opening: F64, point: Vector) -> Vector {
+fn opened(front: Front, openness: F64, point: Vector) -> Vector {
   (x, face, foot) = (front.panel.x, F64(front.panel.y.to), F64(front.panel.z.from))
-  angle = (90.0 * opening).to_radians()
+  angle = (90.0 * openness).to_radians()
   match front.motion {
     :fixed => point
-    :slides(travel) => Vector(point.x, point.y + F64(travel) * opening, point.z)
+    :slides(travel) => Vector(point.x, point.y + F64(travel) * openness, point.z)
     :swings(hinge) => {
       pivot = F64(if hinge == :left { x.from } else { x.to })
       (along, out) = turned(point.x - pivot, point.y - face, -F64(hinge.sign()) * angle)

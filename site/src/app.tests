@@ -1,9 +1,36 @@
 import test_tabs { css, open_tab }
-import ./helpers { dimensions, open_kitchen, sums }
+import ./helpers { dimensions, enter, open_kitchen, sums }
+import ./panels/order_helpers { all_rows }
 import ./rules/helpers as rules_helpers { after_dishwasher }
 import ./rules/samples { unit }
 
 with test_tabs
+
+test "the example in README.md runs as it's shown" {
+  set_time_limit(120s)
+  tab = open_tab("/")
+  for control in ["Kitchen", "Start with an empty room", "One wall"] { tab.click(control) }
+  enter(tab, "Back wall length", `8' 6"`)
+  tab.click("Cabinets")
+  for kind in ["Door base", "Sink base", "Dishwasher", "Drawer base"] { tab.click("Add {kind}") }
+  expect sums(tab) == [`75 cabinets + 24 appliances + 3 fillers = 102"`]
+  expect tab.texts(css(".finding strong")) == ["Door base #1 hits the wall"]
+  expect tab.texts(css(".fix b")) == ["Narrower cabinet", "Other hinge"]
+  tab.click(css(".summary + .fix"))
+  expect tab.is_visible("No collisions")
+  tab.click("Order list")
+  expect all_rows(tab) == [
+    `1 | B15L | Door base, hinged left | 15 × 34½ × 24" | #1`,
+    `1 | SB33 | Sink base | 33 × 34½ × 24" | #2`,
+    `1 | DB24 | Drawer base | 24 × 34½ × 24" | #4`,
+    `1 | F3 | 3" filler strip | 3 × 30" | Back wall, base row, at 0"`,
+    `1 | F3 | 3" filler strip | 3 × 30" | Back wall, base row, at 99"`,
+    `1 | TK96 | 96 × 4½" toe kick board | 51", 27" | Back wall, 0" to 51"; Back wall, 75" to 102"`,
+    `7 | H-BAR | Bar pulls | 6 × 1½" | 2 on #1, 2 on #2, 3 on #4`,
+    `1 | CT | Countertop, 1 sink cutout | 102 × 25½" | Back wall, 0" to 102"`,
+    `1 | DW24 | Dishwasher | 24 × 34½ × 24" | #3`,
+  ]
+}
 
 test "the plan names each base cabinet, and dimensions each wall" {
   tab = open_tab("/")

@@ -29,20 +29,18 @@ pub fn Surroundings.next_gap(self, from: Int, limit: Int) -> Gap {
   claim result.x.from == from and from < result.x.to <= limit
   claim spans.hides_nothing(result.rest, @wall())
 
-  whole = @next_filler(from, limit) else @next_unfilled(from, limit)
+  x = up_to_next_edge(@obstacles, from, limit)
+  whole = @filler_over_fridge(from, limit) else @filler_across(x, @obstacles) else @unfilled(x)
   Gap { x: Extent(whole.from, whole.to), rest: @less_panels(whole) }
 }
 
 // An over-fridge cabinet's filler passes over the refrigerator, as the cabinet does. So the gap
 // beside one is first tried as if no refrigerator were there.
-fn Surroundings.next_filler(self, from: Int, limit: Int) -> Span? {
-  but_fridges = @obstacles.filter(it => it.cause != :tall(:fridge))
-  high = up_to_next_edge(but_fridges, from, limit)
-  if @is_beside(high, :over_fridge) and @filler_across(high, but_fridges) is some(filler) {
-    return filler
-  }
-
-  @filler_across(up_to_next_edge(@obstacles, from, limit), @obstacles)
+fn Surroundings.filler_over_fridge(self, from: Int, limit: Int) -> Span? {
+  if not @obstacles.any(it => it.cause == :tall(:fridge)) { return none }
+  others = @obstacles.filter(it => it.cause != :tall(:fridge))
+  x = up_to_next_edge(others, from, limit)
+  if @is_beside(x, :over_fridge) { @filler_across(x, others) } else { none }
 }
 
 // This is the filler rule. A gap becomes one if it's too narrow for any cabinet, and a strip could
@@ -63,13 +61,13 @@ fn Surroundings.filler_across(self, x: Extent, in_the_way: [Obstacle]) -> Span? 
   Span { from: x.from, to: x.to, content: :filler(z) }
 }
 
-fn Surroundings.next_unfilled(self, from: Int, limit: Int) -> Span {
-  content: Content = match obstacle_at(@obstacles, from) {
+fn Surroundings.unfilled(self, x: Extent) -> Span {
+  content: Content = match obstacle_at(@obstacles, x.from) {
     some(obstacle) => :blocked(obstacle.cause)
     none => :open
   }
 
-  Span { from, to: up_to_next_edge(@obstacles, from, limit).to, content }
+  Span { from: x.from, to: x.to, content }
 }
 
 // What a gap's panels leave of it stays open or a filler, however narrow that is.
@@ -144,8 +142,13 @@ fn Neighbor.heights(self, tier: Tier) -> (Int, Int) {
 
 // A gap stops wherever an obstacle starts or stops.
 fn up_to_next_edge(in_the_way: [Obstacle], from: Int, limit: Int) -> Extent {
-  edges = in_the_way.flat_map(it => [it.from, it.to])
-  Extent(from, edges.filter(edge => from < edge < limit).min() else limit)
+  var to = limit
+  for it in in_the_way {
+    if from < it.from { to = min(to, it.from) }
+    if from < it.to { to = min(to, it.to) }
+  }
+
+  Extent(from, to)
 }
 
 fn obstacle_at(in_the_way: [Obstacle], at: Int) -> read Obstacle? {
